@@ -1,0 +1,59 @@
+// A slow, plain calendar, written from README.md's words, for the tests to compare the code with.
+// It shares the code's types, and calls none of its functions.
+import time { Date }
+import ./days { WorkingDays }
+import ./period { Period }
+import ./rule { Rule }
+
+const weekday_names = ["mon", "tue", "wed", "thu", "fri", "sat", "sun"]
+
+pub fn plus(date: Date, count: Int) -> Date { date.plus_days(count) else panic("no such date") }
+
+fn period_start(period: Period, date: Date) -> Date {
+  match period {
+    :day => date
+    :week => date.monday()
+    :month => date.with_day(1)
+    :year => plus(date, 1 - date.day_of_year())
+  }
+}
+
+fn passes_filters(rule: Rule, start: Date, working_days: WorkingDays, date: Date) -> Bool {
+  var months = rule.months.map(month => Int(month))
+  var month_days = rule.month_days.map(day => Int(day))
+  var weekdays = rule.weekdays.map(weekday => "{weekday.name}")
+  if month_days.is_empty() and weekdays.is_empty() and not rule.working_days_only {
+    if rule.period is :week { weekdays.push(weekday_names[start.weekday() - 1]) }
+    if rule.period is :month | :year { month_days.push(start.day) }
+    if rule.period is :year and months.is_empty() { months.push(start.month) }
+  }
+
+  weekday = weekday_names[date.weekday() - 1]
+  from_end = -date.through(date.year_month().last_day()).size
+  is_working =
+    working_days.weekdays.any(day => day.name == weekday) and not working_days.holidays.has(date)
+
+  (months.is_empty() or months.has(date.month))
+    and (month_days.is_empty() or month_days.has(date.day) or month_days.has(from_end))
+    and (weekdays.is_empty() or weekdays.has(weekday))
+    and (is_working or not rule.working_days_only)
+}
+
+// Lists all of a rule's dates up to `last`.
+pub fn dates(rule: Rule, start: Date, working_days: WorkingDays, last: Date) -> List<Date> {
+  var found = List<Date>(), index = -1
+  every_date = period_start(rule.period, start).through(plus(last, 366))
+  for period in every_date.chunks_by(date => period_start(rule.period, date)) {
+    index += 1
+    if index % rule.interval != 0 or period[0] > last { continue }
+    candidates = period.filter(date => passes_filters(rule, start, working_days, date))
+    for at, date in candidates {
+      is_chosen = rule.positions.any(n => at == if n > 0 { n - 1 } else { candidates.size + n })
+      if is_chosen or rule.positions.is_empty() { found.push(date) }
+    }
+  }
+
+  found.retain(date => start <= date <= last and date <= (rule.until else last))
+  if rule.count is some(count) { found.truncate(min(count, found.size)) }
+  found
+}
