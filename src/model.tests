@@ -1,9 +1,12 @@
 // A slow, plain calendar, written from README.md's words, for the tests to compare the code with.
 // It shares the code's types, and calls none of its functions.
 import time { Date }
+import ./clock { ClockTable }
 import ./days { WorkingDays }
 import ./period { Period }
+import ./query { Query }
 import ./rule { Rule }
+import ./scope { Occurrence }
 
 const weekday_names = ["mon", "tue", "wed", "thu", "fri", "sat", "sun"]
 
@@ -56,4 +59,63 @@ pub fn dates(rule: Rule, start: Date, working_days: WorkingDays, last: Date) -> 
   found.retain(date => start <= date <= last and date <= (rule.until else last))
   if rule.count is some(count) { found.truncate(min(count, found.size)) }
   found
+}
+
+// Goes through the table's stretches in order, to the first that shows this time or jumps past it.
+// Returns the instant, and for a skipped time also the instant of the jump.
+fn resolve(clock: ClockTable, wall: Moment) -> (Moment, Moment?) {
+  var offset = 1m * clock.offset
+  for change in clock.changes {
+    if wall - offset < change.at { break }
+    if wall - 1m * change.offset < change.at { return (wall - offset, change.at) }
+    offset = 1m * change.offset
+  }
+
+  (wall - offset, none)
+}
+
+fn start_of_day(clock: ClockTable, date: Date) -> Moment {
+  (midnight, jump) = resolve(clock, date.start_of_day())
+  jump else midnight
+}
+
+data Booking { date: Date, room: Text, wall: Moment, minutes: Int }
+
+fn bookings(query: Query, index: Int, last: Date) -> List<Booking> {
+  series = query.series[index]
+  given: List<Date> = if series.repeat is some(rule) {
+    dates(rule, series.start.date, query.working_days, last)
+  } else {
+    [series.start.date]
+  }
+
+  given.filter(date => not series.skips.has(date)).map(date => {
+    Booking { date, room: series.room, wall: date.at(series.start.time), minutes: series.minutes }
+  })
+}
+
+// Expands everything to well past the range, and then filters and sorts it.
+pub fn occurrences(query: Query) -> List<Occurrence> {
+  until = query.until else panic("the model needs an end")
+  range_start = start_of_day(query.clock, query.from)
+  range_end = start_of_day(query.clock, plus(until, 1))
+
+  var found = List<Occurrence>()
+  for series in 0..query.series.size {
+    for booking in bookings(query, series, plus(until, 200)) {
+      start = resolve(query.clock, booking.wall).0
+      end = start + 1m * booking.minutes
+      found.push(Occurrence {
+        series,
+        day: booking.date.day_number(),
+        room: booking.room,
+        start,
+        end,
+      })
+    }
+  }
+
+  found.retain(one => one.start < range_end and one.end > range_start)
+  if query.room is some(room) { found.retain(one => one.room == room) }
+  found.sorted_by(one => (one.start, one.series, one.day))
 }

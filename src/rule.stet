@@ -144,4 +144,4 @@ fn Walk.enter_period(edit self, number: Int) {
   @rank = 0
 }
 
-fn Walk.finish(edit self) { @next = days.last_day + 1 }
+pub fn Walk.finish(edit self) { @next = days.last_day + 1 }

@@ -1,10 +1,14 @@
 // Random calendars. Their dates are close together, so that rules and ranges meet.
 import random { Rng }
 import time { Date }
-import ./days { Weekday, WorkingDays }
+import zone
+import ./clock { Change, ClockTable }
+import ./days { WallTime, Weekday, WorkingDays }
 import ./model
 import ./period { Period }
+import ./query { Query }
 import ./rule { Rule }
+import ./series { Series }
 
 // The dates cover a new year and a leap day.
 pub fn date(edit rng: Rng, spread: Int) -> Date {
@@ -38,4 +42,66 @@ pub fn working_days(edit rng: Rng, spread: Int) -> WorkingDays {
   if rng.below(4) == 0 { chosen.weekdays = some_of(edit rng, Weekday.all) }
   for _ in 0..spread / 8 { chosen.holidays.add(date(edit rng, spread)) }
   chosen
+}
+
+const query_spread = 90
+
+// Times are near midnight, where the clocks change and ranges end, and they often tie.
+fn time_on(edit rng: Rng, day: Date) -> WallTime {
+  hour = [0, 0, 1, 2, 9, 23][rng.below(6)]
+  zone.LocalTime {
+    date: day,
+    time: time.TimeOfDay { hour, minute: 30 * rng.below(2), second: 0, ms: 0 },
+  }
+}
+
+fn room(edit rng: Rng) -> Text { "room {rng.below(2)}" }
+
+fn minutes(edit rng: Rng) -> Int { [1, 30, 30, 60, 90, 1440, 15_000][rng.below(7)] }
+
+// The changes are three days apart or more, as the model's reading of a table assumes.
+fn clock_table(edit rng: Rng) -> ClockTable {
+  offsets = [0, 0, 60, 60, 30, -300, -600, 840, 1439, -1439]
+  var changes = List<Change>(), day = date(edit rng, 10)
+  for _ in 0..rng.below(20) {
+    at = day.at(time_on(edit rng, day).time)
+    changes.push(Change { at, offset: offsets[rng.below(offsets.size)] })
+    day = model.plus(day, 4 + rng.below(10))
+  }
+
+  ClockTable { offset: offsets[rng.below(offsets.size)], changes }
+}
+
+// Most random rules give few dates, so half of these are plain.
+fn busy_rule(edit rng: Rng) -> Rule? {
+  match rng.below(6) {
+    0 => none
+    1 | 2 => repeat_rule(edit rng, query_spread)
+    else => Rule { period: :day, interval: 1 + rng.below(5) }
+  }
+}
+
+fn one_series(edit rng: Rng, name: Str) -> Series {
+  var made = Series {
+    name,
+    room: room(edit rng),
+    start: time_on(edit rng, date(edit rng, query_spread / 2)),
+    minutes: minutes(edit rng),
+    repeat: busy_rule(edit rng),
+  }
+
+  for _ in 0..rng.below(10) { made.skips.add(date(edit rng, query_spread)) }
+  made
+}
+
+pub fn any_query(edit rng: Rng, series_count: Size) -> Query {
+  from = date(edit rng, query_spread)
+  Query {
+    from,
+    until: model.plus(from, rng.below(query_spread)),
+    room: if rng.below(2) == 0 { room(edit rng) } else { none },
+    clock: clock_table(edit rng),
+    working_days: working_days(edit rng, query_spread),
+    series: List.filled_by(series_count, index => one_series(edit rng, "series {index}")),
+  }
 }

@@ -1,0 +1,73 @@
+// Occurrences, and which of them a call is about.
+import time
+import zone { Zone }
+import ./clock
+import ./days { Date, Day, WorkingDays }
+
+pub type Name = Text where 1 <= it.size <= 200
+
+// How long an occurrence lasts, in time that really passes.
+pub type Minutes = Int where 1 <= it <= 366 * 1440
+
+// `series` is a position in the call's list, and `day` is the date that the series gave. Together
+// they identify the occurrence, wherever it takes place.
+pub data Occurrence { series: Size, day: Day, room: Name, start: Moment, end: Moment }
+  where start < end
+
+pub type Scope {
+  pub readonly clocks: Zone,
+  pub readonly working_days: WorkingDays,
+  room: Name?,
+  from: Day,
+  until: Day,
+  start: Moment,
+  end: Moment,
+}
+
+// The range is from the start of `from` to the end of `until`, by the local clocks.
+pub fn Scope.new(
+  take clocks: Zone,
+  take working_days: WorkingDays,
+  take room: Name?,
+  from: Date,
+  until: Date,
+) -> Scope {
+  start = clocks.start_of_day(from)
+  end = clocks.start_of_day(time.Date.from_day_number(days.day_of(until) + 1))
+  Scope {
+    clocks,
+    working_days,
+    room,
+    from: days.day_of(from),
+    until: days.day_of(until),
+    start,
+    end,
+  }
+}
+
+pub fn Scope.has_room(self, room: Str) -> Bool { @room is none or @room == room }
+
+pub fn Scope.includes(self, occurrence: Occurrence) -> Bool {
+  @has_room(occurrence.room) and occurrence.start < @end and @start < occurrence.end
+}
+
+// Two offsets differ by less than two days, so no clock change takes an occurrence further than
+// that from its date.
+const drift_days = 2
+
+// Returns the first date from which an occurrence of this length might reach into the range.
+pub fn Scope.first_day_to_search(self, minutes: Minutes) -> Day {
+  max(@from - minutes.ceil_div(1440) - drift_days, days.first_day)
+}
+
+pub fn Scope.last_day_to_search(self) -> Day { min(@until + drift_days, days.last_day) }
+
+// Where and when in the day something takes place, and for how long.
+pub data Slot { room: Name, time: time.TimeOfDay, minutes: Minutes }
+
+// Returns the occurrence that a series has in this slot on this day, if the call is about it.
+pub fn Scope.place(self, series: Size, day: Day, slot: Slot) -> Occurrence? {
+  start = clock.instant(@clocks, day, slot.time)
+  occurrence = Occurrence { series, day, room: slot.room, start, end: start + 1m * slot.minutes }
+  if @includes(occurrence) { occurrence } else { none }
+}

@@ -1,0 +1,66 @@
+// Merges the occurrences of several series in time order, doing a little work at each step.
+//
+// It can't ask each series for its next occurrence and take the earliest, since a series may never
+// have one. Instead it knows how far each has been searched, and always advances the one that's
+// furthest behind. An occurrence is released once no search could find an earlier one.
+import ./clock
+import ./days { Day }
+import ./expansion { Expansion }
+import ./scope { Occurrence, Scope }
+import ./series { Series }
+
+// A series that has been searched up to, but not including, `day`.
+data Search { series: Size, day: Day }
+
+fn is_behind(a: Search, b: Search) -> Bool { a.day < b.day }
+
+fn comes_before(a: Occurrence, b: Occurrence) -> Bool {
+  (a.start, a.series, a.day) < (b.start, b.series, b.day)
+}
+
+pub type Stream {
+  pub readonly scope: Scope,
+  expansions: List<Expansion> = [],
+  searches: Heap<Search> = Heap(),
+  waiting: Heap<Occurrence> = Heap(),
+}
+
+pub type Step = found(Occurrence) | searching | ended
+
+pub fn Stream.new(take scope: Scope, take all_series: List<Series>) -> Stream {
+  var stream = Stream { scope }
+  for series in take all_series { stream.add(series) }
+  stream
+}
+
+fn Stream.add(edit self, take series: Series) {
+  index = @expansions.size
+  @expansions.push(Expansion(series, @scope))
+  @schedule_search(index)
+}
+
+fn Stream.schedule_search(edit self, series: Size) {
+  day = @expansions[series].next_day() else return
+  @searches.push(Search { series, day }, is_behind)
+}
+
+pub fn Stream.series_name(self, occurrence: Occurrence) -> Str {
+  @expansions[occurrence.series].series.name
+}
+
+pub fn Stream.step(edit self) -> Step {
+  if @can_release() {
+    return :found(@waiting.pop(comes_before) else panic("nothing is waiting"))
+  }
+
+  series = (@searches.pop(is_behind) else return :ended).series
+  if @expansions[series].step(series, @scope) is some(found) { @waiting.push(found, comes_before) }
+  @schedule_search(series)
+  :searching
+}
+
+fn Stream.can_release(self) -> Bool {
+  first = @waiting.peek() else return false
+  slowest = @searches.peek() else return true
+  first.start < clock.earliest_instant(slowest.day)
+}
