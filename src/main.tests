@@ -1,4 +1,6 @@
 // These tests run the real main on a simulated network and clock.
+import json
+import tasks
 import server/scenarios { checkpoint, send_sigterm, wait, write_bytes }
 
 fn with_server(scenario: fn()) {
@@ -47,5 +49,150 @@ test "a shutdown doesn't wait for an idle client" with scenarios {
     expect since.exit_codes() == [0]
     expect checkpoint().at - since.at < 1000
     expect send("a", []) == [`{"type":"goodbye","reason":"shutting_down"}`]
+  })
+}
+
+const daily = `{"every":"day"}`
+const february_30 = `{"every":"year","months":[2],"month_days":[30]}`
+
+// Builds an object from members that are already JSON.
+fn object(members: List<Text>) -> Text { "\{{members.filter(one => one != "").join(",")}}" }
+
+fn series(name: Str, start: Str, repeat: Str, more: Str = "") -> Text {
+  object([
+    `"name":` + json.quote(name),
+    `"room":"1","minutes":30,"start":` + json.quote(start),
+    `"repeat":` + repeat,
+    more,
+  ])
+}
+
+fn request(kind: Str, id: Str, more: List<Text> = []) -> Text {
+  object([`"type":` + json.quote(kind), `"id":` + json.quote(id)] + more)
+}
+
+// Opens a stream from 2027-01-01 of one series, which starts that day.
+fn open(id: Str, credit: Int, repeat: Str, more: Str = "") -> Text {
+  one = series("checkup", "2027-01-01T09:00", repeat)
+  request("open", id, [`"from":"2027-01-01"`, "\"credit\":{credit}", "\"series\":[{one}]", more])
+}
+
+fn grant(id: Str, credit: Int) -> Text { request("credit", id, ["\"credit\":{credit}"]) }
+
+// Like `send`, but shortens each reply to its id, its type, and any date or code.
+fn exchange(connection: Str, lines: List<Text>) -> List<Text> {
+  send(connection, lines).map(line => {
+    reply = json.parse(line) catch _ { panic("a reply isn't JSON") }
+    ["id", "type", "date", "code"].filter_map(name => reply.at(name).as_text()).join(" ")
+  })
+}
+
+test "every other Tuesday stays at 09:00 when the clocks go forward" with scenarios {
+  with_server(() => {
+    hygiene = series("hygiene", "2027-01-05T09:00", `{"every":"week","interval":2}`)
+    line = request("open", "s", [
+      `"from":"2027-03-10","until":"2027-03-31","credit":5`,
+      `"clock":{"changes":[{"at":"2027-03-28T01:00:00Z","offset":60}]}`,
+      "\"series\":[{hygiene}]",
+    ])
+
+    expect send("a", [line]) == [
+      `{"type":"opened","id":"s"}`,
+      `{"type":"occurrence","id":"s","series":"hygiene","date":"2027-03-16","room":"1",`
+        + `"start":"2027-03-16T09:00:00+00:00","end":"2027-03-16T09:30:00+00:00"}`,
+      `{"type":"occurrence","id":"s","series":"hygiene","date":"2027-03-30","room":"1",`
+        + `"start":"2027-03-30T09:00:00+01:00","end":"2027-03-30T09:30:00+01:00"}`,
+      `{"type":"end","id":"s"}`,
+    ]
+  })
+}
+
+test "each stream sends only what its own credit allows, however long it waits" with scenarios {
+  with_server(() => {
+    expect exchange("a", [open("s", 0, daily), open("t", 1, daily)])
+      == ["s opened", "t opened", "t occurrence 2027-01-01"]
+    expect exchange("a", [grant("s", 2)]) == ["s occurrence 2027-01-01", "s occurrence 2027-01-02"]
+    wait(2h)
+    expect exchange("a", [grant("s", 0)]) == []
+    expect exchange("a", [grant("t", 1)]) == ["t occurrence 2027-01-02"]
+  })
+}
+
+test "a stream needs credit to find its end, which frees its id" with scenarios {
+  with_server(() => {
+    once = open("s", 1, `{"every":"day","count":1}`)
+    expect exchange("a", [once]) == ["s opened", "s occurrence 2027-01-01"]
+    expect exchange("a", [once]) == ["s refused id_in_use"]
+    expect exchange("a", [grant("s", 1)]) == ["s end"]
+    expect exchange("a", [grant("s", 1)]) == ["s refused unknown_id"]
+    expect exchange("a", [once]) == ["s opened", "s occurrence 2027-01-01"]
+  })
+}
+
+test "a rule with no dates lets other calls by, and then ends" with scenarios {
+  with_server(() => {
+    lines: List<Text> = [open("never", 1, february_30), open("s", 1, daily), ping]
+    expect exchange("a", lines)
+      == ["never opened", "s opened", "p pong", "s occurrence 2027-01-01", "never end"]
+  })
+}
+
+test "a stream can be canceled in the middle of a search" with scenarios {
+  with_server(() => {
+    cancel = request("cancel", "never")
+    expect exchange("a", [open("never", 1, february_30), cancel, cancel])
+      == ["never opened", "never canceled", "never refused unknown_id"]
+  })
+}
+
+test "half of a request doesn't hold up a stream" with scenarios {
+  with_server(() => {
+    reply = write_bytes("a", "{open("s", 1, february_30, `"until":"2500-01-01"`)}\n{ping[..9]}", 1s)
+    expect reply.bytes() == "{request("opened", "s")}\n{request("end", "s")}\n"
+    expect send("a", [ping[9..]]) == [pong]
+  })
+}
+
+test "screens that use the same id at once each get their own stream" with scenarios {
+  with_server(() => {
+    replies = simulate(only: [], () => {
+      tasks.map_index(3, i => exchange("screen-{i}", [open("s", i, daily), grant("s", 1)]))
+    })
+
+    for i, lines in replies {
+      expect lines == ["s opened"] + List.filled_by(i + 1, n => "s occurrence 2027-01-0{n + 1}")
+    }
+  })
+}
+
+test "a mistake in a request is refused, and opens nothing" with scenarios {
+  with_server(() => {
+    mistakes: List<Text> = [
+      open("s", -1, daily),
+      open("s", 1, `{"every":"day","interval":0}`),
+      open("s", 1, `{"every":"day","count":0}`),
+      open("s", 1, `{"every":"month","positions":[0]}`),
+      open("s", 1, `{"every":"week","weekday":["tue"]}`),
+      open("s", 1, daily, `"until":"2026-12-31"`),
+      open("s", 1, daily).replace("[", "[{series("checkup", "2027-01-02T10:00", daily)},"),
+    ]
+
+    for line in mistakes { expect exchange("a", [line]) == ["s refused invalid"] }
+    expect exchange("a", [open("s", 0, daily)]) == ["s opened"]
+  })
+}
+
+test "a connection's calls and credit have quotas" with scenarios {
+  with_server(() => {
+    replies = exchange("a", List.filled_by(257, i => open("{i}", 0, daily)))
+    expect replies == List.filled_by(256, i => "{i} opened") + ["256 refused over_quota"]
+    expect exchange("a", [request("cancel", "0"), open("s", 0, daily)])
+      == ["0 canceled", "s opened"]
+
+    expect exchange("b", [
+      open("s", 1_000_000_000, february_30),
+      grant("s", 1),
+      request("cancel", "s"),
+    ]) == ["s opened", "s refused over_quota", "s canceled"]
   })
 }

@@ -1,19 +1,55 @@
 // The messages that clients and the server exchange. Each is one line of JSON.
+import format { Flat }
 import json { Json }
+import ./clock
+import ./days { Date }
+import ./query { Query }
+import ./scope { Occurrence }
+import ./stream { Stream }
 
-// The client chooses an id for each request, and the replies carry it.
+// The client chooses an id for each call, and the replies carry it.
 pub type Id = Text where 1 <= it.size <= 200
 pub data Subject { id: Id }
 
-pub type Request = | ping(Subject)
+// A number of occurrences that the server may send.
+pub const max_credit = 1_000_000_000
+pub type Credit = Int where 0 <= it <= max_credit
+
+pub type Request = open(Open) | credit(Grant) | cancel(Subject) | ping(Subject)
 pub Request is Json { tag = :member("type") }
 
-pub type Reply = pong(Subject) | refused(Refusal) | goodbye(Goodbye)
+pub data Open { id: Id, credit: Credit = 0, query: Flat<Query> }
+pub data Grant { id: Id, credit: Credit }
+
+pub type Reply =
+  | opened(Subject)
+  | occurrence(Delivery)
+  | end(Subject)
+  | canceled(Subject)
+  | pong(Subject)
+  | refused(Refusal)
+  | goodbye(Goodbye)
+
 pub Reply is Json { tag = :member("type") }
+
+pub data Delivery { id: Id, entry: Flat<Entry> }
+
+// An occurrence as a client sees it.
+pub data Entry is Json { series: Text, date: Date, room: Text, start: Text, end: Text }
+
+pub fn entry(stream: Stream, occurrence: Occurrence) -> Entry {
+  Entry {
+    series: stream.series_name(occurrence),
+    date: days.date_of(occurrence.day),
+    room: occurrence.room,
+    start: clock.format(stream.scope.clocks, occurrence.start),
+    end: clock.format(stream.scope.clocks, occurrence.end),
+  }
+}
 
 // A request that's refused changes nothing.
 pub data Refusal { id: Text?, code: RefusalCode, message: Text }
-pub type RefusalCode = | invalid
+pub type RefusalCode = invalid | id_in_use | unknown_id | over_quota
 
 pub data Goodbye { reason: GoodbyeReason }
 pub type GoodbyeReason = not_json | line_too_long | idle | full | shutting_down
@@ -22,8 +58,8 @@ pub type GoodbyeReason = not_json | line_too_long | idle | full | shutting_down
 pub data NotJson {}
 
 pub fn parse(line: [u8]) -> Request {
-  message = json.parse(line) catch _ { fail NotJson {} }
   json.decode_strict<Request>(line) catch e {
+    message = json.parse(line) catch _ { fail NotJson {} }
     fail Refusal { id: message.at("id").as_text(), code: :invalid, message: e.public_message() }
   }
 }

@@ -1,32 +1,56 @@
-// Handles one connection: it reads requests and sends replies.
+// Handles one connection: it alternates between reading a request and giving a call its turn.
 import net
 import tasks
 import server/listener
-import ./protocol { Goodbye, GoodbyeReason, NotJson, Refusal, Reply }
+import ./protocol { Goodbye, GoodbyeReason, NotJson, Reply }
+import ./session { Session, max_open_bytes }
 
 const max_line_size = 1 << 20
 
 pub const options: listener.Options = listener.Options {
+  read_timeout: 60s,
   shutdown_timeout: 4s,
   files_per_connection: 0,
   memory_per_connection: 4 << 20,
   limits: tasks.Limits { cpu: :per_slice(10s), memory: 128 << 20 },
 }
 
+// Nothing wakes this. A connection only ever waits for its client.
+const never_woken = tasks.Notify.new()
+
 pub fn handle_connection(edit connection: listener.Connection) {
+  var session = Session()
   loop {
     connection.mark_idle()
-    line = connection.read_line(max_line_size)
-    reply = answer(line) catch NotJson(_) { return connection.send(goodbye(:not_json)) }
-    connection.send(reply.line())
+    if session.has_work() { let_others_run() }
+
+    var replies = List<Reply>()
+    if next_line(edit connection, session) is some(line) {
+      reply = session.receive(line) catch NotJson(_) { return connection.send(goodbye(:not_json)) }
+      if reply is some(immediate) { replies.push(immediate) }
+    }
+
+    replies.append(session.take_turn())
+    send(edit connection, replies)
   }
 }
 
-fn answer(line: [u8]) -> Reply {
-  request = protocol.parse(line) catch Refusal(refusal) { return :refused(refusal) }
-  match request {
-    :ping(subject) => :pong(subject)
-  }
+// Waits for a line only if there's nothing else to do.
+fn next_line(edit connection: listener.Connection, session: Session) -> List<u8>? {
+  // A screen may sit on an open stream all day. TCP keepalive drops one that has died.
+  connection.idle_timeout = if session.has_calls() { forever } else { options.idle_timeout }
+  connection.read_line_or(max_line_size, never_woken, () => session.has_work())
+}
+
+// A client may write all of its requests before it reads anything.
+fn send(edit connection: listener.Connection, replies: [Reply]) {
+  if replies.is_empty() { return }
+  connection.send_while_reading(replies.map(reply => reply.line()).join(""), max_open_bytes)
+}
+
+// A stream may be endless, so a shutdown doesn't wait for it.
+fn let_others_run() {
+  if not tasks.yield_now() or listener.is_draining() { fail listener.EndReason.draining }
 }
 
 fn goodbye(reason: GoodbyeReason) -> Text { Reply.goodbye(Goodbye { reason }).line() }
