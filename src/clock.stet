@@ -40,6 +40,6 @@ pub fn instant(clocks: Zone, day: Day, time_of_day: time.TimeOfDay) -> Moment {
 
 // Nothing on this day or a later one happens before the result, in any zone. A table's offsets are
 // under a day, but all that the zone library promises is a little over a week.
-pub fn earliest_instant(day: Day) -> Moment { Moment.from_seconds((day - 8) * 86_400) }
+pub fn earliest_instant(day: time.DayNumber) -> Moment { Moment.from_seconds((day - 8) * 86_400) }
 
 pub fn format(clocks: Zone, moment: Moment) -> Text { clocks.format("%FT%T%:z", moment) }

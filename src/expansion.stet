@@ -1,32 +1,51 @@
 // Finds the occurrences that one series' rules give, a step at a time and in order of date.
+import time { DayNumber }
 import ./days { Day }
 import ./rule { Walk }
-import ./scope { Occurrence, Scope }
+import ./scope { Name, Occurrence, Scope }
 import ./series { Part, Series }
 
-pub type Expansion { pub readonly series: Series, part: Part, walk: Walk }
-
-pub fn Expansion.new(take series: Series, scope: Scope) -> Expansion {
-  part = series.first_part()
-  walk = start_walk(part, scope)
-  Expansion { series, part, walk }
+pub type Expansion {
+  pub readonly name: Name,
+  exceptions: Set<Day>,
+  parts: List<Part>,
+  current: Size = 0,  // the part that `walk` goes through
+  walk: Walk,
 }
 
-fn start_walk(part: Part, scope: Scope) -> Walk {
-  first = scope.first_day_to_search(part.slot.minutes)
-  var walk = Walk(part.rule, part.start, first, scope.last_day_to_search())
-  if not scope.has_room(part.slot.room) { walk.finish() }
+pub fn Expansion.new(series: Series, scope: Scope) -> Expansion {
+  parts = series.parts()
+  walk = start_walk(parts, 0, scope)
+  exceptions = Set.of(series.skips.map(date => days.day_of(date)))
+  Expansion { name: series.name, exceptions, parts, walk }
+}
+
+fn start_walk(parts: [Part], index: Size, scope: Scope) -> Walk {
+  part = parts[index]
+  first = max(part.from, scope.first_day_to_search(part.slot.minutes))
+  var last: Int = scope.last_day_to_search()
+  if parts.get(index + 1) is some(next) { last = min(last, next.from - 1) }
+
+  var walk = Walk(part.rule, part.start, first, last)
+  if last < first or not scope.has_room(part.slot.room) { walk.finish() }
   walk
 }
 
-// Returns the earliest date that it might still give, or none if it has finished.
-pub fn Expansion.next_day(self) -> Day? {
-  if @walk.is_finished() { none } else { @walk.next }
+pub fn Expansion.is_finished(self) -> Bool { @walk.is_finished() and @current == @parts.size - 1 }
+
+// Returns the earliest date that it might still give.
+pub fn Expansion.next_day(self) -> DayNumber {
+  max(@parts[@current].from, min(@walk.next, @walk.last + 1))
 }
 
 // Does a bounded amount of work. `index` is the series' position in the call.
 pub fn Expansion.step(edit self, index: Size, scope: Scope) -> Occurrence? {
+  if @walk.is_finished() and @current + 1 < @parts.size {
+    @current += 1
+    @walk = start_walk(@parts, @current, scope)
+  }
+
   day = try @walk.step(scope.working_days)
-  if @series.skips.has(days.date_of(day)) { return none }
-  scope.place(index, day, @part.slot)
+  if @exceptions.has(day) { return none }
+  scope.place(index, day, @parts[@current].slot)
 }

@@ -89,9 +89,18 @@ fn bookings(query: Query, index: Int, last: Date) -> List<Booking> {
     [series.start.date]
   }
 
-  given.filter(date => not series.skips.has(date)).map(date => {
-    Booking { date, room: series.room, wall: date.at(series.start.time), minutes: series.minutes }
-  })
+  var room = series.room, minutes = series.minutes
+  var booked = given.map(date => Booking { date, room, wall: date.at(series.start.time), minutes })
+  for split in series.splits {
+    booked.retain(booking => booking.date < split.from)
+    room = split.room else room
+    minutes = split.minutes else minutes
+    for date in dates(split.repeat, split.start.date, query.working_days, last) {
+      booked.push(Booking { date, room, wall: date.at(split.start.time), minutes })
+    }
+  }
+
+  booked.filter(booking => not series.skips.has(booking.date))
 }
 
 // Expands everything to well past the range, and then filters and sorts it.

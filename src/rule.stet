@@ -62,12 +62,15 @@ fn Rule.has_position(self, rank: Int, total: Int) -> Bool {
 // A step gives up after this many days, so that a rule with no dates can't keep the core.
 const days_per_step = 32
 
+// The end of a range, which for an empty range may be before the calendar begins.
+pub type LastDay = Int where it <= days.last_day
+
 // Finds the dates that a rule gives from `first` to `last`, in order.
 pub type Walk {
   rule: Rule,
   start: Date,
   first: Day,
-  pub readonly last: Day,
+  pub readonly last: LastDay,
   pub readonly next: Int = 0,  // the day to look at next
   dates_counted: Size = 0,     // toward the rule's `count`
   period_number: Int = 0,
@@ -76,7 +79,7 @@ pub type Walk {
   total: Size = 0,      // how many it has, once one is passed, if the rule has `positions`
 }
 
-pub fn Walk.new(take rule: Rule, start: Date, first: Day, last: Day) -> Walk {
+pub fn Walk.new(take rule: Rule, start: Date, first: Day, last: LastDay) -> Walk {
   var number = rule.period.number_of(days.day_of(start))
 
   // A rule with a count has to be followed from its start. Any other can jump to the range.

@@ -8,7 +8,7 @@ import ./model
 import ./period { Period }
 import ./query { Query }
 import ./rule { Rule }
-import ./series { Series }
+import ./series { Series, Split }
 
 // The dates cover a new year and a leap day.
 pub fn date(edit rng: Rng, spread: Int) -> Date {
@@ -81,6 +81,23 @@ fn busy_rule(edit rng: Rng) -> Rule? {
   }
 }
 
+fn splits(edit rng: Rng) -> List<Split> {
+  var made = List<Split>(), from = date(edit rng, query_spread)
+  for _ in 0..rng.below(4) {
+    made.push(Split {
+      from,
+      start: time_on(edit rng, model.plus(from, [0, 0, 1, 9][rng.below(4)])),
+      repeat: busy_rule(edit rng) else Rule { period: :week },
+      room: if rng.below(2) == 0 { room(edit rng) } else { none },
+      minutes: if rng.below(2) == 0 { minutes(edit rng) } else { none },
+    })
+
+    from = model.plus(from, 1 + rng.below(25))
+  }
+
+  made
+}
+
 fn one_series(edit rng: Rng, name: Str) -> Series {
   var made = Series {
     name,
@@ -88,6 +105,7 @@ fn one_series(edit rng: Rng, name: Str) -> Series {
     start: time_on(edit rng, date(edit rng, query_spread / 2)),
     minutes: minutes(edit rng),
     repeat: busy_rule(edit rng),
+    splits: splits(edit rng),
   }
 
   for _ in 0..rng.below(10) { made.skips.add(date(edit rng, query_spread)) }

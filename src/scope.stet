@@ -65,6 +65,10 @@ pub fn Scope.last_day_to_search(self) -> Day { min(@until + drift_days, days.las
 // Where and when in the day something takes place, and for how long.
 pub data Slot { room: Name, time: time.TimeOfDay, minutes: Minutes }
 
+pub fn Slot.changed(self, time_of_day: time.TimeOfDay, room: Name?, minutes: Minutes?) -> Slot {
+  Slot { room: room else @room, time: time_of_day, minutes: minutes else @minutes }
+}
+
 // Returns the occurrence that a series has in this slot on this day, if the call is about it.
 pub fn Scope.place(self, series: Size, day: Day, slot: Slot) -> Occurrence? {
   start = clock.instant(@clocks, day, slot.time)

@@ -1,6 +1,6 @@
 // A series as a caller describes it.
 import json { Json }
-import ./days { Date, WallTime }
+import ./days { Date, Day, WallTime }
 import ./rule { Rule }
 import ./scope { Minutes, Name, Slot }
 
@@ -10,16 +10,38 @@ pub data Series is Json {
   start: WallTime,
   minutes: Minutes,
   repeat: Rule? = none,
+  splits: List<Split> = [],
   skips: Set<Date> = Set(),
 }
+  where every i in 1..splits.size { splits[i - 1].from < splits[i].from },
+    "must list its splits in date order"
 
-// A stretch of a series that follows one rule.
-pub data Part { rule: Rule, start: Date, slot: Slot }
+// "This and the following ones": from a date on, a new schedule replaces the old one.
+pub data Split {
+  from: Date,
+  start: WallTime,
+  repeat: Rule,
+  room: Name? = none,
+  minutes: Minutes? = none,
+} where from <= start.date, "can't have `start` before `from`"
 
-pub fn Series.first_part(self) -> Part {
-  Part {
-    rule: @repeat else Rule { period: :day, count: 1 },
-    start: @start.date,
-    slot: Slot { room: @room, time: @start.time, minutes: @minutes },
+// A stretch of a series that follows one rule. It's in force until the next part's `from`.
+pub data Part { from: Day, rule: Rule, start: Date, slot: Slot }
+
+// Each date belongs to just one of the parts.
+pub fn Series.parts(self) -> List<Part> {
+  rule = @repeat else Rule { period: :day, count: 1 }
+  var slot = Slot { room: @room, time: @start.time, minutes: @minutes }
+  var parts: List<Part> = [Part { from: days.first_day, rule, start: @start.date, slot }]
+  for split in @splits {
+    slot = slot.changed(split.start.time, split.room, split.minutes)
+    parts.push(Part {
+      from: days.day_of(split.from),
+      rule: split.repeat,
+      start: split.start.date,
+      slot,
+    })
   }
+
+  parts
 }

@@ -3,14 +3,14 @@
 // It can't ask each series for its next occurrence and take the earliest, since a series may never
 // have one. Instead it knows how far each has been searched, and always advances the one that's
 // furthest behind. An occurrence is released once no search could find an earlier one.
+import time { DayNumber }
 import ./clock
-import ./days { Day }
 import ./expansion { Expansion }
 import ./scope { Occurrence, Scope }
 import ./series { Series }
 
 // A series that has been searched up to, but not including, `day`.
-data Search { series: Size, day: Day }
+data Search { series: Size, day: DayNumber }
 
 fn is_behind(a: Search, b: Search) -> Bool { a.day < b.day }
 
@@ -27,25 +27,25 @@ pub type Stream {
 
 pub type Step = found(Occurrence) | searching | ended
 
-pub fn Stream.new(take scope: Scope, take all_series: List<Series>) -> Stream {
+pub fn Stream.new(take scope: Scope, all_series: [Series]) -> Stream {
   var stream = Stream { scope }
-  for series in take all_series { stream.add(series) }
+  for series in all_series { stream.add(series) }
   stream
 }
 
-fn Stream.add(edit self, take series: Series) {
+fn Stream.add(edit self, series: Series) {
   index = @expansions.size
   @expansions.push(Expansion(series, @scope))
   @schedule_search(index)
 }
 
 fn Stream.schedule_search(edit self, series: Size) {
-  day = @expansions[series].next_day() else return
-  @searches.push(Search { series, day }, is_behind)
+  if @expansions[series].is_finished() { return }
+  @searches.push(Search { series, day: @expansions[series].next_day() }, is_behind)
 }
 
 pub fn Stream.series_name(self, occurrence: Occurrence) -> Str {
-  @expansions[occurrence.series].series.name
+  @expansions[occurrence.series].name
 }
 
 pub fn Stream.step(edit self) -> Step {

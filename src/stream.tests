@@ -51,6 +51,30 @@ test "a rule with no dates doesn't delay the series beside it" {
   expect listed(query, max_steps: 10) == ["once 03-01 09:00"]
 }
 
+// A series on Tuesdays at 09:00, as room 1 has it in March 2027.
+fn tuesdays_in_march(changes: Str) -> List<Text> {
+  query = `{"from":"2027-03-01","until":"2027-03-31","room":"1","series":[{"name":"a","room":"1",`
+    + `"start":"2027-01-05T09:00","minutes":30,"repeat":{"every":"week"},`
+  listed(query + changes + "}]}").map(line => "{line.trim_prefix("a 03-")}")
+}
+
+test "a split's own date belongs to the new schedule alone" {
+  later = `"splits":[{"from":"2027-03-16","start":"2027-03-16T11:00","repeat":{"every":"week"}}]`
+  expect tuesdays_in_march(later) == ["02 09:00", "09 09:00", "16 11:00", "23 11:00", "30 11:00"]
+
+  thursdays = later.replace("16T", "18T")
+  expect tuesdays_in_march(thursdays) == ["02 09:00", "09 09:00", "18 11:00", "25 11:00"]
+
+  elsewhere = later.replace(`"from"`, `"room":"2","from"`)
+  expect tuesdays_in_march(elsewhere) == ["02 09:00", "09 09:00"]
+}
+
+test "splits that would overlap are refused" {
+  split = `{"from":"2027-03-16","start":"2027-03-16T11:00","repeat":{"every":"week"}}`
+  expect tuesdays_in_march("\"splits\":[{split},{split}]") fails json.Error { .. }
+  expect tuesdays_in_march("\"splits\":[{split.replace("16T", "15T")}]") fails json.Error { .. }
+}
+
 test "a stream gives the model's occurrences, and then ends" (seed: u64) {
   var rng = random.new(seed)
   for _ in 0..10 {
