@@ -1,7 +1,7 @@
 # Notes
 
 ## Open questions
-- **What should happen to a move whose original date the series doesn't have,** say after a split or a new holiday? Showing it could invent an appointment, and dropping it could lose one. So the call fails and names the move.
+- **What should happen to a move whose original date the series doesn't have,** say after a split or a new holiday? Showing it could invent an appointment, and dropping it could lose one. So a call that would show it fails and names the move, and other calls ignore it.
 - **Do two series clash if they're in different rooms?** They may share a dentist, so they do, unless the call names a room.
 - **Should the server keep a calendar?** The spec has the screens supply everything, so it saves nothing, shares nothing between connections and has no sign-in.
 

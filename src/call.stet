@@ -1,6 +1,7 @@
 // A call that's in progress, which does its work in short turns.
 import format { Flat }
-import ./protocol { Credit, Delivery, Id, Reply, Subject }
+import ./move_checks { StrayMove }
+import ./protocol { Credit, Delivery, Failure, Id, Reply, Subject }
 import ./stream { Stream }
 
 // A turn of this many steps takes well under a millisecond on usual rules.
@@ -41,7 +42,13 @@ pub fn Call.take_turn(edit self) -> List<Reply> {
   var replies = List<Reply>()
   for _ in 0..steps_per_turn {
     if not @has_work() { break }
-    match @stream.step() {
+    step = @stream.step() catch StrayMove { series, date } {
+      @is_over = true
+      replies.push(:failed(Failure { id: @id, code: :stray_move, series, date }))
+      break
+    }
+
+    match step {
       :searching => {}
       :found(occurrence) => {
         @credit -= 1

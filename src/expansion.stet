@@ -3,11 +3,11 @@ import time { DayNumber }
 import ./days { Day }
 import ./rule { Walk }
 import ./scope { Name, Occurrence, Scope }
-import ./series { Part, Series }
+import ./series { Move, Part, Series }
 
 pub type Expansion {
   pub readonly name: Name,
-  exceptions: Set<Day>,
+  exceptions: Set<Day>,  // the dates that were skipped or moved
   parts: List<Part>,
   current: Size = 0,  // the part that `walk` goes through
   walk: Walk,
@@ -16,7 +16,9 @@ pub type Expansion {
 pub fn Expansion.new(series: Series, scope: Scope) -> Expansion {
   parts = series.parts()
   walk = start_walk(parts, 0, scope)
-  exceptions = Set.of(series.skips.map(date => days.day_of(date)))
+  var exceptions = Set<Day>()
+  for date in series.skips { exceptions.add(days.day_of(date)) }
+  for date, _ in series.moves { exceptions.add(days.day_of(date)) }
   Expansion { name: series.name, exceptions, parts, walk }
 }
 
@@ -47,5 +49,21 @@ pub fn Expansion.step(edit self, index: Size, scope: Scope) -> Occurrence? {
 
   day = try @walk.step(scope.working_days)
   if @exceptions.has(day) { return none }
-  scope.place(index, day, @parts[@current].slot)
+  scope.place(index, day, day, @parts[@current].slot)
+}
+
+// Returns the occurrence that was moved from `day`, if the call is about it where it is now.
+pub fn Expansion.moved(self, index: Size, scope: Scope, day: Day, move: Move) -> Occurrence? {
+  slot = @part_on(day).slot.changed(move.start.time, move.room, move.minutes)
+  scope.place(index, day, days.day_of(move.start.date), slot)
+}
+
+// Returns a walk that gives `day` if the series' rules do, and no other date.
+pub fn Expansion.walk_to(self, day: Day) -> Walk {
+  part = @part_on(day)
+  Walk(part.rule, part.start, day, day)
+}
+
+fn Expansion.part_on(self, day: Day) -> read Part {
+  @parts[@parts.partition_point(part => part.from <= day) - 1]
 }

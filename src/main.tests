@@ -182,6 +182,18 @@ test "a mistake in a request is refused, and opens nothing" with scenarios {
   })
 }
 
+test "a move of an occurrence past the series' count fails before anything is sent" with scenarios {
+  with_server(() => {
+    moves = `"moves":{"2030-01-01":{"start":"2027-06-01T10:00"}}`
+    line = open("s", 1, `{"every":"day","count":1096},` + moves)
+    expect send("a", [line]) == [
+      `{"type":"opened","id":"s"}`,
+      `{"type":"failed","id":"s","code":"stray_move","series":"checkup","date":"2030-01-01"}`,
+    ]
+    expect exchange("a", [line.replace("1096", "1097")]) == ["s opened", "s occurrence 2027-01-01"]
+  })
+}
+
 test "a connection's calls and credit have quotas" with scenarios {
   with_server(() => {
     replies = exchange("a", List.filled_by(257, i => open("{i}", 0, daily)))

@@ -79,9 +79,9 @@ fn start_of_day(clock: ClockTable, date: Date) -> Moment {
   jump else midnight
 }
 
-data Booking { date: Date, room: Text, wall: Moment, minutes: Int }
+pub data Booking { date: Date, room: Text, wall: Moment, minutes: Int }
 
-fn bookings(query: Query, index: Int, last: Date) -> List<Booking> {
+pub fn bookings(query: Query, index: Int, last: Date) -> List<Booking> {
   series = query.series[index]
   given: List<Date> = if series.repeat is some(rule) {
     dates(rule, series.start.date, query.working_days, last)
@@ -98,6 +98,13 @@ fn bookings(query: Query, index: Int, last: Date) -> List<Booking> {
     for date in dates(split.repeat, split.start.date, query.working_days, last) {
       booked.push(Booking { date, room, wall: date.at(split.start.time), minutes })
     }
+  }
+
+  for edit booking in booked {
+    move = series.moves.get(booking.date) else continue
+    booking.wall = move.start.date.at(move.start.time)
+    booking.room = move.room else booking.room
+    booking.minutes = move.minutes else booking.minutes
   }
 
   booked.filter(booking => not series.skips.has(booking.date))

@@ -25,6 +25,7 @@ pub type Reply =
   | opened(Subject)
   | occurrence(Delivery)
   | end(Subject)
+  | failed(Failure)
   | canceled(Subject)
   | pong(Subject)
   | refused(Refusal)
@@ -46,6 +47,10 @@ pub fn entry(stream: Stream, occurrence: Occurrence) -> Entry {
     end: clock.format(stream.scope.clocks, occurrence.end),
   }
 }
+
+// A call that fails is over.
+pub data Failure { id: Id, code: FailureCode, series: Text, date: Date }
+pub type FailureCode = | stray_move
 
 // A request that's refused changes nothing.
 pub data Refusal { id: Text?, code: RefusalCode, message: Text }

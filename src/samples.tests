@@ -8,7 +8,7 @@ import ./model
 import ./period { Period }
 import ./query { Query }
 import ./rule { Rule }
-import ./series { Series, Split }
+import ./series { Move, Series, Split }
 
 // The dates cover a new year and a leap day.
 pub fn date(edit rng: Rng, spread: Int) -> Date {
@@ -112,9 +112,22 @@ fn one_series(edit rng: Rng, name: Str) -> Series {
   made
 }
 
+// Moves some of the occurrences that a series has, from inside the range and from both sides of it.
+fn add_moves(edit rng: Rng, edit made: Query, index: Size) {
+  last = model.plus(made.from, 2 * query_spread)
+  for booking in model.bookings(made, index, last) {
+    if rng.below(8) > 0 { continue }
+    made.series[index].moves[booking.date] = Move {
+      start: time_on(edit rng, date(edit rng, 2 * query_spread)),
+      room: if rng.below(3) == 0 { room(edit rng) } else { none },
+      minutes: if rng.below(3) == 0 { minutes(edit rng) } else { none },
+    }
+  }
+}
+
 pub fn any_query(edit rng: Rng, series_count: Size) -> Query {
   from = date(edit rng, query_spread)
-  Query {
+  var made = Query {
     from,
     until: model.plus(from, rng.below(query_spread)),
     room: if rng.below(2) == 0 { room(edit rng) } else { none },
@@ -122,4 +135,7 @@ pub fn any_query(edit rng: Rng, series_count: Size) -> Query {
     working_days: working_days(edit rng, query_spread),
     series: List.filled_by(series_count, index => one_series(edit rng, "series {index}")),
   }
+
+  for index in 0..series_count { add_moves(edit rng, edit made, index) }
+  made
 }

@@ -69,9 +69,10 @@ pub fn Slot.changed(self, time_of_day: time.TimeOfDay, room: Name?, minutes: Min
   Slot { room: room else @room, time: time_of_day, minutes: minutes else @minutes }
 }
 
-// Returns the occurrence that a series has in this slot on this day, if the call is about it.
-pub fn Scope.place(self, series: Size, day: Day, slot: Slot) -> Occurrence? {
-  start = clock.instant(@clocks, day, slot.time)
+// Puts a series' occurrence for `day` in a slot on `held_on`, and returns it if the call is about
+// it.
+pub fn Scope.place(self, series: Size, day: Day, held_on: Day, slot: Slot) -> Occurrence? {
+  start = clock.instant(@clocks, held_on, slot.time)
   occurrence = Occurrence { series, day, room: slot.room, start, end: start + 1m * slot.minutes }
   if @includes(occurrence) { occurrence } else { none }
 }

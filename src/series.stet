@@ -12,9 +12,14 @@ pub data Series is Json {
   repeat: Rule? = none,
   splits: List<Split> = [],
   skips: Set<Date> = Set(),
+  moves: Map<Date, Move> = Map(),
 }
   where every i in 1..splits.size { splits[i - 1].from < splits[i].from },
-    "must list its splits in date order"
+    "must list its splits in date order",
+    every date, _ in moves { not skips.has(date) }, "can't both skip and move one date"
+
+// Where one occurrence takes place instead.
+pub data Move { start: WallTime, room: Name? = none, minutes: Minutes? = none }
 
 // "This and the following ones": from a date on, a new schedule replaces the old one.
 pub data Split {

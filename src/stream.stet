@@ -5,7 +5,9 @@
 // furthest behind. An occurrence is released once no search could find an earlier one.
 import time { DayNumber }
 import ./clock
+import ./days
 import ./expansion { Expansion }
+import ./move_checks { MoveChecks }
 import ./scope { Occurrence, Scope }
 import ./series { Series }
 
@@ -21,6 +23,7 @@ fn comes_before(a: Occurrence, b: Occurrence) -> Bool {
 pub type Stream {
   pub readonly scope: Scope,
   expansions: List<Expansion> = [],
+  move_checks: MoveChecks = MoveChecks(),
   searches: Heap<Search> = Heap(),
   waiting: Heap<Occurrence> = Heap(),
 }
@@ -37,6 +40,13 @@ fn Stream.add(edit self, series: Series) {
   index = @expansions.size
   @expansions.push(Expansion(series, @scope))
   @schedule_search(index)
+
+  // A move may come from any date, so it can't wait for the search to reach that.
+  for date, move in series.moves {
+    moved = @expansions[index].moved(index, @scope, days.day_of(date), move) else continue
+    @move_checks.add(index, moved.day)
+    @waiting.push(moved, comes_before)
+  }
 }
 
 fn Stream.schedule_search(edit self, series: Size) {
@@ -49,6 +59,11 @@ pub fn Stream.series_name(self, occurrence: Occurrence) -> Str {
 }
 
 pub fn Stream.step(edit self) -> Step {
+  if not @move_checks.is_finished() {
+    @move_checks.step(@expansions, @scope.working_days)
+    return :searching
+  }
+
   if @can_release() {
     return :found(@waiting.pop(comes_before) else panic("nothing is waiting"))
   }

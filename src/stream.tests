@@ -75,6 +75,34 @@ test "splits that would overlap are refused" {
   expect tuesdays_in_march("\"splits\":[{split.replace("16T", "15T")}]") fails json.Error { .. }
 }
 
+test "an occurrence that's moved in appears once, from however far away" {
+  origin = each("2027-01-05", "2027-04-06", "9027-01-02")
+  moves = `"moves":{"` + origin + `":{"start":"2027-03-01T08:00"}}`
+  expect tuesdays_in_march(moves)
+    == ["01 08:00", "02 09:00", "09 09:00", "16 09:00", "23 09:00", "30 09:00"]
+}
+
+test "an occurrence can move out of the range, out of the room, or onto another" {
+  moves = `"moves":{"2027-03-02":{"start":"2027-04-01T09:00"},`
+    + `"2027-03-09":{"start":"2027-03-09T09:00","room":"2"},`
+    + `"2027-03-30":{"start":"2027-03-16T09:00"}}`
+  expect tuesdays_in_march(moves) == ["16 09:00", "16 09:00", "23 09:00"]
+}
+
+test "a move of an occurrence that a split took away fails, if it would be shown" {
+  changes = `"moves":{"2027-03-23":{"start":"2027-03-03T09:00"}},`
+    + `"splits":[{"from":"2027-03-16","start":"2027-03-25T11:00","repeat":{"every":"week"}}]`
+  expect tuesdays_in_march(changes) fails move_checks.StrayMove { series: "a", .. }
+  expect tuesdays_in_march(changes.replace("03-03T", "02-03T"))
+    == ["02 09:00", "09 09:00", "25 11:00"]
+}
+
+test "a date can't be moved twice, or both moved and skipped" {
+  move = `"2027-03-02":{"start":"2027-03-03T09:00"}`
+  expect tuesdays_in_march(`"moves":{` + "{move},{move}}") fails json.Error { .. }
+  expect tuesdays_in_march(`"skips":["2027-03-02"],"moves":{` + "{move}}") fails json.Error { .. }
+}
+
 test "a stream gives the model's occurrences, and then ends" (seed: u64) {
   var rng = random.new(seed)
   for _ in 0..10 {
