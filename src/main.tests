@@ -208,3 +208,56 @@ test "a connection's calls and credit have quotas" with scenarios {
     ]) == ["s opened", "s refused over_quota", "s canceled"]
   })
 }
+
+fn find_clash(id: Str, pair: List<Text>, more: Str = "") -> Text {
+  request("clash", id, [`"from":"2027-01-01"`, "\"series\":[{pair.join(",")}]", more])
+}
+
+test "the first clash of alternate Tuesdays with the last working day of the month" with scenarios {
+  with_server(() => {
+    hygiene = series("hygiene", "2027-01-12T09:00", `{"every":"week","interval":2}`)
+    month_end = `{"every":"month","working_days_only":true,"positions":[-1]}`
+    expect send("a", [find_clash("c", [series("audit", "2027-01-01T09:15", month_end), hygiene])])
+      == [
+        `{"type":"opened","id":"c"}`,
+        `{"type":"clash","id":"c","first":{"series":"hygiene","date":"2027-11-30","room":"1",`
+          + `"start":"2027-11-30T09:00:00+00:00","end":"2027-11-30T09:30:00+00:00"},`
+          + `"second":{"series":"audit","date":"2027-11-30","room":"1",`
+          + `"start":"2027-11-30T09:15:00+00:00","end":"2027-11-30T09:45:00+00:00"}}`,
+      ]
+  })
+}
+
+test "a skipped hour can cause a clash" with scenarios {
+  with_server(() => {
+    pair: List<Text> = [
+      series("a", "2027-01-01T01:30", daily),
+      series("b", "2027-01-01T02:30", daily),
+    ]
+    clock = `"clock":{"changes":[{"at":"2027-03-28T01:00:00Z","offset":60}]}`
+    report = json.parse(send("a", [find_clash("c", pair, clock)])[1])
+    expect report.at("first").at("start").text() == "2027-03-28T02:30:00+01:00"
+    expect report.at("second").at("start").text() == "2027-03-28T02:30:00+01:00"
+  })
+}
+
+test "a long search for a clash lets a stream by, and takes no credit" with scenarios {
+  with_server(() => {
+    pair: List<Text> = [
+      series("a", "2027-01-01T09:00", daily),
+      series("b", "2027-01-01T09:30", daily),
+    ]
+    search = find_clash("c", pair, `"until":"2127-01-01"`)
+    expect exchange("a", [search, grant("c", 1), open("s", 1, daily)])
+      == ["c opened", "c refused invalid", "s opened", "s occurrence 2027-01-01", "c no_clash"]
+  })
+}
+
+test "a search for a clash needs exactly two series" with scenarios {
+  with_server(() => {
+    for count in [0, 1, 3] {
+      several = List.filled_by(count, i => series("{i}", "2027-01-01T09:00", daily))
+      expect exchange("a", [find_clash("c", several)]) == ["c refused invalid"]
+    }
+  })
+}

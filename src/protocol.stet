@@ -15,16 +15,22 @@ pub data Subject { id: Id }
 pub const max_credit = 1_000_000_000
 pub type Credit = Int where 0 <= it <= max_credit
 
-pub type Request = open(Open) | credit(Grant) | cancel(Subject) | ping(Subject)
+pub type Request = open(Open) | clash(FindClash) | credit(Grant) | cancel(Subject) | ping(Subject)
 pub Request is Json { tag = :member("type") }
 
 pub data Open { id: Id, credit: Credit = 0, query: Flat<Query> }
+
+pub data FindClash { id: Id, query: Flat<Query> }
+  where query.value.series.size == 2, "must have exactly two series"
+
 pub data Grant { id: Id, credit: Credit }
 
 pub type Reply =
   | opened(Subject)
   | occurrence(Delivery)
   | end(Subject)
+  | clash(ClashReport)
+  | no_clash(Subject)
   | failed(Failure)
   | canceled(Subject)
   | pong(Subject)
@@ -34,6 +40,7 @@ pub type Reply =
 pub Reply is Json { tag = :member("type") }
 
 pub data Delivery { id: Id, entry: Flat<Entry> }
+pub data ClashReport { id: Id, first: Entry, second: Entry }
 
 // An occurrence as a client sees it.
 pub data Entry is Json { series: Text, date: Date, room: Text, start: Text, end: Text }

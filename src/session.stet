@@ -1,5 +1,6 @@
 // The calls that one connection has open. They take turns, so a long one can't hold up the rest.
 import ./call { Call }
+import ./clash { ClashSearch }
 import ./protocol { Grant, Refusal, Reply, Request, Subject }
 
 const max_calls = 256
@@ -23,7 +24,8 @@ pub fn Session.receive(edit self, line: [u8]) -> Reply? {
 
 fn Session.apply(edit self, take request: Request, size: Size) -> Reply? {
   match take request {
-    :open(open) => @open(Call(open.id, size, open.query.value.stream(), open.credit))
+    :open(open) => @open(Call(open.id, size, :stream(open.query.value.stream()), open.credit))
+    :clash(find) => @open(Call(find.id, size, :clash(ClashSearch(find.query.value.stream()))))
     :credit(grant) => {
       @add_credit(grant)
       none
@@ -57,6 +59,10 @@ fn Session.open(edit self, take call: Call) -> Reply {
 
 fn Session.add_credit(edit self, grant: Grant) {
   index = @find(grant.id)
+  if @calls[index].job is :clash(_) {
+    fail Refusal { id: grant.id, code: :invalid, message: "a search for a clash takes no credit" }
+  }
+
   if not @calls[index].add_credit(grant.credit) {
     message = "a stream can have at most {protocol.max_credit} unspent credit"
     fail Refusal { id: grant.id, code: :over_quota, message }

@@ -23,6 +23,7 @@ fn comes_before(a: Occurrence, b: Occurrence) -> Bool {
 pub type Stream {
   pub readonly scope: Scope,
   expansions: List<Expansion> = [],
+  last_ends: Map<Size, Moment> = Map(),  // by series, among the occurrences found so far
   move_checks: MoveChecks = MoveChecks(),
   searches: Heap<Search> = Heap(),
   waiting: Heap<Occurrence> = Heap(),
@@ -45,13 +46,24 @@ fn Stream.add(edit self, series: Series) {
   for date, move in series.moves {
     moved = @expansions[index].moved(index, @scope, days.day_of(date), move) else continue
     @move_checks.add(index, moved.day)
-    @waiting.push(moved, comes_before)
+    @hold(moved)
   }
 }
 
 fn Stream.schedule_search(edit self, series: Size) {
   if @expansions[series].is_finished() { return }
   @searches.push(Search { series, day: @expansions[series].next_day() }, is_behind)
+}
+
+fn Stream.hold(edit self, take found: Occurrence) {
+  edit last_end = @last_ends.get_or_insert(found.series, found.end)
+  last_end = max(last_end, found.end)
+  @waiting.push(found, comes_before)
+}
+
+// Returns true if all of a series' occurrences are known to end by `moment`.
+pub fn Stream.is_over_by(self, series: Size, moment: Moment) -> Bool {
+  @expansions[series].is_finished() and not (@last_ends.get(series) is some(end) and end > moment)
 }
 
 pub fn Stream.series_name(self, occurrence: Occurrence) -> Str {
@@ -69,7 +81,7 @@ pub fn Stream.step(edit self) -> Step {
   }
 
   series = (@searches.pop(is_behind) else return :ended).series
-  if @expansions[series].step(series, @scope) is some(found) { @waiting.push(found, comes_before) }
+  if @expansions[series].step(series, @scope) is some(found) { @hold(found) }
   @schedule_search(series)
   :searching
 }

@@ -1,0 +1,44 @@
+import json
+import random
+import ./model
+import ./query { Query }
+import ./samples
+
+fn search(query: Query, max_steps: Int) -> ClashStep {
+  var clash_search = ClashSearch(query.stream())
+  for _ in 0..max_steps {
+    step = clash_search.step()
+    if step is not :searching { return step }
+  }
+
+  :searching
+}
+
+test "a search stops when one series is over, though the other is endless" {
+  query = `{"from":"2027-01-01","series":[`
+    + `{"name":"a","room":"1","start":"2027-01-01T09:00","minutes":30,"repeat":{"every":"day"}},`
+    + `{"name":"b","room":"1","start":"2027-01-10T09:30","minutes":30}]}`
+  expect search(json.decode<Query>(query), 100) is :no_clash
+}
+
+test "a search finds the earliest overlap of all the model's pairs" (seed: u64) {
+  var rng = random.new(seed)
+  for _ in 0..10 {
+    query = samples.any_query(edit rng, 2)
+    all = model.occurrences(query)
+    var clashes = List<Clash>()
+    for at, second in all {
+      for first in all[..at] {
+        overlaps = max(first.start, second.start) < min(first.end, second.end)
+        if overlaps and first.series != second.series { clashes.push(Clash { first, second }) }
+      }
+    }
+
+    outcome = search(query, 10_000)
+    if clashes.first() is some(earliest) {
+      expect outcome is :clash(found) and clashes.has(found) and found.second == earliest.second
+    } else {
+      expect outcome is :no_clash
+    }
+  }
+}
