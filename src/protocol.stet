@@ -34,6 +34,7 @@ pub type Reply =
   | failed(Failure)
   | canceled(Subject)
   | pong(Subject)
+  | working
   | refused(Refusal)
   | goodbye(Goodbye)
 

@@ -18,33 +18,54 @@ pub const options: listener.Options = listener.Options {
 // Nothing wakes this. A connection only ever waits for its client.
 const never_woken = tasks.Notify.new()
 
+// A long search says that it's alive this often. That write is also the only way to tell a client
+// that has gone from one that has just stopped sending.
+const heartbeat_interval = 1s
+
 pub fn handle_connection(edit connection: listener.Connection) {
-  var session = Session()
-  loop {
+  var session = Session(), is_reading = true, quiet_since = Clock.monotonic()
+  while is_reading or session.has_work() {
     connection.mark_idle()
-    if session.has_work() { let_others_run() }
+    was_working = session.has_work()
+    if was_working { let_others_run() }
 
     var replies = List<Reply>()
-    if next_line(edit connection, session) is some(line) {
-      reply = session.receive(line) catch NotJson(_) { return connection.send(goodbye(:not_json)) }
-      if reply is some(immediate) { replies.push(immediate) }
+    if is_reading {
+      answer_request(edit connection, edit session, edit replies) catch e {
+        match e {
+          NotJson(_) => return connection.send(goodbye(:not_json))
+          listener.EndReason(:closed) => is_reading = false
+          listener.EndReason(other) => fail other
+        }
+      }
     }
 
+    if not was_working { quiet_since = Clock.monotonic() }
     replies.append(session.take_turn())
+    if replies.is_empty() {
+      if Clock.monotonic() - quiet_since < heartbeat_interval { continue }
+      replies.push(:working)
+    }
+
     send(edit connection, replies)
+    quiet_since = Clock.monotonic()
   }
 }
 
-// Waits for a line only if there's nothing else to do.
-fn next_line(edit connection: listener.Connection, session: Session) -> List<u8>? {
+// Waits for a request only if there's nothing else to do.
+fn answer_request(
+  edit connection: listener.Connection,
+  edit session: Session,
+  edit replies: List<Reply>,
+) {
   // A screen may sit on an open stream all day. TCP keepalive drops one that has died.
   connection.idle_timeout = if session.has_calls() { forever } else { options.idle_timeout }
-  connection.read_line_or(max_line_size, never_woken, () => session.has_work())
+  line = connection.read_line_or(max_line_size, never_woken, () => session.has_work()) else return
+  if session.receive(line) is some(reply) { replies.push(reply) }
 }
 
 // A client may write all of its requests before it reads anything.
 fn send(edit connection: listener.Connection, replies: [Reply]) {
-  if replies.is_empty() { return }
   connection.send_while_reading(replies.map(reply => reply.line()).join(""), max_open_bytes)
 }
 

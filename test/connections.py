@@ -1,0 +1,90 @@
+#!/usr/bin/env python3
+"""Checks what needs real sockets and real time: long searches, and clients that stall or leave."""
+import json
+import socket
+import time
+
+from support.harness import Client, server
+
+PING = {"type": "ping", "id": "p"}
+DAILY = {"every": "day"}
+FEBRUARY_30 = {"every": "year", "months": [2], "month_days": [30]}
+
+
+def stream(name, repeat, credit, series_count=1):
+    series = [
+        {"name": str(i), "room": "1", "start": "2027-01-01T09:00", "minutes": 30, "repeat": repeat}
+        for i in range(series_count)
+    ]
+    return {"type": "open", "id": name, "from": "2027-01-01", "credit": credit, "series": series}
+
+
+def start_long_search():
+    client = Client()
+    assert client.ask(stream("never", FEBRUARY_30, 1, series_count=5000))["type"] == "opened"
+    return client
+
+
+def goes_quiet(process):
+    """Returns whether the server soon stops using the processor."""
+
+    def ticks():
+        with open(f"/proc/{process.pid}/stat") as stat:
+            return sum(map(int, stat.read().rpartition(")")[2].split()[11:13]))
+
+    for _ in range(20):
+        before = ticks()
+        time.sleep(0.5)
+        if ticks() - before <= 1:
+            return True
+    return False
+
+
+def a_long_search_holds_nobody_up():
+    busy = start_long_search()
+    assert json.loads(busy.lines.readline()) == {"type": "working"}
+    began = time.monotonic()
+    for client in [busy] + [Client() for _ in range(20)]:
+        assert client.ask(stream("s", DAILY, 1))["type"] == "opened"
+        assert client.receive()["date"] == "2027-01-01"
+    assert busy.ask({"type": "cancel", "id": "never"})["type"] == "canceled"
+    assert time.monotonic() - began < 5
+
+
+def a_client_that_stops_sending_gets_what_it_asked_for():
+    client = Client()
+    client.send(stream("never", FEBRUARY_30, 1, series_count=5))
+    client.send(stream("s", DAILY, 2))
+    client.socket.shutdown(socket.SHUT_WR)
+    replies = [client.receive()["type"] for _ in range(5)]
+    assert replies == ["opened", "opened", "occurrence", "occurrence", "end"], replies
+    assert client.lines.read() == b""
+
+
+def work_stops_for_a_client_that_leaves(process):
+    start_long_search().close()
+    assert goes_quiet(process)
+
+
+def work_stops_for_a_client_that_does_not_read(process):
+    stalled = Client()
+    stalled.send(stream("s", DAILY, 10**9, series_count=100))
+    assert goes_quiet(process)
+    assert Client().ask(PING)["type"] == "pong"
+    stalled.close()
+
+
+def a_shutdown_ends_a_long_search(process):
+    client = start_long_search()
+    process.terminate()
+    assert client.receive() == {"type": "goodbye", "reason": "shutting_down"}
+    client.close()
+    assert process.wait(10) == 0
+
+
+with server() as running:
+    a_long_search_holds_nobody_up()
+    a_client_that_stops_sending_gets_what_it_asked_for()
+    work_stops_for_a_client_that_leaves(running)
+    work_stops_for_a_client_that_does_not_read(running)
+    a_shutdown_ends_a_long_search(running)
