@@ -64,6 +64,10 @@ pub fn Expansion.walk_to(self, day: Day) -> Walk {
   Walk(part.rule, part.start, day, day)
 }
 
+pub fn Expansion.has_split_between(self, a: Day, b: Day) -> Bool {
+  @part_on(a).from != @part_on(b).from
+}
+
 fn Expansion.part_on(self, day: Day) -> read Part {
   @parts[@parts.partition_point(part => part.from <= day) - 1]
 }

@@ -14,6 +14,7 @@ pub type MoveChecks { unchecked: Deque<Origin> = Deque(), walk: Walk? = none }
 
 pub fn MoveChecks.new() -> MoveChecks { MoveChecks {} }
 
+// A series' moves have to be added in order of date.
 pub fn MoveChecks.add(edit self, series: Size, day: Day) {
   @unchecked.push_back(Origin { series, day })
 }
@@ -25,6 +26,10 @@ pub fn MoveChecks.step(edit self, expansions: [Expansion], working_days: Working
   var walk = @walk.take() else expansions[series].walk_to(day)
   if walk.step(working_days) is not none {
     @unchecked.pop_front()
+    next = @unchecked.first() else return
+    if next.series == series and not expansions[series].has_split_between(day, next.day) {
+      @walk = walk.continued_to(next.day)
+    }
   } else if walk.is_finished() {
     fail StrayMove { series: expansions[series].name, date: days.date_of(day) }
   } else {

@@ -27,6 +27,8 @@ pub data Rule {
 
 pub Rule is Json { period as "every" }
 
+fn Rule.last_day(self) -> Day { @until.map(date => days.day_of(date)) else days.last_day }
+
 fn Rule.is_candidate(self, start: Date, working_days: WorkingDays, day: DayNumber) -> Bool {
   date = time.Date.from_day_number(day)
   if not (@months.is_empty() or @months.has(date.month)) { return false }
@@ -87,10 +89,20 @@ pub fn Walk.new(take rule: Rule, start: Date, first: Day, last: LastDay) -> Walk
     number += (rule.period.number_of(first) - number).round_up(rule.interval)
   }
 
-  last_allowed = if rule.until is some(until) { min(last, days.day_of(until)) } else { last }
+  last_allowed = min(last, rule.last_day())
   var walk = Walk { rule, start, first, last: last_allowed, next: days.first_day }
   walk.enter_period(number)
   walk
+}
+
+// Returns a walk whose range is just `day`, which is after this one's. It keeps what this one has
+// counted, so that it needn't go back to the start.
+pub fn Walk.continued_to(take self, day: Day) -> Walk {
+  require day > @last
+
+  if @rule.count is none { return Walk(take @rule, @start, day, day) }
+  last = min(day, @rule.last_day())
+  Walk { ..self, first: day, last }
 }
 
 pub fn Walk.is_finished(self) -> Bool { @next > @last }

@@ -77,6 +77,7 @@ fn busy_rule(edit rng: Rng) -> Rule? {
   match rng.below(6) {
     0 => none
     1 | 2 => repeat_rule(edit rng, query_spread)
+    3 => Rule { period: :day, interval: 1 + rng.below(3), count: 1 + rng.below(60) }
     else => Rule { period: :day, interval: 1 + rng.below(5) }
   }
 }

@@ -43,7 +43,8 @@ fn Stream.add(edit self, series: Series) {
   @schedule_search(index)
 
   // A move may come from any date, so it can't wait for the search to reach that.
-  for date, move in series.moves {
+  for date in series.moves.keys().sorted() {
+    move = series.moves[date]
     moved = @expansions[index].moved(index, @scope, days.day_of(date), move) else continue
     @move_checks.add(index, moved.day)
     @hold(moved)

@@ -1,5 +1,6 @@
 import json
 import random
+import zone
 import ./model
 import ./query { Query }
 import ./samples
@@ -110,5 +111,25 @@ test "a stream gives the model's occurrences, and then ends" (seed: u64) {
     var stream = query.stream()
     expect take_steps(edit stream, 10_000) == model.occurrences(query)
     expect stream.step() is :ended
+  }
+}
+
+test "a move into the range fails just if the model has no such occurrence" (seed: u64) {
+  var rng = random.new(seed)
+  var query = Query { ..samples.any_query(edit rng, 1), room: none, clock: clock.ClockTable {} }
+  query.series[0].skips.clear()
+  booked = model.bookings(query, 0, model.plus(query.from, 100))
+  for _ in 0..10 {
+    var changed = query
+    date = samples.date(edit rng, 100)
+    start = zone.LocalTime { ..query.series[0].start, date: query.from }
+    changed.series[0].moves[date] = series.Move { start }
+
+    var stream = changed.stream()
+    if booked.any(booking => booking.date == date) {
+      expect take_steps(edit stream, 10_000) == model.occurrences(changed)
+    } else {
+      expect take_steps(edit stream, 10_000) fails move_checks.StrayMove { .. }
+    }
   }
 }

@@ -1,0 +1,108 @@
+#!/usr/bin/env python3
+"""Fills a connection's quota with each kind of request, at the longest line that's allowed."""
+import time
+from datetime import date, datetime, timedelta
+
+from support.harness import Client, encode, server
+
+MAX_LINE = 1 << 20
+LINES_IN_QUOTA = 4
+DAILY = {"every": "day"}
+
+
+def day(number):
+    return str(date(2027, 1, 1) + timedelta(number))
+
+
+def series(name, **more):
+    return {"name": name, "room": "1", "start": f"{day(0)}T09:00", "minutes": 1, **more}
+
+
+# Each of these returns a query of size n, and how many occurrences it has.
+def many_series(n):
+    return {"series": [series(f"{i:x}") for i in range(n)]}, n
+
+
+def many_costly_rules(n):
+    rule = {"every": "year", "working_days_only": True, "positions": [-1]}
+    return {"until": day(730), "series": [series(f"{i:x}", repeat=rule) for i in range(n)]}, 2 * n
+
+
+def many_moves(n):
+    moves = {day(i): {"start": f"{day(0)}T09:00"} for i in range(n)}
+    return {"series": [series("a", repeat={**DAILY, "count": n}, moves=moves)]}, n
+
+
+def many_skips(n):
+    skips = [day(i) for i in range(n)]
+    return {"until": day(n), "series": [series("a", repeat=DAILY, skips=skips)]}, 1
+
+
+def many_splits(n):
+    splits = [{"from": day(i), "start": f"{day(i)}T09:00", "repeat": DAILY} for i in range(n)]
+    return {"until": day(n), "series": [series("a", splits=splits)]}, n + 1
+
+
+def many_holidays(n):
+    only = series("a", repeat={**DAILY, "working_days_only": True, "count": 1})
+    return {"working_days": {"holidays": [day(i) for i in range(n)]}, "series": [only]}, 1
+
+
+def many_clock_changes(n):
+    minutes = [datetime(2027, 1, 2) + timedelta(minutes=i) for i in range(n)]
+    changes = [{"at": f"{at.isoformat()}Z", "offset": i % 2 * 60} for i, at in enumerate(minutes)]
+    return {"clock": {"changes": changes}, "series": [series("a", repeat={**DAILY, "count": 99})]}, 99
+
+
+def largest(make):
+    """Leaves 200 bytes for the rest of a request."""
+    n = 100_000
+    while (size := len(encode(make(n)[0]))) > MAX_LINE - 200:
+        n = n * (MAX_LINE - 200) // size
+    query, count = make(n)
+    return {"from": day(0), **query}, count
+
+
+def fill_the_quota(make):
+    query, count = largest(make)
+    client = Client()
+    began = time.monotonic()
+    for i in range(LINES_IN_QUOTA):
+        assert client.ask({"type": "open", "id": str(i), **query})["type"] == "opened"
+    assert client.ask({"type": "open", "id": "s", **query})["code"] == "over_quota"
+    for i in range(LINES_IN_QUOTA):
+        assert client.ask({"type": "credit", "id": str(i), "credit": 1})["type"] == "occurrence"
+
+    assert client.ask({"type": "cancel", "id": "0"})["type"] == "canceled"
+    found = client.occurrences({"type": "open", "id": "s", **query})
+    assert len(found) == len({(one["series"], one["date"]) for one in found}) == count
+
+    pair = [query["series"][0], series("later", start=f"{day(0)}T15:00", repeat=DAILY)]
+    assert client.ask({**query, "type": "clash", "id": "c", "series": pair})["type"] == "opened"
+    assert client.receive()["type"] == "no_clash"
+    client.close()
+    print(f"{make.__name__}: {count} occurrences, {time.monotonic() - began:.2f} s")
+
+
+def try_the_longest_lines():
+    client = Client()
+    ping = encode({"type": "ping", "id": "p"})
+    client.socket.sendall(ping.ljust(MAX_LINE) + b"\n" + ping.ljust(MAX_LINE + 1) + b"\n")
+    assert client.receive()["type"] == "pong"
+    assert client.receive() == {"type": "goodbye", "reason": "line_too_long"}
+
+    client = Client()
+    assert client.ask([0] * (MAX_LINE // 2 - 1))["code"] == "invalid"
+    client.socket.sendall(b"[" * MAX_LINE + b"\n")
+    assert client.receive() == {"type": "goodbye", "reason": "not_json"}
+
+
+with server():
+    try_the_longest_lines()
+    fill_the_quota(many_series)
+    fill_the_quota(many_costly_rules)
+    fill_the_quota(many_moves)
+    fill_the_quota(many_skips)
+    fill_the_quota(many_splits)
+    fill_the_quota(many_holidays)
+    fill_the_quota(many_clock_changes)
