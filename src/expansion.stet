@@ -1,5 +1,6 @@
 // Finds the occurrences that one series' rules give, a step at a time and in order of date.
 import time { DayNumber }
+import ./clock
 import ./days { Day }
 import ./rule { Walk }
 import ./scope { Name, Occurrence, Scope }
@@ -7,11 +8,17 @@ import ./series { Move, Part, Series }
 
 pub type Expansion {
   pub readonly name: Name,
-  exceptions: Set<Day>,  // the dates that were skipped or moved
+  pub readonly exceptions: Set<Day>,  // the dates that were skipped or moved
   parts: List<Part>,
   current: Size = 0,  // the part that `walk` goes through
   walk: Walk,
 }
+  claim @current < @parts.size
+  claim every i in 1..@parts.size { @parts[i - 1].from <= @parts[i].from }
+
+  // A rule is only followed on the dates when it's in force.
+  claim @parts[@current].from <= @walk.first
+  claim if @current + 1 < @parts.size { @walk.last < @parts[@current + 1].from }
 
 pub fn Expansion.new(series: Series, scope: Scope) -> Expansion {
   parts = series.parts()
@@ -42,6 +49,26 @@ pub fn Expansion.next_day(self) -> DayNumber {
 
 // Does a bounded amount of work. `index` is the series' position in the call.
 pub fn Expansion.step(edit self, index: Size, scope: Scope) -> Occurrence? {
+  claim @next_day() >= (old self).next_day() and identical(@exceptions, old @exceptions)
+
+  // Every step gets nearer to the end.
+  claim if (old self).is_finished() {
+    @is_finished() and result is none
+  } else {
+    (@current, @walk.next) > old (@current, @walk.next)
+  }
+
+  // No date is given twice, even across a split, and none that was skipped or moved is given.
+  claim if result is some(found) {
+    (old self).next_day() <= found.day < @next_day() and not @exceptions.has(found.day)
+  }
+
+  claim if result is some(found) {
+    found.series == index
+      and scope.includes(found)
+      and found.start >= clock.earliest_instant(found.day)
+  }
+
   if @walk.is_finished() and @current + 1 < @parts.size {
     @current += 1
     @walk = start_walk(@parts, @current, scope)
@@ -54,6 +81,10 @@ pub fn Expansion.step(edit self, index: Size, scope: Scope) -> Occurrence? {
 
 // Returns the occurrence that was moved from `day`, if the call is about it where it is now.
 pub fn Expansion.moved(self, index: Size, scope: Scope, day: Day, move: Move) -> Occurrence? {
+  claim if result is some(found) {
+    found.series == index and found.day == day and scope.includes(found)
+  }
+
   slot = @part_on(day).slot.changed(move.start.time, move.room, move.minutes)
   scope.place(index, day, days.day_of(move.start.date), slot)
 }

@@ -71,7 +71,7 @@ pub type LastDay = Int where it <= days.last_day
 pub type Walk {
   rule: Rule,
   start: Date,
-  first: Day,
+  pub readonly first: Day,
   pub readonly last: LastDay,
   pub readonly next: Int = 0,  // the day to look at next
   dates_counted: Size = 0,     // toward the rule's `count`
@@ -82,6 +82,8 @@ pub type Walk {
 }
 
 pub fn Walk.new(take rule: Rule, start: Date, first: Day, last: LastDay) -> Walk {
+  claim result.first == first and result.last <= last
+
   var number = rule.period.number_of(days.day_of(start))
 
   // A rule with a count has to be followed from its start. Any other can jump to the range.
@@ -111,7 +113,7 @@ pub fn Walk.is_finished(self) -> Bool { @next > @last }
 pub fn Walk.step(edit self, working_days: WorkingDays) -> Day? {
   // Every step gets nearer to the end, whatever the rule is.
   claim terminates
-  claim @last == old @last and @next >= old @next
+  claim @first == old @first and @last == old @last and @next >= old @next
   claim (old self).is_finished() or @next > old @next
 
   // No date is given twice, or outside the range, or before the rule starts.

@@ -35,10 +35,16 @@ pub data Part { from: Day, rule: Rule, start: Date, slot: Slot }
 
 // Each date belongs to just one of the parts.
 pub fn Series.parts(self) -> List<Part> {
+  claim result.size == @splits.size + 1
+  claim every i in 1..result.size { result[i - 1].from <= result[i].from }
+
   rule = @repeat else Rule { period: :day, count: 1 }
   var slot = Slot { room: @room, time: @start.time, minutes: @minutes }
   var parts: List<Part> = [Part { from: days.first_day, rule, start: @start.date, slot }]
-  for split in @splits {
+  for at, split in @splits {
+    invariant parts.size == at + 1 and parts[0].from == days.first_day
+    invariant every i in 0..at { parts[i + 1].from == days.day_of(@splits[i].from) }
+
     slot = slot.changed(split.start.time, split.room, split.minutes)
     parts.push(Part {
       from: days.day_of(split.from),
