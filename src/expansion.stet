@@ -1,7 +1,7 @@
 // Finds the occurrences that one series' rules give, a step at a time and in order of date.
 import time { DayNumber }
 import ./clock
-import ./days { Day }
+import ./days { Date, Day }
 import ./rule { Walk }
 import ./scope { Name, Occurrence, Scope }
 import ./series { Move, Part, Series }
@@ -21,6 +21,9 @@ pub type Expansion {
   claim if @current + 1 < @parts.size { @walk.last < @parts[@current + 1].from }
 
 pub fn Expansion.new(series: Series, scope: Scope) -> Expansion {
+  claim every date in series.skips { result.exceptions.has(days.day_of(date)) }
+  claim every date, _ in series.moves { result.exceptions.has(days.day_of(date)) }
+
   parts = series.parts()
   walk = start_walk(parts, 0, scope)
   var exceptions = Set<Day>()
@@ -45,6 +48,10 @@ pub fn Expansion.is_finished(self) -> Bool { @walk.is_finished() and @current ==
 // Returns the earliest date that it might still give.
 pub fn Expansion.next_day(self) -> DayNumber {
   max(@parts[@current].from, min(@walk.next, @walk.last + 1))
+}
+
+pub spec fn Expansion.is_done_with(self, day: Day) -> Bool {
+  day < @next_day() or @exceptions.has(day)
 }
 
 // Does a bounded amount of work. `index` is the series' position in the call.
@@ -79,14 +86,47 @@ pub fn Expansion.step(edit self, index: Size, scope: Scope) -> Occurrence? {
   scope.place(index, day, day, @parts[@current].slot)
 }
 
-// Returns the occurrence that was moved from `day`, if the call is about it where it is now.
-pub fn Expansion.moved(self, index: Size, scope: Scope, day: Day, move: Move) -> Occurrence? {
-  claim if result is some(found) {
-    found.series == index and found.day == day and scope.includes(found)
+// Returns the moved occurrences that the call is about, in order of their original dates.
+pub fn Expansion.moved(
+  self,
+  index: Size,
+  scope: Scope,
+  moves: Map<Date, Move>,
+) -> List<Occurrence> {
+  claim every j in 0..result.size {
+    every i in 0..j { result[i].day < result[j].day }
   }
 
-  slot = @part_on(day).slot.changed(move.start.time, move.room, move.minutes)
-  scope.place(index, day, days.day_of(move.start.date), slot)
+  claim every one in result {
+    one.series == index
+      and scope.includes(one)
+      and any date, _ in moves { days.day_of(date) == one.day }
+  }
+
+  var found = List<Occurrence>()
+  dates = moves.keys().sorted()
+  prove every j in 0..dates.size {
+    every i in 0..j { days.day_of(dates[i]) < days.day_of(dates[j]) }
+  }
+
+  for at, date in dates {
+    invariant every j in 0..found.size {
+      every i in 0..j { found[i].day < found[j].day }
+    }
+
+    invariant every one in found {
+      one.series == index
+        and scope.includes(one)
+        and any i in 0..at { days.day_of(dates[i]) == one.day }
+    }
+
+    day = days.day_of(date)
+    move = moves[date]
+    slot = @part_on(day).slot.changed(move.start.time, move.room, move.minutes)
+    found.push(scope.place(index, day, days.day_of(move.start.date), slot) else continue)
+  }
+
+  found
 }
 
 // Returns a walk that gives `day` if the series' rules do, and no other date.

@@ -5,8 +5,8 @@
 // furthest behind. An occurrence is released once no search could find an earlier one.
 import time { DayNumber }
 import ./clock
-import ./days
 import ./expansion { Expansion }
+import ./lineup { Lineup, is_same }
 import ./move_checks { MoveChecks }
 import ./scope { Occurrence, Scope }
 import ./series { Series }
@@ -16,55 +16,72 @@ data Search { series: Size, day: DayNumber }
 
 fn is_behind(a: Search, b: Search) -> Bool { a.day < b.day }
 
-fn comes_before(a: Occurrence, b: Occurrence) -> Bool {
-  (a.start, a.series, a.day) < (b.start, b.series, b.day)
-}
-
 pub type Stream {
   pub readonly scope: Scope,
-  expansions: List<Expansion> = [],
-  last_ends: Map<Size, Moment> = Map(),  // by series, among the occurrences found so far
+  pub readonly expansions: List<Expansion> = [],
+  pub readonly lineup: Lineup = Lineup(),
   move_checks: MoveChecks = MoveChecks(),
   searches: Heap<Search> = Heap(),
-  waiting: Heap<Occurrence> = Heap(),
 }
+  claim is_heap(@searches.items(), is_behind)
+
+  // No series is forgotten, or taken to be further on than it is.
+  claim every series in 0..@expansions.size {
+    @expansions[series].is_finished() or any search in @searches.items() { search.series == series }
+  }
+  claim every search in @searches.items() {
+    search.series < @expansions.size and search.day <= @expansions[search.series].next_day()
+  }
+
+  // Nothing is released while a search could still find something earlier.
+  claim every search in @searches.items() {
+    every gone in @lineup.released { gone.start < clock.earliest_instant(search.day) }
+  }
+
+  // What has been found won't be found again.
+  claim every one in @lineup.added {
+    one.series < @expansions.size and @expansions[one.series].is_done_with(one.day)
+  }
+  claim every one in @lineup.added { @scope.includes(one) }
 
 pub type Step = found(Occurrence) | searching | ended
 
 pub fn Stream.new(take scope: Scope, all_series: [Series]) -> Stream {
+  claim result.lineup.released.is_empty() and result.expansions.size == all_series.size
+
   var stream = Stream { scope }
-  for series in all_series { stream.add(series) }
+  for at, series in all_series {
+    invariant stream.lineup.released.is_empty() and stream.expansions.size == at
+
+    stream.add(series)
+  }
+
   stream
 }
 
 fn Stream.add(edit self, series: Series) {
+  proved require @lineup.released.is_empty()
+  claim @lineup.released.is_empty() and @expansions.size == old @expansions.size + 1
+
   index = @expansions.size
-  @expansions.push(Expansion(series, @scope))
-  @schedule_search(index)
+  expansion = Expansion(series, @scope)
 
   // A move may come from any date, so it can't wait for the search to reach that.
-  for date in series.moves.keys().sorted() {
-    move = series.moves[date]
-    moved = @expansions[index].moved(index, @scope, days.day_of(date), move) else continue
-    @move_checks.add(index, moved.day)
-    @hold(moved)
+  moved = expansion.moved(index, @scope, series.moves)
+  for at, one in moved {
+    invariant @lineup.released.is_empty() and @lineup.added == old @lineup.added + moved[..at]
+
+    @move_checks.add(index, one.day)
+    @lineup.add(one)
   }
-}
 
-fn Stream.schedule_search(edit self, series: Size) {
-  if @expansions[series].is_finished() { return }
-  @searches.push(Search { series, day: @expansions[series].next_day() }, is_behind)
-}
-
-fn Stream.hold(edit self, take found: Occurrence) {
-  edit last_end = @last_ends.get_or_insert(found.series, found.end)
-  last_end = max(last_end, found.end)
-  @waiting.push(found, comes_before)
+  @searches.push(Search { series: index, day: expansion.next_day() }, is_behind)
+  @expansions.push(expansion)
 }
 
 // Returns true if all of a series' occurrences are known to end by `moment`.
 pub fn Stream.is_over_by(self, series: Size, moment: Moment) -> Bool {
-  @expansions[series].is_finished() and not (@last_ends.get(series) is some(end) and end > moment)
+  @expansions[series].is_finished() and @lineup.all_end_by(series, moment)
 }
 
 pub fn Stream.series_name(self, occurrence: Occurrence) -> Str {
@@ -72,23 +89,45 @@ pub fn Stream.series_name(self, occurrence: Occurrence) -> Str {
 }
 
 pub fn Stream.step(edit self) -> Step {
+  claim @expansions.size == old @expansions.size
+  claim if succeeds and result is :found(next) {
+    @lineup.released == old @lineup.released + [next]
+  } else {
+    @lineup.released == old @lineup.released
+  }
+
+  // Each occurrence belongs in the stream, is in time order, and hasn't been given before.
+  claim if succeeds and result is :found(next) {
+    @scope.includes(next) and every gone in old @lineup.released {
+      gone.start <= next.start and not is_same(gone, next)
+    }
+  }
+
+  // It only ends once every series has been searched, and all that was found has been given.
+  claim if succeeds and result is :ended {
+    @expansions.all(one => one.is_finished()) and is_permutation(@lineup.released, @lineup.added)
+  }
+
   if not @move_checks.is_finished() {
     @move_checks.step(@expansions, @scope.working_days)
     return :searching
   }
 
-  if @can_release() {
-    return :found(@waiting.pop(comes_before) else panic("nothing is waiting"))
-  }
-
-  series = (@searches.pop(is_behind) else return :ended).series
-  if @expansions[series].step(series, @scope) is some(found) { @hold(found) }
-  @schedule_search(series)
+  proof heap_root_is_minimum(@searches.items(), is_behind)
+  limit = @searches.peek().map(slowest => clock.earliest_instant(slowest.day))
+  if @lineup.release_before(limit) is some(next) { return :found(next) }
+  if @searches.is_empty() { return :ended }
+  @advance_slowest_search()
   :searching
 }
 
-fn Stream.can_release(self) -> Bool {
-  first = @waiting.peek() else return false
-  slowest = @searches.peek() else return true
-  first.start < clock.earliest_instant(slowest.day)
+fn Stream.advance_slowest_search(edit self) {
+  claim @expansions.size == old @expansions.size and @lineup.released == old @lineup.released
+
+  series = (@searches.pop(is_behind) else return).series
+  edit expansion = @expansions[series]
+  if expansion.step(series, @scope) is some(found) { @lineup.add(found) }
+  if not expansion.is_finished() {
+    @searches.push(Search { series, day: expansion.next_day() }, is_behind)
+  }
 }

@@ -1,0 +1,83 @@
+// Holds the occurrences that a stream has found, until it's their turn to be sent.
+import ./scope { Occurrence }
+
+fn comes_before(a: Occurrence, b: Occurrence) -> Bool {
+  (a.start, a.series, a.day) < (b.start, b.series, b.day)
+}
+
+pub spec fn is_same(a: Occurrence, b: Occurrence) -> Bool {
+  a.series == b.series and a.day == b.day
+}
+
+spec fn has_no_repeats(all: [Occurrence]) -> Bool { all.all_distinct(one => (one.series, one.day)) }
+
+pub type Lineup {
+  waiting: Heap<Occurrence> = Heap(),
+  last_ends: Map<Size, Moment> = Map(),  // by series
+  pub readonly added: ProofOnly<List<Occurrence>> = proof_only([]),
+  pub readonly released: ProofOnly<List<Occurrence>> = proof_only([]),
+}
+  // Nothing is lost or made up here, and no occurrence is added twice.
+  claim is_permutation(@released + @waiting.items(), @added)
+  claim has_no_repeats(@added)
+
+  // Occurrences are released in time order.
+  claim every j in 0..@released.size {
+    every i in 0..j { @released[i].start <= @released[j].start }
+  }
+  claim every gone in @released {
+    every left in @waiting.items() { gone.start <= left.start }
+  }
+  claim is_heap(@waiting.items(), comes_before)
+
+  claim every one in @added { @last_ends.get(one.series) is some(end) and one.end <= end }
+
+pub fn Lineup.new() -> Lineup {
+  claim result.added.is_empty() and result.released.is_empty()
+
+  Lineup {}
+}
+
+pub fn Lineup.add(edit self, found: Occurrence) {
+  proved require every one in @added { not is_same(one, found) }
+  proved require every gone in @released { gone.start <= found.start }
+  claim @added == old @added + [found] and @released == old @released
+
+  @last_ends[found.series] = max(@last_ends.get(found.series) else found.end, found.end)
+  @added = proof_only(@added + [found])
+  @waiting.push(found, comes_before)
+}
+
+// Returns the earliest occurrence if it starts before the limit, or if there's no limit.
+pub fn Lineup.release_before(edit self, limit: Moment?) -> Occurrence? {
+  claim @added == old @added
+  claim if result is some(first) {
+    @released == old @released + [first] and @added.has(first)
+  } else {
+    @released == old @released
+  }
+
+  claim if result is some(first) and limit is some(moment) { first.start < moment }
+  claim if result is some(first) {
+    every gone in old @released { not is_same(gone, first) }
+  }
+
+  claim if result is none and limit is none { is_permutation(@released, @added) }
+
+  start = (try @waiting.peek()).start
+  if limit is some(moment) and start >= moment { return none }
+  first = try @waiting.pop(comes_before)
+  @released = proof_only(@released + [first])
+  prove is_permutation(@released + @waiting.items(), @added)
+  proof permutation_distinct(@released + @waiting.items(), @added, one => (one.series, one.day))
+  first
+}
+
+// Returns whether all that has been added of a series ends by `moment`.
+pub fn Lineup.all_end_by(self, series: Size, moment: Moment) -> Bool {
+  claim if result {
+    every one in @added { one.series != series or one.end <= moment }
+  }
+
+  not (@last_ends.get(series) is some(end) and end > moment)
+}
