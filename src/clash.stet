@@ -7,6 +7,27 @@ pub data Clash { first: Occurrence, second: Occurrence }
 
 pub type ClashStep = clash(Clash) | searching | no_clash
 
+spec fn do_clash(a: Occurrence, b: Occurrence) -> Bool {
+  a.series != b.series and max(a.start, b.start) < min(a.end, b.end)
+}
+
+// Whether this is the right thing to say of the occurrences that have been seen.
+spec fn is_right(outcome: ClashStep, seen: [Occurrence]) -> Bool {
+  if outcome is :clash(Clash { first, second }) {
+    seen.has(first)
+      and seen.has(second)
+      and do_clash(first, second)
+      and first.start <= second.start
+      and every a in seen {
+        every b in seen { not do_clash(a, b) or second.start <= max(a.start, b.start) }
+      }
+  } else {
+    every a in seen {
+      every b in seen { not do_clash(a, b) }
+    }
+  }
+}
+
 pub type ClashSearch {
   pub readonly stream: Stream,
 
@@ -15,11 +36,28 @@ pub type ClashSearch {
   last_to_end: [Occurrence?; 2] = [none, none],
   outcome: ClashStep = :searching,
 }
+  claim is_right(@outcome, @stream.lineup.released)
+  claim every series in 0..2 {
+    if @last_to_end[series] is some(last) {
+      last.series == series and @stream.lineup.released.has(last)
+    }
+  }
+  claim if @outcome is :searching {
+    every one in @stream.lineup.released {
+      one.series < 2 and @last_to_end[one.series] is some(last) and one.end <= last.end
+    }
+  }
 
-// The stream has to be a new one, of two series.
-pub fn ClashSearch.new(take stream: Stream) -> ClashSearch { ClashSearch { stream } }
+pub fn ClashSearch.new(take stream: Stream) -> ClashSearch {
+  require stream.expansions.size == 2
+  proved require stream.lineup.released.is_empty()
+
+  ClashSearch { stream }
+}
 
 pub fn ClashSearch.step(edit self) -> ClashStep {
+  claim if succeeds { is_right(result, @stream.lineup.released) }
+
   if @outcome is not :searching { return @outcome }
   match @stream.step() {
     :searching => {}
