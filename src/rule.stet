@@ -69,7 +69,7 @@ pub type LastDay = Int where it <= days.last_day
 
 // Finds the dates that a rule gives from `first` to `last`, in order.
 pub type Walk {
-  rule: Rule,
+  rule: Frozen<Rule>,
   start: Date,
   pub readonly first: Day,
   pub readonly last: LastDay,
@@ -81,7 +81,7 @@ pub type Walk {
   total: Size = 0,      // how many it has, once one is passed, if the rule has `positions`
 }
 
-pub fn Walk.new(take rule: Rule, start: Date, first: Day, last: LastDay) -> Walk {
+pub fn Walk.new(take rule: Frozen<Rule>, start: Date, first: Day, last: LastDay) -> Walk {
   claim result.first == first and result.last <= last
 
   var number = rule.period.number_of(days.day_of(start))

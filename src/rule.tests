@@ -14,7 +14,8 @@ fn walked(take walk: Walk, working_days: WorkingDays, limit: Int) -> List<time.D
 fn date(text: Str) -> Date { time.Date.parse(text) else panic("not a date") }
 
 fn first_three(rule: Str, start: Str, from: Str = "0001-01-01", working_days: Str = "\{}") -> Text {
-  walk = Walk(json.decode_strict<Rule>(rule), date(start), days.day_of(date(from)), days.last_day)
+  parsed = Frozen.of(json.decode_strict<Rule>(rule))
+  walk = Walk(parsed, date(start), days.day_of(date(from)), days.last_day)
   walked(walk, json.decode<WorkingDays>(working_days), 3).map(found => "{found}").join(" ")
 }
 
@@ -78,7 +79,7 @@ test "a walk gives the model's dates" (seed: u64) {
     first = samples.date(edit rng, 900)
     last = model.plus(first, rng.below(900))
 
-    walk = Walk(rule, start, days.day_of(first), days.day_of(last))
+    walk = Walk(Frozen.of(rule), start, days.day_of(first), days.day_of(last))
     expected = model.dates(rule, start, working_days, last).filter(found => found >= first)
     expect walked(walk, working_days, Int.max_value()) == expected
   }

@@ -31,14 +31,14 @@ pub data Split {
 } where from <= start.date, "can't have `start` before `from`"
 
 // A stretch of a series that follows one rule. It's in force until the next part's `from`.
-pub data Part { from: Day, rule: Rule, start: Date, slot: Slot }
+pub data Part { from: Day, rule: Frozen<Rule>, start: Date, slot: Slot }
 
 // Each date belongs to just one of the parts.
 pub fn Series.parts(self) -> List<Part> {
   claim result.size == @splits.size + 1
   claim every i in 1..result.size { result[i - 1].from <= result[i].from }
 
-  rule = @repeat else Rule { period: :day, count: 1 }
+  rule = Frozen.of(@repeat else Rule { period: :day, count: 1 })
   var slot = Slot { room: @room, time: @start.time, minutes: @minutes }
   var parts: List<Part> = [Part { from: days.first_day, rule, start: @start.date, slot }]
   for at, split in @splits {
@@ -48,7 +48,7 @@ pub fn Series.parts(self) -> List<Part> {
     slot = slot.changed(split.start.time, split.room, split.minutes)
     parts.push(Part {
       from: days.day_of(split.from),
-      rule: split.repeat,
+      rule: Frozen.of(split.repeat),
       start: split.start.date,
       slot,
     })

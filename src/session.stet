@@ -24,8 +24,14 @@ pub fn Session.receive(edit self, line: [u8]) -> Reply? {
 
 fn Session.apply(edit self, take request: Request, size: Size) -> Reply? {
   match take request {
-    :open(open) => @open(Call(open.id, size, :stream(open.query.value.stream()), open.credit))
-    :clash(find) => @open(Call(find.id, size, :clash(ClashSearch(find.query.value.stream()))))
+    :open(open) => {
+      @check_can_open(open.id, size)
+      @open(Call(open.id, size, :stream(open.query.value.stream()), open.credit))
+    }
+    :clash(find) => {
+      @check_can_open(find.id, size)
+      @open(Call(find.id, size, :clash(ClashSearch(find.query.value.stream()))))
+    }
     :credit(grant) => {
       @add_credit(grant)
       none
@@ -38,8 +44,7 @@ fn Session.apply(edit self, take request: Request, size: Size) -> Reply? {
   }
 }
 
-fn Session.open(edit self, take call: Call) -> Reply {
-  id = call.id
+fn Session.check_can_open(self, id: Str, request_size: Size) {
   if @calls.any(other => other.id == id) {
     fail Refusal { id, code: :id_in_use, message: "a call with this id is still open" }
   }
@@ -48,11 +53,14 @@ fn Session.open(edit self, take call: Call) -> Reply {
     fail Refusal { id, code: :over_quota, message: "at most {max_calls} calls can be open" }
   }
 
-  if @calls.sum(other => other.request_size) + call.request_size > max_open_bytes {
+  if @calls.sum(other => other.request_size) + request_size > max_open_bytes {
     message = "the open calls' requests can total at most {max_open_bytes} bytes"
     fail Refusal { id, code: :over_quota, message }
   }
+}
 
+fn Session.open(edit self, take call: Call) -> Reply {
+  id = call.id
   @calls.push(call)
   :opened(Subject { id })
 }

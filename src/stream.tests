@@ -133,3 +133,10 @@ test "a move into the range fails just if the model has no such occurrence" (see
     }
   }
 }
+
+// Generated queries reach the limits of each field, which the model is too slow for.
+test "any query that's accepted can be stepped through" (query: Query) {
+  var stream = query.stream()
+  found = take_steps(edit stream, 300) catch move_checks.StrayMove(_) { return }
+  expect found.map(one => (one.start, one.series, one.day)).is_sorted()
+}

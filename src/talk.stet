@@ -7,6 +7,7 @@ import ./session { Session, max_open_bytes }
 
 const max_line_size = 1 << 20
 
+// A connection that fills its quota takes up to 100 MB, but a usual one takes far less than 4 MB.
 pub const options: listener.Options = listener.Options {
   read_timeout: 60s,
   shutdown_timeout: 4s,

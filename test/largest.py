@@ -28,6 +28,11 @@ def many_costly_rules(n):
     return {"until": day(730), "series": [series(f"{i:x}", repeat=rule) for i in range(n)]}, 2 * n
 
 
+def many_positions(n):
+    rule = {**DAILY, "count": 1, "positions": list(range(1, 66))}
+    return {"series": [series(f"{i:x}", repeat=rule) for i in range(n)]}, n
+
+
 def many_moves(n):
     moves = {day(i): {"start": f"{day(0)}T09:00"} for i in range(n)}
     return {"series": [series("a", repeat={**DAILY, "count": n}, moves=moves)]}, n
@@ -101,6 +106,7 @@ with server():
     try_the_longest_lines()
     fill_the_quota(many_series)
     fill_the_quota(many_costly_rules)
+    fill_the_quota(many_positions)
     fill_the_quota(many_moves)
     fill_the_quota(many_skips)
     fill_the_quota(many_splits)
