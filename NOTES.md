@@ -12,3 +12,19 @@
 4. A 09:00 appointment is still at 09:00 after the clocks change. One in an hour that's skipped or repeated happens once.
 5. A rule that never gives a date doesn't hold up my other streams, or anyone else's, and its own stream ends.
 6. The clash that I'm told about is real and is the first. If I'm told that there's none, there's none.
+
+## Other rules
+- A series' `start` date is an occurrence only if its rule gives that date.
+- A skipped or moved occurrence still counts toward `count`. A split's rule counts afresh.
+- A split keeps the room and length that were in force before it, and a move keeps those of its original date, unless they give new ones.
+- A skip of a date that has no occurrence is ignored. A date that's both skipped and moved is refused.
+- An unknown member is refused, and so is a repeated item in a filter, `skips`, `moves` or `holidays`. An empty filter is the same as none.
+- Times are whole minutes, and a `start` with no time means midnight.
+- `minutes` is time that really passes, so an occurrence that spans a clock change ends at a different local time than usual.
+- The last clock change holds forever, so a table has to reach as far as the caller will read.
+- An occurrence that spans midnight appears in the ranges on both sides, and a clash that's under way when a range begins is reported.
+- Two occurrences of the same series may overlap. Both appear, and they aren't a clash.
+- A connection with no open call is closed after a minute of silence. One with an open call may stay silent indefinitely.
+- A client that closes only its sending side still gets its clash results and what it has credit for.
+- A shutdown ends open calls unfinished.
+- When the server is nearly out of memory, a connection that sends a large request is reset.
