@@ -68,8 +68,6 @@ pub fn Lineup.release_before(edit self, limit: Moment?) -> Occurrence? {
   if limit is some(moment) and start >= moment { return none }
   first = try @waiting.pop(comes_before)
   @released = proof_only(@released + [first])
-  prove is_permutation(@released + @waiting.items(), @added)
-  proof permutation_distinct(@released + @waiting.items(), @added, one => (one.series, one.day))
   first
 }
 

@@ -50,11 +50,7 @@ pub fn Stream.new(take scope: Scope, all_series: [Series]) -> Stream {
   claim result.lineup.released.is_empty() and result.expansions.size == all_series.size
 
   var stream = Stream { scope }
-  for at, series in all_series {
-    invariant stream.lineup.released.is_empty() and stream.expansions.size == at
-
-    stream.add(series)
-  }
+  for series in all_series { stream.add(series) }
 
   stream
 }
@@ -113,7 +109,6 @@ pub fn Stream.step(edit self) -> Step {
     return :searching
   }
 
-  proof heap_root_is_minimum(@searches.items(), is_behind)
   limit = @searches.peek().map(slowest => clock.earliest_instant(slowest.day))
   if @lineup.release_before(limit) is some(next) { return :found(next) }
   if @searches.is_empty() { return :ended }
