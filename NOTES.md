@@ -24,7 +24,7 @@
 - The last clock change holds forever, so a table has to reach as far as the caller will read.
 - An occurrence that spans midnight appears in the ranges on both sides, and a clash that's under way when a range begins is reported.
 - Two occurrences of the same series may overlap. Both appear, and they aren't a clash.
-- A connection with no open call is closed after a minute of silence. One with an open call may stay silent indefinitely.
+- A connection with no open call is closed a minute after its last request or reply. One with an open call may stay silent indefinitely, except for a minute at most in the middle of a line.
 - A client that closes only its sending side still gets its clash results and what it has credit for.
 - A shutdown ends open calls unfinished.
 - When the server is nearly out of memory, a connection that sends a large request is reset.

@@ -261,3 +261,22 @@ test "a search for a clash needs exactly two series" with scenarios {
     }
   })
 }
+
+test "the time that a call took doesn't count as its client's silence" with scenarios {
+  with_server(() => {
+    line = open("s", 9999, `{"every":"day","count":3000}`)
+    _ = write_bytes("a", "{line}\n", 0s)  // The call lasts until the client reads.
+    wait(50s)
+    expect send("a", []).last() == request("end", "s")
+    wait(50s)
+    expect send("a", [ping]) == [pong]
+  })
+}
+
+test "half of a request is given a minute, even beside an open stream" with scenarios {
+  with_server(() => {
+    _ = write_bytes("a", "{open("s", 0, daily)}\n{ping[..9]}", 1s)
+    wait(61s)
+    expect send("a", []) == [`{"type":"goodbye","reason":"idle"}`]
+  })
+}

@@ -24,45 +24,55 @@ const never_woken = tasks.Notify.new()
 const heartbeat_interval = 1s
 
 pub fn handle_connection(edit connection: listener.Connection) {
-  var session = Session(), is_reading = true, quiet_since = Clock.monotonic()
+  var session = Session(), is_reading = true
+  var last_request = Clock.monotonic(), last_message = last_request
   while is_reading or session.has_work() {
     connection.mark_idle()
-    was_working = session.has_work()
-    if was_working { let_others_run() }
+    if session.has_work() { let_others_run() }
 
+    connection.idle_timeout = idle_timeout(session, last_message - last_request)
     var replies = List<Reply>()
-    if is_reading {
-      answer_request(edit connection, edit session, edit replies) catch e {
-        match e {
-          NotJson(_) => return connection.send(goodbye(:not_json))
-          listener.EndReason(:closed) => is_reading = false
-          listener.EndReason(other) => fail other
-        }
-      }
+    if next_line(edit connection, edit is_reading, session) is some(line) {
+      last_request = Clock.monotonic()
+      last_message = last_request
+      reply = session.receive(line) catch NotJson(_) { return connection.send(goodbye(:not_json)) }
+      if reply is some(immediate) { replies.push(immediate) }
     }
 
-    if not was_working { quiet_since = Clock.monotonic() }
     replies.append(session.take_turn())
     if replies.is_empty() {
-      if Clock.monotonic() - quiet_since < heartbeat_interval { continue }
+      if not session.has_work() or Clock.monotonic() - last_message < heartbeat_interval {
+        continue
+      }
+
       replies.push(:working)
     }
 
     send(edit connection, replies)
-    quiet_since = Clock.monotonic()
+    last_message = Clock.monotonic()
   }
 }
 
-// Waits for a request only if there's nothing else to do.
-fn answer_request(
-  edit connection: listener.Connection,
-  edit session: Session,
-  edit replies: List<Reply>,
-) {
+fn idle_timeout(session: Session, time_spent_answering: Duration) -> Duration {
   // A screen may sit on an open stream all day. TCP keepalive drops one that has died.
-  connection.idle_timeout = if session.has_calls() { forever } else { options.idle_timeout }
-  line = connection.read_line_or(max_line_size, never_woken, () => session.has_work()) else return
-  if session.receive(line) is some(reply) { replies.push(reply) }
+  if session.has_calls() { return forever }
+
+  // The listener counts from the last request, but waiting for a long call isn't being idle.
+  options.idle_timeout + time_spent_answering
+}
+
+// Waits for a line only if there's nothing else to do. A client that stops sending may still be
+// waiting for its replies, so that just clears `is_reading`.
+fn next_line(
+  edit connection: listener.Connection,
+  edit is_reading: Bool,
+  session: Session,
+) -> List<u8>? {
+  if not is_reading { return none }
+  connection.read_line_or(max_line_size, never_woken, () => session.has_work()) catch :closed {
+    is_reading = false
+    none
+  }
 }
 
 // A client may write all of its requests before it reads anything.
