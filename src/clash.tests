@@ -37,8 +37,10 @@ test "a search finds the earliest overlap of all the model's pairs" (seed: u64) 
     outcome = search(query, 10_000)
     if clashes.first() is some(earliest) {
       expect outcome is :clash(found) and clashes.has(found) and found.second == earliest.second
-    } else {
+    } else if model.is_followed_to_its_end(query) {
       expect outcome is :no_clash
+    } else if outcome is :clash(found) {
+      expect found.second.start >= model.horizon(query)
     }
   }
 }

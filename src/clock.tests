@@ -1,3 +1,7 @@
+import random
+import ./model
+import ./samples
+
 const london =
   `{"changes":[{"at":"2027-03-28T01:00:00Z","offset":60},{"at":"2027-10-31T01:00:00Z","offset":0}]}`
 
@@ -42,4 +46,31 @@ test "an unclear table or time is refused" {
   wall_time =
     each("2027-01-01T09:00:30", "2027-01-01T09:00Z", "2027-02-30T09:00", "9991-01-01T09:00")
   expect resolved(london, wall_time) fails json.Error { .. }
+}
+
+test "times and midnights are the model's, however close together the changes are" (seed: u64) {
+  var rng = random.new(seed)
+  era = samples.any_era(edit rng, 30)
+  table = samples.clock_table(edit rng, era)
+  clocks = table.zone()
+  for _ in 0..200 {
+    date = samples.date(edit rng, era)
+    time_of_day = time.TimeOfDay.from_ms_since_midnight(rng.below(48) * 1_800_000)
+    expect instant(clocks, days.day_of(date), time_of_day)
+      == model.instant(table, date.at(time_of_day))
+    expect clocks.start_of_day(date) == model.start_of_day(table, date)
+  }
+}
+
+test "every table of three changes within hours agrees with the model" {
+  date = time.Date { year: 2027, month: 3, day: 28 }
+  offsets = [-180, -60, 0, 60, 240]
+  changes = List.filled_by(3, i => Change { at: date.start_of_day() + 11h + 1h * i, offset: 0 })
+  var table = ClockTable { offset: each(offsets), changes }
+  for i in 0..3 { table.changes[i].offset = each(offsets) }
+  for half_hours in 12..36 {
+    time_of_day = time.TimeOfDay.from_ms_since_midnight(half_hours * 1_800_000)
+    expect instant(table.zone(), days.day_of(date), time_of_day)
+      == model.instant(table, date.at(time_of_day))
+  }
 }

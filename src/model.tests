@@ -12,6 +12,14 @@ const weekday_names = ["mon", "tue", "wed", "thu", "fri", "sat", "sun"]
 
 pub fn plus(date: Date, count: Int) -> Date { date.plus_days(count) else panic("no such date") }
 
+pub const first_date = Date { year: 1, month: 1, day: 1 }
+pub const last_date = Date { year: 9990, month: 12, day: 31 }
+
+// Like `plus`, but stops at the ends of the calendar.
+pub fn plus_clamped(date: Date, count: Int) -> Date {
+  plus(date, count.clamp(time.days_between(date, first_date), time.days_between(date, last_date)))
+}
+
 fn period_start(period: Period, date: Date) -> Date {
   match period {
     :day => date
@@ -61,22 +69,30 @@ pub fn dates(rule: Rule, start: Date, working_days: WorkingDays, last: Date) -> 
   found
 }
 
-// Goes through the table's stretches in order, to the first that shows this time or jumps past it.
-// Returns the instant, and for a skipped time also the instant of the jump.
-fn resolve(clock: ClockTable, wall: Moment) -> (Moment, Moment?) {
-  var offset = 1m * clock.offset
-  for change in clock.changes {
-    if wall - offset < change.at { break }
-    if wall - 1m * change.offset < change.at { return (wall - offset, change.at) }
-    offset = 1m * change.offset
-  }
-
-  (wall - offset, none)
+pub fn shown(clock: ClockTable, moment: Moment) -> Moment {
+  moment + 1m * (clock.changes.last_where(change => change.at <= moment)?.offset else clock.offset)
 }
 
-fn start_of_day(clock: ClockTable, date: Date) -> Moment {
-  (midnight, jump) = resolve(clock, date.start_of_day())
-  jump else midnight
+// Tries each of the table's offsets.
+fn first_showing(clock: ClockTable, wall: Moment) -> Moment? {
+  guesses = clock.changes.map(change => wall - 1m * change.offset) + [wall - 1m * clock.offset]
+  guesses.filter(moment => shown(clock, moment) == wall).min()
+}
+
+fn first_change_past(clock: ClockTable, wall: Moment) -> Moment? {
+  clock.changes.first_where(change => shown(clock, change.at) > wall)?.at
+}
+
+pub fn instant(clock: ClockTable, wall: Moment) -> Moment {
+  if first_showing(clock, wall) is some(moment) { return moment }
+  before_jump = (first_change_past(clock, wall) else panic("neither shown nor skipped")) - 1m
+  before_jump + (wall - shown(clock, before_jump))
+}
+
+pub fn start_of_day(clock: ClockTable, date: Date) -> Moment {
+  midnight = date.start_of_day()
+  ways = [first_showing(clock, midnight), first_change_past(clock, midnight)]
+  ways.filter_map(moment => moment).min() else panic("neither shown nor skipped")
 }
 
 pub data Booking { date: Date, room: Text, wall: Moment, minutes: Int }
@@ -110,16 +126,26 @@ pub fn bookings(query: Query, index: Int, last: Date) -> List<Booking> {
   booked.filter(booking => not series.skips.has(booking.date))
 }
 
+// How far the model follows a range. An endless one is cut off after half a year.
+fn last_followed(query: Query) -> Date { query.until else plus_clamped(query.from, 183) }
+
+pub fn is_followed_to_its_end(query: Query) -> Bool {
+  last_followed(query) == (query.until else last_date)
+}
+
+// The model knows of the occurrences that start before this.
+pub fn horizon(query: Query) -> Moment { start_of_day(query.clock, plus(last_followed(query), 1)) }
+
 // Expands everything to well past the range, and then filters and sorts it.
 pub fn occurrences(query: Query) -> List<Occurrence> {
-  until = query.until else panic("the model needs an end")
+  until = last_followed(query)
   range_start = start_of_day(query.clock, query.from)
-  range_end = start_of_day(query.clock, plus(until, 1))
+  range_end = horizon(query)
 
   var found = List<Occurrence>()
   for series in 0..query.series.size {
-    for booking in bookings(query, series, plus(until, 200)) {
-      start = resolve(query.clock, booking.wall).0
+    for booking in bookings(query, series, plus_clamped(until, 200)) {
+      start = instant(query.clock, booking.wall)
       end = start + 1m * booking.minutes
       found.push(Occurrence {
         series,

@@ -70,17 +70,25 @@ test "rules work at the ends of the calendar" {
   expect first_three(rare, "9000-01-01", "9002-01-01") == ""
 }
 
+fn compare_with_model(edit rng: random.Rng, start_spread: Int) {
+  era = samples.any_era(edit rng, 900)
+  rule = samples.repeat_rule(edit rng, era)
+  working_days = samples.working_days(edit rng, era)
+  start = model.plus_clamped(era.first, 400 - rng.below(start_spread))
+  first = samples.date(edit rng, era)
+  last = model.plus_clamped(first, rng.below(900))
+
+  walk = Walk(Frozen.of(rule), start, days.day_of(first), days.day_of(last))
+  expected = model.dates(rule, start, working_days, last).filter(found => found >= first)
+  expect walked(walk, working_days, Int.max_value()) == expected
+}
+
 test "a walk gives the model's dates" (seed: u64) {
   var rng = random.new(seed)
-  for _ in 0..10 {
-    rule = samples.repeat_rule(edit rng, 900)
-    working_days = samples.working_days(edit rng, 900)
-    start = samples.date(edit rng, 400)
-    first = samples.date(edit rng, 900)
-    last = model.plus(first, rng.below(900))
+  for _ in 0..10 { compare_with_model(edit rng, 401) }
+}
 
-    walk = Walk(Frozen.of(rule), start, days.day_of(first), days.day_of(last))
-    expected = model.dates(rule, start, working_days, last).filter(found => found >= first)
-    expect walked(walk, working_days, Int.max_value()) == expected
-  }
+test "a walk gives the model's dates a century after its rule began" (seed: u64) {
+  var rng = random.new(seed)
+  compare_with_model(edit rng, 40_000)
 }

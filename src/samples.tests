@@ -1,4 +1,4 @@
-// Random calendars. Their dates are close together, so that rules and ranges meet.
+// Random calendars. The dates in each are close together, so that rules and ranges meet.
 import random { Rng }
 import time { Date }
 import zone
@@ -10,9 +10,26 @@ import ./query { Query }
 import ./rule { Rule }
 import ./series { Move, Series, Split }
 
-// The dates cover a new year and a leap day.
-pub fn date(edit rng: Rng, spread: Int) -> Date {
-  model.plus(Date { year: 2027, month: 12, day: 20 }, rng.below(spread))
+// The days that a calendar's dates are drawn from.
+pub data Era { first: Date, length: Int }
+
+pub fn any_era(edit rng: Rng, length: Int) -> Era {
+  first = match rng.below(8) {
+    0 => model.first_date
+    1 => model.plus(model.last_date, -length)
+    2 => Date { year: 1969, month: 12, day: 1 }  // Days before 1970 have negative numbers.
+    3 => Date { year: 2027, month: 12, day: 20 }  // A leap day follows.
+    4 => Date { year: 100 * rng.below(99) + 99, month: 12, day: 20 }  // One may or may not.
+    else => model.plus(model.first_date, rng.below(3_640_000))
+  }
+
+  Era { first, length }
+}
+
+fn Era.doubled(self) -> Era { Era { ..self, length: 2 * @length } }
+
+pub fn date(edit rng: Rng, era: Era) -> Date {
+  model.plus_clamped(era.first, rng.below(era.length))
 }
 
 // Often returns none of them.
@@ -23,28 +40,26 @@ fn some_of<T: Key + Copy + Owned>(edit rng: Rng, choices: [T]) -> Set<T> {
   chosen
 }
 
-pub fn repeat_rule(edit rng: Rng, spread: Int) -> Rule {
+pub fn repeat_rule(edit rng: Rng, era: Era) -> Rule {
   Rule {
     period: Period.all[rng.below(4)],
-    interval: [1, 1, 2, 3][rng.below(4)],
+    interval: [1, 1, 1, 2, 3, 1 + rng.below(60)][rng.below(6)],
     months: some_of<time.Month>(edit rng, [1, 2, 3, 4, 12]),
     month_days: some_of<rule.MonthDay>(edit rng, [1, 2, 15, 29, 30, 31, -1, -2, -29, -31]),
     weekdays: some_of(edit rng, Weekday.all),
     working_days_only: rng.below(4) == 0,
     positions: some_of<rule.Position>(edit rng, [1, 2, 5, -1, -2, -5]),
-    until: if rng.below(4) == 0 { date(edit rng, spread * 2) } else { none },
+    until: if rng.below(4) == 0 { date(edit rng, era.doubled()) } else { none },
     count: if rng.below(4) == 0 { 1 + rng.below(20) } else { none },
   }
 }
 
-pub fn working_days(edit rng: Rng, spread: Int) -> WorkingDays {
+pub fn working_days(edit rng: Rng, era: Era) -> WorkingDays {
   var chosen = WorkingDays {}
   if rng.below(4) == 0 { chosen.weekdays = some_of(edit rng, Weekday.all) }
-  for _ in 0..spread / 8 { chosen.holidays.add(date(edit rng, spread)) }
+  for _ in 0..era.length / 8 { chosen.holidays.add(date(edit rng, era)) }
   chosen
 }
-
-const query_spread = 90
 
 // Times are near midnight, where the clocks change and ranges end, and they often tie.
 fn time_on(edit rng: Rng, day: Date) -> WallTime {
@@ -59,67 +74,68 @@ fn room(edit rng: Rng) -> Text { "room {rng.below(2)}" }
 
 fn minutes(edit rng: Rng) -> Int { [1, 30, 30, 60, 90, 1440, 15_000][rng.below(7)] }
 
-// The changes are three days apart or more, as the model's reading of a table assumes.
-fn clock_table(edit rng: Rng) -> ClockTable {
+// A change may follow the last within minutes, so one time can be both skipped and repeated.
+pub fn clock_table(edit rng: Rng, era: Era) -> ClockTable {
   offsets = [0, 0, 60, 60, 30, -300, -600, 840, 1439, -1439]
-  var changes = List<Change>(), day = date(edit rng, 10)
-  for _ in 0..rng.below(20) {
-    at = day.at(time_on(edit rng, day).time)
+  var changes = List<Change>(), at = era.first.start_of_day() + 30m * (rng.below(480) - 96)
+  for _ in 0..rng.below(30) {
     changes.push(Change { at, offset: offsets[rng.below(offsets.size)] })
-    day = model.plus(day, 4 + rng.below(10))
+    at += [1m, 30m, 3h, 24h, 24h][rng.below(5)] * (1 + rng.below(13))
   }
 
   ClockTable { offset: offsets[rng.below(offsets.size)], changes }
 }
 
 // Most random rules give few dates, so half of these are plain.
-fn busy_rule(edit rng: Rng) -> Rule? {
+fn busy_rule(edit rng: Rng, era: Era) -> Rule? {
   match rng.below(6) {
     0 => none
-    1 | 2 => repeat_rule(edit rng, query_spread)
+    1 | 2 => repeat_rule(edit rng, era)
     3 => Rule { period: :day, interval: 1 + rng.below(3), count: 1 + rng.below(60) }
     else => Rule { period: :day, interval: 1 + rng.below(5) }
   }
 }
 
-fn splits(edit rng: Rng) -> List<Split> {
-  var made = List<Split>(), from = date(edit rng, query_spread)
+fn splits(edit rng: Rng, era: Era) -> List<Split> {
+  var made = List<Split>(), from = date(edit rng, era)
   for _ in 0..rng.below(4) {
     made.push(Split {
       from,
-      start: time_on(edit rng, model.plus(from, [0, 0, 1, 9][rng.below(4)])),
-      repeat: busy_rule(edit rng) else Rule { period: :week },
+      start: time_on(edit rng, model.plus_clamped(from, [0, 0, 1, 9][rng.below(4)])),
+      repeat: busy_rule(edit rng, era) else Rule { period: :week },
       room: if rng.below(2) == 0 { room(edit rng) } else { none },
       minutes: if rng.below(2) == 0 { minutes(edit rng) } else { none },
     })
 
     from = model.plus(from, 1 + rng.below(25))
+    if from > model.last_date { break }
   }
 
   made
 }
 
-fn one_series(edit rng: Rng, name: Str) -> Series {
+fn one_series(edit rng: Rng, era: Era, name: Str) -> Series {
+  days_in = if rng.below(8) == 0 { -rng.below(2000) } else { rng.below(era.length / 2) }
   var made = Series {
     name,
     room: room(edit rng),
-    start: time_on(edit rng, date(edit rng, query_spread / 2)),
+    start: time_on(edit rng, model.plus_clamped(era.first, days_in)),
     minutes: minutes(edit rng),
-    repeat: busy_rule(edit rng),
-    splits: splits(edit rng),
+    repeat: busy_rule(edit rng, era),
+    splits: splits(edit rng, era),
   }
 
-  for _ in 0..rng.below(10) { made.skips.add(date(edit rng, query_spread)) }
+  for _ in 0..rng.below(10) { made.skips.add(date(edit rng, era)) }
   made
 }
 
 // Moves some of the occurrences that a series has, from inside the range and from both sides of it.
-fn add_moves(edit rng: Rng, edit made: Query, index: Size) {
-  last = model.plus(made.from, 2 * query_spread)
+fn add_moves(edit rng: Rng, era: Era, edit made: Query, index: Size) {
+  last = model.plus_clamped(made.from, 2 * era.length)
   for booking in model.bookings(made, index, last) {
     if rng.below(8) > 0 { continue }
     made.series[index].moves[booking.date] = Move {
-      start: time_on(edit rng, date(edit rng, 2 * query_spread)),
+      start: time_on(edit rng, date(edit rng, era.doubled())),
       room: if rng.below(3) == 0 { room(edit rng) } else { none },
       minutes: if rng.below(3) == 0 { minutes(edit rng) } else { none },
     }
@@ -127,16 +143,17 @@ fn add_moves(edit rng: Rng, edit made: Query, index: Size) {
 }
 
 pub fn any_query(edit rng: Rng, series_count: Size) -> Query {
-  from = date(edit rng, query_spread)
+  era = any_era(edit rng, 90)
+  from = date(edit rng, era)
   var made = Query {
     from,
-    until: model.plus(from, rng.below(query_spread)),
+    until: if rng.below(4) == 0 { none } else { model.plus_clamped(from, rng.below(era.length)) },
     room: if rng.below(2) == 0 { room(edit rng) } else { none },
-    clock: clock_table(edit rng),
-    working_days: working_days(edit rng, query_spread),
-    series: List.filled_by(series_count, index => one_series(edit rng, "series {index}")),
+    clock: clock_table(edit rng, era),
+    working_days: working_days(edit rng, era),
+    series: List.filled_by(series_count, index => one_series(edit rng, era, "series {index}")),
   }
 
-  for index in 0..series_count { add_moves(edit rng, edit made, index) }
+  for index in 0..series_count { add_moves(edit rng, era, edit made, index) }
   made
 }

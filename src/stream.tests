@@ -5,10 +5,11 @@ import ./model
 import ./query { Query }
 import ./samples
 
-fn take_steps(edit stream: Stream, max_steps: Int) -> List<Occurrence> {
+fn take_steps(edit stream: Stream, max_steps: Int, horizon: Moment? = none) -> List<Occurrence> {
   var found = List<Occurrence>()
   for _ in 0..max_steps {
     match stream.step() {
+      :found(occurrence) if horizon is some(end) and occurrence.start >= end => break
       :found(occurrence) => found.push(occurrence)
       :searching => {}
       :ended => break
@@ -104,13 +105,20 @@ test "a date can't be moved twice, or both moved and skipped" {
   expect tuesdays_in_march(`"skips":["2027-03-02"],"moves":{` + "{move}}") fails json.Error { .. }
 }
 
-test "a stream gives the model's occurrences, and then ends" (seed: u64) {
-  var rng = random.new(seed)
-  for _ in 0..10 {
-    query = samples.any_query(edit rng, rng.below(5))
-    var stream = query.stream()
+fn compare_with_model(query: Query) {
+  var stream = query.stream()
+  if model.is_followed_to_its_end(query) {
     expect take_steps(edit stream, 10_000) == model.occurrences(query)
     expect stream.step() is :ended
+  } else {
+    expect take_steps(edit stream, 10_000, model.horizon(query)) == model.occurrences(query)
+  }
+}
+
+test "a stream gives the model's occurrences, and ends where its range does" (seed: u64) {
+  var rng = random.new(seed)
+  for _ in 0..10 {
+    compare_with_model(samples.any_query(edit rng, rng.below(5)))
   }
 }
 
@@ -118,17 +126,17 @@ test "a move into the range fails just if the model has no such occurrence" (see
   var rng = random.new(seed)
   var query = Query { ..samples.any_query(edit rng, 1), room: none, clock: clock.ClockTable {} }
   query.series[0].skips.clear()
-  booked = model.bookings(query, 0, model.plus(query.from, 100))
+  booked = model.bookings(query, 0, model.plus_clamped(query.from, 100))
   for _ in 0..10 {
     var changed = query
-    date = samples.date(edit rng, 100)
+    date = model.plus_clamped(query.from, rng.below(190) - 90)
     start = zone.LocalTime { ..query.series[0].start, date: query.from }
     changed.series[0].moves[date] = series.Move { start }
 
-    var stream = changed.stream()
     if booked.any(booking => booking.date == date) {
-      expect take_steps(edit stream, 10_000) == model.occurrences(changed)
+      compare_with_model(changed)
     } else {
+      var stream = changed.stream()
       expect take_steps(edit stream, 10_000) fails move_checks.StrayMove { .. }
     }
   }
