@@ -6,7 +6,7 @@ const london =
   `{"changes":[{"at":"2027-03-28T01:00:00Z","offset":60},{"at":"2027-10-31T01:00:00Z","offset":0}]}`
 
 fn resolved(changes: Str, wall_time: Str) -> Text {
-  clocks = json.decode<ClockTable>(changes).zone()
+  clocks = json.decode<ClockTable>(changes)
   wall = json.decode<days.WallTime>(json.quote(wall_time))
   format(clocks, instant(clocks, days.day_of(wall.date), wall.time))
 }
@@ -51,14 +51,13 @@ test "an unclear table or time is refused" {
 test "times and midnights are the model's, however close together the changes are" (seed: u64) {
   var rng = random.new(seed)
   era = samples.any_era(edit rng, 30)
-  table = samples.clock_table(edit rng, era)
-  clocks = table.zone()
+  clocks = samples.clock_table(edit rng, era)
   for _ in 0..200 {
     date = samples.date(edit rng, era)
     time_of_day = time.TimeOfDay.from_ms_since_midnight(rng.below(48) * 1_800_000)
     expect instant(clocks, days.day_of(date), time_of_day)
-      == model.instant(table, date.at(time_of_day))
-    expect clocks.start_of_day(date) == model.start_of_day(table, date)
+      == model.instant(clocks, date.at(time_of_day))
+    expect start_of_day(clocks, days.day_of(date)) == model.start_of_day(clocks, date)
   }
 }
 
@@ -66,11 +65,30 @@ test "every table of three changes within hours agrees with the model" {
   date = time.Date { year: 2027, month: 3, day: 28 }
   offsets = [-180, -60, 0, 60, 240]
   changes = List.filled_by(3, i => Change { at: date.start_of_day() + 11h + 1h * i, offset: 0 })
-  var table = ClockTable { offset: each(offsets), changes }
-  for i in 0..3 { table.changes[i].offset = each(offsets) }
+  var clocks = ClockTable { offset: each(offsets), changes }
+  for i in 0..3 { clocks.changes[i].offset = each(offsets) }
   for half_hours in 12..36 {
     time_of_day = time.TimeOfDay.from_ms_since_midnight(half_hours * 1_800_000)
-    expect instant(table.zone(), days.day_of(date), time_of_day)
-      == model.instant(table, date.at(time_of_day))
+    expect instant(clocks, days.day_of(date), time_of_day)
+      == model.instant(clocks, date.at(time_of_day))
   }
 }
+
+test "times are resolved and written as the zone library does it" (seed: u64) {
+  var rng = random.new(seed)
+  era = samples.any_era(edit rng, 30)
+  clocks = samples.clock_table(edit rng, era)
+  changes = clocks.changes.map(change => (change.at, unnamed(change.offset)))
+  reference = zone.Zone.from_changes(unnamed(clocks.offset), changes)
+  for _ in 0..200 {
+    wall = samples.time_on(edit rng, samples.date(edit rng, era))
+    expected = match reference.to_moment(wall) {
+      :unique(moment) | :ambiguous(moment, _) | :skipped(_, moment) => moment
+    }
+
+    moment = instant(clocks, days.day_of(wall.date), wall.time)
+    expect format(clocks, moment) == reference.format("%FT%T%:z", expected)
+  }
+}
+
+fn unnamed(offset: Offset) -> zone.Offset { zone.Offset { seconds: offset * 60, name: "" } }

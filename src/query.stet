@@ -19,5 +19,5 @@ pub data Query is Json {
 
 pub fn Query.stream(take self) -> Stream {
   until = @until else days.date_of(days.last_day)
-  Stream(Scope(@clock.zone(), take @working_days, take @room, @from, until), @series)
+  Stream(Scope(take @clock, take @working_days, take @room, @from, until), @series)
 }

@@ -62,7 +62,7 @@ pub fn working_days(edit rng: Rng, era: Era) -> WorkingDays {
 }
 
 // Times are near midnight, where the clocks change and ranges end, and they often tie.
-fn time_on(edit rng: Rng, day: Date) -> WallTime {
+pub fn time_on(edit rng: Rng, day: Date) -> WallTime {
   hour = [0, 0, 1, 2, 9, 23][rng.below(6)]
   zone.LocalTime {
     date: day,

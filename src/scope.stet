@@ -1,7 +1,6 @@
 // Occurrences, and which of them a call is about.
 import time
-import zone { Zone }
-import ./clock
+import ./clock { ClockTable }
 import ./days { Date, Day, WorkingDays }
 
 pub type Name = Text where 1 <= it.size <= 200
@@ -15,7 +14,7 @@ pub data Occurrence { series: Size, day: Day, room: Name, start: Moment, end: Mo
   where start < end
 
 pub type Scope {
-  pub readonly clocks: Zone,
+  pub readonly clocks: ClockTable,
   pub readonly working_days: WorkingDays,
   room: Name?,
   from: Day,
@@ -26,14 +25,14 @@ pub type Scope {
 
 // The range is from the start of `from` to the end of `until`, by the local clocks.
 pub fn Scope.new(
-  take clocks: Zone,
+  take clocks: ClockTable,
   take working_days: WorkingDays,
   take room: Name?,
   from: Date,
   until: Date,
 ) -> Scope {
-  start = clocks.start_of_day(from)
-  end = clocks.start_of_day(time.Date.from_day_number(days.day_of(until) + 1))
+  start = clock.start_of_day(clocks, days.day_of(from))
+  end = clock.start_of_day(clocks, days.day_of(until) + 1)
   Scope {
     clocks,
     working_days,

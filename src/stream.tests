@@ -23,7 +23,10 @@ fn take_steps(edit stream: Stream, max_steps: Int, horizon: Moment? = none) -> L
 fn listed(query: Str, max_steps: Int = 10_000) -> List<Text> {
   var stream = json.decode_strict<Query>(query).stream()
   found = take_steps(edit stream, max_steps)
-  found.map(one => "{stream.series_name(one)} {stream.scope.clocks.format("%m-%d %R", one.start)}")
+  found.map(one => {
+    start = clock.format(stream.scope.clocks, one.start)
+    "{stream.series_name(one)} {start[5..10]} {start[11..16]}"
+  })
 }
 
 test "series are merged in time order, and a tie goes to the one that's listed first" {
