@@ -1,7 +1,7 @@
 // Finds the occurrences that one series' rules give, a step at a time and in order of date.
 import time { DayNumber }
 import ./clock
-import ./days { Date, Day }
+import ./days { Date, Day, WorkingDays }
 import ./rule { Walk }
 import ./scope { Name, Occurrence, Scope }
 import ./series { Move, Part, Series }
@@ -38,7 +38,7 @@ fn start_walk(parts: [Part], index: Size, scope: Scope) -> Walk {
   var last: Int = scope.last_day_to_search()
   if parts.get(index + 1) is some(next) { last = min(last, next.from - 1) }
 
-  var walk = Walk(part.rule, part.start, first, last)
+  var walk = Walk(part.rule, part.start, scope.working_days, first, last)
   if last < first or not scope.has_room(part.slot.room) { walk.finish() }
   walk
 }
@@ -130,9 +130,9 @@ pub fn Expansion.moved(
 }
 
 // Returns a walk that gives `day` if the series' rules do, and no other date.
-pub fn Expansion.walk_to(self, day: Day) -> Walk {
+pub fn Expansion.walk_to(self, working_days: WorkingDays, day: Day) -> Walk {
   part = @part_on(day)
-  Walk(part.rule, part.start, day, day)
+  Walk(part.rule, part.start, working_days, day, day)
 }
 
 pub fn Expansion.has_split_between(self, a: Day, b: Day) -> Bool {

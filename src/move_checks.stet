@@ -23,12 +23,12 @@ pub fn MoveChecks.is_finished(self) -> Bool { @unchecked.is_empty() }
 
 pub fn MoveChecks.step(edit self, expansions: [Expansion], working_days: WorkingDays) {
   Origin { series, day } = @unchecked.first() else return
-  var walk = @walk.take() else expansions[series].walk_to(day)
+  var walk = @walk.take() else expansions[series].walk_to(working_days, day)
   if walk.step(working_days) is not none {
     @unchecked.pop_front()
     next = @unchecked.first() else return
     if next.series == series and not expansions[series].has_split_between(day, next.day) {
-      @walk = walk.continued_to(next.day)
+      @walk = walk.continued_to(working_days, next.day)
     }
   } else if walk.is_finished() {
     fail StrayMove { series: expansions[series].name, date: days.date_of(day) }

@@ -1,8 +1,11 @@
 // Repeat rules, and a walk through a rule's dates that does a little work at a time.
+part proofs/rule
+
 import json { Json }
 import time { DayNumber }
 import ./days { Date, Day, Weekday, WorkingDays }
 import ./period { Period }
+import ./rule_spec { Schedule }
 
 pub type Interval = Int where 1 <= it <= 1_000_000
 pub type Count = Int where it >= 1
@@ -30,6 +33,9 @@ pub Rule is Json { period as "every" }
 fn Rule.last_day(self) -> Day { @until.map(date => days.day_of(date)) else days.last_day }
 
 fn Rule.is_candidate(self, start: Date, working_days: WorkingDays, day: DayNumber) -> Bool {
+  spec schedule = Schedule { rule: self, start, working_days }
+  claim result == schedule.is_candidate(day) by { unfold schedule.is_candidate(day) }
+
   date = time.Date.from_day_number(day)
   if not (@months.is_empty() or @months.has(date.month)) { return false }
   if @month_days.is_empty() and @weekdays.is_empty() and not @working_days_only {
@@ -80,29 +86,86 @@ pub type Walk {
   rank: Size = 0,       // how many of this period's candidates have been passed
   total: Size = 0,      // how many it has, once one is passed, if the rule has `positions`
 }
+  claim not (@rule.until is some(until) and @last > until.day_number())
 
-pub fn Walk.new(take rule: Frozen<Rule>, start: Date, first: Day, last: LastDay) -> Walk {
+pub spec fn Walk.schedule(self, working_days: WorkingDays) -> Schedule {
+  Schedule { rule: @rule, start: @start, working_days }
+}
+
+// Whether the walk's place and counts are right for the day that it has reached.
+pub spec fn Walk.is_on_track(self, working_days: WorkingDays) -> Bool {
+  @next > days.last_day
+    or (@knows_its_period(@schedule(working_days)) and @has_counted(@schedule(working_days)))
+}
+
+spec fn Walk.knows_its_period(self, schedule: Schedule) -> Bool {
+  period_start = @rule.period.beginning(@period_number)
+  @next >= days.first_day
+    and @period_number == @rule.period.containing(@next)
+    and schedule.uses_period(@period_number)
+    and @period_end == @rule.period.beginning(@period_number + 1)
+    and period_start <= @next < @period_end
+    and @rank == schedule.candidates(period_start, @next)
+    and (@rank == 0
+      or @rule.positions.is_empty()
+      or @total == @rank + schedule.candidates(@next, @period_end))
+}
+
+spec fn Walk.has_counted(self, schedule: Schedule) -> Bool {
+  count = @rule.count else return true
+  @dates_counted == schedule.chosen_before(@next) and @dates_counted < count
+}
+
+// Whether `day` is one of the dates that the walk has yet to give.
+pub spec fn Walk.owes(self, working_days: WorkingDays, day: Day) -> Bool {
+  max(@first, @next) <= day <= @last and @schedule(working_days).gives(day)
+}
+
+// Its steps have to be given the same working days.
+pub fn Walk.new(
+  take rule: Frozen<Rule>,
+  start: Date,
+  working_days: WorkingDays,
+  first: Day,
+  last: LastDay,
+) -> Walk {
+  spec schedule = Schedule { rule: old rule, start, working_days }
+
   claim result.first == first and result.last <= last
+  claim identical(result.schedule(working_days), schedule) and result.is_on_track(working_days)
+
+  // It owes all of the rule's dates in the range.
+  claim every day: Day {
+    result.owes(working_days, day) == (first <= day <= last and schedule.gives(day))
+  }
 
   var number = rule.period.number_of(days.day_of(start))
 
   // A rule with a count has to be followed from its start. Any other can jump to the range.
   if rule.count is none and first > days.day_of(start) {
     number += (rule.period.number_of(first) - number).round_up(rule.interval)
+    proof nothing_is_chosen_until(schedule, first, number)
+  } else {
+    proof nothing_is_chosen_until(schedule, days.day_of(start), number)
+    proof period.periods_are_in_order(rule.period, days.first_day, days.day_of(start))
+    proof period.beginning_divides_days(rule.period, number, days.day_of(start))
+    proof nothing_is_counted_by_the_start(schedule, rule.period.beginning(number))
   }
 
+  proof given_days_are_chosen(schedule)
   last_allowed = min(last, rule.last_day())
   var walk = Walk { rule, start, first, last: last_allowed, next: days.first_day }
   walk.enter_period(number)
+  proof no_candidates_in_no_days(schedule, walk.next)
   walk
 }
 
 // Returns a walk whose range is just `day`, which is after this one's. It keeps what this one has
 // counted, so that it needn't go back to the start.
-pub fn Walk.continued_to(take self, day: Day) -> Walk {
+pub fn Walk.continued_to(take self, working_days: WorkingDays, day: Day) -> Walk {
   require day > @last
 
-  if @rule.count is none { return Walk(take @rule, @start, day, day) }
+  if @rule.count is none { return Walk(take @rule, @start, working_days, day, day) }
   last = min(day, @rule.last_day())
   Walk { ..self, first: day, last }
 }
@@ -111,6 +174,9 @@ pub fn Walk.is_finished(self) -> Bool { @next > @last }
 
 // Returns the next date, or none if it's too far off for one step or there are no more.
 pub fn Walk.step(edit self, working_days: WorkingDays) -> Day? {
+  spec schedule = (old self).schedule(working_days)
+  spec was_on_track = (old self).is_on_track(working_days)
+
   // Every step gets nearer to the end, whatever the rule is.
   claim terminates
   claim @first == old @first and @last == old @last and @next >= old @next
@@ -120,24 +186,87 @@ pub fn Walk.step(edit self, working_days: WorkingDays) -> Day? {
   claim if result is some(day) { old @next <= day < @next }
   claim if result is some(day) { @first <= day <= @last and day >= days.day_of(@start) }
 
+  // The result is one of the rule's dates, and no other is passed over.
+  claim if was_on_track {
+    every day: Day {
+      if max(@first, old @next) <= day < @next { schedule.gives(day) == (result == day) }
+    }
+  }
+
+  claim if was_on_track { @is_on_track(working_days) }
+  claim identical(@rule, old @rule) and @start == old @start
+
   for _ in 0..days_per_step {
+    invariant if was_on_track { @is_on_track(working_days) }
+    invariant if was_on_track {
+      every passed: Day {
+        if max(@first, old @next) <= passed < @next { not schedule.gives(passed) }
+      }
+    }
+
     if @is_finished() { break }
     day: Day = @next
-    is_given = @is_chosen(working_days, day) and day >= days.day_of(@start)
-    if is_given { @dates_counted += 1 }
-    @move_on()
-    if is_given and day >= @first { return day }
+    if @pass(working_days, day) and day >= @first { return day }
   }
 
   none
 }
 
+// Moves on from `day`, and returns whether the rule gives it.
+fn Walk.pass(edit self, working_days: WorkingDays, day: Day) -> Bool {
+  spec schedule = (old self).schedule(working_days)
+  spec was_on_track = (old self).is_on_track(working_days)
+
+  proved require day == @next and day <= @last
+  claim @next > day and (not result or day >= days.day_of(@start))
+  claim if was_on_track { result == schedule.gives(day) } by { unfold schedule.gives(day) }
+  claim if was_on_track { @is_on_track(working_days) }
+  claim if was_on_track {
+    every passed: Day {
+      if day < passed < @next { not schedule.gives(passed) }
+    }
+  }
+
+  proof candidates_around(schedule, @rule.period.beginning(@period_number), day, @period_end)
+  proof one_more_day_is_counted(schedule, day)
+  is_given = @is_chosen(working_days, day) and day >= days.day_of(@start)
+  prove if was_on_track { is_given == schedule.chooses(day) } by { unfold schedule.chooses(day) }
+  if is_given { @dates_counted += 1 }
+
+  proof if was_on_track and day + 1 == @period_end { unused_periods_give_nothing(schedule, day) }
+  proof if was_on_track and @rule.count == @dates_counted { count_ends_the_rule(schedule, day + 1) }
+  proof if was_on_track and day + 1 < @period_end and day < days.last_day {
+    period.periods_are_in_order(@rule.period, days.first_day, day)
+    period.periods_are_in_order(@rule.period, day, day + 1)
+    period.beginning_divides_days(@rule.period, @period_number + 1, day + 1)
+  }
+
+  @move_on()
+  proof no_candidates_in_no_days(schedule, @next)
+  prove if was_on_track and @next <= days.last_day { @has_counted(schedule) }
+  prove if was_on_track and @next <= days.last_day { @knows_its_period(schedule) }
+  is_given
+}
+
 // This has to see each day of a period once, in order, since it counts the candidates.
 fn Walk.is_chosen(edit self, working_days: WorkingDays, day: Day) -> Bool {
+  spec schedule = (old self).schedule(working_days)
+  spec is_first =
+    schedule.is_candidate(day) and old @rank == 0 and not (old @rule).positions.is_empty()
+
+  claim @rank == old @rank + Int(schedule.is_candidate(day))
+  claim @total == if is_first { schedule.candidates(day, @period_end) } else { old @total } by {
+    unfold schedule.candidates(day, @period_end)
+  }
+
+  claim result == (schedule.is_candidate(day) and @rule.has_position(@rank, @total))
+
   if not @rule.is_candidate(@start, working_days, day) { return false }
   if @rank == 0 and not @rule.positions.is_empty() {
     @total = 0
     for later in day..@period_end {
+      invariant @total == range_list(day, later).count(each => schedule.is_candidate(each))
+
       if @rule.is_candidate(@start, working_days, later) { @total += 1 }
     }
   }
@@ -153,9 +282,34 @@ fn Walk.move_on(edit self) {
 }
 
 fn Walk.enter_period(edit self, number: Int) {
+  spec kind = (old @rule).period
+
+  claim if number >= kind.containing(days.first_day) {
+    if @next > days.last_day {
+      kind.beginning(number) > days.last_day
+    } else {
+      @next == kind.beginning(number)
+        and @period_end == kind.beginning(number + 1)
+        and @period_number == number
+        and kind.containing(@next) == number
+        and @rank == 0
+        and old @next <= @next
+        and (@next < days.first_day or @next < @period_end)
+    }
+  }
+
+  proof if number >= kind.containing(days.first_day) {
+    period.beginning_divides_days(kind, number, days.last_day)
+  }
+
   first_day = @rule.period.first_day(number) else return @finish()
   @period_end = @rule.period.first_day(number + 1) else return @finish()
   if first_day < @next { panic("a later period begins on an earlier day") }
+  proof if number >= kind.containing(days.first_day)
+      and days.first_day <= first_day <= days.last_day {
+    period.beginning_divides_days(kind, number + 1, first_day)
+  }
+
   @period_number = number
   @next = first_day
   @rank = 0

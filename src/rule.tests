@@ -15,8 +15,9 @@ fn date(text: Str) -> Date { time.Date.parse(text) else panic("not a date") }
 
 fn first_three(rule: Str, start: Str, from: Str = "0001-01-01", working_days: Str = "\{}") -> Text {
   parsed = Frozen.of(json.decode_strict<Rule>(rule))
-  walk = Walk(parsed, date(start), days.day_of(date(from)), days.last_day)
-  walked(walk, json.decode<WorkingDays>(working_days), 3).map(found => "{found}").join(" ")
+  worked = json.decode<WorkingDays>(working_days)
+  walk = Walk(parsed, date(start), worked, days.day_of(date(from)), days.last_day)
+  walked(walk, worked, 3).map(found => "{found}").join(" ")
 }
 
 test "every other Tuesday keeps its rhythm, wherever the range begins" {
@@ -78,7 +79,7 @@ fn compare_with_model(edit rng: random.Rng, start_spread: Int) {
   first = samples.date(edit rng, era)
   last = model.plus_clamped(first, rng.below(900))
 
-  walk = Walk(Frozen.of(rule), start, days.day_of(first), days.day_of(last))
+  walk = Walk(Frozen.of(rule), start, working_days, days.day_of(first), days.day_of(last))
   expected = model.dates(rule, start, working_days, last).filter(found => found >= first)
   expect walked(walk, working_days, Int.max_value()) == expected
 }
