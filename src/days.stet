@@ -18,7 +18,14 @@ pub type WallTime = zone.LocalTime
   where 1 <= it.date.year <= 9990, "must be in the years 1 to 9990",
     it.time.second == 0 and it.time.ms == 0, "must be a whole minute"
 
-pub fn day_of(date: Date) -> Day { date.day_number() }
+pub fn day_of(date: Date) -> Day {
+  claim never panics
+  claim result == time.epoch_day(date) and time.date_of_epoch_day(result) == date
+
+  proof time.epoch_day_is_monotonic(date, time.Date { year: 1, month: 1, day: 1 })
+  proof time.epoch_day_is_monotonic(time.Date { year: 9990, month: 12, day: 31 }, date)
+  date.day_number()
+}
 
 pub fn date_of(day: Day) -> Date { time.Date.from_day_number(day) }
 

@@ -30,6 +30,9 @@ pub data Rule {
 
 pub Rule is Json { period as "every" }
 
+// The rule of a series that doesn't repeat.
+pub fn once() -> Rule { Rule { period: :day, count: 1 } }
+
 fn Rule.last_day(self) -> Day { @until.map(date => days.day_of(date)) else days.last_day }
 
 fn Rule.is_candidate(self, start: Date, working_days: WorkingDays, day: DayNumber) -> Bool {

@@ -2,6 +2,7 @@
 import time
 import ./clock { ClockTable }
 import ./days { Date, Day, WorkingDays }
+import ./series_spec
 
 pub type Name = Text where 1 <= it.size <= 200
 
@@ -16,14 +17,16 @@ pub data Occurrence { series: Size, day: Day, room: Name, start: Moment, end: Mo
 pub type Scope {
   pub readonly clocks: ClockTable,
   pub readonly working_days: WorkingDays,
-  room: Name?,
-  from: Day,
-  until: Day,
-  start: Moment,
-  end: Moment,
+  pub readonly room: Name?,
+  pub readonly from: Day,
+  pub readonly until: Day,
+  pub readonly start: Moment,
+  pub readonly end: Moment,
 }
+  // The range is from the start of `from` to the end of `until`, by the local clocks.
+  claim @start == clock.start_of_day(@clocks, @from)
+  claim @end == clock.start_of_day(@clocks, @until + 1)
 
-// The range is from the start of `from` to the end of `until`, by the local clocks.
 pub fn Scope.new(
   take clocks: ClockTable,
   take working_days: WorkingDays,
@@ -47,6 +50,8 @@ pub fn Scope.new(
 pub fn Scope.has_room(self, room: Str) -> Bool { @room is none or @room == room }
 
 pub fn Scope.includes(self, occurrence: Occurrence) -> Bool {
+  claim result == series_spec.is_asked_for(self, occurrence)
+
   @has_room(occurrence.room) and occurrence.start < @end and @start < occurrence.end
 }
 
@@ -61,6 +66,11 @@ pub fn Scope.first_day_to_search(self, minutes: Minutes) -> Day {
 
 pub fn Scope.last_day_to_search(self) -> Day { min(@until + drift_days, days.last_day) }
 
+pub proof fn searched_days_are_enough(scope: Scope, slot: Slot, one: Occurrence) {
+  require slot.holds(scope.clocks, one.day, one), series_spec.is_asked_for(scope, one)
+  claim scope.first_day_to_search(slot.minutes) <= one.day <= scope.last_day_to_search()
+}
+
 // Where and when in the day something takes place, and for how long.
 pub data Slot { room: Name, time: time.TimeOfDay, minutes: Minutes }
 
@@ -68,9 +78,22 @@ pub fn Slot.changed(self, time_of_day: time.TimeOfDay, room: Name?, minutes: Min
   Slot { room: room else @room, time: time_of_day, minutes: minutes else @minutes }
 }
 
+pub spec fn Slot.holds(self, clocks: ClockTable, held_on: Day, one: Occurrence) -> Bool {
+  one.start == clock.instant(clocks, held_on, @time)
+    and one.end.micros() - one.start.micros() == @minutes * clock.micros_per_minute
+    and one.room == @room
+}
+
 // Puts a series' occurrence for `day` in a slot on `held_on`, and returns it if the call is about
 // it.
 pub fn Scope.place(self, series: Size, day: Day, held_on: Day, slot: Slot) -> Occurrence? {
+  claim every one: Occurrence {
+    (result == one)
+      == ((one.series, one.day) == (series, day)
+        and slot.holds(@clocks, held_on, one)
+        and series_spec.is_asked_for(self, one))
+  }
+
   start = clock.instant(@clocks, held_on, slot.time)
   occurrence = Occurrence { series, day, room: slot.room, start, end: start + 1m * slot.minutes }
   if @includes(occurrence) { occurrence } else { none }

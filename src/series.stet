@@ -1,8 +1,10 @@
 // A series as a caller describes it.
 import json { Json }
-import ./days { Date, Day, WallTime }
+import ./days { Date, Day, WallTime, WorkingDays }
 import ./rule { Rule }
+import ./rule_spec { Schedule }
 import ./scope { Minutes, Name, Slot }
+import ./series_spec
 
 pub data Series is Json {
   name: Name,
@@ -33,17 +35,41 @@ pub data Split {
 // A stretch of a series that follows one rule. It's in force until the next part's `from`.
 pub data Part { from: Day, rule: Frozen<Rule>, start: Date, slot: Slot }
 
+pub spec fn Series.has_part(self, index: Int, part: Part) -> Bool {
+  part.from == (@splits.get(index - 1).map(split => split.from.day_number()) else days.first_day)
+    and part.start == series_spec.start_of(self, index).date
+    and part.slot.time == series_spec.start_of(self, index).time
+    and part.slot.room == series_spec.room_of(self, index)
+    and part.slot.minutes == series_spec.minutes_of(self, index)
+    and identical(
+      part.rule,
+      Frozen.of((@splits.get(index - 1)?.repeat else @repeat) else rule.once()),
+    )
+}
+
+pub spec fn Series.has_parts(self, parts: [Part]) -> Bool {
+  opaque
+
+  parts.size == @splits.size + 1 and every index, part in parts { @has_part(index, part) }
+}
+
+pub spec fn Part.schedule(self, working_days: WorkingDays) -> Schedule {
+  Schedule { rule: @rule, start: @start, working_days }
+}
+
 // Each date belongs to just one of the parts.
 pub fn Series.parts(self) -> List<Part> {
   claim result.size == @splits.size + 1
+  claim @has_parts(result) by { unfold @has_parts(result) }
   claim every i in 1..result.size { result[i - 1].from <= result[i].from }
 
-  rule = Frozen.of(@repeat else Rule { period: :day, count: 1 })
+  own_rule = Frozen.of(@repeat else rule.once())
   var slot = Slot { room: @room, time: @start.time, minutes: @minutes }
-  var parts: List<Part> = [Part { from: days.first_day, rule, start: @start.date, slot }]
+  var parts: List<Part> = [Part { from: days.first_day, rule: own_rule, start: @start.date, slot }]
   for at, split in @splits {
     invariant parts.size == at + 1 and parts[0].from == days.first_day
     invariant every i in 0..at { parts[i + 1].from == days.day_of(@splits[i].from) }
+    invariant slot == parts[at].slot and every index, part in parts { @has_part(index, part) }
 
     slot = slot.changed(split.start.time, split.room, split.minutes)
     parts.push(Part {
@@ -55,4 +81,45 @@ pub fn Series.parts(self) -> List<Part> {
   }
 
   parts
+}
+
+pub proof fn part_has_its_dates(
+  series: Series,
+  parts: [Part],
+  index: Size,
+  working_days: WorkingDays,
+) {
+  require series.has_parts(parts), index < parts.size
+  claim every day: Day {
+    parts[index].schedule(working_days).gives(day)
+      == series_spec.part_gives(series, index, working_days, day)
+  } by {
+    unfold series_spec.part_gives(series, index, working_days, day)
+    rule.once_gives_its_start(series.start.date, working_days, day)
+  }
+
+  unfold series.has_parts(parts)
+  prove series.has_part(index, parts[index])
+}
+
+pub proof fn part_lasts_until_the_next(series: Series, parts: [Part], index: Size) {
+  require series.has_parts(parts), index < parts.size
+  claim parts.size == series.splits.size + 1
+  claim every day: Day {
+    (parts[index].from <= day) == (index <= series_spec.part_on(series, day))
+  } by {
+    unfold series_spec.part_on(series, day)
+  }
+
+  unfold series.has_parts(parts)
+  prove series.has_part(index, parts[index])
+  splits_are_in_order(series)
+}
+
+proof fn splits_are_in_order(series: Series) {
+  claim every j in 0..series.splits.size {
+    every i in 0..j {
+      series.splits[i].from.day_number() < series.splits[j].from.day_number()
+    }
+  }
 }

@@ -162,3 +162,20 @@ proof fn unused_periods_give_nothing(schedule: Schedule, last: Day) {
     }
   }
 }
+
+pub proof fn once_gives_its_start(start: Date, working_days: WorkingDays, day: Day) {
+  spec schedule = Schedule { rule: once(), start, working_days }
+  spec first = days.day_of(start)
+
+  claim schedule.gives(day) == (day == first)
+
+  unfold schedule.gives(day)
+  unfold schedule.chooses(first)
+  unfold schedule.is_candidate(first)
+  unfold schedule.uses_period(Period.day.containing(first))
+  prove schedule.chooses(first)
+  given_days_are_chosen(schedule)
+  nothing_is_counted_by_the_start(schedule, first)
+  one_more_day_is_counted(schedule, first)
+  count_ends_the_rule(schedule, first + 1)
+}

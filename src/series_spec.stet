@@ -1,0 +1,81 @@
+// Says which occurrences a series has, in README.md's terms. Claims compare a stream with this.
+//
+// Part 0 of a series is its own schedule, and part n is that of its nth split.
+import time
+import ./clock { ClockTable }
+import ./days { Day, WallTime, WorkingDays }
+import ./rule_spec { Schedule }
+import ./scope { Minutes, Name, Occurrence, Scope }
+import ./series { Series }
+
+// Whether a call about `scope` has to give `one` for this series.
+pub spec fn is_due(series: Series, scope: Scope, one: Occurrence) -> Bool {
+  has_date(series, scope.working_days, one.day)
+    and not is_skipped(series, one.day)
+    and is_placed(series, scope.clocks, one)
+    and is_asked_for(scope, one)
+}
+
+pub spec fn is_asked_for(scope: Scope, one: Occurrence) -> Bool {
+  one.room == (scope.room else one.room) and one.start < scope.end and one.end > scope.start
+}
+
+pub spec fn is_skipped(series: Series, day: Day) -> Bool {
+  series.skips.has(time.date_of_epoch_day(day))
+}
+
+pub spec fn is_moved(series: Series, day: Day) -> Bool {
+  series.moves.has(time.date_of_epoch_day(day))
+}
+
+pub spec fn has_date(series: Series, working_days: WorkingDays, day: Day) -> Bool {
+  part_gives(series, part_on(series, day), working_days, day)
+}
+
+pub spec fn part_gives(series: Series, part: Int, working_days: WorkingDays, day: Day) -> Bool {
+  opaque
+
+  start = start_of(series, part).date
+  rule =
+    (series.splits.get(part - 1)?.repeat else series.repeat) else return day == start.day_number()
+  Schedule { rule, start, working_days }.gives(day)
+}
+
+// Whether `one` has the start, length and room that its move gives it, or else its part does.
+pub spec fn is_placed(series: Series, clocks: ClockTable, one: Occurrence) -> Bool {
+  opaque
+
+  part = part_on(series, one.day)
+  length = one.end.micros() - one.start.micros()
+  if series.moves.get(time.date_of_epoch_day(one.day)) is some(move) {
+    one.start == clock.instant(clocks, days.day_of(move.start.date), move.start.time)
+      and length == (move.minutes else minutes_of(series, part)) * clock.micros_per_minute
+      and one.room == (move.room else room_of(series, part))
+  } else {
+    one.start == clock.instant(clocks, one.day, start_of(series, part).time)
+      and length == minutes_of(series, part) * clock.micros_per_minute
+      and one.room == room_of(series, part)
+  }
+}
+
+pub spec fn part_on(series: Series, day: Day) -> Int {
+  opaque
+
+  claim 0 <= result <= series.splits.size
+
+  (series.splits.find_last_where(split => split.from.day_number() <= day) else -1) + 1
+}
+
+pub spec fn start_of(series: Series, part: Int) -> WallTime {
+  series.splits.get(part - 1)?.start else series.start
+}
+
+pub spec fn room_of(series: Series, part: Int) -> Name {
+  split = series.splits.get(part - 1) else return series.room
+  split.room else room_of(series, part - 1)
+}
+
+pub spec fn minutes_of(series: Series, part: Int) -> Minutes {
+  split = series.splits.get(part - 1) else return series.minutes
+  split.minutes else minutes_of(series, part - 1)
+}
