@@ -163,10 +163,24 @@ pub fn Walk.new(
   walk
 }
 
+// Whether the walk will give `day` if the schedule does, and no other date.
+pub spec fn Walk.is_looking_for(self, schedule: Schedule, day: Day) -> Bool {
+  identical(@schedule(schedule.working_days), schedule)
+    and @is_on_track(schedule.working_days)
+    and @last <= day
+    and @first == day
+    and (not schedule.gives(day) or @owes(schedule.working_days, day))
+}
+
 // Returns a walk whose range is just `day`, which is after this one's. It keeps what this one has
 // counted, so that it needn't go back to the start.
 pub fn Walk.continued_to(take self, working_days: WorkingDays, day: Day) -> Walk {
+  spec schedule = (old self).schedule(working_days)
+
   require day > @last
+  claim if @is_on_track(working_days) and (day >= @next or not schedule.gives(day)) {
+    result.is_looking_for(schedule, day)
+  }
 
   if @rule.count is none { return Walk(take @rule, @start, working_days, day, day) }
   last = min(day, @rule.last_day())

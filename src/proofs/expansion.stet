@@ -1,0 +1,62 @@
+// Restates what series_spec says of a series in terms of its list of parts.
+part of expansion
+
+proof fn days_of_part(series: Series, parts: [Part], index: Size) {
+  require series.has_parts(parts), index < parts.size
+  claim every day: Day {
+    (parts[index].from <= day) == (index <= series_spec.part_on(series, day))
+  }
+
+  claim every day: Day {
+    (parts.get(index + 1) is some(next) and next.from <= day)
+      == (index < series_spec.part_on(series, day))
+  }
+
+  part_lasts_until_the_next(series, parts, index)
+  if index + 1 < parts.size { part_lasts_until_the_next(series, parts, index + 1) }
+}
+
+proof fn regular_occurrences_of_part(series: Series, parts: [Part], index: Size, scope: Scope) {
+  require series.has_parts(parts), index < parts.size
+  claim every one: Occurrence {
+    if series_spec.part_on(series, one.day) == index {
+      is_regular(series, scope, one)
+        == (parts[index].schedule(scope.working_days).gives(one.day)
+          and not is_skipped(series, one.day)
+          and not is_moved(series, one.day)
+          and parts[index].slot.holds(scope.clocks, one.day, one)
+          and is_asked_for(scope, one))
+    }
+  } by {
+    unfold is_placed(series, scope.clocks, one)
+  }
+
+  unfold series.has_parts(parts)
+  prove series.has_part(index, parts[index])
+  part_has_its_dates(series, parts, index, scope.working_days)
+}
+
+proof fn move_is_placed(
+  series: Series,
+  parts: [Part],
+  scope: Scope,
+  day: Day,
+  move: Move,
+  slot: Slot,
+) {
+  require series.has_parts(parts), series.moves.get(time.date_of_epoch_day(day)) == move
+  require parts.get(series_spec.part_on(series, day)) is some(part)
+    and slot == part.slot.changed(move.start.time, move.room, move.minutes)
+  claim every one: Occurrence {
+    if one.day == day {
+      is_placed(series, scope.clocks, one)
+        == slot.holds(scope.clocks, days.day_of(move.start.date), one)
+    }
+  } by {
+    unfold is_placed(series, scope.clocks, one)
+  }
+
+  unfold series.has_parts(parts)
+  index = series_spec.part_on(series, day)
+  prove series.has_part(index, parts[index])
+}
