@@ -3,25 +3,63 @@
 import ./days { Date, Day, WorkingDays }
 import ./expansion { Expansion }
 import ./rule { Walk }
+import ./series_spec { has_date }
 
 // A move from a date on which the series has no occurrence.
 pub data StrayMove { series: Text, date: Date }
 
-data Origin { series: Size, day: Day }
+pub data Origin { series: Size, day: Day }
 
 // `walk` is looking for the first of `unchecked`.
-pub type MoveChecks { unchecked: Deque<Origin> = Deque(), walk: Walk? = none }
+pub type MoveChecks {
+  pub readonly unchecked: Deque<Origin> = Deque(),
+  pub readonly walk: Walk? = none,
+}
+
+pub spec fn MoveChecks.is_on_track(
+  self,
+  expansions: [Expansion],
+  working_days: WorkingDays,
+) -> Bool {
+  walk = @walk else return true
+  @unchecked.items().first() is some(origin)
+    and expansions.get(origin.series) is some(expansion)
+    and walk.is_looking_for(expansion.schedule_on(working_days, origin.day), origin.day)
+}
+
+pub spec fn Origin.is_real(self, expansions: [Expansion], working_days: WorkingDays) -> Bool {
+  expansions.get(@series) is some(expansion) and has_date(expansion.series, working_days, @day)
+}
 
 pub fn MoveChecks.new() -> MoveChecks { MoveChecks {} }
 
 // A series' moves have to be added in order of date.
 pub fn MoveChecks.add(edit self, series: Size, day: Day) {
+  claim @unchecked.items() == old @unchecked.items() + [Origin { series, day }]
+
   @unchecked.push_back(Origin { series, day })
 }
 
 pub fn MoveChecks.is_finished(self) -> Bool { @unchecked.is_empty() }
 
 pub fn MoveChecks.step(edit self, expansions: [Expansion], working_days: WorkingDays) {
+  spec waiting = (old @unchecked).items()
+
+  proved require @is_on_track(expansions, working_days)
+  claim @is_on_track(expansions, working_days)
+
+  // A move only passes if its series has that date, and only fails if it doesn't.
+  claim @unchecked.items() == waiting
+    or (waiting.first() is some(passed)
+      and passed.is_real(expansions, working_days)
+      and @unchecked.items() == waiting[1..])
+  claim if fails stray {
+    waiting.first() is some(origin)
+      and not origin.is_real(expansions, working_days)
+      and expansions.get(origin.series)?.name == stray.series
+      and stray.date == days.date_of(origin.day)
+  }
+
   Origin { series, day } = @unchecked.first() else return
   var walk = @walk.take() else expansions[series].walk_to(working_days, day)
   if walk.step(working_days) is not none {

@@ -5,18 +5,33 @@
 // furthest behind. An occurrence is released once no search could find an earlier one.
 import time { DayNumber }
 import ./clock
-import ./expansion { Expansion }
+import ./days
+import ./expansion { Expansion, is_moved_in, is_regular }
 import ./lineup { Lineup, is_same }
-import ./move_checks { MoveChecks }
+import ./move_checks { MoveChecks, Origin }
 import ./scope { Occurrence, Scope }
 import ./series { Series }
+import ./series_spec
 
 // A series that has been searched up to, but not including, `day`.
 data Search { series: Size, day: DayNumber }
 
 fn is_behind(a: Search, b: Search) -> Bool { a.day < b.day }
 
+// Whether a stream of these series has to give `one`.
+pub spec fn is_due(all_series: [Series], scope: Scope, one: Occurrence) -> Bool {
+  one.series < all_series.size and series_spec.is_due(all_series[one.series], scope, one)
+}
+
+// Whether `one` was moved into the range from a date that its series doesn't have.
+pub spec fn is_stray(all_series: [Series], scope: Scope, one: Occurrence) -> Bool {
+  one.series < all_series.size
+    and is_moved_in(all_series[one.series], scope, one)
+    and not series_spec.has_date(all_series[one.series], scope.working_days, one.day)
+}
+
 pub type Stream {
+  pub readonly all_series: ProofOnly<List<Series>> = proof_only([]),
   pub readonly scope: Scope,
   pub readonly expansions: List<Expansion> = [],
   pub readonly lineup: Lineup = Lineup(),
@@ -44,19 +59,61 @@ pub type Stream {
   }
   claim every one in @lineup.added { @scope.includes(one) }
 
+  claim @all_series.size == @expansions.size
+  claim every i, expansion in @expansions {
+    identical(expansion.series, @all_series[i]) and expansion.is_on_track(@scope)
+  }
+  claim @move_checks.is_on_track(@expansions, @scope.working_days)
+
+  // All that has been found is due, unless it's a move that's still to be checked.
+  claim every one in @lineup.added {
+    is_due(@all_series, @scope, one)
+      or (is_moved_in(@all_series[one.series], @scope, one)
+        and @move_checks.unchecked.items().has(Origin { series: one.series, day: one.day }))
+  }
+  claim every origin in @move_checks.unchecked.items() {
+    any one in @lineup.added { one.series == origin.series and one.day == origin.day }
+  }
+
+  // All that was moved in has been found, and so has all that a search has passed.
+  claim every one: Occurrence {
+    if one.series < @all_series.size and is_moved_in(@all_series[one.series], @scope, one) {
+      @lineup.added.has(one)
+    }
+  }
+  claim every one: Occurrence {
+    if one.series < @all_series.size
+        and is_regular(@all_series[one.series], @scope, one)
+        and @expansions[one.series].has_passed(one.day) {
+      @lineup.added.has(one)
+    }
+  }
+
+pub spec fn Stream.is_due(self, one: Occurrence) -> Bool { is_due(@all_series, @scope, one) }
+
+pub spec fn Stream.has_same_query(self, other: Stream) -> Bool {
+  identical(@all_series, other.all_series) and identical(@scope, other.scope)
+}
+
 pub type Step = found(Occurrence) | searching | ended
 
 pub fn Stream.new(take scope: Scope, all_series: [Series]) -> Stream {
   claim result.lineup.released.is_empty() and result.expansions.size == all_series.size
+  claim identical(result.scope, scope) and identical(result.all_series[..], all_series)
 
   var stream = Stream { scope }
-  for series in all_series { stream.add(series) }
+  for at, series in all_series {
+    invariant identical(stream.all_series[..], all_series[..at]) and stream.move_checks.walk is none
+
+    stream.add(series)
+  }
 
   stream
 }
 
 fn Stream.add(edit self, series: Series) {
-  proved require @lineup.released.is_empty()
+  proved require @lineup.released.is_empty() and @move_checks.walk is none
+  claim identical(@all_series, old @all_series + [series]) and @move_checks.walk is none
   claim @lineup.released.is_empty() and @expansions.size == old @expansions.size + 1
 
   index = @expansions.size
@@ -66,6 +123,9 @@ fn Stream.add(edit self, series: Series) {
   moved = expansion.moved(index, @scope, series.moves)
   for at, one in moved {
     invariant @lineup.released.is_empty() and @lineup.added == old @lineup.added + moved[..at]
+    invariant @move_checks.unchecked.items()
+      == old @move_checks.unchecked.items()
+        + moved[..at].map(each => Origin { series: index, day: each.day })
 
     @move_checks.add(index, one.day)
     @lineup.add(one)
@@ -73,19 +133,26 @@ fn Stream.add(edit self, series: Series) {
 
   @searches.push(Search { series: index, day: expansion.next_day() }, is_behind)
   @expansions.push(expansion)
+  @all_series = proof_only(@all_series + [series])
 }
 
 // Returns true if all of a series' occurrences are known to end by `moment`.
 pub fn Stream.is_over_by(self, series: Size, moment: Moment) -> Bool {
+  claim every one: Occurrence {
+    if result and one.series == series and @is_due(one) { one.end <= moment }
+  }
+
   @expansions[series].is_finished() and @lineup.all_end_by(series, moment)
 }
 
 pub fn Stream.series_name(self, occurrence: Occurrence) -> Str {
+  claim @all_series.get(occurrence.series)?.name == result
+
   @expansions[occurrence.series].name
 }
 
 pub fn Stream.step(edit self) -> Step {
-  claim @expansions.size == old @expansions.size
+  claim @expansions.size == old @expansions.size and @has_same_query(old self)
   claim if succeeds and result is :found(next) {
     @lineup.released == old @lineup.released + [next]
   } else {
@@ -104,6 +171,33 @@ pub fn Stream.step(edit self) -> Step {
     @expansions.all(one => one.is_finished()) and is_permutation(@lineup.released, @lineup.added)
   }
 
+  // Each occurrence is due, and all that are due and start earlier have been given. At the end, all
+  // that are due have been.
+  claim if succeeds and result is :found(next) {
+    @is_due(next) and every one: Occurrence {
+      if @is_due(one) and one.start < next.start { @lineup.released.has(one) }
+    }
+  }
+
+  claim if succeeds and result is :ended {
+    every one: Occurrence {
+      if @is_due(one) { @lineup.released.has(one) }
+    }
+  }
+
+  // It only fails for a stray move, which it names, and with one it gives nothing.
+  claim if fails stray {
+    any one in @lineup.added {
+      is_stray(@all_series, @scope, one)
+        and stray.series == @all_series[one.series].name
+        and stray.date == days.date_of(one.day)
+    }
+  }
+
+  claim if succeeds and result is not :searching {
+    every one: Occurrence { not is_stray(@all_series, @scope, one) }
+  }
+
   if not @move_checks.is_finished() {
     @move_checks.step(@expansions, @scope.working_days)
     return :searching
@@ -117,6 +211,8 @@ pub fn Stream.step(edit self) -> Step {
 }
 
 fn Stream.advance_slowest_search(edit self) {
+  proved require @move_checks.is_finished()
+  claim @has_same_query(old self)
   claim @expansions.size == old @expansions.size and @lineup.released == old @lineup.released
 
   series = (@searches.pop(is_behind) else return).series
