@@ -1,6 +1,7 @@
 // Looks ahead for the first time that two series overlap.
-import ./scope { Occurrence }
-import ./stream { Stream }
+import ./scope { Occurrence, Scope }
+import ./series { Series }
+import ./stream { Stream, is_due }
 
 // The overlap begins when `second` does.
 pub data Clash { first: Occurrence, second: Occurrence }
@@ -28,6 +29,30 @@ spec fn is_right(outcome: ClashStep, seen: [Occurrence]) -> Bool {
   }
 }
 
+// Whether this is the right answer for all that's due, including what the search never reached.
+pub spec fn is_answer(outcome: ClashStep, all_series: [Series], scope: Scope) -> Bool {
+  match outcome {
+    :searching => true
+    :clash(Clash { first, second }) => is_due(all_series, scope, first)
+      and is_due(all_series, scope, second)
+      and do_clash(first, second)
+      and first.start <= second.start
+      and is_clear_before(second.start, all_series, scope)
+    :no_clash => is_clear_before(none, all_series, scope)
+  }
+}
+
+// Whether no overlap begins before the limit, or at all if there's no limit.
+spec fn is_clear_before(limit: Moment?, all_series: [Series], scope: Scope) -> Bool {
+  every a: Occurrence {
+    every b: Occurrence {
+      if is_due(all_series, scope, a) and is_due(all_series, scope, b) and do_clash(a, b) {
+        limit is some(moment) and moment <= max(a.start, b.start)
+      }
+    }
+  }
+}
+
 pub type ClashSearch {
   pub readonly stream: Stream,
 
@@ -36,7 +61,9 @@ pub type ClashSearch {
   last_to_end: [Occurrence?; 2] = [none, none],
   outcome: ClashStep = :searching,
 }
+  claim @stream.all_series.size == 2
   claim is_right(@outcome, @stream.lineup.released)
+  claim is_answer(@outcome, @stream.all_series, @stream.scope)
   claim every series in 0..2 {
     if @last_to_end[series] is some(last) {
       last.series == series and @stream.lineup.released.has(last)
@@ -57,12 +84,16 @@ pub fn ClashSearch.new(take stream: Stream) -> ClashSearch {
 
 pub fn ClashSearch.step(edit self) -> ClashStep {
   claim if succeeds { is_right(result, @stream.lineup.released) }
+  claim if succeeds { is_answer(result, @stream.all_series, @stream.scope) }
+  claim if fails stray { @stream.has_stray(stray.series, stray.date) }
+  claim @stream.has_same_query(old @stream)
 
   if @outcome is not :searching { return @outcome }
   match @stream.step() {
     :searching => {}
     :ended => @outcome = :no_clash
     :found(next) => {
+      prove is_clear_before(next.start, @stream.all_series, @stream.scope)
       other_series = 1 - next.series
       if @last_to_end[other_series] is some(other) and other.end > next.start {
         @outcome = :clash(Clash { first: other, second: next })

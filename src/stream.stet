@@ -5,7 +5,7 @@
 // furthest behind. An occurrence is released once no search could find an earlier one.
 import time { DayNumber }
 import ./clock
-import ./days
+import ./days { Date }
 import ./expansion { Expansion, is_moved_in, is_regular }
 import ./lineup { Lineup, is_same }
 import ./move_checks { MoveChecks, Origin }
@@ -66,6 +66,7 @@ pub type Stream {
   claim @move_checks.is_on_track(@expansions, @scope.working_days)
 
   // All that has been found is due, unless it's a move that's still to be checked.
+  claim every one in @lineup.released { is_due(@all_series, @scope, one) }
   claim every one in @lineup.added {
     is_due(@all_series, @scope, one)
       or (is_moved_in(@all_series[one.series], @scope, one)
@@ -90,6 +91,14 @@ pub type Stream {
   }
 
 pub spec fn Stream.is_due(self, one: Occurrence) -> Bool { is_due(@all_series, @scope, one) }
+
+pub spec fn Stream.has_stray(self, name: Text, date: Date) -> Bool {
+  any one in @lineup.added {
+    is_stray(@all_series, @scope, one)
+      and name == @all_series[one.series].name
+      and date.day_number() == one.day
+  }
+}
 
 pub spec fn Stream.has_same_query(self, other: Stream) -> Bool {
   identical(@all_series, other.all_series) and identical(@scope, other.scope)
@@ -186,14 +195,7 @@ pub fn Stream.step(edit self) -> Step {
   }
 
   // It only fails for a stray move, which it names, and with one it gives nothing.
-  claim if fails stray {
-    any one in @lineup.added {
-      is_stray(@all_series, @scope, one)
-        and stray.series == @all_series[one.series].name
-        and stray.date == days.date_of(one.day)
-    }
-  }
-
+  claim if fails stray { @has_stray(stray.series, stray.date) }
   claim if succeeds and result is not :searching {
     every one: Occurrence { not is_stray(@all_series, @scope, one) }
   }
