@@ -87,6 +87,7 @@ pub fn ClashSearch.step(edit self) -> ClashStep {
   claim if succeeds { is_answer(result, @stream.all_series, @stream.scope) }
   claim if fails stray { @stream.has_stray(stray.series, stray.date) }
   claim @stream.has_same_query(old @stream)
+  claim if succeeds and result is :searching { @stream.work_left() < (old @stream).work_left() }
 
   if @outcome is not :searching { return @outcome }
   match @stream.step() {

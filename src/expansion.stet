@@ -144,6 +144,14 @@ pub spec fn Expansion.is_done_with(self, day: Day) -> Bool {
   day < @next_day() or @exceptions.has(day)
 }
 
+pub spec fn Expansion.work_left(self) -> Int {
+  opaque
+
+  claim result >= 0
+
+  (@parts.size - 1 - @current) * rule.step_limit + @walk.work_left()
+}
+
 // Does a bounded amount of work. `index` is the series' position in the call.
 pub fn Expansion.step(edit self, index: Size, scope: Scope) -> Occurrence? {
   spec was_on_track = (old self).is_on_track(scope)
@@ -165,6 +173,11 @@ pub fn Expansion.step(edit self, index: Size, scope: Scope) -> Occurrence? {
   claim @next_day() >= (old self).next_day() and identical(@exceptions, old @exceptions)
 
   // Every step gets nearer to the end.
+  claim @work_left() <= (old self).work_left() - Int(not (old self).is_finished()) by {
+    unfold @work_left()
+    unfold (old self).work_left()
+  }
+
   claim if (old self).is_finished() {
     @is_finished() and result is none
   } else {

@@ -42,11 +42,18 @@ pub fn MoveChecks.add(edit self, series: Size, day: Day) {
 
 pub fn MoveChecks.is_finished(self) -> Bool { @unchecked.is_empty() }
 
+pub spec fn MoveChecks.work_left(self) -> Int {
+  claim result >= 0
+
+  @unchecked.size * (rule.step_limit + 1) + (@walk?.work_left() else rule.step_limit)
+}
+
 pub fn MoveChecks.step(edit self, expansions: [Expansion], working_days: WorkingDays) {
   spec waiting = (old @unchecked).items()
 
   proved require @is_on_track(expansions, working_days)
   claim @is_on_track(expansions, working_days)
+  claim if succeeds and not waiting.is_empty() { @work_left() < (old self).work_left() }
 
   // A move only passes if its series has that date, and only fails if it doesn't.
   claim @unchecked.items() == waiting

@@ -89,6 +89,7 @@ pub type Walk {
   rank: Size = 0,       // how many of this period's candidates have been passed
   total: Size = 0,      // how many it has, once one is passed, if the rule has `positions`
 }
+  claim @next >= days.first_day
   claim not (@rule.until is some(until) and @last > until.day_number())
 
 pub spec fn Walk.schedule(self, working_days: WorkingDays) -> Schedule {
@@ -185,6 +186,15 @@ pub fn Walk.continued_to(take self, working_days: WorkingDays, day: Day) -> Walk
   if @rule.count is none { return Walk(take @rule, @start, working_days, day, day) }
   last = min(day, @rule.last_day())
   Walk { ..self, first: day, last }
+}
+
+// More steps than any walk takes.
+pub const step_limit = days.last_day - days.first_day + 2
+
+pub spec fn Walk.work_left(self) -> Int {
+  claim 0 <= result < step_limit
+
+  max(days.last_day + 1 - @next, 0)
 }
 
 pub fn Walk.is_finished(self) -> Bool { @next > @last }

@@ -160,7 +160,21 @@ pub fn Stream.series_name(self, occurrence: Occurrence) -> Str {
   @expansions[occurrence.series].name
 }
 
+// A limit on the steps that it can take before it ends.
+pub spec fn Stream.work_left(self) -> Int {
+  claim result >= 0
+
+  unreleased = @lineup.added.size - @lineup.released.size
+  @move_checks.work_left()
+    + 2 * @expansions.sum(one => one.work_left())
+    + @searches.items().size
+    + unreleased
+}
+
 pub fn Stream.step(edit self) -> Step {
+  // It can't go on searching forever, even if no rule has a date.
+  claim if succeeds and result is not :ended { @work_left() < (old self).work_left() }
+
   claim @expansions.size == old @expansions.size and @has_same_query(old self)
   claim if succeeds and result is :found(next) {
     @lineup.released == old @lineup.released + [next]
@@ -215,6 +229,7 @@ pub fn Stream.step(edit self) -> Step {
 fn Stream.advance_slowest_search(edit self) {
   proved require @move_checks.is_finished()
   claim @has_same_query(old self)
+  claim (old @searches).is_empty() or @work_left() < (old self).work_left()
   claim @expansions.size == old @expansions.size and @lineup.released == old @lineup.released
 
   series = (@searches.pop(is_behind) else return).series
