@@ -1,14 +1,60 @@
 // A call that's in progress, which does its work in short turns.
 import format { Flat }
-import ./clash { ClashSearch }
+import ./clash { Clash, ClashSearch }
 import ./move_checks { StrayMove }
 import ./protocol { ClashReport, Credit, Delivery, Failure, Id, Reply, Subject }
+import ./scope { Occurrence }
 import ./stream { Stream }
 
 // A turn of this many steps takes well under a millisecond on usual rules.
 const steps_per_turn = 256
 
 pub type Job = stream(Stream) | clash(ClashSearch)
+
+pub spec fn Job.source(self) -> Stream {
+  match self {
+    :stream(stream) => stream
+    :clash(search) => search.stream
+  }
+}
+
+spec fn Job.is_same_as(self, other: Job) -> Bool {
+  (self is :stream(_)) == (other is :stream(_)) and @source().has_same_query(other.source())
+}
+
+// The occurrences that it has spent credit on.
+pub spec fn Job.sent(self) -> [Occurrence] {
+  if self is :stream(stream) { stream.lineup.released } else { [] }
+}
+
+spec fn Job.is_delivery(self, id: Id, reply: Reply, one: Occurrence) -> Bool {
+  reply is :occurrence(delivery)
+    and delivery.id == id
+    and delivery.entry.value.describes(one, @source().all_series, @source().scope.clocks)
+}
+
+// Whether the job may end with this reply.
+spec fn Job.is_last_reply(self, id: Id, reply: Reply) -> Bool {
+  opaque
+
+  source = @source()
+  match reply {
+    :end(subject) => self is :stream(_)
+      and subject.id == id
+      and every one: Occurrence { source.is_due(one) == @sent().has(one) }
+    :no_clash(subject) => self is :clash(_)
+      and subject.id == id
+      and clash.is_answer(:no_clash, source.all_series, source.scope)
+    :clash(report) => self is :clash(search)
+      and report.id == id
+      and search.outcome is :clash(found)
+      and clash.is_answer(search.outcome, source.all_series, source.scope)
+      and report.first.describes(found.first, source.all_series, source.scope.clocks)
+      and report.second.describes(found.second, source.all_series, source.scope.clocks)
+    :failed(failure) => failure.id == id and source.has_stray(failure.series, failure.date)
+    else => false
+  }
+}
 
 pub type Call {
   pub readonly id: Id,
@@ -17,6 +63,12 @@ pub type Call {
   pub readonly credit: Credit,
   pub readonly is_over: Bool = false,
 }
+  claim every method {
+    @id == old @id and @request_size == old @request_size and @job.is_same_as(old @job)
+  }
+
+// All the credit that it has ever been granted.
+pub spec fn Call.granted(self) -> Int { @job.sent().size + @credit }
 
 pub fn Call.new(take id: Id, request_size: Size, take job: Job, credit: Credit = 0) -> Call {
   claim result.credit == credit
@@ -28,6 +80,7 @@ pub fn Call.new(take id: Id, request_size: Size, take job: Job, credit: Credit =
 pub fn Call.add_credit(edit self, more: Credit) -> Bool {
   claim result == (old @credit + more <= protocol.max_credit)
   claim @credit == old @credit + if result { more } else { 0 }
+  claim identical(self, Call { ..old self, credit: @credit })
 
   @credit = Credit.of(@credit + more) else return false
   true
@@ -35,7 +88,36 @@ pub fn Call.add_credit(edit self, more: Credit) -> Bool {
 
 pub fn Call.has_work(self) -> Bool { not @is_over and (@credit > 0 or @job is :clash(_)) }
 
+// Whether a call can go from `before` to `after` by sending just these replies.
+pub spec fn is_turn(before: Call, after: Call, replies: [Reply]) -> Bool {
+  opaque
+
+  already = before.job.sent().size
+  count = after.job.sent().size - already
+  after.id == before.id
+    and after.request_size == before.request_size
+    and after.job.is_same_as(before.job)
+    and after.granted() == before.granted()
+    and before.job.sent().is_prefix_of(after.job.sent())
+    and replies.size == count + Int(after.is_over)
+    and (every i in 0..count {
+      before.job.is_delivery(before.id, replies[i], after.job.sent()[already + i])
+    })
+    and (not after.is_over or after.job.is_last_reply(before.id, replies[count]))
+}
+
+pub spec fn Call.work_left(self) -> Int {
+  if @is_over { 0 } else { 1 + @job.source().work_left() }
+}
+
 pub fn Call.take_turn(edit self) -> List<Reply> {
+  // The replies are the occurrences that its stream released, in order, and then any last reply.
+  claim old @is_over or is_turn(old self, self, result) by {
+    unfold is_turn(old self, self, result)
+  }
+
+  claim if (old self).has_work() { @work_left() < (old self).work_left() }
+
   // Each occurrence costs one credit, and nothing else costs any.
   claim result.count(reply => reply is :occurrence(_)) == old @credit - @credit
 
@@ -45,7 +127,26 @@ pub fn Call.take_turn(edit self) -> List<Reply> {
   }
 
   var replies = List<Reply>()
-  for _ in 0..steps_per_turn {
+  spec already = @job.sent().size
+  for _step in 0..steps_per_turn {
+    spec count = @job.sent().size - already
+
+    invariant @job.is_same_as(old @job) and @granted() == (old self).granted()
+    invariant (old @job).sent().is_prefix_of(@job.sent())
+    invariant if old @is_over {
+      @is_over and count == 0
+    } else {
+      replies.size == count + Int(@is_over)
+    }
+
+    invariant every i in 0..count {
+      (old @job).is_delivery(@id, replies[i], @job.sent()[already + i])
+    }
+
+    invariant old @is_over or not @is_over or @job.is_last_reply(@id, replies[count])
+    invariant @work_left() < (old self).work_left() or identical(self, old self)
+    invariant if _step > 0 and (old self).has_work() { @work_left() < (old self).work_left() }
+
     if not @has_work() { break }
     reply = @job.step(@id) else continue
     if reply is :occurrence(_) { @credit -= 1 } else { @is_over = true }
@@ -58,6 +159,20 @@ pub fn Call.take_turn(edit self) -> List<Reply> {
 // Any reply but an occurrence is the job's last.
 fn Job.step(edit self, id: Id) -> Reply? {
   claim if result is some(:occurrence(_)) { old self is :stream(_) }
+  claim @is_same_as(old self)
+  claim if result is some(reply) and reply is :occurrence(_) {
+    @sent().last() is some(one)
+      and @sent() == (old self).sent() + [one]
+      and @is_delivery(id, reply, one)
+  } else {
+    @sent() == (old self).sent()
+  }
+
+  claim if result is some(reply) and reply is not :occurrence(_) {
+    @is_last_reply(id, reply)
+  } else {
+    @source().work_left() < (old self).source().work_left()
+  }
 
   {
     match edit self {

@@ -59,7 +59,7 @@ pub type ClashSearch {
   // For each series, the occurrence that ends last of those seen. It needn't be the latest to
   // begin, since lengths differ.
   last_to_end: [Occurrence?; 2] = [none, none],
-  outcome: ClashStep = :searching,
+  pub readonly outcome: ClashStep = :searching,
 }
   claim @stream.all_series.size == 2
   claim is_right(@outcome, @stream.lineup.released)
@@ -84,7 +84,10 @@ pub fn ClashSearch.new(take stream: Stream) -> ClashSearch {
 
 pub fn ClashSearch.step(edit self) -> ClashStep {
   claim if succeeds { is_right(result, @stream.lineup.released) }
-  claim if succeeds { is_answer(result, @stream.all_series, @stream.scope) }
+  claim if succeeds {
+    result == @outcome and is_answer(result, @stream.all_series, @stream.scope)
+  }
+
   claim if fails stray { @stream.has_stray(stray.series, stray.date) }
   claim @stream.has_same_query(old @stream)
   claim if succeeds and result is :searching { @stream.work_left() < (old @stream).work_left() }

@@ -1,10 +1,11 @@
 // The messages that clients and the server exchange. Each is one line of JSON.
 import format { Flat }
 import json { Json }
-import ./clock
+import ./clock { ClockTable }
 import ./days { Date }
 import ./query { Query }
 import ./scope { Occurrence }
+import ./series { Series }
 import ./stream { Stream }
 
 // The client chooses an id for each call, and the replies carry it.
@@ -46,7 +47,26 @@ pub data ClashReport { id: Id, first: Entry, second: Entry }
 // An occurrence as a client sees it.
 pub data Entry is Json { series: Text, date: Date, room: Text, start: Text, end: Text }
 
+pub spec fn Entry.describes(
+  self,
+  one: Occurrence,
+  all_series: [Series],
+  clocks: ClockTable,
+) -> Bool {
+  opaque
+
+  all_series.get(one.series)?.name == @series
+    and @date.day_number() == one.day
+    and @room == one.room
+    and @start == clock.format(clocks, one.start)
+    and @end == clock.format(clocks, one.end)
+}
+
 pub fn entry(stream: Stream, occurrence: Occurrence) -> Entry {
+  claim result.describes(occurrence, stream.all_series, stream.scope.clocks) by {
+    unfold result.describes(occurrence, stream.all_series, stream.scope.clocks)
+  }
+
   Entry {
     series: stream.series_name(occurrence),
     date: days.date_of(occurrence.day),
