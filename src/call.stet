@@ -76,11 +76,16 @@ pub fn Call.new(take id: Id, request_size: Size, take job: Job, credit: Credit =
   Call { id, request_size, job, credit }
 }
 
+pub spec fn Call.is_with_more_credit(self, other: Call, more: Int) -> Bool {
+  @credit == other.credit + more and identical(self, Call { ..other, credit: @credit })
+}
+
 // Returns false, and adds nothing, if the call would have too much.
 pub fn Call.add_credit(edit self, more: Credit) -> Bool {
   claim result == (old @credit + more <= protocol.max_credit)
   claim @credit == old @credit + if result { more } else { 0 }
-  claim identical(self, Call { ..old self, credit: @credit })
+  claim @is_with_more_credit(old self, if result { more } else { 0 })
+  claim result or identical(self, old self)
 
   @credit = Credit.of(@credit + more) else return false
   true

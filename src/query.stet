@@ -17,7 +17,20 @@ pub data Query is Json {
   where from <= (until else from), "can't have `until` before `from`",
     Set.of(series.map(one => one.name)).size == series.size, "can't have two series with one name"
 
+// Whether `stream` is about just what this asks, and has given nothing yet.
+pub spec fn Query.is_begun_by(self, stream: Stream) -> Bool {
+  identical(stream.all_series, @series)
+    and stream.scope.clocks == @clock
+    and identical(stream.scope.working_days, @working_days)
+    and stream.scope.room == @room
+    and stream.scope.from == @from.day_number()
+    and stream.scope.until == (@until?.day_number() else days.last_day)
+    and stream.lineup.released.is_empty()
+}
+
 pub fn Query.stream(take self) -> Stream {
+  claim @is_begun_by(result)
+
   until = @until else days.date_of(days.last_day)
   Stream(Scope(take @clock, take @working_days, take @room, @from, until), @series)
 }

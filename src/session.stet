@@ -1,7 +1,7 @@
 // The calls that one connection has open. They take turns, so a long one can't hold up the rest.
-import ./call { Call }
+import ./call { Call, is_turn }
 import ./clash { ClashSearch }
-import ./protocol { Grant, Refusal, Reply, Request, Subject }
+import ./protocol { Grant, Id, Refusal, Reply, Request, Subject }
 
 const max_calls = 256
 
@@ -10,6 +10,58 @@ pub const max_open_bytes = 4 << 20
 
 // The call that has waited longest for a turn is first.
 pub type Session { calls: List<Call> = [] }
+  claim @calls.all_distinct(call => call.id) and not @calls.any(call => call.is_over)
+  claim @calls.size <= max_calls and @calls.sum(call => call.request_size) <= max_open_bytes
+
+// Whether the request has to be accepted. Any other has to be refused.
+spec fn is_acceptable(request: Request, size: Int, calls: [Call]) -> Bool {
+  match request {
+    :open(open) => has_room_for(open.id, size, calls)
+    :clash(find) => has_room_for(find.id, size, calls)
+    :credit(grant) => any call in calls {
+      call.id == grant.id and call.job is :stream(_) and call.credit + grant.credit <= 1_000_000_000
+    }
+    :cancel(subject) => any call in calls { call.id == subject.id }
+    :ping(_) => true
+  }
+}
+
+spec fn has_room_for(id: Id, size: Int, calls: [Call]) -> Bool {
+  calls.size < 256
+    and calls.sum(call => call.request_size) + size <= 4 * 1024 * 1024
+    and every call in calls { call.id != id }
+}
+
+// Whether this is all that an accepted request should change and say.
+spec fn is_carried_out(
+  request: Request,
+  size: Int,
+  before: [Call],
+  after: [Call],
+  reply: Reply?,
+) -> Bool {
+  match request {
+    :open(open) => after.last() is some(new)
+      and identical(after, before + [new])
+      and (new.id, new.request_size, new.credit) == (open.id, size, open.credit)
+      and new.job is :stream(stream)
+      and open.query.value.is_begun_by(stream)
+      and reply == :opened(Subject { id: open.id })
+    :clash(find) => after.last() is some(new)
+      and identical(after, before + [new])
+      and (new.id, new.request_size) == (find.id, size)
+      and new.job is :clash(search)
+      and find.query.value.is_begun_by(search.stream)
+      and reply == :opened(Subject { id: find.id })
+    :credit(grant) => reply is none and after.size == before.size and every i, call in before {
+      after[i].is_with_more_credit(call, if call.id == grant.id { grant.credit } else { 0 })
+    }
+    :cancel(subject) => reply == :canceled(subject) and any i, call in before {
+      call.id == subject.id and identical(after, before.without(i))
+    }
+    :ping(subject) => reply == :pong(subject) and identical(after, before)
+  }
+}
 
 pub fn Session.new() -> Session { Session {} }
 
@@ -19,10 +71,30 @@ pub fn Session.has_work(self) -> Bool { @calls.any(call => call.has_work()) }
 
 // Acts on a line from the client, and returns its immediate reply, if it has one.
 pub fn Session.receive(edit self, line: [u8]) -> Reply? {
+  // A line that's refused changes nothing.
+  claim if fails or result is some(:refused(_)) { identical(self, old self) }
+  claim if protocol.parse(line) fails _ { fails or result is some(:refused(_)) }
+
+  claim if protocol.parse(line) returns request {
+    succeeds
+      and if is_acceptable(request, line.size, old @calls) {
+        is_carried_out(request, line.size, old @calls, @calls, result)
+      } else {
+        result is some(:refused(_))
+      }
+  }
+
   @apply(protocol.parse(line), line.size) catch Refusal(refusal) { :refused(refusal) }
 }
 
 fn Session.apply(edit self, take request: Request, size: Size) -> Reply? {
+  claim succeeds == is_acceptable(request, size, old @calls)
+  claim if succeeds {
+    is_carried_out(request, size, old @calls, @calls, result)
+  } else {
+    identical(self, old self)
+  }
+
   match take request {
     :open(open) => {
       @check_can_open(open.id, size)
@@ -60,6 +132,8 @@ fn Session.check_can_open(self, id: Str, request_size: Size) {
 }
 
 fn Session.open(edit self, take call: Call) -> Reply {
+  proved require has_room_for(call.id, call.request_size, @calls) and not call.is_over
+
   id = call.id
   @calls.push(call)
   :opened(Subject { id })
