@@ -67,13 +67,22 @@ pub fn Session.new() -> Session { Session {} }
 
 pub fn Session.has_calls(self) -> Bool { not @calls.is_empty() }
 
-pub fn Session.has_work(self) -> Bool { @calls.any(call => call.has_work()) }
+pub fn Session.has_work(self) -> Bool {
+  claim result == any call in @calls { call.job is :clash(_) or call.credit > 0 }
+
+  @calls.any(call => call.has_work())
+}
 
 // Acts on a line from the client, and returns its immediate reply, if it has one.
 pub fn Session.receive(edit self, line: [u8]) -> Reply? {
   // A line that's refused changes nothing.
   claim if fails or result is some(:refused(_)) { identical(self, old self) }
   claim if protocol.parse(line) fails _ { fails or result is some(:refused(_)) }
+
+  // No request makes a call wait longer for its turn.
+  claim every place, call in old @calls {
+    every later in place + 1..@calls.size { @calls[later].id != call.id }
+  }
 
   claim if protocol.parse(line) returns request {
     succeeds
@@ -159,6 +168,27 @@ fn Session.find(self, id: Str) -> Int {
 // Gives a turn to the next call that has work to do.
 pub fn Session.take_turn(edit self) -> List<Reply> {
   claim terminates
+
+  // The first call that has work gets nearer to its end, and goes to the back or leaves.
+  claim if (old @calls).find_where(call => call.has_work()) is some(first) {
+    any after: Call {
+      is_turn(old @calls[first], after, result)
+        and after.work_left() < (old @calls)[first].work_left()
+        and identical(
+          @calls,
+          (old @calls).without(first) + if after.is_over { [] } else { [after] },
+        )
+    }
+  } else {
+    result.is_empty() and identical(self, old self)
+  }
+
+  // Any other call that has work moves up a place, so it can't be passed over forever.
+  claim every place, call in old @calls {
+    if call.has_work() and (old @calls)[..place].any(ahead => ahead.has_work()) {
+      @calls.get(place - 1) is some(moved) and identical(moved, call)
+    }
+  }
 
   index = @calls.find_where(call => call.has_work()) else return []
   var call = @calls.remove(index)

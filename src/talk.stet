@@ -24,6 +24,27 @@ const never_woken = tasks.Notify.new()
 const heartbeat_interval = 1s
 
 pub fn handle_connection(edit connection: listener.Connection) {
+  // A flood of requests can't stop the turns, since one follows each.
+  claim before Session.receive {
+    after Session.receive returned _ { Session.take_turn called }
+  }
+
+  // No turn's replies are dropped or sent twice, and no other occurrences are sent.
+  claim before next_line {
+    after Session.take_turn returned turn { turn.is_empty() or send called }
+  }
+
+  claim before send {
+    after send returned _ { Session.take_turn called }
+  }
+
+  claim before send(_, replies) {
+    last Session.take_turn returned turn
+      and replies.size >= turn.size
+      and replies[replies.size - turn.size..] == turn
+      and not replies[..replies.size - turn.size].any(reply => reply is :occurrence(_))
+  }
+
   var session = Session(), is_reading = true
   var last_request = Clock.monotonic(), last_message = last_request
   while is_reading or session.has_work() {
