@@ -154,18 +154,16 @@ pub spec fn Expansion.work_left(self) -> Int {
 
 // Does a bounded amount of work. `index` is the series' position in the call.
 pub fn Expansion.step(edit self, index: Size, scope: Scope) -> Occurrence? {
-  spec was_on_track = (old self).is_on_track(scope)
+  proved require @is_on_track(scope)
 
+  claim never panics
   claim identical(@series, old @series)
-  claim if was_on_track { @is_on_track(scope) } by { unfold @is_on_track(scope) }
+  claim @is_on_track(scope) by { unfold @is_on_track(scope) }
 
   // What it finds is due, and it passes nothing else that is, except what was moved.
-  claim if was_on_track and result is some(found) { is_regular(@series, scope, found) }
+  claim if result is some(found) { is_regular(@series, scope, found) }
   claim every one: Occurrence {
-    if was_on_track
-        and one.series == index
-        and is_regular(@series, scope, one)
-        and @has_passed(one.day) {
+    if one.series == index and is_regular(@series, scope, one) and @has_passed(one.day) {
       (old self).has_passed(one.day) or result == one
     }
   }

@@ -15,6 +15,14 @@ pub type MoveChecks {
   pub readonly unchecked: Deque<Origin> = Deque(),
   pub readonly walk: Walk? = none,
 }
+  claim every i in 1..@unchecked.size {
+    may_follow(@unchecked.items()[i - 1], @unchecked.items()[i])
+  }
+
+// A series' moves are checked in order of date.
+spec fn may_follow(earlier: Origin, later: Origin) -> Bool {
+  earlier.series != later.series or earlier.day < later.day
+}
 
 pub spec fn MoveChecks.is_on_track(
   self,
@@ -33,8 +41,11 @@ pub spec fn Origin.is_real(self, expansions: [Expansion], working_days: WorkingD
 
 pub fn MoveChecks.new() -> MoveChecks { MoveChecks {} }
 
-// A series' moves have to be added in order of date.
 pub fn MoveChecks.add(edit self, series: Size, day: Day) {
+  proved require if @unchecked.items().last() is some(last) {
+    may_follow(last, Origin { series, day })
+  }
+
   claim @unchecked.items() == old @unchecked.items() + [Origin { series, day }]
 
   @unchecked.push_back(Origin { series, day })
@@ -52,6 +63,8 @@ pub fn MoveChecks.step(edit self, expansions: [Expansion], working_days: Working
   spec waiting = (old @unchecked).items()
 
   proved require @is_on_track(expansions, working_days)
+  proved require every origin in @unchecked.items() { origin.series < expansions.size }
+  claim never panics
   claim @is_on_track(expansions, working_days)
   claim if succeeds and not waiting.is_empty() { @work_left() < (old self).work_left() }
 

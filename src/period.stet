@@ -11,6 +11,8 @@ const days_from_monday_to_day_0 = 3
 pub spec fn Period.containing(self, day: Int) -> Int {
   opaque
 
+  claim result.abs() <= day.abs() + 120_000
+
   date = time.date_of_epoch_day(day)
   match self {
     :day => day
@@ -37,6 +39,7 @@ pub spec fn Period.beginning(self, number: Int) -> Int {
 // The days from a period's beginning on are just those of that period and later ones.
 pub proof fn beginning_divides_days(period: Period, number: Int, day: Day) {
   require number >= period.containing(days.first_day)
+  claim period.beginning(number) >= days.first_day by { cases period }
   claim (day >= period.beginning(number)) == (period.containing(day) >= number) by { cases period }
 
   unfold period.beginning(number)

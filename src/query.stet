@@ -29,6 +29,7 @@ pub spec fn Query.is_begun_by(self, stream: Stream) -> Bool {
 }
 
 pub fn Query.stream(take self) -> Stream {
+  claim never panics
   claim @is_begun_by(result)
 
   until = @until else days.date_of(days.last_day)

@@ -66,7 +66,7 @@ fn Rule.has_month_day(self, date: time.Date) -> Bool {
 }
 
 // Returns whether the rule chooses the `rank`th of a period's `total` candidates.
-fn Rule.has_position(self, rank: Int, total: Int) -> Bool {
+fn Rule.has_position(self, rank: Size, total: Size) -> Bool {
   @positions.is_empty() or @positions.has(rank) or @positions.has(rank - total - 1)
 }
 
@@ -85,9 +85,9 @@ pub type Walk {
   pub readonly next: Int = 0,  // the day to look at next
   dates_counted: Size = 0,     // toward the rule's `count`
   period_number: Int = 0,
-  period_end: Int = 0,  // the first day after this period
-  rank: Size = 0,       // how many of this period's candidates have been passed
-  total: Size = 0,      // how many it has, once one is passed, if the rule has `positions`
+  period_end: DayNumber = 0,  // the first day after this period
+  rank: Size = 0,             // how many of this period's candidates have been passed
+  total: Size = 0,            // how many it has, once one is passed, if the rule has `positions`
 }
   claim @next >= days.first_day
   claim not (@rule.until is some(until) and @last > until.day_number())
@@ -116,6 +116,7 @@ spec fn Walk.knows_its_period(self, schedule: Schedule) -> Bool {
 }
 
 spec fn Walk.has_counted(self, schedule: Schedule) -> Bool {
+  if @dates_counted > @next - days.first_day { return false }
   count = @rule.count else return true
   @dates_counted == schedule.chosen_before(@next) and @dates_counted < count
 }
@@ -135,6 +136,7 @@ pub fn Walk.new(
 ) -> Walk {
   spec schedule = Schedule { rule: old rule, start, working_days }
 
+  claim never panics
   claim result.first == first and result.last <= last
   claim identical(result.schedule(working_days), schedule) and result.is_on_track(working_days)
 
@@ -157,6 +159,7 @@ pub fn Walk.new(
   }
 
   proof given_days_are_chosen(schedule)
+  proof period.beginning_divides_days(rule.period, number, first)
   last_allowed = min(last, rule.last_day())
   var walk = Walk { rule, start, first, last: last_allowed, next: days.first_day }
   walk.enter_period(number)
@@ -202,10 +205,12 @@ pub fn Walk.is_finished(self) -> Bool { @next > @last }
 // Returns the next date, or none if it's too far off for one step or there are no more.
 pub fn Walk.step(edit self, working_days: WorkingDays) -> Day? {
   spec schedule = (old self).schedule(working_days)
-  spec was_on_track = (old self).is_on_track(working_days)
+
+  proved require @is_on_track(working_days)
 
   // Every step gets nearer to the end, whatever the rule is.
   claim terminates
+  claim never panics
   claim @first == old @first and @last == old @last and @next >= old @next
   claim (old self).is_finished() or @next > old @next
 
@@ -214,21 +219,17 @@ pub fn Walk.step(edit self, working_days: WorkingDays) -> Day? {
   claim if result is some(day) { @first <= day <= @last and day >= days.day_of(@start) }
 
   // The result is one of the rule's dates, and no other is passed over.
-  claim if was_on_track {
-    every day: Day {
-      if max(@first, old @next) <= day < @next { schedule.gives(day) == (result == day) }
-    }
+  claim every day: Day {
+    if max(@first, old @next) <= day < @next { schedule.gives(day) == (result == day) }
   }
 
-  claim if was_on_track { @is_on_track(working_days) }
+  claim @is_on_track(working_days)
   claim identical(@rule, old @rule) and @start == old @start
 
   for _ in 0..days_per_step {
-    invariant if was_on_track { @is_on_track(working_days) }
-    invariant if was_on_track {
-      every passed: Day {
-        if max(@first, old @next) <= passed < @next { not schedule.gives(passed) }
-      }
+    invariant @is_on_track(working_days)
+    invariant every passed: Day {
+      if max(@first, old @next) <= passed < @next { not schedule.gives(passed) }
     }
 
     if @is_finished() { break }
@@ -242,27 +243,25 @@ pub fn Walk.step(edit self, working_days: WorkingDays) -> Day? {
 // Moves on from `day`, and returns whether the rule gives it.
 fn Walk.pass(edit self, working_days: WorkingDays, day: Day) -> Bool {
   spec schedule = (old self).schedule(working_days)
-  spec was_on_track = (old self).is_on_track(working_days)
 
-  proved require day == @next and day <= @last
+  proved require @is_on_track(working_days) and day == @next and day <= @last
+  claim never panics
   claim @next > day and (not result or day >= days.day_of(@start))
-  claim if was_on_track { result == schedule.gives(day) } by { unfold schedule.gives(day) }
-  claim if was_on_track { @is_on_track(working_days) }
-  claim if was_on_track {
-    every passed: Day {
-      if day < passed < @next { not schedule.gives(passed) }
-    }
+  claim result == schedule.gives(day) by { unfold schedule.gives(day) }
+  claim @is_on_track(working_days)
+  claim every passed: Day {
+    if day < passed < @next { not schedule.gives(passed) }
   }
 
   proof candidates_around(schedule, @rule.period.beginning(@period_number), day, @period_end)
   proof one_more_day_is_counted(schedule, day)
   is_given = @is_chosen(working_days, day) and day >= days.day_of(@start)
-  prove if was_on_track { is_given == schedule.chooses(day) } by { unfold schedule.chooses(day) }
+  prove is_given == schedule.chooses(day) by { unfold schedule.chooses(day) }
   if is_given { @dates_counted += 1 }
 
-  proof if was_on_track and day + 1 == @period_end { unused_periods_give_nothing(schedule, day) }
-  proof if was_on_track and @rule.count == @dates_counted { count_ends_the_rule(schedule, day + 1) }
-  proof if was_on_track and day + 1 < @period_end and day < days.last_day {
+  proof if day + 1 == @period_end { unused_periods_give_nothing(schedule, day) }
+  proof if @rule.count == @dates_counted { count_ends_the_rule(schedule, day + 1) }
+  proof if day + 1 < @period_end and day < days.last_day {
     period.periods_are_in_order(@rule.period, days.first_day, day)
     period.periods_are_in_order(@rule.period, day, day + 1)
     period.beginning_divides_days(@rule.period, @period_number + 1, day + 1)
@@ -270,8 +269,8 @@ fn Walk.pass(edit self, working_days: WorkingDays, day: Day) -> Bool {
 
   @move_on()
   proof no_candidates_in_no_days(schedule, @next)
-  prove if was_on_track and @next <= days.last_day { @has_counted(schedule) }
-  prove if was_on_track and @next <= days.last_day { @knows_its_period(schedule) }
+  prove if @next <= days.last_day { @has_counted(schedule) }
+  prove if @next <= days.last_day { @knows_its_period(schedule) }
   is_given
 }
 
@@ -281,6 +280,8 @@ fn Walk.is_chosen(edit self, working_days: WorkingDays, day: Day) -> Bool {
   spec is_first =
     schedule.is_candidate(day) and old @rank == 0 and not (old @rule).positions.is_empty()
 
+  proved require @rank < step_limit
+  claim never panics
   claim @rank == old @rank + Int(schedule.is_candidate(day))
   claim @total == if is_first { schedule.candidates(day, @period_end) } else { old @total } by {
     unfold schedule.candidates(day, @period_end)
@@ -303,6 +304,10 @@ fn Walk.is_chosen(edit self, working_days: WorkingDays, day: Day) -> Bool {
 }
 
 fn Walk.move_on(edit self) {
+  proved require @next <= days.last_day and @period_number.abs() < 1 << 31
+  proved require @next + 1 != @period_end
+    or @rule.period.beginning(@period_number + @rule.interval) > @next
+
   if @rule.count is some(count) and @dates_counted == count { return @finish() }
   @next += 1
   if @next == @period_end { @enter_period(@period_number + @rule.interval) }
@@ -311,6 +316,8 @@ fn Walk.move_on(edit self) {
 fn Walk.enter_period(edit self, number: Int) {
   spec kind = (old @rule).period
 
+  proved require number.abs() < 1 << 32 and kind.beginning(number) >= @next
+  claim never panics
   claim if number >= kind.containing(days.first_day) {
     if @next > days.last_day {
       kind.beginning(number) > days.last_day

@@ -71,5 +71,7 @@ pub spec fn Schedule.is_in_position(self, day: Int) -> Bool {
 pub spec fn Schedule.candidates(self, from: Int, end: Int) -> Int {
   opaque
 
+  claim 0 <= result <= max(end - from, 0)
+
   range_list(from, end).count(day => @is_candidate(day))
 }

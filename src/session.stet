@@ -168,6 +168,7 @@ fn Session.find(self, id: Str) -> Int {
 // Gives a turn to the next call that has work to do.
 pub fn Session.take_turn(edit self) -> List<Reply> {
   claim terminates
+  claim never panics
 
   // The first call that has work gets nearer to its end, and goes to the back or leaves.
   claim if (old @calls).find_where(call => call.has_work()) is some(first) {

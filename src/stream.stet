@@ -147,6 +147,8 @@ fn Stream.add(edit self, series: Series) {
 
 // Returns true if all of a series' occurrences are known to end by `moment`.
 pub fn Stream.is_over_by(self, series: Size, moment: Moment) -> Bool {
+  proved require series < @expansions.size
+  claim never panics
   claim every one: Occurrence {
     if result and one.series == series and @is_due(one) { one.end <= moment }
   }
@@ -155,6 +157,8 @@ pub fn Stream.is_over_by(self, series: Size, moment: Moment) -> Bool {
 }
 
 pub fn Stream.series_name(self, occurrence: Occurrence) -> Str {
+  proved require occurrence.series < @expansions.size
+  claim never panics
   claim @all_series.get(occurrence.series)?.name == result
 
   @expansions[occurrence.series].name
@@ -172,6 +176,8 @@ pub spec fn Stream.work_left(self) -> Int {
 }
 
 pub fn Stream.step(edit self) -> Step {
+  claim never panics
+
   // It can't go on searching forever, even if no rule has a date.
   claim if succeeds and result is not :ended { @work_left() < (old self).work_left() }
 

@@ -138,6 +138,7 @@ proof fn unused_periods_give_nothing(schedule: Schedule, last: Day) {
 
   require schedule.uses_period(number), last + 1 == kind.beginning(number + 1)
 
+  claim resumes > last
   claim schedule.uses_period(next_used) and next_used >= kind.containing(days.first_day)
   claim every day: Day {
     if last < day < resumes { not schedule.gives(day) }
