@@ -1,7 +1,12 @@
 // These tests run the real main on a simulated network and clock.
 import json
+import random
 import tasks
+import time
 import server/scenarios { checkpoint, send_sigterm, wait, write_bytes }
+import ./model
+import ./query { Query }
+import ./samples
 
 fn with_server(scenario: fn()) {
   scenarios.run(main, settings: ["--listen", "127.0.0.1:8090"], scenario)
@@ -278,5 +283,68 @@ test "half of a request is given a minute, even beside an open stream" with scen
     _ = write_bytes("a", "{open("s", 0, daily)}\n{ping[..9]}", 1s)
     wait(61s)
     expect send("a", []) == [`{"type":"goodbye","reason":"idle"}`]
+  })
+}
+
+fn written_time(query: Query, moment: Moment) -> Text {
+  shown = model.shown(query.clock, moment)
+  minutes = (shown - moment).seconds().abs() / 60
+  sign = if shown < moment { "-" } else { "+" }
+  "{time.format(shown)[..19]}{sign}{(minutes / 60).zero_pad(2)}:{(minutes % 60).zero_pad(2)}"
+}
+
+// A stream as a screen keeps track of it.
+data Watched { id: Text, unsent: List<Text>, owes_end: Bool }
+
+fn watch(screen: Str, id: Str, query: Query) -> Watched {
+  encoded = json.encode(query)
+  members = encoded[1..encoded.size - 1]
+  expect send(screen, [request("open", id, [members])]) == [request("opened", id)]
+
+  unsent = model.occurrences(query).map(one => request("occurrence", id, [
+    `"series":` + json.quote(query.series[one.series].name),
+    `"date":` + json.quote("{time.Date.from_day_number(one.day)}"),
+    `"room":` + json.quote(one.room),
+    `"start":` + json.quote(written_time(query, one.start)),
+    `"end":` + json.quote(written_time(query, one.end)),
+  ]))
+  Watched { id, unsent, owes_end: model.is_followed_to_its_end(query) }
+}
+
+fn id_of(reply: Text) -> Text {
+  (json.parse(reply) catch _ { panic("a reply isn't JSON") }).at("id").as_text() else ""
+}
+
+// Grants credit to all of a screen's streams at once, with a request to refuse before each grant.
+fn read_in_rounds(screen: Str, seed: u64) {
+  var rng = random.new(seed)
+  var streams = List.filled_by(3, i => watch(screen, "s{i}", samples.any_query(edit rng, 2)))
+  while not streams.is_empty() {
+    var lines = List<Text>(), expected = List<Text>()
+    for edit stream in streams {
+      var credit = rng.below([3, 200][rng.below(2)])
+      if not stream.owes_end { credit = min(credit, stream.unsent.size) }
+      lines.append([open(stream.id, 5, daily), grant(stream.id, credit)])
+
+      refusal = `"code":"id_in_use","message":"a call with this id is still open"`
+      expected.push(request("refused", stream.id, [refusal]))
+      expected.extend(stream.unsent.first_items(credit))
+      if credit > stream.unsent.size {
+        expected.push(request("end", stream.id))
+        stream.owes_end = false
+      }
+
+      stream.unsent.remove_range(0, min(credit, stream.unsent.size))
+    }
+
+    expect send(screen, lines).sorted_by(id_of) == expected
+    streams.retain(stream => stream.owes_end or not stream.unsent.is_empty())
+  }
+}
+
+test "screens that read at once get the model's lines, however they grant credit" (seed: u64)
+    with scenarios {
+  with_server(() => {
+    _ = tasks.map_index(2, i => read_in_rounds("screen-{i}", seed +% u64(i)))
   })
 }

@@ -3,6 +3,7 @@
 import json
 import socket
 import time
+from datetime import date, datetime, timedelta
 
 from support.harness import Client, server
 
@@ -25,17 +26,18 @@ def start_long_search():
     return client
 
 
+def ticks(process):
+    """Returns the processor time that the server has used, in hundredths of a second."""
+    with open(f"/proc/{process.pid}/stat") as stat:
+        return sum(map(int, stat.read().rpartition(")")[2].split()[11:13]))
+
+
 def goes_quiet(process):
     """Returns whether the server soon stops using the processor."""
-
-    def ticks():
-        with open(f"/proc/{process.pid}/stat") as stat:
-            return sum(map(int, stat.read().rpartition(")")[2].split()[11:13]))
-
     for _ in range(20):
-        before = ticks()
+        before = ticks(process)
         time.sleep(0.5)
-        if ticks() - before <= 1:
+        if ticks(process) - before <= 1:
             return True
     return False
 
@@ -49,6 +51,22 @@ def a_long_search_holds_nobody_up():
         assert client.receive()["date"] == "2027-01-01"
     assert busy.ask({"type": "cancel", "id": "never"})["type"] == "canceled"
     assert time.monotonic() - began < 5
+
+
+def many_moves_among_many_clock_changes_hold_nobody_up(process):
+    """A call's moves are all placed as it opens, while its core serves nobody else."""
+    minutes = [datetime(2027, 1, 1) + timedelta(minutes=i) for i in range(12_000)]
+    changes = [
+        {"at": f"{at.isoformat()}Z", "offset": [-1439, 1439][i % 2]} for i, at in enumerate(minutes)
+    ]
+    request = {**stream("s", DAILY, 0), "clock": {"changes": changes}}
+    request["series"][0]["moves"] = {
+        str(date(2027, 1, 1) + timedelta(i)): {"start": "2027-01-04T09:00"} for i in range(11_000)
+    }
+
+    before = ticks(process)
+    assert Client().ask(request)["type"] == "opened"
+    assert ticks(process) - before < 100
 
 
 def a_client_that_stops_sending_gets_what_it_asked_for():
@@ -84,6 +102,7 @@ def a_shutdown_ends_a_long_search(process):
 
 with server() as running:
     a_long_search_holds_nobody_up()
+    many_moves_among_many_clock_changes_hold_nobody_up(running)
     a_client_that_stops_sending_gets_what_it_asked_for()
     work_stops_for_a_client_that_leaves(running)
     work_stops_for_a_client_that_does_not_read(running)
