@@ -9,6 +9,11 @@ pub spec fn is_same(a: Occurrence, b: Occurrence) -> Bool {
   a.series == b.series and a.day == b.day
 }
 
+pub spec fn is_in_order(a: Occurrence, b: Occurrence) -> Bool {
+  if a.start != b.start { return a.start < b.start }
+  if a.series != b.series { a.series < b.series } else { a.day <= b.day }
+}
+
 spec fn has_no_repeats(all: [Occurrence]) -> Bool { all.all_distinct(one => (one.series, one.day)) }
 
 pub type Lineup {
@@ -21,12 +26,12 @@ pub type Lineup {
   claim is_permutation(@released + @waiting.items(), @added)
   claim has_no_repeats(@added)
 
-  // Occurrences are released in time order.
+  // Occurrences are released in time order, and ties in order of series and then of date.
   claim every j in 0..@released.size {
-    every i in 0..j { @released[i].start <= @released[j].start }
+    every i in 0..j { is_in_order(@released[i], @released[j]) }
   }
   claim every gone in @released {
-    every left in @waiting.items() { gone.start <= left.start }
+    every left in @waiting.items() { is_in_order(gone, left) }
   }
   claim is_heap(@waiting.items(), comes_before)
 
@@ -40,7 +45,7 @@ pub fn Lineup.new() -> Lineup {
 
 pub fn Lineup.add(edit self, found: Occurrence) {
   proved require every one in @added { not is_same(one, found) }
-  proved require every gone in @released { gone.start <= found.start }
+  proved require every gone in @released { gone.start < found.start }
   claim @added == old @added + [found] and @released == old @released
 
   @last_ends[found.series] = max(@last_ends.get(found.series) else found.end, found.end)

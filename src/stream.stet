@@ -7,7 +7,7 @@ import time { DayNumber }
 import ./clock
 import ./days { Date }
 import ./expansion { Expansion, is_moved_in, is_regular }
-import ./lineup { Lineup, is_same }
+import ./lineup { Lineup, is_in_order, is_same }
 import ./move_checks { MoveChecks, Origin }
 import ./scope { Occurrence, Scope }
 import ./series { Series }
@@ -190,9 +190,8 @@ pub fn Stream.step(edit self) -> Step {
 
   // Each occurrence belongs in the stream, is in time order, and hasn't been given before.
   claim if succeeds and result is :found(next) {
-    @scope.includes(next) and every gone in old @lineup.released {
-      gone.start <= next.start and not is_same(gone, next)
-    }
+    @scope.includes(next)
+      and every gone in old @lineup.released { is_in_order(gone, next) and not is_same(gone, next) }
   }
 
   // It only ends once every series has been searched, and all that was found has been given.
