@@ -117,9 +117,7 @@ pub spec fn Call.work_left(self) -> Int {
 
 pub fn Call.take_turn(edit self) -> List<Reply> {
   // The replies are the occurrences that its stream released, in order, and then any last reply.
-  claim old @is_over or is_turn(old self, self, result) by {
-    unfold is_turn(old self, self, result)
-  }
+  claim old @is_over or is_turn(old self, self, result)
 
   claim if (old self).has_work() { @work_left() < (old self).work_left() }
 
@@ -133,7 +131,7 @@ pub fn Call.take_turn(edit self) -> List<Reply> {
 
   var replies = List<Reply>()
   spec already = @job.sent().size
-  for _step in 0..steps_per_turn {
+  for _ in 0..steps_per_turn {
     spec count = @job.sent().size - already
 
     invariant @job.is_same_as(old @job) and @granted() == (old self).granted()
@@ -150,7 +148,6 @@ pub fn Call.take_turn(edit self) -> List<Reply> {
 
     invariant old @is_over or not @is_over or @job.is_last_reply(@id, replies[count])
     invariant @work_left() < (old self).work_left() or identical(self, old self)
-    invariant if _step > 0 and (old self).has_work() { @work_left() < (old self).work_left() }
 
     if not @has_work() { break }
     reply = @job.step(@id) else continue

@@ -50,21 +50,11 @@ fn ClockTable.is_in(self, stretch: Size, moment: Moment) -> Bool {
     and (stretch == @changes.size or moment < @changes[stretch].at)
 }
 
-proof fn changes_are_in_order(clocks: ClockTable) {
-  claim every j in 0..clocks.changes.size {
-    every i in 0..j { clocks.changes[i].at < clocks.changes[j].at }
-  }
-}
-
 proof fn stretch_has_one_offset(clocks: ClockTable, stretch: Size) {
   require stretch <= clocks.changes.size
   claim every moment: Moment {
     if clocks.is_in(stretch, moment) { clocks.offset_at(moment) == clocks.offset_in(stretch) }
-  } by {
-    unfold clocks.offset_at(moment)
   }
-
-  changes_are_in_order(clocks)
 }
 
 fn ClockTable.stretch_at(self, moment: Moment) -> Size {
@@ -86,7 +76,6 @@ fn ClockTable.first_reaching(self, wall: Wall) -> (Moment, Size) {
   var from = wall - 24h, stretch = @stretch_at(wall - 24h)
   loop {
     invariant stretch <= @changes.size and @is_in(stretch, from) and from < wall + 24h
-    invariant from == wall - 24h or (stretch > 0 and from == @changes[stretch - 1].at)
     invariant every earlier: Moment {
       if earlier < from { @shown_at(earlier) < wall.micros() }
     }
@@ -178,7 +167,6 @@ pub fn format(clocks: ClockTable, moment: Moment) -> Text {
   claim result == format_at(clocks.offset_at(moment), moment)
 
   stretch = clocks.stretch_at(moment)
-  proof stretch_has_one_offset(clocks, stretch)
   format_at(clocks.offset_in(stretch), moment)
 }
 

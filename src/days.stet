@@ -22,8 +22,6 @@ pub fn day_of(date: Date) -> Day {
   claim never panics
   claim result == time.epoch_day(date) and time.date_of_epoch_day(result) == date
 
-  proof time.epoch_day_is_monotonic(date, time.Date { year: 1, month: 1, day: 1 })
-  proof time.epoch_day_is_monotonic(time.Date { year: 9990, month: 12, day: 31 }, date)
   date.day_number()
 }
 

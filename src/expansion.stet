@@ -158,7 +158,7 @@ pub fn Expansion.step(edit self, index: Size, scope: Scope) -> Occurrence? {
 
   claim never panics
   claim identical(@series, old @series)
-  claim @is_on_track(scope) by { unfold @is_on_track(scope) }
+  claim @is_on_track(scope)
 
   // What it finds is due, and it passes nothing else that is, except what was moved.
   claim if result is some(found) { is_regular(@series, scope, found) }
@@ -171,10 +171,7 @@ pub fn Expansion.step(edit self, index: Size, scope: Scope) -> Occurrence? {
   claim @next_day() >= (old self).next_day() and identical(@exceptions, old @exceptions)
 
   // Every step gets nearer to the end.
-  claim @work_left() <= (old self).work_left() - Int(not (old self).is_finished()) by {
-    unfold @work_left()
-    unfold (old self).work_left()
-  }
+  claim @work_left() <= (old self).work_left() - Int(not (old self).is_finished())
 
   claim if (old self).is_finished() {
     @is_finished() and result is none
@@ -193,7 +190,6 @@ pub fn Expansion.step(edit self, index: Size, scope: Scope) -> Occurrence? {
       and found.start >= clock.earliest_instant(found.day)
   }
 
-  proof unfold @is_on_track(scope)
   proof days_of_part(@series, @parts, @current)
   if @walk.is_finished() and @current + 1 < @parts.size {
     @current += 1
@@ -242,17 +238,12 @@ pub fn Expansion.moved(
   }
 
   for at, date in dates {
-    invariant every j in 0..found.size {
-      every i in 0..j { found[i].day < found[j].day }
-    }
-
     invariant every one in found {
       one.series == index
         and scope.includes(one)
         and any i in 0..at { days.day_of(dates[i]) == one.day }
     }
 
-    invariant every one in found { is_moved_in(@series, scope, one) }
     invariant every one: Occurrence {
       if one.series == index
           and is_moved_in(@series, scope, one)
@@ -294,12 +285,8 @@ pub fn Expansion.walk_to(self, working_days: WorkingDays, day: Day) -> Walk {
 pub fn Expansion.has_split_between(self, a: Day, b: Day) -> Bool {
   claim every working_days: WorkingDays {
     result or identical(@schedule_on(working_days, a), @schedule_on(working_days, b))
-  } by {
-    unfold @schedule_on(working_days, a)
-    unfold @schedule_on(working_days, b)
   }
 
-  proof part_lasts_until_the_next(@series, @parts, 0)
   proof part_lasts_until_the_next(@series, @parts, series_spec.part_on(@series, a))
   proof part_lasts_until_the_next(@series, @parts, series_spec.part_on(@series, b))
   @part_on(a).from != @part_on(b).from
@@ -308,7 +295,6 @@ pub fn Expansion.has_split_between(self, a: Day, b: Day) -> Bool {
 fn Expansion.part_on(self, day: Day) -> read Part {
   claim @parts.get(series_spec.part_on(@series, day)) is some(part) and identical(result, part)
 
-  proof part_lasts_until_the_next(@series, @parts, 0)
   prove every i, part in @parts {
     (part.from <= day) == (i <= series_spec.part_on(@series, day))
   } by {

@@ -39,47 +39,17 @@ pub spec fn Period.beginning(self, number: Int) -> Int {
 // The days from a period's beginning on are just those of that period and later ones.
 pub proof fn beginning_divides_days(period: Period, number: Int, day: Day) {
   require number >= period.containing(days.first_day)
-  claim period.beginning(number) >= days.first_day by { cases period }
-  claim (day >= period.beginning(number)) == (period.containing(day) >= number) by { cases period }
-
-  unfold period.beginning(number)
-  unfold period.containing(day)
-  unfold period.containing(days.first_day)
-  time.date_round_trip_from_day(day)
-  if period is :month and 0 <= number < 120_000 {
-    time.epoch_day_is_monotonic(time.date_of_epoch_day(day), time.Date {
-      year: number / 12,
-      month: number % 12 + 1,
-      day: 1,
-    })
-  }
-
-  if period is :year and 0 <= number < 10_000 {
-    time.epoch_day_is_monotonic(time.date_of_epoch_day(day), time.Date {
-      year: number,
-      month: 1,
-      day: 1,
-    })
-  }
+  claim period.beginning(number) >= days.first_day
+  claim (day >= period.beginning(number)) == (period.containing(day) >= number)
 }
 
 pub proof fn periods_are_in_order(period: Period, earlier: Day, later: Day) {
   require earlier <= later
-  claim period.containing(earlier) <= period.containing(later) by { cases period }
-
-  unfold period.containing(earlier)
-  unfold period.containing(later)
-  time.date_round_trip_from_day(earlier)
-  time.date_round_trip_from_day(later)
-  time.epoch_day_is_monotonic(time.date_of_epoch_day(later), time.date_of_epoch_day(earlier))
+  claim period.containing(earlier) <= period.containing(later)
 }
 
 pub fn Period.number_of(self, day: Day) -> Int {
-  claim result == @containing(day) by {
-    unfold @containing(day)
-    time.date_round_trip_from_day(day)
-    cases self
-  }
+  claim result == @containing(day)
 
   match self {
     :day => day
@@ -94,14 +64,10 @@ pub fn Period.number_of(self, day: Day) -> Int {
 
 // Returns none if that's after the year 9999.
 pub fn Period.first_day(self, number: Int) -> DayNumber? {
-  claim if result is some(day) { @containing(day) == number } by { cases self }
-  claim if result is some(day) { day == @beginning(number) } by { unfold @beginning(number) }
+  claim if result is some(day) { @containing(day) == number }
+  claim if result is some(day) { day == @beginning(number) }
   claim if result is none {
     number < @containing(days.first_day) or number > @containing(days.last_day) + 1
-  } by {
-    unfold @containing(days.first_day)
-    unfold @containing(days.last_day)
-    cases self
   }
 
   match self {

@@ -64,9 +64,7 @@ pub spec fn Entry.describes(
 
 pub fn entry(stream: Stream, occurrence: Occurrence) -> Entry {
   proved require occurrence.series < stream.all_series.size
-  claim result.describes(occurrence, stream.all_series, stream.scope.clocks) by {
-    unfold result.describes(occurrence, stream.all_series, stream.scope.clocks)
-  }
+  claim result.describes(occurrence, stream.all_series, stream.scope.clocks)
 
   Entry {
     series: stream.series_name(occurrence),

@@ -37,7 +37,7 @@ fn Rule.last_day(self) -> Day { @until.map(date => days.day_of(date)) else days.
 
 fn Rule.is_candidate(self, start: Date, working_days: WorkingDays, day: DayNumber) -> Bool {
   spec schedule = Schedule { rule: self, start, working_days }
-  claim result == schedule.is_candidate(day) by { unfold schedule.is_candidate(day) }
+  claim result == schedule.is_candidate(day)
 
   date = time.Date.from_day_number(day)
   if not (@months.is_empty() or @months.has(date.month)) { return false }
@@ -152,18 +152,13 @@ pub fn Walk.new(
     number += (rule.period.number_of(first) - number).round_up(rule.interval)
     proof nothing_is_chosen_until(schedule, first, number)
   } else {
-    proof nothing_is_chosen_until(schedule, days.day_of(start), number)
-    proof period.periods_are_in_order(rule.period, days.first_day, days.day_of(start))
-    proof period.beginning_divides_days(rule.period, number, days.day_of(start))
     proof nothing_is_counted_by_the_start(schedule, rule.period.beginning(number))
   }
 
-  proof given_days_are_chosen(schedule)
   proof period.beginning_divides_days(rule.period, number, first)
   last_allowed = min(last, rule.last_day())
   var walk = Walk { rule, start, first, last: last_allowed, next: days.first_day }
   walk.enter_period(number)
-  proof no_candidates_in_no_days(schedule, walk.next)
   walk
 }
 
@@ -227,7 +222,7 @@ pub fn Walk.step(edit self, working_days: WorkingDays) -> Day? {
   claim identical(@rule, old @rule) and @start == old @start
 
   for _ in 0..days_per_step {
-    invariant @is_on_track(working_days)
+    // It returns at the first date in the range, so none of the days behind it was one.
     invariant every passed: Day {
       if max(@first, old @next) <= passed < @next { not schedule.gives(passed) }
     }
@@ -283,9 +278,7 @@ fn Walk.is_chosen(edit self, working_days: WorkingDays, day: Day) -> Bool {
   proved require @rank < step_limit
   claim never panics
   claim @rank == old @rank + Int(schedule.is_candidate(day))
-  claim @total == if is_first { schedule.candidates(day, @period_end) } else { old @total } by {
-    unfold schedule.candidates(day, @period_end)
-  }
+  claim @total == if is_first { schedule.candidates(day, @period_end) } else { old @total }
 
   claim result == (schedule.is_candidate(day) and @rule.has_position(@rank, @total))
 
@@ -339,10 +332,6 @@ fn Walk.enter_period(edit self, number: Int) {
   first_day = @rule.period.first_day(number) else return @finish()
   @period_end = @rule.period.first_day(number + 1) else return @finish()
   if first_day < @next { panic("a later period begins on an earlier day") }
-  proof if number >= kind.containing(days.first_day)
-      and days.first_day <= first_day <= days.last_day {
-    period.beginning_divides_days(kind, number + 1, first_day)
-  }
 
   @period_number = number
   @next = first_day

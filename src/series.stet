@@ -60,7 +60,7 @@ pub spec fn Part.schedule(self, working_days: WorkingDays) -> Schedule {
 // Each date belongs to just one of the parts.
 pub fn Series.parts(self) -> List<Part> {
   claim result.size == @splits.size + 1
-  claim @has_parts(result) by { unfold @has_parts(result) }
+  claim @has_parts(result)
   claim every i in 1..result.size { result[i - 1].from <= result[i].from }
 
   own_rule = Frozen.of(@repeat else rule.once())
@@ -94,12 +94,8 @@ pub proof fn part_has_its_dates(
     parts[index].schedule(working_days).gives(day)
       == series_spec.part_gives(series, index, working_days, day)
   } by {
-    unfold series_spec.part_gives(series, index, working_days, day)
     rule.once_gives_its_start(series.start.date, working_days, day)
   }
-
-  unfold series.has_parts(parts)
-  prove series.has_part(index, parts[index])
 }
 
 pub proof fn part_lasts_until_the_next(series: Series, parts: [Part], index: Size) {
@@ -107,12 +103,8 @@ pub proof fn part_lasts_until_the_next(series: Series, parts: [Part], index: Siz
   claim parts.size == series.splits.size + 1
   claim every day: Day {
     (parts[index].from <= day) == (index <= series_spec.part_on(series, day))
-  } by {
-    unfold series_spec.part_on(series, day)
   }
 
-  unfold series.has_parts(parts)
-  prove series.has_part(index, parts[index])
   splits_are_in_order(series)
 }
 

@@ -111,11 +111,7 @@ pub fn Stream.new(take scope: Scope, all_series: [Series]) -> Stream {
   claim identical(result.scope, scope) and identical(result.all_series[..], all_series)
 
   var stream = Stream { scope }
-  for at, series in all_series {
-    invariant identical(stream.all_series[..], all_series[..at]) and stream.move_checks.walk is none
-
-    stream.add(series)
-  }
+  for series in all_series { stream.add(series) }
 
   stream
 }

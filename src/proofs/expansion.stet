@@ -27,12 +27,8 @@ proof fn regular_occurrences_of_part(series: Series, parts: [Part], index: Size,
           and parts[index].slot.holds(scope.clocks, one.day, one)
           and is_asked_for(scope, one))
     }
-  } by {
-    unfold is_placed(series, scope.clocks, one)
   }
 
-  unfold series.has_parts(parts)
-  prove series.has_part(index, parts[index])
   part_has_its_dates(series, parts, index, scope.working_days)
 }
 
@@ -57,6 +53,4 @@ proof fn move_is_placed(
   }
 
   unfold series.has_parts(parts)
-  index = series_spec.part_on(series, day)
-  prove series.has_part(index, parts[index])
 }

@@ -1,21 +1,8 @@
 // The facts about a schedule that let a walk count as it goes, and jump over days.
 part of rule
 
-proof fn given_days_are_chosen(schedule: Schedule) {
-  claim every day: Day {
-    if schedule.gives(day) {
-      schedule.chooses(day)
-        and day >= schedule.start.day_number()
-        and not (schedule.rule.until is some(until) and day > until.day_number())
-    }
-  } by {
-    unfold schedule.gives(day)
-    unfold schedule.chooses(day)
-  }
-}
-
 proof fn no_candidates_in_no_days(schedule: Schedule, day: Int) {
-  claim schedule.candidates(day, day) == 0 by { unfold schedule.candidates(day, day) }
+  claim schedule.candidates(day, day) == 0
 }
 
 proof fn candidates_around(schedule: Schedule, from: Int, day: Int, end: Int) {
@@ -23,23 +10,19 @@ proof fn candidates_around(schedule: Schedule, from: Int, day: Int, end: Int) {
 
   claim if from <= day {
     schedule.candidates(from, day + 1) == schedule.candidates(from, day) + own
-  } by {
-    unfold schedule.candidates(from, day + 1)
-    unfold schedule.candidates(from, day)
   }
 
   claim if day < end {
     schedule.candidates(day, end) == own + schedule.candidates(day + 1, end)
   } by {
     unfold schedule.candidates(day, end)
-    unfold schedule.candidates(day + 1, end)
     prove range_list(day, end) == [day] + range_list(day + 1, end)
   }
 }
 
 proof fn nothing_is_counted_by_the_start(schedule: Schedule, day: Int) {
   require day <= schedule.start.day_number()
-  claim schedule.chosen_before(day) == 0 by { unfold schedule.chosen_before(day) }
+  claim schedule.chosen_before(day) == 0
 }
 
 proof fn one_more_day_is_counted(schedule: Schedule, day: Int) {
@@ -47,9 +30,6 @@ proof fn one_more_day_is_counted(schedule: Schedule, day: Int) {
 
   unfold schedule.chosen_before(day + 1)
   unfold schedule.chosen_before(day)
-  prove day >= schedule.start.day_number() or not schedule.chooses(day) by {
-    unfold schedule.chooses(day)
-  }
 }
 
 proof fn quiet_days_add_nothing(schedule: Schedule, from: Int, end: Int) {
@@ -64,7 +44,6 @@ proof fn quiet_days_add_nothing(schedule: Schedule, from: Int, end: Int) {
   if from < end {
     quiet_days_add_nothing(schedule, from, end - 1)
     one_more_day_is_counted(schedule, end - 1)
-    unfold schedule.chooses(end - 1)
   }
 }
 
@@ -85,18 +64,7 @@ proof fn count_ends_the_rule(schedule: Schedule, from: Int) {
     if day >= from { not schedule.gives(day) }
   } by {
     count_never_falls(schedule, from, day)
-    unfold schedule.gives(day)
   }
-}
-
-proof fn multiples_are_a_step_apart(lower: Int, upper: Int, step: Int) {
-  require 0 <= lower < upper, step > 0, upper % step == 0
-  claim lower % step != 0 or lower + step <= upper
-}
-
-proof fn next_multiple(multiple: Int, step: Int) {
-  require multiple >= 0, step > 0, multiple % step == 0
-  claim (multiple + step) % step == 0
 }
 
 // `number` is the first period that the rule uses, from the one that has `from`.
@@ -107,26 +75,14 @@ proof fn nothing_is_chosen_until(schedule: Schedule, from: Day, number: Int) {
   require from >= schedule.start.day_number(), (number - origin) % schedule.rule.interval == 0
   require 0 <= number - kind.containing(from) < schedule.rule.interval
 
-  claim schedule.uses_period(number) and number >= kind.containing(days.first_day) by {
-    unfold schedule.uses_period(number)
-  }
+  claim schedule.uses_period(number) and number >= kind.containing(days.first_day)
 
   claim every day: Day {
     if from <= day < kind.beginning(number) { not schedule.chooses(day) }
   } by {
     period.periods_are_in_order(kind, from, day)
     period.beginning_divides_days(kind, number, day)
-    multiples_are_a_step_apart(
-      kind.containing(day) - origin,
-      number - origin,
-      schedule.rule.interval,
-    )
-    unfold schedule.chooses(day)
-    unfold schedule.uses_period(kind.containing(day))
   }
-
-  period.periods_are_in_order(kind, days.first_day, days.day_of(schedule.start))
-  period.periods_are_in_order(kind, days.day_of(schedule.start), from)
 }
 
 // `last` is the last day of a period that the rule uses.
@@ -147,20 +103,9 @@ proof fn unused_periods_give_nothing(schedule: Schedule, last: Day) {
   claim resumes > days.last_day
     or schedule.chosen_before(resumes) == schedule.chosen_before(last + 1)
 
-  unfold schedule.uses_period(number)
-  unfold schedule.uses_period(next_used)
-  next_multiple(number - kind.containing(schedule.start.day_number()), schedule.rule.interval)
-  period.periods_are_in_order(kind, days.first_day, last)
-  period.beginning_divides_days(kind, next_used, last)
-  if last < days.last_day {
-    period.beginning_divides_days(kind, number + 1, last + 1)
-    period.beginning_divides_days(kind, number + 1, days.day_of(schedule.start))
-    if last + 1 < resumes {
-      period.beginning_divides_days(kind, next_used, last + 1)
-      nothing_is_chosen_until(schedule, last + 1, next_used)
-      quiet_days_add_nothing(schedule, last + 1, resumes)
-      given_days_are_chosen(schedule)
-    }
+  if last < days.last_day and last + 1 < resumes {
+    nothing_is_chosen_until(schedule, last + 1, next_used)
+    quiet_days_add_nothing(schedule, last + 1, resumes)
   }
 }
 
@@ -170,13 +115,7 @@ pub proof fn once_gives_its_start(start: Date, working_days: WorkingDays, day: D
 
   claim schedule.gives(day) == (day == first)
 
-  unfold schedule.gives(day)
   unfold schedule.chooses(first)
-  unfold schedule.is_candidate(first)
   unfold schedule.uses_period(Period.day.containing(first))
-  prove schedule.chooses(first)
-  given_days_are_chosen(schedule)
-  nothing_is_counted_by_the_start(schedule, first)
-  one_more_day_is_counted(schedule, first)
   count_ends_the_rule(schedule, first + 1)
 }
