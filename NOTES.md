@@ -21,6 +21,7 @@
 - An unknown member is refused, and so is a repeated item in a filter, `skips`, `moves` or `holidays`. An empty filter is the same as none.
 - Times are whole minutes, and a `start` with no time means midnight.
 - `minutes` is time that really passes, so an occurrence that spans a clock change ends at a different local time than usual.
+- A time that the clocks jump over, but then go back and show, happens when they show it. One that they jump over twice goes by the first jump.
 - The last clock change holds forever, so a table has to reach as far as the caller will read.
 - An occurrence that spans midnight appears in the ranges on both sides, and a clash that's under way when a range begins is reported.
 - Two occurrences of the same series may overlap. Both appear, and they aren't a clash.

@@ -97,19 +97,28 @@ An occurrence keeps its local start time. As in RFC 5545:
 Dates are in the years 1 to 9990, and an endless series stops there. An occurrence lasts from a minute to 366 days, an interval is at most a million, an offset is under a day, and an id or a name has 1 to 200 bytes. A line has at most 1 MiB. A connection can have 256 calls open, whose requests total 4 MiB, and a stream can hold a billion credits.
 
 ## What's proved, and what's tested
+The proofs begin with a request once it has been parsed, and end with a reply before it's written as JSON. They hold the code to the rules above, as src/rule_spec.stet and src/series_spec.stet state them.
+
 Proved, for every input:
-- A stream's occurrences are in time order, and none comes twice, whatever is moved or split. It doesn't end until it has given every one that it found.
-- A stream produces one occurrence for each credit that it spends, never overspends, and stands still without credit.
-- If the clocks ever show a local start time, it's turned into the instant when they first do.
-- A call's turn always ends, and each step through a rule gets nearer to the end of the range, even if the rule has no dates.
-- A reported clash is a real overlap of the two series, and is the earliest among the occurrences that the stream gave. After `no_clash`, none of those overlapped.
+- **Exactly once.** A stream gives just the occurrences in its room and range, in the order above, and none twice. That covers every repeat rule, skip and split, and a move from however far away. It never passes one over, and `end` means that it has given them all.
+- **The right time and place.** Each has the start, length and room that its move gives it, or else its split or its series.
+- **Clock changes.** By the caller's table, a local time happens when the clocks first show it. If they never do, it's read by the offset from before the first jump over it. A range's day begins when the clocks first reach its midnight.
+- **Stray moves.** A call fails only for a stray move, which it names, and a call that has one gives no result.
+- **Clashes.** A reported clash is a real overlap of the two series, and none among the range's occurrences begins earlier. After `no_clash` there's none among them, even if the search stopped early.
+- **Credit.** A stream spends one credit for each occurrence, never overspends, and stands still without credit. A grant changes only the credit of the stream that it names. A turn's replies carry its call's id and are the occurrences that its stream released, and they're handed on once to be written.
+- **Requests.** One that's refused changes nothing. One that's well formed, has a fitting id and is within the quotas is accepted, and the quotas on calls and credit are never passed.
+- **Nothing hangs.** A turn always ends, and brings its call nearer to its own end, even if no rule has a date. It also moves every other call that has work up a place in line. No request moves one back, and a turn comes between any two requests.
+- Setting up a stream and taking a turn never panic.
 
 Only tested:
-- That the stream finds just the right occurrences and misses none: the dates that a rule gives, skips, moves, splits, the edges of a range and skipped hours. Random calendars are compared with a plain model (src/model.tests), and rules in real time zones with Python's dateutil (test/reference.py).
-- That a search for a clash can stop once one series is over.
-- Reading requests and the clock table, writing replies, short and fair turns, the quotas at their largest, and clients that stall or leave.
+- That the two spec files say what this page does. The code is also compared with a separate, plain model (src/model.tests), on random calendars from any century, with and without an `until`, and with clock changes as little as a minute apart. Rules in real time zones are compared with Python's dateutil (test/reference.py).
+- Reading requests and their defaults, and writing replies and the times in them.
+- The socket: that an immediate reply such as `opened` is sent, that the server doesn't wait for a request while a call has work, that connections don't hold each other up, and clients that stall or leave.
+- That turns are short, and the time and memory that the largest requests take.
 
-Some indexes and arithmetic are checked at run time, where a failure would end just that connection.
+In reading a request and handling a connection, some indexes and arithmetic are checked at run time, where a failure would end just that connection. The proofs take the libraries' own claims as given, and suppose that formatting a time returns.
 
 ## The code
 In src/, a request passes from `talk` (the socket) through `protocol` and `query` to `session` and `call` (turns and credit). A `stream` merges an `expansion` of each `series` through its `lineup`, and `clash` reads a stream. `rule` finds dates, `clock` turns them into instants, and `scope` says which belong in the range.
+
+`rule_spec` and `series_spec` are only for claims, and src/proofs/ has lemmas. The claims to read first are those on `Stream.step`, `ClashSearch.step`, `clock.instant`, `Session.receive` and `Session.take_turn`.
