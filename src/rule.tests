@@ -57,6 +57,7 @@ test "a rule that never gives a date comes to an end" {
     `{"every":"year","months":[2],"month_days":[30]}`,
     `{"every":"day","interval":7,"weekdays":["wed"]}`,
     `{"every":"month","weekdays":["mon"],"positions":[6]}`,
+    `{"every":"month","weekdays":[],"positions":[2]}`,
   )
   expect first_three(rule, "2027-01-05") == ""
 }
