@@ -187,6 +187,16 @@ test "a mistake in a request is refused, and opens nothing" with scenarios {
   })
 }
 
+test "a date that's moved twice is refused, and the screen's other streams carry on"
+    with scenarios {
+  with_server(() => {
+    move = `"2027-01-02":{"start":"2027-01-03T10:00"}`
+    moved_twice = open("t", 1, daily + `,"moves":{` + "{move},{move}}")
+    expect exchange("a", [open("s", 0, daily), moved_twice, grant("s", 1)])
+      == ["s opened", "t refused invalid", "s occurrence 2027-01-01"]
+  })
+}
+
 test "a move of an occurrence past the series' count fails before anything is sent" with scenarios {
   with_server(() => {
     moves = `"moves":{"2030-01-01":{"start":"2027-06-01T10:00"}}`
