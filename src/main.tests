@@ -197,6 +197,48 @@ test "a date that's moved twice is refused, and the screen's other streams carry
   })
 }
 
+// Returns each way to put one mistake in a value, at any depth, that leaves it JSON.
+fn with_one_mistake(value: json.Node) -> List<Text> {
+  too_deep = "[".repeat(200) + "]".repeat(200)
+  var ways: List<Text> = ["1e999", `"\ud800"`, `{"a":1,"a":2}`, too_deep]
+  if value.as_list() is some(items) {
+    for item in items {
+      ways.append(with_one_mistake(item).map(wrong => "[{wrong}]"))
+    }
+  }
+
+  members = (value.as_object() else return ways).list()
+  written = members.map(member => "{json.quote(member.name)}:{member.value.json()}")
+  for at, member in members {
+    ways.push(object(written + [written[at]]))
+    for wrong in with_one_mistake(member.value) {
+      var changed = copy written
+      changed[at] = "{json.quote(member.name)}:{wrong}"
+      ways.push(object(changed))
+    }
+  }
+
+  ways
+}
+
+test "no mistake in a line of JSON costs a screen its other streams" with scenarios {
+  exceptions = `"skips":["2027-01-04"],"moves":{"2027-01-02":{"start":"2027-01-03T10:00"}},`
+    + `"splits":[{"from":"2027-02-01","start":"2027-02-01T11:00","repeat":{"every":"week"}}]`
+  customs = `"working_days":{"holidays":["2027-01-01"]},`
+    + `"clock":{"changes":[{"at":"2027-03-28T01:00:00Z","offset":60}]}`
+  right = open("t", 0, "{daily},{exceptions}", customs)
+  mistakes = with_one_mistake(json.parse(right).root())
+
+  with_server(() => {
+    expect exchange("a", [open("s", 0, daily)]) == ["s opened"]
+    for line in mistakes {
+      expect exchange("a", [line]) is [reply] and reply.ends_with("refused invalid")
+    }
+
+    expect exchange("a", [right, grant("s", 1)]) == ["t opened", "s occurrence 2027-01-01"]
+  })
+}
+
 test "a move of an occurrence past the series' count fails before anything is sent" with scenarios {
   with_server(() => {
     moves = `"moves":{"2030-01-01":{"start":"2027-06-01T10:00"}}`
