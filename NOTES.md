@@ -18,7 +18,7 @@
 - A skipped or moved occurrence still counts toward `count`. A split's rule counts afresh.
 - A split keeps the room and length that were in force before it, and a move keeps those of its original date, unless they give new ones.
 - A skip of a date that has no occurrence is ignored. A date that's both skipped and moved is refused.
-- An unknown member is refused, and so is a repeated item in a filter, `skips`, `moves` or `holidays`. An empty filter is the same as none.
+- An unknown or repeated member is refused, and so is a repeated item in a filter, `skips`, `moves` or `holidays`. An empty filter is the same as none.
 - Times are whole minutes, and a `start` with no time means midnight.
 - `minutes` is time that really passes, so an occurrence that spans a clock change ends at a different local time than usual.
 - A time that the clocks jump over, but then go back and show, happens when they show it. One that they jump over twice goes by the first jump.

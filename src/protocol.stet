@@ -89,9 +89,12 @@ pub type GoodbyeReason = not_json | line_too_long | idle | full | shutting_down
 // The client may be speaking some other protocol.
 pub data NotJson {}
 
+// Repeated names and deep nesting make a bad request, but they're still JSON.
+const any_json = json.Options { allow_duplicates: true, keep_deeper_raw: true }
+
 pub fn parse(line: [u8]) -> Request {
   json.decode_strict<Request>(line) catch e {
-    message = json.parse(line) catch _ { fail NotJson {} }
+    message = json.parse_with(line, any_json) catch _ { fail NotJson {} }
     fail Refusal { id: message.at("id").as_text(), code: :invalid, message: e.public_message() }
   }
 }
