@@ -26,6 +26,17 @@ def start_long_search():
     return client
 
 
+def finish_long_search():
+    """Looks for a clash to the end of the calendar, which takes about half a second."""
+    pair = stream("c", DAILY, 0, series_count=2)["series"]
+    pair[1]["start"] = "2027-01-01T10:00"
+    client = Client()
+    request = {"type": "clash", "id": "c", "from": "2027-01-01", "series": pair}
+    assert client.ask(request)["type"] == "opened"
+    assert client.receive()["type"] == "no_clash"
+    client.close()
+
+
 def ticks(process):
     """Returns the processor time that the server has used, in hundredths of a second."""
     with open(f"/proc/{process.pid}/stat") as stat:
@@ -51,6 +62,23 @@ def a_long_search_holds_nobody_up():
         assert client.receive()["date"] == "2027-01-01"
     assert busy.ask({"type": "cancel", "id": "never"})["type"] == "canceled"
     assert time.monotonic() - began < 5
+
+
+def is_shown_a_month_promptly(process, client):
+    """That takes a few ticks. Ticks are counted, so that a busy machine doesn't fail it."""
+    before = ticks(process)
+    month = {**stream("month", DAILY, 0, series_count=100), "until": "2027-01-31"}
+    assert len(client.occurrences(month)) == 3100
+    return ticks(process) - before < 150
+
+
+def a_new_screen_does_not_wait_in_line_behind_a_long_search(process):
+    finish_long_search()
+    finish_long_search()
+    busy = start_long_search()
+    for _ in range(5):
+        assert is_shown_a_month_promptly(process, Client())
+    busy.close()
 
 
 def many_moves_among_many_clock_changes_hold_nobody_up(process):
@@ -107,3 +135,6 @@ with server() as running:
     work_stops_for_a_client_that_leaves(running)
     work_stops_for_a_client_that_does_not_read(running)
     a_shutdown_ends_a_long_search(running)
+
+with server() as running:
+    a_new_screen_does_not_wait_in_line_behind_a_long_search(running)
