@@ -1,6 +1,7 @@
 #!/usr/bin/env python3
 """Checks what needs real sockets and real time: long searches, and clients that stall or leave."""
 import json
+import random
 import socket
 import time
 from datetime import date, datetime, timedelta
@@ -35,6 +36,16 @@ def finish_long_search():
     assert client.ask(request)["type"] == "opened"
     assert client.receive()["type"] == "no_clash"
     client.close()
+
+
+def stop_reading():
+    client = Client()
+    client.send(stream("s", DAILY, 10**9, series_count=100))
+    return client
+
+
+def leave_long_search():
+    start_long_search().close()
 
 
 def ticks(process):
@@ -81,6 +92,16 @@ def a_new_screen_does_not_wait_in_line_behind_a_long_search(process):
     busy.close()
 
 
+def no_screen_waits_whatever_others_have_done(process, rng):
+    standing, others = Client(), []
+    deeds = [start_long_search, finish_long_search, leave_long_search, stop_reading] * 2
+    rng.shuffle(deeds)
+    for deed in deeds:
+        others.append(deed())
+        for client in [Client(), standing, Client()]:
+            assert is_shown_a_month_promptly(process, client), [one.__name__ for one in deeds]
+
+
 def many_moves_among_many_clock_changes_hold_nobody_up(process):
     """A call's moves are all placed as it opens, while its core serves nobody else."""
     minutes = [datetime(2027, 1, 1) + timedelta(minutes=i) for i in range(12_000)]
@@ -108,13 +129,12 @@ def a_client_that_stops_sending_gets_what_it_asked_for():
 
 
 def work_stops_for_a_client_that_leaves(process):
-    start_long_search().close()
+    leave_long_search()
     assert goes_quiet(process)
 
 
 def work_stops_for_a_client_that_does_not_read(process):
-    stalled = Client()
-    stalled.send(stream("s", DAILY, 10**9, series_count=100))
+    stalled = stop_reading()
     assert goes_quiet(process)
     assert Client().ask(PING)["type"] == "pong"
     stalled.close()
@@ -138,3 +158,7 @@ with server() as running:
 
 with server() as running:
     a_new_screen_does_not_wait_in_line_behind_a_long_search(running)
+
+for seed in range(4):
+    with server() as running:
+        no_screen_waits_whatever_others_have_done(running, random.Random(seed))
