@@ -14,6 +14,9 @@ pub const options: listener.Options = listener.Options {
   files_per_connection: 0,
   memory_per_connection: 4 << 20,
   limits: tasks.Limits { cpu: :per_slice(10s), memory: 128 << 20 },
+
+  // A search can last for minutes, so new connections share the core rather than queue behind it.
+  queues_new_callers: false,
 }
 
 // Nothing wakes this. A connection only ever waits for its client.
