@@ -2,11 +2,12 @@
 """Checks what needs real sockets and real time: long searches, and clients that stall or leave."""
 import json
 import random
+import select
 import socket
 import time
 from datetime import date, datetime, timedelta
 
-from support.harness import Client, server
+from support.harness import Client, encode, server
 
 PING = {"type": "ping", "id": "p"}
 DAILY = {"every": "day"}
@@ -102,6 +103,25 @@ def no_screen_waits_whatever_others_have_done(process, rng):
             assert is_shown_a_month_promptly(process, client), [one.__name__ for one in deeds]
 
 
+def hears_heartbeat_while_sending(client, pieces):
+    """Sends a piece every quarter of a second, until the server says something."""
+    for piece in pieces:
+        client.socket.sendall(piece)
+        if select.select([client.socket], [], [], 0.25)[0]:
+            return json.loads(client.lines.readline()) == {"type": "working"}
+    return False
+
+
+def grant(name, credit):
+    return encode({"type": "credit", "id": name, "credit": credit}) + b"\n"
+
+
+def a_screen_that_keeps_granting_credit_hears_that_a_search_is_alive():
+    client = start_long_search()
+    assert hears_heartbeat_while_sending(client, [grant("never", 1)] * 20)
+    client.close()
+
+
 def many_moves_among_many_clock_changes_hold_nobody_up(process):
     """A call's moves are all placed as it opens, while its core serves nobody else."""
     minutes = [datetime(2027, 1, 1) + timedelta(minutes=i) for i in range(12_000)]
@@ -150,6 +170,7 @@ def a_shutdown_ends_a_long_search(process):
 
 with server() as running:
     a_long_search_holds_nobody_up()
+    a_screen_that_keeps_granting_credit_hears_that_a_search_is_alive()
     many_moves_among_many_clock_changes_hold_nobody_up(running)
     a_client_that_stops_sending_gets_what_it_asked_for()
     work_stops_for_a_client_that_leaves(running)
