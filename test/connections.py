@@ -122,6 +122,19 @@ def a_screen_that_keeps_granting_credit_hears_that_a_search_is_alive():
     client.close()
 
 
+def nothing_that_goes_unanswered_puts_off_a_heartbeat(rng):
+    """Sends grants to a busy stream and to one that's waiting, cut into pieces anywhere."""
+    client = Client()
+    assert client.ask(stream("waiting", DAILY, 0))["type"] == "opened"
+    assert client.ask(stream("never", FEBRUARY_30, 1, series_count=5000))["type"] == "opened"
+
+    grants = [grant("never", 0), grant("never", 1), grant("waiting", 0)]
+    sent = b"".join(rng.choices(grants, k=100))
+    size = rng.randrange(1, 100)
+    assert hears_heartbeat_while_sending(client, [sent[i * size :][:size] for i in range(20)]), size
+    client.close()
+
+
 def many_moves_among_many_clock_changes_hold_nobody_up(process):
     """A call's moves are all placed as it opens, while its core serves nobody else."""
     minutes = [datetime(2027, 1, 1) + timedelta(minutes=i) for i in range(12_000)]
@@ -182,4 +195,5 @@ with server() as running:
 
 for seed in range(4):
     with server() as running:
+        nothing_that_goes_unanswered_puts_off_a_heartbeat(random.Random(seed))
         no_screen_waits_whatever_others_have_done(running, random.Random(seed))
