@@ -49,31 +49,30 @@ pub fn handle_connection(edit connection: listener.Connection) {
   }
 
   var session = Session(), is_reading = true
-  var last_request = Clock.monotonic(), last_message = last_request
+  var last_request = Clock.monotonic(), quiet_since = last_request
   while is_reading or session.has_work() {
     connection.mark_idle()
-    if session.has_work() { let_others_run() }
+    was_working = session.has_work()
+    if was_working { let_others_run() }
 
-    connection.idle_timeout = idle_timeout(session, last_message - last_request)
+    connection.idle_timeout = idle_timeout(session, quiet_since - last_request)
     var replies = List<Reply>()
     if next_line(edit connection, edit is_reading, session) is some(line) {
       last_request = Clock.monotonic()
-      last_message = last_request
+      if not was_working { quiet_since = last_request }  // Time spent waiting isn't searching.
       reply = session.receive(line) catch NotJson(_) { return connection.send(goodbye(:not_json)) }
       if reply is some(immediate) { replies.push(immediate) }
     }
 
     replies.append(session.take_turn())
     if replies.is_empty() {
-      if not session.has_work() or Clock.monotonic() - last_message < heartbeat_interval {
-        continue
-      }
+      if not session.has_work() or Clock.monotonic() - quiet_since < heartbeat_interval { continue }
 
       replies.push(:working)
     }
 
     send(edit connection, replies)
-    last_message = Clock.monotonic()
+    quiet_since = Clock.monotonic()
   }
 }
 
