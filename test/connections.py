@@ -29,12 +29,12 @@ def start_long_search():
 
 
 def finish_long_search():
-    """Looks for a clash to the end of the calendar, which takes about half a second."""
+    """Looks for a clash in two thousand years, which takes over a tenth of a second."""
     pair = stream("c", DAILY, 0, series_count=2)["series"]
     pair[1]["start"] = "2027-01-01T10:00"
     client = Client()
-    request = {"type": "clash", "id": "c", "from": "2027-01-01", "series": pair}
-    assert client.ask(request)["type"] == "opened"
+    request = {"type": "clash", "id": "c", "from": "2027-01-01", "until": "4027-01-01"}
+    assert client.ask({**request, "series": pair})["type"] == "opened"
     assert client.receive()["type"] == "no_clash"
     client.close()
 
