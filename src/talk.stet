@@ -37,6 +37,10 @@ pub fn handle_connection(edit connection: listener.Connection) {
     after Session.take_turn returned turn { turn.is_empty() or send called }
   }
 
+  claim if succeeds {
+    after Session.take_turn returned turn { turn.is_empty() or send called }
+  }
+
   claim before send {
     after send returned _ { Session.take_turn called }
   }
