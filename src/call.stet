@@ -4,7 +4,7 @@ import ./clash { Clash, ClashSearch }
 import ./move_checks { StrayMove }
 import ./protocol { ClashReport, Credit, Delivery, Failure, Id, Reply, Subject }
 import ./scope { Occurrence }
-import ./stream { Stream }
+import ./stream { Stream, has_no_stray }
 
 // A turn of this many steps takes well under a millisecond on usual rules.
 const steps_per_turn = 256
@@ -38,6 +38,7 @@ spec fn Job.is_last_reply(self, id: Id, reply: Reply) -> Bool {
   opaque
 
   source = @source()
+  if reply is not :failed(_) and not has_no_stray(source.all_series, source.scope) { return false }
   match reply {
     :end(subject) => self is :stream(_)
       and subject.id == id

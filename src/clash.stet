@@ -1,7 +1,7 @@
 // Looks ahead for the first time that two series overlap.
 import ./scope { Occurrence, Scope }
 import ./series { Series }
-import ./stream { Stream, is_due }
+import ./stream { Stream, has_no_stray, is_due }
 
 // The overlap begins when `second` does.
 pub data Clash { first: Occurrence, second: Occurrence }
@@ -64,6 +64,7 @@ pub type ClashSearch {
   claim @stream.all_series.size == 2
   claim is_right(@outcome, @stream.lineup.released)
   claim is_answer(@outcome, @stream.all_series, @stream.scope)
+  claim @outcome is :searching or has_no_stray(@stream.all_series, @stream.scope)
   claim every series in 0..2 {
     if @last_to_end[series] is some(last) {
       last.series == series and @stream.lineup.released.has(last)

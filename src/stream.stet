@@ -30,6 +30,10 @@ pub spec fn is_stray(all_series: [Series], scope: Scope, one: Occurrence) -> Boo
     and not series_spec.has_date(all_series[one.series], scope.working_days, one.day)
 }
 
+pub spec fn has_no_stray(all_series: [Series], scope: Scope) -> Bool {
+  every one: Occurrence { not is_stray(all_series, scope, one) }
+}
+
 pub type Stream {
   pub readonly all_series: ProofOnly<List<Series>> = proof_only([]),
   pub readonly scope: Scope,
@@ -211,9 +215,7 @@ pub fn Stream.step(edit self) -> Step {
 
   // It only fails for a stray move, which it names, and with one it gives nothing.
   claim if fails stray { @has_stray(stray.series, stray.date) }
-  claim if succeeds and result is not :searching {
-    every one: Occurrence { not is_stray(@all_series, @scope, one) }
-  }
+  claim if succeeds and result is not :searching { has_no_stray(@all_series, @scope) }
 
   if not @move_checks.is_finished() {
     @move_checks.step(@expansions, @scope.working_days)
