@@ -94,7 +94,7 @@ An occurrence keeps its local start time. As in RFC 5545:
 - **A time that the clocks repeat happens once,** the first time.
 
 ### Limits
-Dates are in the years 1 to 9990, and an endless series stops there. An occurrence lasts from a minute to 366 days, an interval is at most a million, an offset is under a day, and an id or a name has 1 to 200 bytes. A line has at most 1 MiB. A connection can have 256 calls open, whose requests total 4 MiB, and a stream can hold a billion credits.
+Dates are in the years 1 to 9990, and an endless series stops there. An occurrence lasts from a minute to 366 days, an interval is at most a million, an offset is under a day, and an id, a name or a room has 1 to 200 bytes. A line has at most 1 MiB. A connection can have 256 calls open, whose requests total 4 MiB, and a stream can hold a billion credits.
 
 ## What's proved, and what's tested
 The proofs begin with a request once it has been parsed, and end with a reply before it's written as JSON. They hold the code to the rules above, as src/rule_spec.stet and src/series_spec.stet state them.
@@ -112,8 +112,8 @@ Proved, for every input:
 
 Only tested:
 - That the two spec files say what this page does. The code is also compared with a separate, plain model (src/model.tests), on random calendars from any century, with and without an `until`, and with clock changes as little as a minute apart. Rules in real time zones are compared with Python's dateutil (test/reference.py).
-- Reading requests and their defaults, and writing replies and the times in them.
-- The socket: that an immediate reply such as `opened` is sent, that the server doesn't wait for a request while a call has work, that connections don't hold each other up, and clients that stall or leave.
+- Reading requests and their defaults, that a bad request doesn't close the connection, and writing replies and the times in them.
+- The socket: that `working` and immediate replies such as `opened` are sent, that the server doesn't wait for a request while a call has work, that connections don't hold each other up, and clients that stall or leave.
 - That turns are short, and the time and memory that the largest requests take.
 
 In reading a request and handling a connection, some indexes and arithmetic are checked at run time, where a failure would end just that connection. The proofs take the libraries' own claims as given, and suppose that formatting a time returns.
