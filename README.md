@@ -5,7 +5,7 @@ A TCP server that expands endless repeating events only as far as its callers gr
     stet build
     tmp/main --listen 127.0.0.1:7070
 
-It stores nothing, and has no sign-in or encryption, so run it on a network that you trust.
+It saves nothing, and shares nothing between connections, so each call brings its own calendar. It has no sign-in or encryption, so run it on a network that you trust.
 
 ## Try it
 In bash, open a stream of every other Tuesday and the last working day of the month, take two occurrences, and then ask for two more:
@@ -49,6 +49,7 @@ Each message is a JSON object on one line, which ends in a newline. A request ha
 - An `occurrence` is identified by its `series` and `date`. That's the date that the rule gave, even if it was moved. Occurrences come in order of `start`, then of the series in the request, then of `date`.
 - A stream with no credit does no work. So `end` only comes while there's credit left, though it costs none.
 - A `clash` has two occurrences, `first` and `second`. The overlap begins when `second` does, and no other begins earlier. One that ends as the other starts isn't a clash.
+- A series doesn't clash with itself, even if one of its occurrences is moved onto another. Series in different rooms do clash, since they may share a dentist, unless the call names a room.
 - `refused` means that the request changed nothing. It has a `message`, and a `code` of `invalid`, `id_in_use`, `unknown_id` or `over_quota`. A `credit` or `cancel` that crosses with the call's last reply gets `unknown_id`, which you can ignore.
 - `failed` ends a call before its first result. Its `code` is `stray_move`: a move into the range is from a `date` on which the `series` has no occurrence.
 - `working` has no id. It comes when the server has been searching for a second with nothing else to say.
@@ -92,6 +93,8 @@ A rule with no `month_days`, `weekdays` or `working_days_only` repeats the weekd
 An occurrence keeps its local start time. As in RFC 5545:
 - **A time that the clocks skip is later by the length of the jump.** If they go from 01:00 to 02:00, that day's 01:30 happens at 02:30.
 - **A time that the clocks repeat happens once,** the first time.
+
+The last clock change holds forever, so a screen's table has to cover the dates that it shows.
 
 ### Limits
 Dates are in the years 1 to 9990, and an endless series stops there. An occurrence lasts from a minute to 366 days, an interval is at most a million, an offset is under a day, and an id, a name or a room has 1 to 200 bytes. A line has at most 1 MiB. A connection can have 256 calls open, whose requests total 4 MiB, and a stream can hold a billion credits.
