@@ -75,6 +75,8 @@ Each message is a JSON object on one line, which ends in a newline. A request ha
 | `skips` | Optional. Dates whose occurrences are canceled |
 | `moves` | Optional. For an occurrence's date, its new `start`, and any new `room` or `minutes` |
 
+A `start` must give its time, in a series, a split or a move, or the request is refused. Midnight is written `T00:00`.
+
 ### A repeat rule
 | Member | Meaning |
 |-|-|

@@ -82,7 +82,7 @@ test "times are resolved and written as the zone library does it" (seed: u64) {
   reference = zone.Zone.from_changes(unnamed(clocks.offset), changes)
   for _ in 0..200 {
     wall = samples.time_on(edit rng, samples.date(edit rng, era))
-    expected = match reference.to_moment(wall) {
+    expected = match reference.to_moment(zone.LocalTime { date: wall.date, time: wall.time }) {
       :unique(moment) | :ambiguous(moment, _) | :skipped(_, moment) => moment
     }
 

@@ -13,8 +13,28 @@ pub type Date = time.Date where 1 <= it.year <= 9990, "must be in the years 1 to
 // A date as a count of days from 1970-01-01.
 pub type Day = Int where first_day <= it <= last_day
 
+// This is read as a zone.LocalTime is, except that a date alone isn't taken to mean midnight.
+pub data DateAndTime { date: time.Date, time: time.TimeOfDay }
+
+pub DateAndTime is Shown {
+  fn text(self) -> Text { "{zone.LocalTime { date: @date, time: @time }}" }
+}
+
+// ISO 8601 also has 20270311, 2027-070 and 2027-W10-4.
+const date_characters = ascii_set("0123456789-W")
+
+pub DateAndTime is FromText {
+  misfit = "must be a date and time with no zone, such as 2026-01-02T03:04"
+
+  fn read(text: Str) -> DateAndTime? {
+    if text.get(text.skip(0, date_characters)) is not some('T' | 't' | ' ') { return none }
+    local = try zone.LocalTime.read(text)
+    DateAndTime { date: local.date, time: local.time }
+  }
+}
+
 // What a calendar and a clock on the wall show.
-pub type WallTime = zone.LocalTime
+pub type WallTime = DateAndTime
   where 1 <= it.date.year <= 9990, "must be in the years 1 to 9990",
     it.time.second == 0 and it.time.ms == 0, "must be a whole minute"
 

@@ -338,6 +338,58 @@ test "half of a request is given a minute, even beside an open stream" with scen
   })
 }
 
+const fortnightly = `{"every":"week","interval":2}`
+
+fn hygiene(more: Str = "") -> Text { series("hygiene", "2027-01-05T09:00", fortnightly, more) }
+
+fn audit(more: Str = "") -> Text {
+  month_end = `{"every":"month","working_days_only":true,"positions":[-1]}`
+  series("audit", "2027-01-01T16:00", month_end, more).replace(`"minutes":30`, `"minutes":60`)
+}
+
+const holiday = `"working_days":{"holidays":["2027-03-31"]}`
+
+// A request about some days of 2027, in which 31 March is a holiday.
+fn about(kind: Str, from: Str, until: Str, all_series: List<Text>, more: Str = "") -> Text {
+  request(kind, "s", [
+    "\"from\":\"2027-{from}\"",
+    if until == "" { "" } else { "\"until\":\"2027-{until}\"" },
+    if kind == "open" { `"credit":99` } else { "" },
+    holiday,
+    "\"series\":[{all_series.join(",")}]",
+    more,
+  ])
+}
+
+test "a start with no time is refused, and the message names it" with scenarios {
+  moved = hygiene(`"moves":{"2027-03-02":{"start":"2027-03-11"}}`)
+  split = hygiene(`"splits":[{"from":"2027-03-10","start":"2027-03-11","repeat":{"every":"week"}}]`)
+  mistakes: List<(Text, Text)> = [
+    (hygiene().replace("T09:00", ""), "series[0].start"),
+    (split, "series[0].splits[0].start"),
+    (moved, "series[0].moves.2027-03-02.start"),
+  ]
+
+  with_server(() => {
+    for kind in ["open", "clash"] {
+      for (wrong, member) in mistakes {
+        reason = "must be a date and time with no zone, such as 2026-01-02T03:04"
+        message = json.quote("{json.quote(member)}: {reason}")
+        expect send("a", [about(kind, "03-11", "03-11", [wrong, audit()])])
+          == [request("refused", "s", [`"code":"invalid","message":` + message])]
+      }
+    }
+
+    at_midnight = moved.replace("03-11", "03-11T00:00")
+    expect send("a", [about("open", "03-11", "03-11", [at_midnight, audit()])]) == [
+      `{"type":"opened","id":"s"}`,
+      `{"type":"occurrence","id":"s","series":"hygiene","date":"2027-03-02","room":"1",`
+        + `"start":"2027-03-11T00:00:00+00:00","end":"2027-03-11T00:30:00+00:00"}`,
+      `{"type":"end","id":"s"}`,
+    ]
+  })
+}
+
 fn written_time(query: Query, moment: Moment) -> Text {
   shown = model.shown(query.clock, moment)
   minutes = (shown - moment).seconds().abs() / 60

@@ -1,7 +1,6 @@
 // Random calendars. The dates in each are close together, so that rules and ranges meet.
 import random { Rng }
 import time { Date }
-import zone
 import ./clock { Change, ClockTable }
 import ./days { WallTime, Weekday, WorkingDays }
 import ./model
@@ -64,7 +63,7 @@ pub fn working_days(edit rng: Rng, era: Era) -> WorkingDays {
 // Times are near midnight, where the clocks change and ranges end, and they often tie.
 pub fn time_on(edit rng: Rng, day: Date) -> WallTime {
   hour = [0, 0, 1, 2, 9, 23][rng.below(6)]
-  zone.LocalTime {
+  days.DateAndTime {
     date: day,
     time: time.TimeOfDay { hour, minute: 30 * rng.below(2), second: 0, ms: 0 },
   }

@@ -1,6 +1,6 @@
 import json
 import random
-import zone
+import ./days
 import ./model
 import ./query { Query }
 import ./samples
@@ -133,7 +133,7 @@ test "a move into the range fails just if the model has no such occurrence" (see
   for _ in 0..10 {
     var changed = query
     date = model.plus_clamped(query.from, rng.below(190) - 90)
-    start = zone.LocalTime { ..query.series[0].start, date: query.from }
+    start = days.DateAndTime { ..query.series[0].start, date: query.from }
     changed.series[0].moves[date] = series.Move { start }
 
     if booked.any(booking => booking.date == date) {
