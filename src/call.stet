@@ -1,9 +1,9 @@
 // A call that's in progress, which does its work in short turns.
 import format { Flat }
 import ./clash { Clash, ClashSearch }
-import ./move_checks { StrayMove }
 import ./protocol { ClashReport, Credit, Delivery, Failure, Id, Reply, Subject }
 import ./scope { Occurrence }
+import ./stray_checks { StrayMove }
 import ./stream { Stream, has_no_stray }
 
 // A turn of this many steps takes well under a millisecond on usual rules.
@@ -22,6 +22,10 @@ spec fn Job.is_same_as(self, other: Job) -> Bool {
   (self is :stream(_)) == (other is :stream(_)) and @source().has_same_query(other.source())
 }
 
+pub spec fn Job.suits_its_stream(self) -> Bool {
+  self is :clash(_) or @source().checks.purpose is :screen
+}
+
 // The occurrences that it has spent credit on.
 pub spec fn Job.sent(self) -> [Occurrence] {
   if self is :stream(stream) { stream.lineup.released } else { [] }
@@ -38,7 +42,12 @@ spec fn Job.is_last_reply(self, id: Id, reply: Reply) -> Bool {
   opaque
 
   source = @source()
-  if reply is not :failed(_) and not has_no_stray(source.all_series, source.scope) { return false }
+  if self is :clash(_)
+      and not has_no_stray(source.all_series, source.scope)
+      and reply is not :failed(_) {
+    return false
+  }
+
   match reply {
     :end(subject) => self is :stream(_)
       and subject.id == id
@@ -52,7 +61,8 @@ spec fn Job.is_last_reply(self, id: Id, reply: Reply) -> Bool {
       and clash.is_answer(search.outcome, source.all_series, source.scope)
       and report.first.describes(found.first, source.all_series, source.scope.clocks)
       and report.second.describes(found.second, source.all_series, source.scope.clocks)
-    :failed(failure) => failure.id == id and source.has_stray(failure.series, failure.date)
+    :failed(failure) =>
+      self is :clash(_) and failure.id == id and source.has_stray(failure.series, failure.date)
     else => false
   }
 }
@@ -64,6 +74,7 @@ pub type Call {
   pub readonly credit: Credit,
   pub readonly is_over: Bool = false,
 }
+  claim @job.suits_its_stream()
   claim every method {
     @id == old @id and @request_size == old @request_size and @job.is_same_as(old @job)
   }
@@ -72,6 +83,7 @@ pub type Call {
 pub spec fn Call.granted(self) -> Int { @job.sent().size + @credit }
 
 pub fn Call.new(take id: Id, request_size: Size, take job: Job, credit: Credit = 0) -> Call {
+  proved require job.suits_its_stream()
   claim result.credit == credit
 
   Call { id, request_size, job, credit }
@@ -161,6 +173,7 @@ pub fn Call.take_turn(edit self) -> List<Reply> {
 
 // Any reply but an occurrence is the job's last.
 fn Job.step(edit self, id: Id) -> Reply? {
+  proved require @suits_its_stream()
   claim if result is some(:occurrence(_)) { old self is :stream(_) }
   claim @is_same_as(old self)
   claim if result is some(reply) and reply is :occurrence(_) {

@@ -61,7 +61,7 @@ pub type ClashSearch {
   last_to_end: [Occurrence?; 2] = [none, none],
   pub readonly outcome: ClashStep = :searching,
 }
-  claim @stream.all_series.size == 2
+  claim @stream.all_series.size == 2 and @stream.checks.purpose is :clash
   claim is_right(@outcome, @stream.lineup.released)
   claim is_answer(@outcome, @stream.all_series, @stream.scope)
   claim @outcome is :searching or has_no_stray(@stream.all_series, @stream.scope)
@@ -78,7 +78,7 @@ pub type ClashSearch {
 
 pub fn ClashSearch.new(take stream: Stream) -> ClashSearch {
   require stream.expansions.size == 2
-  proved require stream.lineup.released.is_empty()
+  proved require stream.lineup.released.is_empty() and stream.checks.purpose is :clash
 
   ClashSearch { stream }
 }

@@ -5,7 +5,7 @@ import ./query { Query }
 import ./samples
 
 fn search(query: Query, max_steps: Int) -> ClashStep {
-  var clash_search = ClashSearch(query.stream())
+  var clash_search = ClashSearch(query.stream(:clash))
   for _ in 0..max_steps {
     step = clash_search.step()
     if step is not :searching { return step }

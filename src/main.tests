@@ -239,15 +239,24 @@ test "no mistake in a line of JSON costs a screen its other streams" with scenar
   })
 }
 
-test "a move of an occurrence past the series' count fails before anything is sent" with scenarios {
+test "a move of an occurrence past the series' count fails a search for a clash, and not a stream"
+    with scenarios {
   with_server(() => {
-    moves = `"moves":{"2030-01-01":{"start":"2027-06-01T10:00"}}`
-    line = open("s", 1, `{"every":"day","count":1096},` + moves)
-    expect send("a", [line]) == [
-      `{"type":"opened","id":"s"}`,
-      `{"type":"failed","id":"s","code":"stray_move","series":"checkup","date":"2030-01-01"}`,
+    repeat = `{"every":"day","count":1096},"moves":{"2030-01-01":{"start":"2027-01-01T08:00"}}`
+    pair: List<Text> = [
+      series("checkup", "2027-01-01T09:00", repeat),
+      series("b", "2027-01-01T12:00", daily),
     ]
-    expect exchange("a", [line.replace("1096", "1097")]) == ["s opened", "s occurrence 2027-01-01"]
+    expect send("a", [find_clash("c", pair)]) == [
+      `{"type":"opened","id":"c"}`,
+      `{"type":"failed","id":"c","code":"stray_move","series":"checkup","date":"2030-01-01"}`,
+    ]
+    expect exchange("a", [find_clash("c", pair).replace("1096", "1097")])
+      == ["c opened", "c no_clash"]
+
+    line = open("s", 1, repeat)
+    expect exchange("a", [line]) == ["s opened", "s occurrence 2027-01-01"]
+    expect exchange("b", [line.replace("1096", "1097")]) == ["s opened", "s occurrence 2030-01-01"]
   })
 }
 

@@ -126,6 +126,15 @@ pub fn bookings(query: Query, index: Int, last: Date) -> List<Booking> {
   booked.filter(booking => not series.skips.has(booking.date))
 }
 
+// The dates that a series' rules give, up to its last skip or move.
+pub fn given_dates(query: Query, index: Int) -> Set<Date> {
+  series = query.series[index]
+  last = (series.skips.keys() + series.moves.keys()).max() else return Set()
+  var unchanged = copy query
+  unchanged.series[index].skips.clear()
+  Set.of(bookings(unchanged, index, last).map(booking => booking.date))
+}
+
 // How far the model follows a range. An endless one is cut off after half a year.
 fn last_followed(query: Query) -> Date { query.until else plus_clamped(query.from, 183) }
 

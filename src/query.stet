@@ -4,6 +4,7 @@ import ./clock { ClockTable }
 import ./days { Date, WorkingDays }
 import ./scope { Name, Scope }
 import ./series { Series }
+import ./stray_checks { Purpose }
 import ./stream { Stream }
 
 pub data Query is Json {
@@ -18,8 +19,9 @@ pub data Query is Json {
     Set.of(series.map(one => one.name)).size == series.size, "can't have two series with one name"
 
 // Whether `stream` is about just what this asks, and has given nothing yet.
-pub spec fn Query.is_begun_by(self, stream: Stream) -> Bool {
+pub spec fn Query.is_begun_by(self, stream: Stream, purpose: Purpose) -> Bool {
   identical(stream.all_series, @series)
+    and stream.checks.purpose == purpose
     and stream.scope.clocks == @clock
     and identical(stream.scope.working_days, @working_days)
     and stream.scope.room == @room
@@ -28,10 +30,10 @@ pub spec fn Query.is_begun_by(self, stream: Stream) -> Bool {
     and stream.lineup.released.is_empty()
 }
 
-pub fn Query.stream(take self) -> Stream {
+pub fn Query.stream(take self, purpose: Purpose) -> Stream {
   claim never panics
-  claim @is_begun_by(result)
+  claim @is_begun_by(result, purpose)
 
   until = @until else days.date_of(days.last_day)
-  Stream(Scope(take @clock, take @working_days, take @room, @from, until), @series)
+  Stream(Scope(take @clock, take @working_days, take @room, @from, until), @series, purpose)
 }

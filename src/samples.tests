@@ -128,16 +128,20 @@ fn one_series(edit rng: Rng, era: Era, name: Str) -> Series {
   made
 }
 
+fn any_move(edit rng: Rng, era: Era) -> Move {
+  Move {
+    start: time_on(edit rng, date(edit rng, era)),
+    room: if rng.below(3) == 0 { room(edit rng) } else { none },
+    minutes: if rng.below(3) == 0 { minutes(edit rng) } else { none },
+  }
+}
+
 // Moves some of the occurrences that a series has, from inside the range and from both sides of it.
 fn add_moves(edit rng: Rng, era: Era, edit made: Query, index: Size) {
   last = model.plus_clamped(made.from, 2 * era.length)
   for booking in model.bookings(made, index, last) {
     if rng.below(8) > 0 { continue }
-    made.series[index].moves[booking.date] = Move {
-      start: time_on(edit rng, date(edit rng, era.doubled())),
-      room: if rng.below(3) == 0 { room(edit rng) } else { none },
-      minutes: if rng.below(3) == 0 { minutes(edit rng) } else { none },
-    }
+    made.series[index].moves[booking.date] = any_move(edit rng, era.doubled())
   }
 }
 
@@ -154,5 +158,28 @@ pub fn any_query(edit rng: Rng, series_count: Size) -> Query {
   }
 
   for index in 0..series_count { add_moves(edit rng, era, edit made, index) }
+  made
+}
+
+// Also skips and moves dates around the range blindly, so that many of them are strays.
+pub fn query_with_strays(edit rng: Rng, series_count: Size) -> Query {
+  var made = any_query(edit rng, series_count)
+  era = Era { first: model.plus_clamped(made.from, -60), length: 160 }
+  for edit one in made.series {
+    for _ in 0..[0, 2, 30][rng.below(3)] {
+      edges: List<Date> =
+        [made.from, made.until else made.from] + one.splits.map(split => split.from)
+      near_edge = model.plus_clamped(edges[rng.below(edges.size)], rng.below(3) - 1)
+      day = if rng.below(4) == 0 and near_edge <= model.plus_clamped(made.from, 100) {
+        near_edge
+      } else {
+        date(edit rng, era)
+      }
+
+      if one.skips.has(day) or one.moves.has(day) { continue }
+      if rng.below(2) == 0 { one.skips.add(day) } else { one.moves[day] = any_move(edit rng, era) }
+    }
+  }
+
   made
 }

@@ -45,13 +45,13 @@ spec fn is_carried_out(
       and identical(after, before + [new])
       and (new.id, new.request_size, new.credit) == (open.id, size, open.credit)
       and new.job is :stream(stream)
-      and open.query.value.is_begun_by(stream)
+      and open.query.value.is_begun_by(stream, :screen)
       and reply == :opened(Subject { id: open.id })
     :clash(find) => after.last() is some(new)
       and identical(after, before + [new])
       and (new.id, new.request_size) == (find.id, size)
       and new.job is :clash(search)
-      and find.query.value.is_begun_by(search.stream)
+      and find.query.value.is_begun_by(search.stream, :clash)
       and reply == :opened(Subject { id: find.id })
     :credit(grant) => reply is none and after.size == before.size and every i, call in before {
       after[i].is_with_more_credit(call, if call.id == grant.id { grant.credit } else { 0 })
@@ -107,11 +107,11 @@ fn Session.apply(edit self, take request: Request, size: Size) -> Reply? {
   match take request {
     :open(open) => {
       @check_can_open(open.id, size)
-      @open(Call(open.id, size, :stream(open.query.value.stream()), open.credit))
+      @open(Call(open.id, size, :stream(open.query.value.stream(:screen)), open.credit))
     }
     :clash(find) => {
       @check_can_open(find.id, size)
-      @open(Call(find.id, size, :clash(ClashSearch(find.query.value.stream()))))
+      @open(Call(find.id, size, :clash(ClashSearch(find.query.value.stream(:clash)))))
     }
     :credit(grant) => {
       @add_credit(grant)

@@ -8,10 +8,10 @@ import ./clock
 import ./days { Date }
 import ./expansion { Expansion, is_moved_in, is_regular }
 import ./lineup { Lineup, is_in_order, is_same }
-import ./move_checks { MoveChecks, Origin }
 import ./scope { Occurrence, Scope }
 import ./series { Series }
 import ./series_spec
+import ./stray_checks { Purpose, StrayChecks }
 
 // A series that has been searched up to, but not including, `day`.
 data Search { series: Size, day: DayNumber }
@@ -39,7 +39,7 @@ pub type Stream {
   pub readonly scope: Scope,
   pub readonly expansions: List<Expansion> = [],
   pub readonly lineup: Lineup = Lineup(),
-  move_checks: MoveChecks = MoveChecks(),
+  pub readonly checks: StrayChecks,
   searches: Heap<Search> = Heap(),
 }
   claim is_heap(@searches.items(), is_behind)
@@ -67,23 +67,19 @@ pub type Stream {
   claim every i, expansion in @expansions {
     identical(expansion.series, @all_series[i]) and expansion.is_on_track(@scope)
   }
-  claim @move_checks.is_on_track(@expansions, @scope.working_days)
+  claim identical(@checks.all_series, @all_series) and identical(@checks.scope, proof_only(@scope))
+  claim @checks.is_on_track(@expansions)
 
-  // All that has been found is due, unless it's a move that's still to be checked.
-  claim every one in @lineup.released { is_due(@all_series, @scope, one) }
+  // All that has been found is due, and nothing is released until the checks are over.
   claim every one in @lineup.added {
-    is_due(@all_series, @scope, one)
-      or (is_moved_in(@all_series[one.series], @scope, one)
-        and @move_checks.unchecked.items().has(Origin { series: one.series, day: one.day }))
+    is_due(@all_series, @scope, one) and not @checks.is_waiting(one.series, one.day)
   }
-  claim every origin in @move_checks.unchecked.items() {
-    any one in @lineup.added { one.series == origin.series and one.day == origin.day }
-  }
+  claim @checks.is_finished() or @lineup.released.is_empty()
 
-  // All that was moved in has been found, and so has all that a search has passed.
+  // All that was moved in and checked has been found, and so has all that a search has passed.
   claim every one: Occurrence {
-    if one.series < @all_series.size and is_moved_in(@all_series[one.series], @scope, one) {
-      @lineup.added.has(one)
+    if is_due(@all_series, @scope, one) and is_moved_in(@all_series[one.series], @scope, one) {
+      @lineup.added.has(one) or @checks.is_waiting(one.series, one.day)
     }
   }
   claim every one: Occurrence {
@@ -97,7 +93,7 @@ pub type Stream {
 pub spec fn Stream.is_due(self, one: Occurrence) -> Bool { is_due(@all_series, @scope, one) }
 
 pub spec fn Stream.has_stray(self, name: Text, date: Date) -> Bool {
-  any one in @lineup.added {
+  any one: Occurrence {
     is_stray(@all_series, @scope, one)
       and name == @all_series[one.series].name
       and date.day_number() == one.day
@@ -105,41 +101,34 @@ pub spec fn Stream.has_stray(self, name: Text, date: Date) -> Bool {
 }
 
 pub spec fn Stream.has_same_query(self, other: Stream) -> Bool {
-  identical(@all_series, other.all_series) and identical(@scope, other.scope)
+  identical(@all_series, other.all_series)
+    and identical(@scope, other.scope)
+    and @checks.purpose == other.checks.purpose
 }
 
 pub type Step = found(Occurrence) | searching | ended
 
-pub fn Stream.new(take scope: Scope, all_series: [Series]) -> Stream {
+pub fn Stream.new(take scope: Scope, all_series: [Series], purpose: Purpose) -> Stream {
   claim result.lineup.released.is_empty() and result.expansions.size == all_series.size
   claim identical(result.scope, scope) and identical(result.all_series[..], all_series)
+  claim result.checks.purpose == purpose
 
-  var stream = Stream { scope }
+  var stream = Stream { checks: StrayChecks(proof_only(scope), purpose), scope }
   for series in all_series { stream.add(series) }
 
   stream
 }
 
 fn Stream.add(edit self, series: Series) {
-  proved require @lineup.released.is_empty() and @move_checks.walk is none
-  claim identical(@all_series, old @all_series + [series]) and @move_checks.walk is none
+  proved require @lineup.released.is_empty() and @checks.walk is none
+  claim identical(@all_series, old @all_series + [series]) and @checks.walk is none
   claim @lineup.released.is_empty() and @expansions.size == old @expansions.size + 1
 
   index = @expansions.size
   expansion = Expansion(series, @scope)
 
   // A move may come from any date, so it can't wait for the search to reach that.
-  moved = expansion.moved(index, @scope, series.moves)
-  for at, one in moved {
-    invariant @lineup.released.is_empty() and @lineup.added == old @lineup.added + moved[..at]
-    invariant @move_checks.unchecked.items()
-      == old @move_checks.unchecked.items()
-        + moved[..at].map(each => Origin { series: index, day: each.day })
-
-    @move_checks.add(index, one.day)
-    @lineup.add(one)
-  }
-
+  @checks.add(index, series, expansion, @scope)
   @searches.push(Search { series: index, day: expansion.next_day() }, is_behind)
   @expansions.push(expansion)
   @all_series = proof_only(@all_series + [series])
@@ -169,7 +158,7 @@ pub spec fn Stream.work_left(self) -> Int {
   claim result >= 0
 
   unreleased = @lineup.added.size - @lineup.released.size
-  @move_checks.work_left()
+  @checks.work_left()
     + 2 * @expansions.sum(one => one.work_left())
     + @searches.items().size
     + unreleased
@@ -213,12 +202,18 @@ pub fn Stream.step(edit self) -> Step {
     }
   }
 
-  // It only fails for a stray move, which it names, and with one it gives nothing.
-  claim if fails stray { @has_stray(stray.series, stray.date) }
-  claim if succeeds and result is not :searching { has_no_stray(@all_series, @scope) }
+  // It only fails in a search for a clash, for a stray move, which it names. With one, such a
+  // search is given nothing.
+  claim if fails stray {
+    @checks.purpose is :clash and @has_stray(stray.series, stray.date)
+  }
 
-  if not @move_checks.is_finished() {
-    @move_checks.step(@expansions, @scope.working_days)
+  claim if succeeds and result is not :searching and @checks.purpose is :clash {
+    has_no_stray(@all_series, @scope)
+  }
+
+  if not @checks.is_finished() {
+    if @checks.step(@expansions, @scope.working_days) is some(moved) { @lineup.add(moved) }
     return :searching
   }
 
@@ -230,7 +225,7 @@ pub fn Stream.step(edit self) -> Step {
 }
 
 fn Stream.advance_slowest_search(edit self) {
-  proved require @move_checks.is_finished()
+  proved require @checks.is_finished()
   claim @has_same_query(old self)
   claim (old @searches).is_empty() or @work_left() < (old self).work_left()
   claim @expansions.size == old @expansions.size and @lineup.released == old @lineup.released

@@ -21,7 +21,7 @@ fn take_steps(edit stream: Stream, max_steps: Int, horizon: Moment? = none) -> L
 
 // Lists what a query gives, as "name start" with the start's month, day and local time.
 fn listed(query: Str, max_steps: Int = 10_000) -> List<Text> {
-  var stream = json.decode_strict<Query>(query).stream()
+  var stream = json.decode_strict<Query>(query).stream(:screen)
   found = take_steps(edit stream, max_steps)
   found.map(one => {
     start = clock.format(stream.scope.clocks, one.start)
@@ -94,10 +94,10 @@ test "an occurrence can move out of the range, out of the room, or onto another"
   expect tuesdays_in_march(moves) == ["16 09:00", "16 09:00", "23 09:00"]
 }
 
-test "a move of an occurrence that a split took away fails, if it would be shown" {
+test "a move of an occurrence that a split took away is left out" {
   changes = `"moves":{"2027-03-23":{"start":"2027-03-03T09:00"}},`
     + `"splits":[{"from":"2027-03-16","start":"2027-03-25T11:00","repeat":{"every":"week"}}]`
-  expect tuesdays_in_march(changes) fails move_checks.StrayMove { series: "a", .. }
+  expect tuesdays_in_march(changes) == ["02 09:00", "09 09:00", "25 11:00"]
   expect tuesdays_in_march(changes.replace("03-03T", "02-03T"))
     == ["02 09:00", "09 09:00", "25 11:00"]
 }
@@ -109,7 +109,7 @@ test "a date can't be moved twice, or both moved and skipped" {
 }
 
 fn compare_with_model(query: Query) {
-  var stream = query.stream()
+  var stream = query.stream(:screen)
   if model.is_followed_to_its_end(query) {
     expect take_steps(edit stream, 10_000) == model.occurrences(query)
     expect stream.step() is :ended
@@ -125,7 +125,27 @@ test "a stream gives the model's occurrences, and ends where its range does" (se
   }
 }
 
-test "a move into the range fails just if the model has no such occurrence" (seed: u64) {
+test "a stream gives what it would if its strays weren't in the request" (seed: u64) {
+  var rng = random.new(seed)
+  for _ in 0..5 {
+    query = samples.query_with_strays(edit rng, rng.below(5))
+    var tidied = query
+    for index, edit one in tidied.series {
+      given = model.given_dates(query, index)
+      one.skips.retain(date => given.has(date))
+      one.moves.retain((date, _) => given.has(date))
+    }
+
+    var stream = query.stream(:screen), tidied_stream = tidied.stream(:screen)
+    expect take_steps(edit stream, 10_000, model.horizon(query))
+      == take_steps(edit tidied_stream, 10_000, model.horizon(query))
+    compare_with_model(query)
+  }
+}
+
+test "a move that the model has no occurrence for is left out, or fails a search for a clash" (
+  seed: u64,
+) {
   var rng = random.new(seed)
   var query = Query { ..samples.any_query(edit rng, 1), room: none, clock: clock.ClockTable {} }
   query.series[0].skips.clear()
@@ -136,18 +156,23 @@ test "a move into the range fails just if the model has no such occurrence" (see
     start = days.DateAndTime { ..query.series[0].start, date: query.from }
     changed.series[0].moves[date] = series.Move { start }
 
+    compare_with_model(changed)
+    var stream = changed.stream(:clash)
     if booked.any(booking => booking.date == date) {
-      compare_with_model(changed)
+      _ = take_steps(edit stream, 10_000, model.horizon(changed))
     } else {
-      var stream = changed.stream()
-      expect take_steps(edit stream, 10_000) fails move_checks.StrayMove { .. }
+      expect take_steps(edit stream, 10_000) fails stray_checks.StrayMove { .. }
     }
   }
 }
 
 // Generated queries reach the limits of each field, which the model is too slow for.
-test "any query that's accepted can be stepped through" (query: Query) {
-  var stream = query.stream()
-  found = take_steps(edit stream, 300) catch move_checks.StrayMove(_) { return }
+test "any query that's accepted can be stepped through" (query: Query, purpose: Purpose) {
+  var stream = query.stream(purpose)
+  found = take_steps(edit stream, 300) catch stray_checks.StrayMove(_) {
+    expect purpose is :clash
+    return
+  }
+
   expect found.map(one => (one.start, one.series, one.day)).is_sorted()
 }
