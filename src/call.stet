@@ -164,14 +164,14 @@ pub fn Call.take_turn(edit self) -> List<Reply> {
 
     if not @has_work() { break }
     reply = @job.step(@id) else continue
-    if reply is :occurrence(_) { @credit -= 1 } else { @is_over = true }
+    if reply is :occurrence(_) { @credit -= 1 } else if reply is not :strays(_) { @is_over = true }
     replies.push(reply)
   }
 
   replies
 }
 
-// Any reply but an occurrence is the job's last.
+// Any reply but an occurrence or the strays is the job's last.
 fn Job.step(edit self, id: Id) -> Reply? {
   proved require @suits_its_stream()
   claim if result is some(:occurrence(_)) { old self is :stream(_) }
@@ -203,6 +203,7 @@ fn Job.step(edit self, id: Id) -> Reply? {
 fn step_stream(edit stream: Stream, id: Id) -> Reply? {
   match stream.step() {
     :searching => none
+    :strays => :strays(protocol.stray_report(id, stream))
     :found(found) => :occurrence(Delivery { id, entry: Flat(protocol.entry(stream, found)) })
     :ended => :end(Subject { id })
   }

@@ -3,7 +3,7 @@ part proofs/expansion
 
 import time { DayNumber }
 import ./clock
-import ./days { Date, Day, WorkingDays }
+import ./days { Day, WorkingDays }
 import ./rule { Walk }
 import ./rule_spec { Schedule }
 import ./scope { Name, Occurrence, Scope, Slot, searched_days_are_enough }
@@ -208,58 +208,21 @@ pub spec fn is_moved_in(series: Series, scope: Scope, one: Occurrence) -> Bool {
   is_moved(series, one.day) and is_placed(series, scope.clocks, one) and is_asked_for(scope, one)
 }
 
-// Returns the moved occurrences that the call is about, in order of their original dates.
-pub fn Expansion.moved(
-  self,
-  index: Size,
-  scope: Scope,
-  moves: Map<Date, Move>,
-) -> List<Occurrence> {
-  proved require identical(moves, @series.moves)
-  claim every one in result { is_moved_in(@series, scope, one) }
+// Returns where the move of `day` would put its occurrence, if the call is about that.
+pub fn Expansion.place_move(self, index: Size, scope: Scope, day: Day, move: Move) -> Occurrence? {
+  proved require @series.moves.get(time.date_of_epoch_day(day)) == move
   claim every one: Occurrence {
-    if one.series == index and is_moved_in(@series, scope, one) { result.has(one) }
+    (result == one) == (one.series == index and one.day == day and is_moved_in(@series, scope, one))
   }
 
-  claim every j in 0..result.size {
-    every i in 0..j { result[i].day < result[j].day }
-  }
+  slot = @part_on(day).slot.changed(move.start.time, move.room, move.minutes)
+  proof move_is_placed(@series, @parts, scope, day, move, slot)
+  scope.place(index, day, days.day_of(move.start.date), slot)
+}
 
-  claim every one in result {
-    one.series == index
-      and scope.includes(one)
-      and any date, _ in moves { days.day_of(date) == one.day }
-  }
-
-  var found = List<Occurrence>()
-  dates = moves.keys().sorted()
-  prove every j in 0..dates.size {
-    every i in 0..j { days.day_of(dates[i]) < days.day_of(dates[j]) }
-  }
-
-  for at, date in dates {
-    invariant every one in found {
-      one.series == index
-        and scope.includes(one)
-        and any i in 0..at { days.day_of(dates[i]) == one.day }
-    }
-
-    invariant every one: Occurrence {
-      if one.series == index
-          and is_moved_in(@series, scope, one)
-          and dates[..at].has(time.date_of_epoch_day(one.day)) {
-        found.has(one)
-      }
-    }
-
-    day = days.day_of(date)
-    move = moves[date]
-    slot = @part_on(day).slot.changed(move.start.time, move.room, move.minutes)
-    proof move_is_placed(@series, @parts, scope, day, move, slot)
-    found.push(scope.place(index, day, days.day_of(move.start.date), slot) else continue)
-  }
-
-  found
+// Whether the call is about this date, and the room that the series' splits give it then.
+pub fn Expansion.is_date_asked_for(self, scope: Scope, day: Day) -> Bool {
+  scope.from <= day <= scope.until and scope.has_room(@part_on(day).slot.room)
 }
 
 pub spec fn Expansion.schedule_on(self, working_days: WorkingDays, day: Day) -> Schedule {

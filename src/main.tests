@@ -255,7 +255,7 @@ test "a move of an occurrence past the series' count fails a search for a clash,
       == ["c opened", "c no_clash"]
 
     line = open("s", 1, repeat)
-    expect exchange("a", [line]) == ["s opened", "s occurrence 2027-01-01"]
+    expect exchange("a", [line]) == ["s opened", "s strays", "s occurrence 2027-01-01"]
     expect exchange("b", [line.replace("1096", "1097")]) == ["s opened", "s occurrence 2030-01-01"]
   })
 }
@@ -407,7 +407,7 @@ fn written_time(query: Query, moment: Moment) -> Text {
 }
 
 // A stream as a screen keeps track of it.
-data Watched { id: Text, unsent: List<Text>, owes_end: Bool }
+data Watched { id: Text, strays: Text?, unsent: List<Text>, owes_end: Bool }
 
 fn watch(screen: Str, id: Str, query: Query) -> Watched {
   encoded = json.encode(query)
@@ -421,7 +421,14 @@ fn watch(screen: Str, id: Str, query: Query) -> Watched {
     `"start":` + json.quote(written_time(query, one.start)),
     `"end":` + json.quote(written_time(query, one.end)),
   ]))
-  Watched { id, unsent, owes_end: model.is_followed_to_its_end(query) }
+  named = model.strays(query)
+  report = request("strays", id, [`"series":` + json.encode(named)])
+  Watched {
+    id,
+    strays: if named.is_empty() { none } else { report },
+    unsent,
+    owes_end: model.is_followed_to_its_end(query),
+  }
 }
 
 fn id_of(reply: Text) -> Text {
@@ -431,7 +438,8 @@ fn id_of(reply: Text) -> Text {
 // Grants credit to all of a screen's streams at once, with a request to refuse before each grant.
 fn read_in_rounds(screen: Str, seed: u64) {
   var rng = random.new(seed)
-  var streams = List.filled_by(3, i => watch(screen, "s{i}", samples.any_query(edit rng, 2)))
+  var streams =
+    List.filled_by(3, i => watch(screen, "s{i}", samples.query_with_strays(edit rng, 2)))
   while not streams.is_empty() {
     var lines = List<Text>(), expected = List<Text>()
     for edit stream in streams {
@@ -441,6 +449,7 @@ fn read_in_rounds(screen: Str, seed: u64) {
 
       refusal = `"code":"id_in_use","message":"a call with this id is still open"`
       expected.push(request("refused", stream.id, [refusal]))
+      if credit > 0 and stream.strays.take() is some(report) { expected.push(report) }
       expected.extend(stream.unsent.first_items(credit))
       if credit > stream.unsent.size {
         expected.push(request("end", stream.id))

@@ -1,5 +1,6 @@
 // A slow, plain calendar, written from README.md's words, for the tests to compare the code with.
 // It shares the code's types, and calls none of its functions.
+import json { Json }
 import time { Date }
 import ./clock { ClockTable }
 import ./days { WorkingDays }
@@ -7,6 +8,7 @@ import ./period { Period }
 import ./query { Query }
 import ./rule { Rule }
 import ./scope { Occurrence }
+import ./series { Series }
 
 const weekday_names = ["mon", "tue", "wed", "thu", "fri", "sat", "sun"]
 
@@ -169,4 +171,46 @@ pub fn occurrences(query: Query) -> List<Occurrence> {
   found.retain(one => one.start < range_end and one.end > range_start)
   if query.room is some(room) { found.retain(one => one.room == room) }
   found.sorted_by(one => (one.start, one.series, one.day))
+}
+
+// A series' room and length on a date, counting its splits.
+fn in_force(series: Series, date: Date) -> (Text, Int) {
+  begun = series.splits.filter(split => split.from <= date)
+  (
+    begun.filter_map(split => split.room).last() else series.room,
+    begun.filter_map(split => split.minutes).last() else series.minutes,
+  )
+}
+
+fn concerns(query: Query, series: Series, date: Date) -> Bool {
+  until = query.until else last_date
+  (room, minutes) = in_force(series, date)
+  if query.from <= date <= until and (query.room is none or query.room == room) { return true }
+
+  move = series.moves.get(date) else return false
+  start = instant(query.clock, move.start.date.at(move.start.time))
+  start < start_of_day(query.clock, plus(until, 1))
+    and start + 1m * (move.minutes else minutes) > start_of_day(query.clock, query.from)
+    and (query.room is none or query.room == (move.room else room))
+}
+
+pub data Named is Json { name: Text, skips: List<Date>, moves: List<Date> }
+
+// The strays that a stream has to name.
+pub fn strays(query: Query) -> List<Named> {
+  var named = List<Named>()
+  for index, series in query.series {
+    given = given_dates(query, index)
+    dates = (series.skips.keys() + series.moves.keys())
+      .filter(date => not given.has(date) and concerns(query, series, date))
+      .sorted()
+    if dates.is_empty() { continue }
+    named.push(Named {
+      name: series.name,
+      skips: dates.filter(date => series.skips.has(date)),
+      moves: dates.filter(date => series.moves.has(date)),
+    })
+  }
+
+  named
 }

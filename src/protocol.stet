@@ -28,6 +28,7 @@ pub data Grant { id: Id, credit: Credit }
 
 pub type Reply =
   | opened(Subject)
+  | strays(StrayReport)
   | occurrence(Delivery)
   | end(Subject)
   | clash(ClashReport)
@@ -73,6 +74,19 @@ pub fn entry(stream: Stream, occurrence: Occurrence) -> Entry {
     start: clock.format(stream.scope.clocks, occurrence.start),
     end: clock.format(stream.scope.clocks, occurrence.end),
   }
+}
+
+pub data StrayReport { id: Id, series: List<SeriesStrays> }
+pub data SeriesStrays is Json { name: Text, skips: List<Date>, moves: List<Date> }
+
+pub fn stray_report(id: Id, stream: Stream) -> StrayReport {
+  series = stream.checks.strays.groups.map(group => SeriesStrays {
+    name: stream.expansions[group.series].name,
+    skips: group.skips.map(days.date_of),
+    moves: group.moves.map(days.date_of),
+  })
+
+  StrayReport { id, series }
 }
 
 // A call that fails is over.

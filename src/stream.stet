@@ -106,7 +106,8 @@ pub spec fn Stream.has_same_query(self, other: Stream) -> Bool {
     and @checks.purpose == other.checks.purpose
 }
 
-pub type Step = found(Occurrence) | searching | ended
+// After `strays`, the stream's checks have the whole list of them.
+pub type Step = strays | found(Occurrence) | searching | ended
 
 pub fn Stream.new(take scope: Scope, all_series: [Series], purpose: Purpose) -> Stream {
   claim result.lineup.released.is_empty() and result.expansions.size == all_series.size
@@ -214,7 +215,7 @@ pub fn Stream.step(edit self) -> Step {
 
   if not @checks.is_finished() {
     if @checks.step(@expansions, @scope.working_days) is some(moved) { @lineup.add(moved) }
-    return :searching
+    return if @checks.has_report() { :strays } else { :searching }
   }
 
   limit = @searches.peek().map(slowest => clock.earliest_instant(slowest.day))

@@ -2,6 +2,7 @@ import json
 import random
 import ./days
 import ./model
+import ./protocol
 import ./query { Query }
 import ./samples
 
@@ -11,7 +12,7 @@ fn take_steps(edit stream: Stream, max_steps: Int, horizon: Moment? = none) -> L
     match stream.step() {
       :found(occurrence) if horizon is some(end) and occurrence.start >= end => break
       :found(occurrence) => found.push(occurrence)
-      :searching => {}
+      :searching | :strays => {}
       :ended => break
     }
   }
@@ -140,6 +141,19 @@ test "a stream gives what it would if its strays weren't in the request" (seed: 
     expect take_steps(edit stream, 10_000, model.horizon(query))
       == take_steps(edit tidied_stream, 10_000, model.horizon(query))
     compare_with_model(query)
+  }
+}
+
+test "a stream names the model's strays once, before anything else" (seed: u64) {
+  var rng = random.new(seed)
+  for _ in 0..5 {
+    query = samples.query_with_strays(edit rng, rng.below(5))
+    var stream = query.stream(:screen)
+    steps = List.filled_by(3000, _ => stream.step()).filter(step => step is not :searching)
+    expected = model.strays(query)
+    expect steps.count(step => step is :strays) == Int(not expected.is_empty())
+    expect expected.is_empty() or steps[0] is :strays
+    expect json.encode(protocol.stray_report("s", stream).series) == json.encode(expected)
   }
 }
 

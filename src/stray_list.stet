@@ -1,0 +1,51 @@
+// The strays that a stream has found, grouped as its screen is told of them.
+import ./days { Day }
+
+// A skip or a move. `series` is a position in the call's list, and `day` is the original date.
+pub data Exception { series: Size, day: Day, is_move: Bool }
+
+pub spec fn Exception.is_before(self, other: Exception) -> Bool {
+  @series < other.series or (@series == other.series and @day < other.day)
+}
+
+pub data Group { series: Size, skips: List<Day> = [], moves: List<Day> = [] }
+
+spec fn Group.has(self, one: Exception) -> Bool {
+  @series == one.series and if one.is_move { @moves.has(one.day) } else { @skips.has(one.day) }
+}
+
+spec fn is_rising(list: [Day]) -> Bool {
+  every j in 0..list.size {
+    every i in 0..j { list[i] < list[j] }
+  }
+}
+
+pub type StrayList { pub readonly groups: List<Group> = [] }
+  // Only series with a stray are listed, in the request's order.
+  claim every group in @groups { group.skips.size + group.moves.size > 0 }
+  claim every j in 0..@groups.size {
+    every i in 0..j { @groups[i].series < @groups[j].series }
+  }
+
+  // Each list is in date order, with no date twice.
+  claim every group in @groups { is_rising(group.skips) and is_rising(group.moves) }
+
+pub spec fn StrayList.has(self, one: Exception) -> Bool {
+  any group in @groups { group.has(one) }
+}
+
+pub fn StrayList.new() -> StrayList { StrayList {} }
+
+pub fn StrayList.is_empty(self) -> Bool { @groups.is_empty() }
+
+pub fn StrayList.add(edit self, stray: Exception) {
+  proved require every one: Exception {
+    if @has(one) { one.is_before(stray) }
+  }
+
+  claim every one: Exception { @has(one) == ((old self).has(one) or one == stray) }
+
+  if @groups.last()?.series != stray.series { @groups.push(Group { series: stray.series }) }
+  edit group = @groups[@groups.size - 1]
+  if stray.is_move { group.moves.push(stray.day) } else { group.skips.push(stray.day) }
+}
