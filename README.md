@@ -40,18 +40,18 @@ Each message is a JSON object on one line, which ends in a newline. A request ha
 
 | Request | Its other members | Replies |
 |-|-|-|
-| `open` | a query, and `credit` (0 if left out) | `opened`, an `occurrence` for each credit, and finally `end` |
+| `open` | a query, and `credit` (0 if left out) | `opened`, any `strays`, an `occurrence` for each credit, and finally `end` |
 | `credit` | `credit`, to add to an open stream | its next occurrences |
 | `clash` | a query with exactly two series | `opened`, and later `clash` or `no_clash` |
 | `cancel` | | `canceled`, after which the call sends nothing |
 | `ping` | | `pong` |
 
 - An `occurrence` is identified by its `series` and `date`. That's the date that the rule gave, even if it was moved. Occurrences come in order of `start`, then of the series in the request, then of `date`.
-- A stream with no credit does no work. So `end` only comes while there's credit left, though it costs none.
+- A stream with no credit does no work. So `strays` and `end` only come while there's credit left, though they cost none.
 - A `clash` has two occurrences, `first` and `second`. The overlap begins when `second` does, and no other begins earlier. One that ends as the other starts isn't a clash.
 - A series doesn't clash with itself, even if one of its occurrences is moved onto another. Series in different rooms do clash, since they may share a dentist, unless the call names a room.
 - `refused` means that the request changed nothing. It has a `message`, and a `code` of `invalid`, `id_in_use`, `unknown_id` or `over_quota`. A `credit` or `cancel` that crosses with the call's last reply gets `unknown_id`, which you can ignore.
-- `failed` ends a call before its first result. Its `code` is `stray_move`: a move into the range is from a `date` on which the `series` has no occurrence.
+- `failed` ends a `clash` call whose answer couldn't be trusted. Its `code` is `stray_move`: a move into the room and range is from a `date` on which the `series` has no occurrence. A stream never fails.
 - `working` has no id. It comes when the server has been searching for a second with nothing else to say.
 - `goodbye` comes before the server closes the connection, with a `reason` of `not_json`, `line_too_long`, `idle`, `full` or `shutting_down`.
 
@@ -90,6 +90,21 @@ A `start` must give its time, in a series, a split or a move, or the request is 
 | `until`, `count` | Stop after this date, or after this many dates |
 
 A rule with no `month_days`, `weekdays` or `working_days_only` repeats the weekday, the day of the month or the anniversary of `start` (with `months`, a yearly one takes that day in each of them). Dates before `start` are left out, and so are ones that don't exist, such as 31 April. The second Tuesday of the month is `{"every":"month","weekdays":["tue"],"positions":[2]}`.
+
+### Strays
+A stray is a skip or a move of a date on which its series has no occurrence. Adding a holiday can make one: if 31 March becomes a holiday, an audit on the last working day falls on 30 March, and a move of the 31st no longer applies to it.
+
+A stream gives just the occurrences that it would give without its strays, and tells the screen what to check:
+
+    {"type":"strays","id":"s","series":[{"name":"audit","skips":[],"moves":["2027-03-31"]}]}
+
+That comes once, before the first `occurrence` or `end`, and only if there's something to name. It lists series in the request's order, and dates in date order. It names:
+- Each stray move that would land in the stream's room and range.
+- Each stray skip or move whose own date is from `from` to `until`. If the stream names a room, that must be the series' room on that date, counting its splits but not the move.
+
+**A stray outside the stream's dates isn't named, though it may still matter.** Above, a stream of 30 March alone shows the audit with no warning.
+
+A `clash` call never sends `strays`. It fails for a stray move into its room and range, and ignores any other stray.
 
 ### Clock changes
 An occurrence keeps its local start time. As in RFC 5545:

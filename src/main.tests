@@ -399,6 +399,145 @@ test "a start with no time is refused, and the message names it" with scenarios 
   })
 }
 
+// Like `send`, but shortens an occurrence to its series and start, and gives just the list of
+// strays.
+fn shown(lines: List<Text>) -> List<Text> {
+  send("a", lines).map(line => {
+    reply = json.parse(line) catch _ { panic("a reply isn't JSON") }
+    match reply.at("type").text() {
+      "occurrence" => "{reply.at("series").text()} {reply.at("start").text()[5..10]}"
+      "strays" => reply.at("series").json()
+      else => reply.at("type").text()
+    }
+  })
+}
+
+const moved_to_april = `"moves":{"2027-03-31":{"start":"2027-04-02T16:00"}}`
+const stray_audit = `[{"name":"audit","skips":[],"moves":["2027-03-31"]}]`
+
+fn april() -> Text {
+  about("open", "04-01", "04-30", [hygiene(), audit(moved_to_april)])
+}
+
+test "a holiday that strands a move is named, and the screen stays filled" with scenarios {
+  with_server(() => {
+    expect send("b", [april()])[1]
+      == `{"type":"strays","id":"s","series":[{"name":"audit","skips":[],"moves":["2027-03-31"]}]}`
+    expect shown([april()])
+      == ["opened", stray_audit, "hygiene 04-13", "hygiene 04-27", "audit 04-30", "end"]
+
+    no_holiday = april().replace("{holiday},", "")
+    expect shown([no_holiday])
+      == ["opened", "audit 04-02", "hygiene 04-13", "hygiene 04-27", "audit 04-30", "end"]
+    expect exchange("a", [no_holiday])[1] == "s occurrence 2027-03-31"
+  })
+}
+
+test "a stray is named where its own date is, and not a day before" with scenarios {
+  with_server(() => {
+    pair: List<Text> = [hygiene(), audit(moved_to_april)]
+    expect shown([about("open", "03-29", "03-31", pair)])
+      == ["opened", stray_audit, "hygiene 03-30", "audit 03-30", "end"]
+    expect shown([about("open", "03-30", "03-30", pair)])
+      == ["opened", "hygiene 03-30", "audit 03-30", "end"]
+  })
+}
+
+test "strays wait for credit, and cost none" with scenarios {
+  with_server(() => {
+    expect shown([april().replace(`"credit":99,`, "")]) == ["opened"]
+    expect shown([ping]) == ["pong"]
+    expect shown([grant("s", 1)]) == [stray_audit, "hygiene 04-13"]
+    expect shown([grant("s", 3)]) == ["hygiene 04-27", "audit 04-30", "end"]
+  })
+}
+
+test "strays are listed by series and date, for the rooms that they concern" with scenarios {
+  pair: List<Text> = [
+    hygiene(
+      `"skips":["2027-03-10","2027-03-09","2027-03-16"],`
+        + `"moves":{"2027-03-23":{"start":"2027-03-24T09:00","room":"2"}}`
+    ),
+    audit(`"skips":["2027-03-31"]`),
+  ]
+
+  with_server(() => {
+    expect shown([about("open", "03-01", "03-31", pair, `"room":"1"`)]) == [
+      "opened",
+      `[{"name":"hygiene","skips":["2027-03-09","2027-03-10"],"moves":["2027-03-23"]},`
+        + `{"name":"audit","skips":["2027-03-31"],"moves":[]}]`,
+      "hygiene 03-02",
+      "hygiene 03-30",
+      "audit 03-30",
+      "end",
+    ]
+    expect shown([about("open", "03-01", "03-31", pair, `"room":"2"`)])
+      == ["opened", `[{"name":"hygiene","skips":[],"moves":["2027-03-23"]}]`, "end"]
+  })
+}
+
+test "a skip past a series' count is a stray, and one within it isn't" with scenarios {
+  with_server(() => {
+    skips = `"skips":["2027-01-19","2027-02-16"]`
+    three = hygiene(skips).replace(`"interval":2`, `"interval":2,"count":3`)
+    expect shown([about("open", "01-01", "", [three])]) == [
+      "opened",
+      `[{"name":"hygiene","skips":["2027-02-16"],"moves":[]}]`,
+      "hygiene 01-05",
+      "hygiene 02-02",
+      "end",
+    ]
+  })
+}
+
+test "a stray's room is the one that its series' splits give" with scenarios {
+  split = hygiene(
+    `"skips":["2027-03-16"],"splits":[`
+      + `{"from":"2027-03-10","room":"2","start":"2027-03-11T10:00","repeat":{"every":"week"}}]`
+  )
+
+  with_server(() => {
+    expect shown([about("open", "03-01", "03-20", [split], `"room":"2"`)]) == [
+      "opened",
+      `[{"name":"hygiene","skips":["2027-03-16"],"moves":[]}]`,
+      "hygiene 03-11",
+      "hygiene 03-18",
+      "end",
+    ]
+    expect shown([about("open", "03-01", "03-20", [split], `"room":"1"`)])
+      == ["opened", "hygiene 03-02", "end"]
+  })
+}
+
+test "a search for a clash fails for a stray move into its range, and for no other stray"
+    with scenarios {
+  with_server(() => {
+    expect send("a", [about("clash", "04-01", "04-30", [hygiene(), audit(moved_to_april)])]) == [
+      `{"type":"opened","id":"s"}`,
+      `{"type":"failed","id":"s","code":"stray_move","series":"audit","date":"2027-03-31"}`,
+    ]
+
+    for stray in [`"skips":["2027-03-31"]`, moved_to_april] {
+      expect shown([about("clash", "03-01", "03-31", [hygiene(), audit(stray)])])
+        == ["opened", "no_clash"]
+    }
+  })
+}
+
+test "a long look for strays lets other calls by" with scenarios {
+  with_server(() => {
+    far_skip = open("far", 1, `{"every":"day","count":99999},"skips":["2400-01-01"]`)
+    expect exchange("a", [far_skip, open("s", 1, daily), ping]) == [
+      "far opened",
+      "s opened",
+      "p pong",
+      "s occurrence 2027-01-01",
+      "far strays",
+      "far occurrence 2027-01-01",
+    ]
+  })
+}
+
 fn written_time(query: Query, moment: Moment) -> Text {
   shown = model.shown(query.clock, moment)
   minutes = (shown - moment).seconds().abs() / 60
