@@ -151,6 +151,21 @@ def many_moves_among_many_clock_changes_hold_nobody_up(process):
     assert ticks(process) - before < 100
 
 
+def a_request_full_of_skips_holds_nobody_up(process):
+    """Each of its series has to be counted for thousands of years to tell that its skips are strays."""
+    request = stream("skips", {**FEBRUARY_30, "count": 1}, 1, series_count=1000)
+    for series in request["series"]:
+        series["skips"] = [f"{year}-01-01" for year in range(9000, 9065)]
+
+    before = ticks(process)
+    busy = Client()
+    assert busy.ask(request)["type"] == "opened"
+    assert ticks(process) - before < 100
+    for client in [busy, Client()]:
+        assert is_shown_a_month_promptly(process, client)
+    assert busy.ask({"type": "cancel", "id": "skips"})["type"] == "canceled"
+
+
 def a_client_that_stops_sending_gets_what_it_asked_for():
     client = Client()
     client.send(stream("never", FEBRUARY_30, 1, series_count=5))
@@ -185,6 +200,7 @@ with server() as running:
     a_long_search_holds_nobody_up()
     a_screen_that_keeps_granting_credit_hears_that_a_search_is_alive()
     many_moves_among_many_clock_changes_hold_nobody_up(running)
+    a_request_full_of_skips_holds_nobody_up(running)
     a_client_that_stops_sending_gets_what_it_asked_for()
     work_stops_for_a_client_that_leaves(running)
     work_stops_for_a_client_that_does_not_read(running)

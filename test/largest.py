@@ -8,6 +8,7 @@ from support.harness import Client, encode, server
 MAX_LINE = 1 << 20
 LINES_IN_QUOTA = 4
 DAILY = {"every": "day"}
+WEEK = ["mon", "tue", "wed", "thu", "fri", "sat", "sun"]
 
 
 def day(number):
@@ -89,6 +90,47 @@ def fill_the_quota(make):
     print(f"{make.__name__}: {count} occurrences, {time.monotonic() - began:.2f} s")
 
 
+# Each of these returns a query of size n, and how many strays it has.
+def many_stray_skips(n):
+    """This rule is the slowest to ask about one date. The skips come in reverse."""
+    rule = {"every": "year", "weekdays": WEEK, "positions": [-1]}
+    skips = [day(i) for i in reversed(range(n))]
+    strays = sum(not skip.endswith("12-31") for skip in skips)
+    return {"series": [series("a", repeat=rule, skips=skips)]}, strays
+
+
+def many_stray_skips_of_an_old_count(n):
+    """It would take hours to count from the year 1 for each of them."""
+    rule = {**DAILY, "interval": 2, "count": 10**9}
+    only = series("a", start="0001-01-01T09:00", repeat=rule, skips=[day(i) for i in range(n)])
+    strays = sum(date.fromisoformat(skip).toordinal() % 2 == 0 for skip in only["skips"])
+    return {"series": [only]}, strays
+
+
+def many_stray_moves(n):
+    moves = {day(i + 1): {"start": f"{day(0)}T09:00"} for i in range(n)}
+    return {"until": day(0), "series": [series("a", moves=moves)]}, n
+
+
+def many_series_with_a_stray(n):
+    return {"series": [series(f"{i:x}", skips=[day(1)]) for i in range(n)]}, n
+
+
+def fill_the_quota_with_strays(make):
+    query, count = largest(make)
+    client = Client()
+    began = time.monotonic()
+    for i in range(LINES_IN_QUOTA):
+        assert client.ask({"type": "open", "id": str(i), **query})["type"] == "opened"
+    for i in range(LINES_IN_QUOTA):
+        report = client.ask({"type": "credit", "id": str(i), "credit": 1})
+        assert sum(len(one["skips"] + one["moves"]) for one in report["series"]) == count
+        assert client.receive()["type"] == "occurrence"
+
+    client.close()
+    print(f"{make.__name__}: {count} strays, {time.monotonic() - began:.2f} s")
+
+
 def try_the_longest_lines():
     client = Client()
     ping = encode({"type": "ping", "id": "p"})
@@ -112,3 +154,7 @@ with server():
     fill_the_quota(many_splits)
     fill_the_quota(many_holidays)
     fill_the_quota(many_clock_changes)
+    fill_the_quota_with_strays(many_stray_skips)
+    fill_the_quota_with_strays(many_stray_skips_of_an_old_count)
+    fill_the_quota_with_strays(many_stray_moves)
+    fill_the_quota_with_strays(many_series_with_a_stray)
