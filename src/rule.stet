@@ -172,7 +172,7 @@ pub spec fn Walk.is_looking_for(self, schedule: Schedule, day: Day) -> Bool {
 }
 
 // Returns a walk whose range is just `day`, which is after this one's. It keeps what this one has
-// counted, so that it needn't go back to the start.
+// counted, so that it needn't go back to the start of the rule or of the period.
 pub fn Walk.continued_to(take self, working_days: WorkingDays, day: Day) -> Walk {
   spec schedule = (old self).schedule(working_days)
 
@@ -181,7 +181,10 @@ pub fn Walk.continued_to(take self, working_days: WorkingDays, day: Day) -> Walk
     result.is_looking_for(schedule, day)
   }
 
-  if @rule.count is none { return Walk(take @rule, @start, working_days, day, day) }
+  if @rule.count is none and day >= @period_end {
+    return Walk(take @rule, @start, working_days, day, day)
+  }
+
   last = min(day, @rule.last_day())
   Walk { ..self, first: day, last }
 }
