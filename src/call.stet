@@ -4,7 +4,8 @@ import ./clash { Clash, ClashSearch }
 import ./protocol { ClashReport, Credit, Delivery, Failure, Id, Reply, Subject }
 import ./scope { Occurrence }
 import ./stray_checks { StrayMove }
-import ./stream { Stream, has_no_stray }
+import ./stray_list { Exception }
+import ./stream { Stream, has_no_stray_move, must_name }
 
 // A turn of this many steps takes well under a millisecond on usual rules.
 const steps_per_turn = 256
@@ -37,13 +38,28 @@ spec fn Job.is_delivery(self, id: Id, reply: Reply, one: Occurrence) -> Bool {
     and delivery.entry.value.describes(one, @source().all_series, @source().scope.clocks)
 }
 
+spec fn Job.has_sent_strays(self) -> Bool { self is :stream(stream) and stream.checks.has_report() }
+
+// Whether it's a stream that has strays to name, and hasn't yet.
+spec fn Job.owes_strays(self) -> Bool {
+  self is :stream(stream)
+    and not @has_sent_strays()
+    and any one: Exception { must_name(stream.all_series, stream.scope, one) }
+}
+
+spec fn Job.is_stray_report(self, id: Id, reply: Reply) -> Bool {
+  reply is :strays(report)
+    and report.id == id
+    and report.is_right(@source().all_series, @source().scope)
+}
+
 // Whether the job may end with this reply.
 spec fn Job.is_last_reply(self, id: Id, reply: Reply) -> Bool {
   opaque
 
   source = @source()
   if self is :clash(_)
-      and not has_no_stray(source.all_series, source.scope)
+      and not has_no_stray_move(source.all_series, source.scope)
       and reply is not :failed(_) {
     return false
   }
@@ -62,7 +78,7 @@ spec fn Job.is_last_reply(self, id: Id, reply: Reply) -> Bool {
       and report.first.describes(found.first, source.all_series, source.scope.clocks)
       and report.second.describes(found.second, source.all_series, source.scope.clocks)
     :failed(failure) =>
-      self is :clash(_) and failure.id == id and source.has_stray(failure.series, failure.date)
+      self is :clash(_) and failure.id == id and source.has_stray_move(failure.series, failure.date)
     else => false
   }
 }
@@ -112,16 +128,20 @@ pub spec fn is_turn(before: Call, after: Call, replies: [Reply]) -> Bool {
 
   already = before.job.sent().size
   count = after.job.sent().size - already
+  reports = Int(after.job.has_sent_strays()) - Int(before.job.has_sent_strays())
   after.id == before.id
     and after.request_size == before.request_size
     and after.job.is_same_as(before.job)
     and after.granted() == before.granted()
     and before.job.sent().is_prefix_of(after.job.sent())
-    and replies.size == count + Int(after.is_over)
+    and reports >= 0
+    and replies.size == reports + count + Int(after.is_over)
+    and (reports == 0 or (already == 0 and before.job.is_stray_report(before.id, replies[0])))
+    and (replies.is_empty() or not after.job.owes_strays())
     and (every i in 0..count {
-      before.job.is_delivery(before.id, replies[i], after.job.sent()[already + i])
+      before.job.is_delivery(before.id, replies[reports + i], after.job.sent()[already + i])
     })
-    and (not after.is_over or after.job.is_last_reply(before.id, replies[count]))
+    and (not after.is_over or after.job.is_last_reply(before.id, replies[reports + count]))
 }
 
 pub spec fn Call.work_left(self) -> Int {
@@ -129,7 +149,7 @@ pub spec fn Call.work_left(self) -> Int {
 }
 
 pub fn Call.take_turn(edit self) -> List<Reply> {
-  // The replies are the occurrences that its stream released, in order, and then any last reply.
+  // The replies are any strays, the occurrences that its stream released, and any last reply.
   claim old @is_over or is_turn(old self, self, result)
 
   claim if (old self).has_work() { @work_left() < (old self).work_left() }
@@ -146,20 +166,25 @@ pub fn Call.take_turn(edit self) -> List<Reply> {
   spec already = @job.sent().size
   for _ in 0..steps_per_turn {
     spec count = @job.sent().size - already
+    spec reports = Int(@job.has_sent_strays()) - Int((old @job).has_sent_strays())
 
     invariant @job.is_same_as(old @job) and @granted() == (old self).granted()
     invariant (old @job).sent().is_prefix_of(@job.sent())
     invariant if old @is_over {
       @is_over and count == 0
     } else {
-      replies.size == count + Int(@is_over)
+      reports >= 0 and replies.size == reports + count + Int(@is_over)
     }
+
+    invariant reports == 0
+      or (not old @is_over and already == 0 and (old @job).is_stray_report(@id, replies[0]))
+    invariant replies.is_empty() or not @job.owes_strays()
 
     invariant every i in 0..count {
-      (old @job).is_delivery(@id, replies[i], @job.sent()[already + i])
+      (old @job).is_delivery(@id, replies[reports + i], @job.sent()[already + i])
     }
 
-    invariant old @is_over or not @is_over or @job.is_last_reply(@id, replies[count])
+    invariant old @is_over or not @is_over or @job.is_last_reply(@id, replies[reports + count])
     invariant @work_left() < (old self).work_left() or identical(self, old self)
 
     if not @has_work() { break }
@@ -184,11 +209,23 @@ fn Job.step(edit self, id: Id) -> Reply? {
     @sent() == (old self).sent()
   }
 
-  claim if result is some(reply) and reply is not :occurrence(_) {
+  claim if result is some(reply) and reply is not :occurrence(_) | :strays(_) {
     @is_last_reply(id, reply)
   } else {
     @source().work_left() < (old self).source().work_left()
   }
+
+  // The strays are named once, and before any other reply.
+  claim if result is some(reply) and reply is :strays(_) {
+    @has_sent_strays()
+      and not (old self).has_sent_strays()
+      and @sent().is_empty()
+      and @is_stray_report(id, reply)
+  } else {
+    @has_sent_strays() == (old self).has_sent_strays()
+  }
+
+  claim result is none or not @owes_strays()
 
   {
     match edit self {
@@ -201,7 +238,9 @@ fn Job.step(edit self, id: Id) -> Reply? {
 }
 
 fn step_stream(edit stream: Stream, id: Id) -> Reply? {
-  match stream.step() {
+  step = stream.step()
+  proof if stream.checks.is_finished() { stray_checks.finished_checks_are_complete(stream.checks) }
+  match step {
     :searching => none
     :strays => :strays(protocol.stray_report(id, stream))
     :found(found) => :occurrence(Delivery { id, entry: Flat(protocol.entry(stream, found)) })

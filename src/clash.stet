@@ -1,7 +1,7 @@
 // Looks ahead for the first time that two series overlap.
 import ./scope { Occurrence, Scope }
 import ./series { Series }
-import ./stream { Stream, has_no_stray, is_due }
+import ./stream { Stream, has_no_stray_move, is_due }
 
 // The overlap begins when `second` does.
 pub data Clash { first: Occurrence, second: Occurrence }
@@ -64,7 +64,7 @@ pub type ClashSearch {
   claim @stream.all_series.size == 2 and @stream.checks.purpose is :clash
   claim is_right(@outcome, @stream.lineup.released)
   claim is_answer(@outcome, @stream.all_series, @stream.scope)
-  claim @outcome is :searching or has_no_stray(@stream.all_series, @stream.scope)
+  claim @outcome is :searching or has_no_stray_move(@stream.all_series, @stream.scope)
   claim every series in 0..2 {
     if @last_to_end[series] is some(last) {
       last.series == series and @stream.lineup.released.has(last)
@@ -89,7 +89,7 @@ pub fn ClashSearch.step(edit self) -> ClashStep {
     result == @outcome and is_answer(result, @stream.all_series, @stream.scope)
   }
 
-  claim if fails stray { @stream.has_stray(stray.series, stray.date) }
+  claim if fails stray { @stream.has_stray_move(stray.series, stray.date) }
   claim @stream.has_same_query(old @stream)
   claim if succeeds and result is :searching { @stream.work_left() < (old @stream).work_left() }
 

@@ -8,7 +8,9 @@ import ./rule { Walk }
 import ./rule_spec { Schedule }
 import ./scope { Name, Occurrence, Scope, Slot, searched_days_are_enough }
 import ./series { Move, Part, Series, part_has_its_dates, part_lasts_until_the_next }
-import ./series_spec { has_date, is_asked_for, is_due, is_moved, is_placed, is_skipped }
+import ./series_spec {
+  has_date, is_asked_for, is_due, is_moved, is_moved_in, is_placed, is_skipped,
+}
 
 pub type Expansion {
   pub readonly series: ProofOnly<Series>,
@@ -203,11 +205,6 @@ pub fn Expansion.step(edit self, index: Size, scope: Scope) -> Occurrence? {
   scope.place(index, day, day, @parts[@current].slot)
 }
 
-// Whether a move puts it in the range. It's only due if the series has its date.
-pub spec fn is_moved_in(series: Series, scope: Scope, one: Occurrence) -> Bool {
-  is_moved(series, one.day) and is_placed(series, scope.clocks, one) and is_asked_for(scope, one)
-}
-
 // Returns where the move of `day` would put its occurrence, if the call is about that.
 pub fn Expansion.place_move(self, index: Size, scope: Scope, day: Day, move: Move) -> Occurrence? {
   proved require @series.moves.get(time.date_of_epoch_day(day)) == move
@@ -222,6 +219,8 @@ pub fn Expansion.place_move(self, index: Size, scope: Scope, day: Day, move: Mov
 
 // Whether the call is about this date, and the room that the series' splits give it then.
 pub fn Expansion.is_date_asked_for(self, scope: Scope, day: Day) -> Bool {
+  claim result == series_spec.is_date_asked_for(@series, scope, day)
+
   scope.from <= day <= scope.until and scope.has_room(@part_on(day).slot.room)
 }
 

@@ -4,9 +4,11 @@ import json { Json }
 import ./clock { ClockTable }
 import ./days { Date }
 import ./query { Query }
-import ./scope { Occurrence }
+import ./scope { Occurrence, Scope }
 import ./series { Series }
-import ./stream { Stream }
+import ./stray_checks
+import ./stray_list { Exception, Group, StrayList }
+import ./stream { Stream, must_name }
 
 // The client chooses an id for each call, and the replies carry it.
 pub type Id = Text where 1 <= it.size <= 200
@@ -79,7 +81,34 @@ pub fn entry(stream: Stream, occurrence: Occurrence) -> Entry {
 pub data StrayReport { id: Id, series: List<SeriesStrays> }
 pub data SeriesStrays is Json { name: Text, skips: List<Date>, moves: List<Date> }
 
+spec fn SeriesStrays.describes(self, group: Group, all_series: [Series]) -> Bool {
+  all_series.get(group.series)?.name == @name
+    and @skips.map(date => date.day_number()) == group.skips
+    and @moves.map(date => date.day_number()) == group.moves
+}
+
+// Whether it lists just what a stream has to name, in a StrayList's order, and isn't empty.
+pub spec fn StrayReport.is_right(self, all_series: [Series], scope: Scope) -> Bool {
+  opaque
+
+  any list: StrayList {
+    @describes(list, all_series)
+      and not @series.is_empty()
+      and every one: Exception { list.has(one) == must_name(all_series, scope, one) }
+  }
+}
+
+spec fn StrayReport.describes(self, list: StrayList, all_series: [Series]) -> Bool {
+  @series.size == list.groups.size
+    and every i, group in list.groups { @series[i].describes(group, all_series) }
+}
+
 pub fn stray_report(id: Id, stream: Stream) -> StrayReport {
+  claim never panics
+  claim result.id == id and result.describes(stream.checks.strays, stream.all_series)
+  claim if stream.checks.has_report() { result.is_right(stream.all_series, stream.scope) }
+
+  proof if stream.checks.is_finished() { stray_checks.finished_checks_are_complete(stream.checks) }
   series = stream.checks.strays.groups.map(group => SeriesStrays {
     name: stream.expansions[group.series].name,
     skips: group.skips.map(days.date_of),

@@ -28,6 +28,7 @@ pub spec fn Query.is_begun_by(self, stream: Stream, purpose: Purpose) -> Bool {
     and stream.scope.from == @from.day_number()
     and stream.scope.until == (@until?.day_number() else days.last_day)
     and stream.lineup.released.is_empty()
+    and stream.checks.strays.is_empty()
 }
 
 pub fn Query.stream(take self, purpose: Purpose) -> Stream {

@@ -126,6 +126,12 @@ pub spec fn Walk.owes(self, working_days: WorkingDays, day: Day) -> Bool {
   max(@first, @next) <= day <= @last and @schedule(working_days).gives(day)
 }
 
+pub spec fn Walk.has_passed_nothing_from(self, schedule: Schedule, from: Int) -> Bool {
+  every day: Day {
+    if from <= day < @next { not schedule.gives(day) }
+  }
+}
+
 // Its steps have to be given the same working days.
 pub fn Walk.new(
   take rule: Frozen<Rule>,
@@ -144,6 +150,8 @@ pub fn Walk.new(
   claim every day: Day {
     result.owes(working_days, day) == (first <= day <= last and schedule.gives(day))
   }
+
+  claim result.has_passed_nothing_from(schedule, first)
 
   var number = rule.period.number_of(days.day_of(start))
 
@@ -169,6 +177,7 @@ pub spec fn Walk.is_looking_for(self, schedule: Schedule, day: Day) -> Bool {
     and @last <= day
     and @first == day
     and (not schedule.gives(day) or @owes(schedule.working_days, day))
+    and @has_passed_nothing_from(schedule, day)
 }
 
 // Returns a walk whose range is just `day`, which is after this one's. It keeps what this one has
@@ -177,7 +186,7 @@ pub fn Walk.continued_to(take self, working_days: WorkingDays, day: Day) -> Walk
   spec schedule = (old self).schedule(working_days)
 
   require day > @last
-  claim if @is_on_track(working_days) and (day >= @next or not schedule.gives(day)) {
+  claim if @is_on_track(working_days) and @has_passed_nothing_from(schedule, day) {
     result.is_looking_for(schedule, day)
   }
 

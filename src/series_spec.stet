@@ -7,6 +7,7 @@ import ./days { Day, WallTime, WorkingDays }
 import ./rule_spec { Schedule }
 import ./scope { Minutes, Name, Occurrence, Scope }
 import ./series { Series }
+import ./stray_list { Exception }
 
 // Whether a call about `scope` has to give `one` for this series.
 pub spec fn is_due(series: Series, scope: Scope, one: Occurrence) -> Bool {
@@ -26,6 +27,35 @@ pub spec fn is_skipped(series: Series, day: Day) -> Bool {
 
 pub spec fn is_moved(series: Series, day: Day) -> Bool {
   series.moves.has(time.date_of_epoch_day(day))
+}
+
+// Whether a move puts it in the range. It's only due if the series has its date.
+pub spec fn is_moved_in(series: Series, scope: Scope, one: Occurrence) -> Bool {
+  is_moved(series, one.day) and is_placed(series, scope.clocks, one) and is_asked_for(scope, one)
+}
+
+// Whether a stream about `scope` has to name `exception` as a stray of this series.
+pub spec fn must_name(series: Series, scope: Scope, exception: Exception) -> Bool {
+  has_exception(series, exception)
+    and not has_date(series, scope.working_days, exception.day)
+    and (would_land_in(series, scope, exception) or is_date_asked_for(series, scope, exception.day))
+}
+
+pub spec fn has_exception(series: Series, exception: Exception) -> Bool {
+  if exception.is_move {
+    is_moved(series, exception.day)
+  } else {
+    is_skipped(series, exception.day)
+  }
+}
+
+pub spec fn would_land_in(series: Series, scope: Scope, exception: Exception) -> Bool {
+  any one: Occurrence { exception.is_about(one) and is_moved_in(series, scope, one) }
+}
+
+pub spec fn is_date_asked_for(series: Series, scope: Scope, day: Day) -> Bool {
+  room = room_of(series, part_on(series, day))
+  scope.from <= day <= scope.until and room == (scope.room else room)
 }
 
 pub spec fn has_date(series: Series, working_days: WorkingDays, day: Day) -> Bool {
@@ -78,4 +108,25 @@ pub spec fn room_of(series: Series, part: Int) -> Name {
 pub spec fn minutes_of(series: Series, part: Int) -> Minutes {
   split = series.splits.get(part - 1) else return series.minutes
   split.minutes else minutes_of(series, part - 1)
+}
+
+// Adding or removing strays never hides an appointment, and never adds one.
+pub proof fn strays_change_nothing(a: Series, b: Series, scope: Scope, one: Occurrence) {
+  spec date = time.date_of_epoch_day(one.day)
+
+  require (a.room, a.start, a.minutes) == (b.room, b.start, b.minutes)
+  require identical(a.repeat, b.repeat) and identical(a.splits, b.splits)
+  require not has_date(a, scope.working_days, one.day)
+    or (a.skips.has(date) == b.skips.has(date) and a.moves.get(date) == b.moves.get(date))
+
+  claim is_due(a, scope, one) == is_due(b, scope, one)
+
+  slots_ignore_exceptions(a, b, part_on(a, one.day))
+}
+
+proof fn slots_ignore_exceptions(a: Series, b: Series, part: Size) {
+  require a.room == b.room and a.minutes == b.minutes and identical(a.splits, b.splits)
+  claim room_of(a, part) == room_of(b, part) and minutes_of(a, part) == minutes_of(b, part)
+
+  if part > 0 { slots_ignore_exceptions(a, b, part - 1) }
 }

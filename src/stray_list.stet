@@ -1,5 +1,6 @@
 // The strays that a stream has found, grouped as its screen is told of them.
 import ./days { Day }
+import ./scope { Occurrence }
 
 // A skip or a move. `series` is a position in the call's list, and `day` is the original date.
 pub data Exception { series: Size, day: Day, is_move: Bool }
@@ -8,10 +9,22 @@ pub spec fn Exception.is_before(self, other: Exception) -> Bool {
   @series < other.series or (@series == other.series and @day < other.day)
 }
 
+pub spec fn Exception.is_about(self, one: Occurrence) -> Bool {
+  @series == one.series and @day == one.day
+}
+
 pub data Group { series: Size, skips: List<Day> = [], moves: List<Day> = [] }
 
 spec fn Group.has(self, one: Exception) -> Bool {
   @series == one.series and if one.is_move { @moves.has(one.day) } else { @skips.has(one.day) }
+}
+
+pub spec fn Group.example(self) -> Exception {
+  Exception {
+    series: @series,
+    day: @moves.first() else @skips.first() else 0,
+    is_move: not @moves.is_empty(),
+  }
 }
 
 spec fn is_rising(list: [Day]) -> Bool {
@@ -34,9 +47,20 @@ pub spec fn StrayList.has(self, one: Exception) -> Bool {
   any group in @groups { group.has(one) }
 }
 
+pub proof fn groups_have_strays(list: StrayList) {
+  claim every group in list.groups {
+    list.has(group.example()) and group.example().series == group.series
+  }
+}
+
 pub fn StrayList.new() -> StrayList { StrayList {} }
 
-pub fn StrayList.is_empty(self) -> Bool { @groups.is_empty() }
+pub fn StrayList.is_empty(self) -> Bool {
+  claim result == every one: Exception { not @has(one) }
+
+  proof groups_have_strays(self)
+  @groups.is_empty()
+}
 
 pub fn StrayList.add(edit self, stray: Exception) {
   proved require every one: Exception {
@@ -44,8 +68,29 @@ pub fn StrayList.add(edit self, stray: Exception) {
   }
 
   claim every one: Exception { @has(one) == ((old self).has(one) or one == stray) }
+  claim every group in @groups { group.series <= stray.series }
+
+  proof groups_have_strays(self)
+  proof if @groups.last() is some(last) and last.series == stray.series {
+    days_are_earlier(last, stray)
+  }
 
   if @groups.last()?.series != stray.series { @groups.push(Group { series: stray.series }) }
   edit group = @groups[@groups.size - 1]
   if stray.is_move { group.moves.push(stray.day) } else { group.skips.push(stray.day) }
+}
+
+proof fn days_are_earlier(group: Group, stray: Exception) {
+  require group.series == stray.series
+  require every one: Exception {
+    if group.has(one) { one.is_before(stray) }
+  }
+
+  claim every day in group.skips { day < stray.day } by {
+    prove group.has(Exception { series: group.series, day, is_move: false })
+  }
+
+  claim every day in group.moves { day < stray.day } by {
+    prove group.has(Exception { series: group.series, day, is_move: true })
+  }
 }

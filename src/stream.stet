@@ -6,12 +6,13 @@
 import time { DayNumber }
 import ./clock
 import ./days { Date }
-import ./expansion { Expansion, is_moved_in, is_regular }
+import ./expansion { Expansion, is_regular }
 import ./lineup { Lineup, is_in_order, is_same }
 import ./scope { Occurrence, Scope }
 import ./series { Series }
-import ./series_spec
+import ./series_spec { is_moved_in }
 import ./stray_checks { Purpose, StrayChecks }
+import ./stray_list { Exception }
 
 // A series that has been searched up to, but not including, `day`.
 data Search { series: Size, day: DayNumber }
@@ -23,15 +24,20 @@ pub spec fn is_due(all_series: [Series], scope: Scope, one: Occurrence) -> Bool 
   one.series < all_series.size and series_spec.is_due(all_series[one.series], scope, one)
 }
 
+// Whether a stream of these series has to name `one` as a stray.
+pub spec fn must_name(all_series: [Series], scope: Scope, one: Exception) -> Bool {
+  one.series < all_series.size and series_spec.must_name(all_series[one.series], scope, one)
+}
+
 // Whether `one` was moved into the range from a date that its series doesn't have.
-pub spec fn is_stray(all_series: [Series], scope: Scope, one: Occurrence) -> Bool {
+pub spec fn is_stray_move(all_series: [Series], scope: Scope, one: Occurrence) -> Bool {
   one.series < all_series.size
     and is_moved_in(all_series[one.series], scope, one)
     and not series_spec.has_date(all_series[one.series], scope.working_days, one.day)
 }
 
-pub spec fn has_no_stray(all_series: [Series], scope: Scope) -> Bool {
-  every one: Occurrence { not is_stray(all_series, scope, one) }
+pub spec fn has_no_stray_move(all_series: [Series], scope: Scope) -> Bool {
+  every one: Occurrence { not is_stray_move(all_series, scope, one) }
 }
 
 pub type Stream {
@@ -92,9 +98,9 @@ pub type Stream {
 
 pub spec fn Stream.is_due(self, one: Occurrence) -> Bool { is_due(@all_series, @scope, one) }
 
-pub spec fn Stream.has_stray(self, name: Text, date: Date) -> Bool {
+pub spec fn Stream.has_stray_move(self, name: Text, date: Date) -> Bool {
   any one: Occurrence {
-    is_stray(@all_series, @scope, one)
+    is_stray_move(@all_series, @scope, one)
       and name == @all_series[one.series].name
       and date.day_number() == one.day
   }
@@ -112,7 +118,7 @@ pub type Step = strays | found(Occurrence) | searching | ended
 pub fn Stream.new(take scope: Scope, all_series: [Series], purpose: Purpose) -> Stream {
   claim result.lineup.released.is_empty() and result.expansions.size == all_series.size
   claim identical(result.scope, scope) and identical(result.all_series[..], all_series)
-  claim result.checks.purpose == purpose
+  claim result.checks.purpose == purpose and result.checks.strays.is_empty()
 
   var stream = Stream { checks: StrayChecks(proof_only(scope), purpose), scope }
   for series in all_series { stream.add(series) }
@@ -137,7 +143,7 @@ fn Stream.add(edit self, series: Series) {
 
 // Returns true if all of a series' occurrences are known to end by `moment`.
 pub fn Stream.is_over_by(self, series: Size, moment: Moment) -> Bool {
-  proved require series < @expansions.size
+  proved require series < @expansions.size and @checks.is_finished()
   claim never panics
   claim every one: Occurrence {
     if result and one.series == series and @is_due(one) { one.end <= moment }
@@ -206,11 +212,20 @@ pub fn Stream.step(edit self) -> Step {
   // It only fails in a search for a clash, for a stray move, which it names. With one, such a
   // search is given nothing.
   claim if fails stray {
-    @checks.purpose is :clash and @has_stray(stray.series, stray.date)
+    @checks.purpose is :clash and @has_stray_move(stray.series, stray.date)
   }
 
   claim if succeeds and result is not :searching and @checks.purpose is :clash {
-    has_no_stray(@all_series, @scope)
+    has_no_stray_move(@all_series, @scope)
+  }
+
+  // It says `strays` as its checks end, if they found any, and gives nothing before that.
+  claim (succeeds and result is :strays)
+    == (@checks.has_report() and not (old @checks).has_report())
+  claim if (old @checks).is_finished() {
+    identical(@checks, old @checks)
+  } else {
+    fails or result is :searching | :strays
   }
 
   if not @checks.is_finished() {
@@ -218,6 +233,7 @@ pub fn Stream.step(edit self) -> Step {
     return if @checks.has_report() { :strays } else { :searching }
   }
 
+  proof stray_checks.finished_checks_are_complete(@checks)
   limit = @searches.peek().map(slowest => clock.earliest_instant(slowest.day))
   if @lineup.release_before(limit) is some(next) { return :found(next) }
   if @searches.is_empty() { return :ended }
