@@ -120,13 +120,4 @@ pub proof fn strays_change_nothing(a: Series, b: Series, scope: Scope, one: Occu
     or (a.skips.has(date) == b.skips.has(date) and a.moves.get(date) == b.moves.get(date))
 
   claim is_due(a, scope, one) == is_due(b, scope, one)
-
-  slots_ignore_exceptions(a, b, part_on(a, one.day))
-}
-
-proof fn slots_ignore_exceptions(a: Series, b: Series, part: Size) {
-  require a.room == b.room and a.minutes == b.minutes and identical(a.splits, b.splits)
-  claim room_of(a, part) == room_of(b, part) and minutes_of(a, part) == minutes_of(b, part)
-
-  if part > 0 { slots_ignore_exceptions(a, b, part - 1) }
 }

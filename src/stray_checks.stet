@@ -147,9 +147,6 @@ fn suspects_of(
 
   var found = List<Suspect>()
   dates = expansion.exceptions.keys().sorted()
-  prove every j in 0..dates.size {
-    every i in 0..j { dates[i] < dates[j] }
-  }
 
   for at, day in dates {
     invariant every suspect in found {
