@@ -22,7 +22,6 @@ None.
 - A `start` with no time is refused, however its date is written. An hour alone, as in `T09`, is a time.
 - Times are whole minutes, and a `start` at 24:00 is read as 00:00 on the next date.
 - A stream's first occurrence waits until all the skips and moves that concern it have been checked. That can take a while if one is centuries after the start of a rule with a `count`.
-- If a search for a clash has several stray moves, it names the earliest date of the first series that has one.
 - `minutes` is time that really passes, so an occurrence that spans a clock change ends at a different local time than usual.
 - A time that the clocks jump over, but then go back and show, happens when they show it. One that they jump over twice goes by the first jump.
 - An occurrence that spans midnight appears in the ranges on both sides, and a clash that's under way when a range begins is reported.

@@ -95,7 +95,7 @@ pub fn ClashSearch.step(edit self) -> ClashStep {
 
   if @outcome is not :searching { return @outcome }
   match @stream.step() {
-    :searching | :strays => {}  // It fails at its first stray, so it never has a list of them.
+    :searching | :strays => {}  // Its stream fails at a stray, and never lists any.
     :ended => @outcome = :no_clash
     :found(next) => {
       prove is_clear_before(next.start, @stream.all_series, @stream.scope)

@@ -147,7 +147,6 @@ fn suspects_of(
 
   var found = List<Suspect>()
   dates = expansion.exceptions.keys().sorted()
-
   for at, day in dates {
     invariant every suspect in found {
       suspect.exception.series == index

@@ -19,7 +19,8 @@ spec fn Group.has(self, one: Exception) -> Bool {
   @series == one.series and if one.is_move { @moves.has(one.day) } else { @skips.has(one.day) }
 }
 
-pub spec fn Group.example(self) -> Exception {
+// One of its strays, if it has any.
+spec fn Group.example(self) -> Exception {
   Exception {
     series: @series,
     day: @moves.first() else @skips.first() else 0,
@@ -47,7 +48,7 @@ pub spec fn StrayList.has(self, one: Exception) -> Bool {
   any group in @groups { group.has(one) }
 }
 
-pub proof fn groups_have_strays(list: StrayList) {
+proof fn groups_have_strays(list: StrayList) {
   claim every group in list.groups {
     list.has(group.example()) and group.example().series == group.series
   }

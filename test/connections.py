@@ -152,7 +152,7 @@ def many_moves_among_many_clock_changes_hold_nobody_up(process):
 
 
 def a_request_full_of_skips_holds_nobody_up(process):
-    """Each of its series has to be counted for thousands of years to tell that its skips are strays."""
+    """Each series has to be counted for thousands of years to tell that its skips are strays."""
     request = stream("skips", {**FEBRUARY_30, "count": 1}, 1, series_count=1000)
     for series in request["series"]:
         series["skips"] = [f"{year}-01-01" for year in range(9000, 9065)]
