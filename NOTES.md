@@ -4,19 +4,22 @@
 None.
 
 ## Rules that must always hold
-1. Every appointment in my room and dates appears exactly once, even if it was moved in from elsewhere or its series was split. One that was skipped or moved away doesn't appear.
-2. Appointments arrive in time order.
+1. Every appointment in my room and dates appears exactly once, even if it was moved in from elsewhere, shifted in from before or after them, or its series was split. One that was skipped or moved away doesn't appear.
+2. Appointments arrive in time order, by where they were moved or shifted to.
 3. My screen never gets more appointments than it asked for.
 4. A 09:00 appointment is still at 09:00 after the clocks change. One in an hour that's skipped or repeated happens once.
 5. A rule that never gives a date doesn't hold up my other streams, or anyone else's, and its own stream ends.
-6. The clash that I'm told about is real and is the first. If I'm told that there's none, there's none.
+6. The clash that I'm told about is real and is the first, wherever the appointments were shifted. If I'm told that there's none, there's none.
 7. A stray, which is a skip or a move of a date on which its series has no occurrence, never hides an appointment in my stream, and never adds one.
 8. Before my first appointment, I'm told once of every stray that concerns my room and dates, and of nothing that isn't a stray.
+9. An appointment that I asked to have shifted is never lost. It's on the working day that I asked for, or I'm told that it's stranded.
 
 ## Other rules
 - A series' `start` date is an occurrence only if its rule gives that date.
 - A skipped or moved occurrence still counts toward `count`. A split's rule counts afresh.
 - A split keeps the room and length that were in force before it, and a move keeps those of its original date, unless they give new ones.
+- `nearest` chooses among the working days that qualify. So at either end of the years 1 to 9990 it goes the other way, if there's a working day within reach there.
+- A split's `if_closed` with no `within` has a `within` of 7, whatever was in force. To stop shifting, a split says `keep`.
 - A date that's both skipped and moved is refused.
 - An unknown or repeated member is refused, and so is a repeated item in a filter, `skips`, `moves` or `holidays`. An empty filter is the same as none.
 - A `start` with no time is refused, however its date is written. An hour alone, as in `T09`, is a time.
