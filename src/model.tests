@@ -4,6 +4,7 @@ import json { Json }
 import time { Date }
 import ./clock { ClockTable }
 import ./days { WorkingDays }
+import ./if_closed { ClosedDay, IfClosed }
 import ./period { Period }
 import ./query { Query }
 import ./rule { Rule }
@@ -31,6 +32,11 @@ fn period_start(period: Period, date: Date) -> Date {
   }
 }
 
+fn is_working(working_days: WorkingDays, date: Date) -> Bool {
+  weekday = weekday_names[date.weekday() - 1]
+  working_days.weekdays.any(day => day.name == weekday) and not working_days.holidays.has(date)
+}
+
 fn passes_filters(rule: Rule, start: Date, working_days: WorkingDays, date: Date) -> Bool {
   var months = rule.months.map(month => Int(month))
   var month_days = rule.month_days.map(day => Int(day))
@@ -43,13 +49,11 @@ fn passes_filters(rule: Rule, start: Date, working_days: WorkingDays, date: Date
 
   weekday = weekday_names[date.weekday() - 1]
   from_end = -date.through(date.year_month().last_day()).size
-  is_working =
-    working_days.weekdays.any(day => day.name == weekday) and not working_days.holidays.has(date)
 
   (months.is_empty() or months.has(date.month))
     and (month_days.is_empty() or month_days.has(date.day) or month_days.has(from_end))
     and (weekdays.is_empty() or weekdays.has(weekday))
-    and (is_working or not rule.working_days_only)
+    and (is_working(working_days, date) or not rule.working_days_only)
 }
 
 // Lists all of a rule's dates up to `last`.
@@ -69,6 +73,27 @@ pub fn dates(rule: Rule, start: Date, working_days: WorkingDays, last: Date) -> 
   found.retain(date => start <= date <= last and date <= (rule.until else last))
   if rule.count is some(count) { found.truncate(min(count, found.size)) }
   found
+}
+
+// Where an occurrence that its rule gives for `date` takes place, if it does.
+pub fn landing(choice: IfClosed, working_days: WorkingDays, date: Date) -> (Date, ClosedDay?)? {
+  if is_working(working_days, date) { return (date, none) }
+  directions: List<Int> = match choice.then {
+    :keep => return (date, none)
+    :skip => return none
+    :next => [1]
+    :previous => [-1]
+    :nearest => [1, -1]
+  }
+
+  for distance in 1..=(choice.within else 7) {
+    for direction in directions {
+      other = date.plus_days(direction * distance) else continue
+      if 1 <= other.year <= 9990 and is_working(working_days, other) { return (other, :shifted) }
+    }
+  }
+
+  (date, :stranded)
 }
 
 pub fn shown(clock: ClockTable, moment: Moment) -> Moment {

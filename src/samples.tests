@@ -3,6 +3,7 @@ import random { Rng }
 import time { Date }
 import ./clock { Change, ClockTable }
 import ./days { WallTime, Weekday, WorkingDays }
+import ./if_closed { Action, IfClosed }
 import ./model
 import ./period { Period }
 import ./query { Query }
@@ -58,6 +59,24 @@ pub fn working_days(edit rng: Rng, era: Era) -> WorkingDays {
   if rng.below(4) == 0 { chosen.weekdays = some_of(edit rng, Weekday.all) }
   for _ in 0..era.length / 8 { chosen.holidays.add(date(edit rng, era)) }
   chosen
+}
+
+// These may also close for weeks on end, or work just one day a week.
+pub fn working_days_with_closures(edit rng: Rng, era: Era) -> WorkingDays {
+  var chosen = working_days(edit rng, era)
+  if rng.below(8) == 0 { chosen.weekdays = Set.of([Weekday.all[rng.below(7)]]) }
+  for _ in 0..rng.below(3) {
+    first = model.plus(date(edit rng, era), -20)
+    for n in 0..rng.below(60) { chosen.holidays.add(model.plus(first, n)) }
+  }
+
+  chosen
+}
+
+pub fn any_if_closed(edit rng: Rng) -> IfClosed {
+  then = Action.all[rng.below(5)]
+  if then is :keep | :skip or rng.below(4) == 0 { return IfClosed { then } }
+  IfClosed { then, within: [1, 2, 3, 1 + rng.below(60), 366][rng.below(5)] }
 }
 
 // Times are near midnight, where the clocks change and ranges end, and they often tie.
