@@ -1,9 +1,11 @@
-// Finds the occurrences that one series' rules give, a step at a time and in order of date.
+// Finds the occurrences that one series' rules give, a step at a time. Each of its parts is
+// searched on its own, in order of date.
 part proofs/expansion
 
-import time { DayNumber }
+import time
 import ./clock
 import ./days { Day, WorkingDays }
+import ./lineup { Place }
 import ./rule { Walk }
 import ./rule_spec { Schedule }
 import ./scope { Name, Occurrence, Scope, Slot, searched_days_are_enough }
@@ -16,48 +18,57 @@ pub type Expansion {
   pub readonly series: ProofOnly<Series>,
   pub readonly name: Name,
   pub readonly exceptions: Set<Day>,  // the dates that were skipped or moved
-  parts: List<Part>,
-  current: Size = 0,  // the part that `walk` goes through
-  walk: Walk,
+  pub readonly parts: List<Part>,
+  walks: List<Walk>,  // one for each part
+  walks_left: Size,
 }
   claim @name == @series.name and @series.has_parts(@parts)
   claim every day: Day {
     @exceptions.has(day) == (is_skipped(@series, day) or is_moved(@series, day))
   }
-  claim @current < @parts.size
+  claim @walks.size == @parts.size and @walks_left == @walks.count(walk => not walk.is_finished())
   claim every i in 1..@parts.size { @parts[i - 1].from <= @parts[i].from }
-
-  // A rule is only followed on the dates when it's in force.
-  claim @parts[@current].from <= @walk.first
-  claim if @current + 1 < @parts.size { @walk.last < @parts[@current + 1].from }
 
 // Whether it's due, and is where its rule put it.
 pub spec fn is_regular(series: Series, scope: Scope, one: Occurrence) -> Bool {
   is_due(series, scope, one) and not is_moved(series, one.day)
 }
 
+// Whether it's regular, and comes from this part of the series.
+pub spec fn is_from_part(series: Series, index: Int, scope: Scope, one: Occurrence) -> Bool {
+  is_regular(series, scope, one) and series_spec.part_on(series, one.day) == index
+}
+
 // Whether `walk` follows this part's rule, through all the days that matter to the call.
 spec fn suits(walk: Walk, part: Part, index: Int, series: Series, scope: Scope) -> Bool {
+  opaque
+
   walk.is_on_track(scope.working_days)
     and identical(walk.schedule(scope.working_days), part.schedule(scope.working_days))
-    and every one: Occurrence {
-      if is_regular(series, scope, one) and series_spec.part_on(series, one.day) == index {
-        walk.first <= one.day <= walk.last
-      }
+    and (every one: Occurrence {
+      if is_from_part(series, index, scope, one) { walk.first <= one.day <= walk.last }
+    })
+    // A rule is only followed on the dates when it's in force.
+    and every day: Day {
+      if walk.first <= day <= walk.last { series_spec.part_on(series, day) == index }
     }
 }
 
 pub spec fn Expansion.is_on_track(self, scope: Scope) -> Bool {
   opaque
 
-  suits(@walk, @parts[@current], @current, @series, scope)
+  every index, walk in @walks { suits(walk, @parts[index], index, @series, scope) }
 }
 
-pub spec fn Expansion.has_passed(self, day: Day) -> Bool { @is_finished() or day < @next_day() }
+pub spec fn Expansion.has_passed(self, day: Day) -> Bool {
+  opaque
+
+  day < @walks[series_spec.part_on(@series, day)].next
+}
 
 pub fn Expansion.new(series: Series, scope: Scope) -> Expansion {
   claim identical(result.series, series)
-  claim result.is_on_track(scope) by { unfold result.is_on_track(scope) }
+  claim result.is_on_track(scope)
   claim every one: Occurrence {
     if is_regular(series, scope, one) { not result.has_passed(one.day) }
   }
@@ -66,14 +77,14 @@ pub fn Expansion.new(series: Series, scope: Scope) -> Expansion {
   claim every date, _ in series.moves { result.exceptions.has(days.day_of(date)) }
 
   parts = series.parts()
-  proof part_lasts_until_the_next(series, parts, 0)
-  walk = start_walk(proof_only(series), parts, 0, scope)
+  walks = List.filled_by(parts.size, index => start_walk(series, parts, index, scope))
   Expansion {
     series: proof_only(series),
     name: series.name,
     exceptions: exceptions_of(series),
     parts,
-    walk,
+    walks_left: walks.count(walk => not walk.is_finished()),
+    walks,
   }
 }
 
@@ -105,13 +116,11 @@ fn exceptions_of(series: Series) -> Set<Day> {
   exceptions
 }
 
-fn start_walk(series: ProofOnly<Series>, parts: [Part], index: Size, scope: Scope) -> Walk {
+fn start_walk(series: Series, parts: [Part], index: Size, scope: Scope) -> Walk {
   proved require series.has_parts(parts) and index < parts.size
   claim suits(result, parts[index], index, series, scope)
   claim every one: Occurrence {
-    if is_regular(series, scope, one) and series_spec.part_on(series, one.day) == index {
-      result.next <= one.day
-    }
+    if is_from_part(series, index, scope, one) { result.next <= one.day }
   }
 
   proof regular_occurrences_of_part(series, parts, index, scope)
@@ -135,15 +144,38 @@ fn start_walk(series: ProofOnly<Series>, parts: [Part], index: Size, scope: Scop
   walk
 }
 
-pub fn Expansion.is_finished(self) -> Bool { @walk.is_finished() and @current == @parts.size - 1 }
+pub fn Expansion.is_finished(self) -> Bool { @walks_left == 0 }
 
-// Returns the earliest date that it might still give.
-pub fn Expansion.next_day(self) -> DayNumber {
-  max(@parts[@current].from, min(@walk.next, @walk.last + 1))
+pub spec fn Expansion.is_finished_with(self, part: Int) -> Bool {
+  not (@walks.get(part) is some(walk) and not walk.is_finished())
+}
+
+// Whether it has yet to find `one` in this part.
+pub spec fn Expansion.owes(self, part: Int, scope: Scope, one: Occurrence) -> Bool {
+  is_from_part(@series, part, scope, one) and not @has_passed(one.day)
+}
+
+// Returns a place in the order that nothing still to be found in this part comes before, or none if
+// its search is over. `index` is the series' position in the call.
+pub fn Expansion.frontier(self, index: Size, part: Size, scope: Scope) -> Place? {
+  proved require @is_on_track(scope) and part < @parts.size
+  claim never panics
+  claim (result is none) == @is_finished_with(part)
+  claim if result is some(place) { place.series == index }
+  claim every one: Occurrence {
+    if one.series == index and @owes(part, scope, one) {
+      result is some(place) and not lineup.place_of(one).is_before(place)
+    }
+  }
+
+  walk = @walks[part]
+  if walk.is_finished() { return none }
+  day: Day = max(walk.first, walk.next)
+  Place { start: clock.earliest_instant(day), series: index, day }
 }
 
 pub spec fn Expansion.is_done_with(self, day: Day) -> Bool {
-  day < @next_day() or @exceptions.has(day)
+  @has_passed(day) or @exceptions.has(day)
 }
 
 pub spec fn Expansion.work_left(self) -> Int {
@@ -151,58 +183,54 @@ pub spec fn Expansion.work_left(self) -> Int {
 
   claim result >= 0
 
-  (@parts.size - 1 - @current) * rule.step_limit + @walk.work_left()
+  @walks.sum(walk => walk.work_left())
 }
 
-// Does a bounded amount of work. `index` is the series' position in the call.
-pub fn Expansion.step(edit self, index: Size, scope: Scope) -> Occurrence? {
-  proved require @is_on_track(scope)
+// Does a bounded amount of work on one part. `index` is the series' position in the call.
+pub fn Expansion.step(edit self, index: Size, part: Size, scope: Scope) -> Occurrence? {
+  proved require @is_on_track(scope) and part < @parts.size
 
   claim never panics
-  claim identical(@series, old @series)
+  claim identical(@series, old @series) and identical(@parts, old @parts)
+  claim identical(@exceptions, old @exceptions)
   claim @is_on_track(scope)
 
   // What it finds is due, and it passes nothing else that is, except what was moved.
-  claim if result is some(found) { is_regular(@series, scope, found) }
+  claim if result is some(found) { (old self).owes(part, scope, found) }
   claim every one: Occurrence {
     if one.series == index and is_regular(@series, scope, one) and @has_passed(one.day) {
       (old self).has_passed(one.day) or result == one
     }
   }
 
-  claim @next_day() >= (old self).next_day() and identical(@exceptions, old @exceptions)
+  // No part's search goes back.
+  claim every day: Day {
+    if (old self).has_passed(day) { @has_passed(day) }
+  }
+
+  claim every other: Size {
+    if (old self).is_finished_with(other) { @is_finished_with(other) }
+  }
 
   // Every step gets nearer to the end.
-  claim @work_left() <= (old self).work_left() - Int(not (old self).is_finished())
-
-  claim if (old self).is_finished() {
-    @is_finished() and result is none
-  } else {
-    (@current, @walk.next) > old (@current, @walk.next)
-  }
+  claim @work_left() <= (old self).work_left() - Int(not (old self).is_finished_with(part))
+  claim if (old self).is_finished_with(part) { result is none }
 
   // No date is given twice, even across a split, and none that was skipped or moved is given.
   claim if result is some(found) {
-    (old self).next_day() <= found.day < @next_day() and not @exceptions.has(found.day)
+    not (old self).is_done_with(found.day) and @has_passed(found.day)
   }
 
-  claim if result is some(found) {
-    found.series == index
-      and scope.includes(found)
-      and found.start >= clock.earliest_instant(found.day)
-  }
+  claim if result is some(found) { found.series == index and scope.includes(found) }
 
-  proof days_of_part(@series, @parts, @current)
-  if @walk.is_finished() and @current + 1 < @parts.size {
-    @current += 1
-    @walk = start_walk(@series, @parts, @current, scope)
-  }
-
-  proof days_of_part(@series, @parts, @current)
-  proof regular_occurrences_of_part(@series, @parts, @current, scope)
-  day = try @walk.step(scope.working_days)
+  proof regular_occurrences_of_part(@series, @parts, part, scope)
+  edit walk = @walks[part]
+  if walk.is_finished() { return none }
+  given = walk.step(scope.working_days)
+  if walk.is_finished() { @walks_left -= 1 }
+  day = try given
   if @exceptions.has(day) { return none }
-  scope.place(index, day, day, @parts[@current].slot)
+  scope.place(index, day, day, @parts[part].slot)
 }
 
 // Returns where the move of `day` would put its occurrence, if the call is about that.

@@ -1,9 +1,19 @@
 // Holds the occurrences that a stream has found, until it's their turn to be sent.
+import ./days { Day }
 import ./scope { Occurrence }
 
-fn comes_before(a: Occurrence, b: Occurrence) -> Bool {
-  (a.start, a.series, a.day) < (b.start, b.series, b.day)
+// A position in a stream's order.
+pub data Place { start: Moment, series: Size, day: Day }
+
+pub fn Place.is_before(self, other: Place) -> Bool {
+  (@start, @series, @day) < (other.start, other.series, other.day)
 }
+
+pub fn place_of(one: Occurrence) -> Place {
+  Place { start: one.start, series: one.series, day: one.day }
+}
+
+fn comes_before(a: Occurrence, b: Occurrence) -> Bool { place_of(a).is_before(place_of(b)) }
 
 pub spec fn is_same(a: Occurrence, b: Occurrence) -> Bool {
   a.series == b.series and a.day == b.day
@@ -45,7 +55,7 @@ pub fn Lineup.new() -> Lineup {
 
 pub fn Lineup.add(edit self, found: Occurrence) {
   proved require every one in @added { not is_same(one, found) }
-  proved require every gone in @released { gone.start < found.start }
+  proved require every gone in @released { is_in_order(gone, found) }
   claim @added == old @added + [found] and @released == old @released
 
   @last_ends[found.series] = max(@last_ends.get(found.series) else found.end, found.end)
@@ -53,8 +63,8 @@ pub fn Lineup.add(edit self, found: Occurrence) {
   @waiting.push(found, comes_before)
 }
 
-// Returns the earliest occurrence if it starts before the limit, or if there's no limit.
-pub fn Lineup.release_before(edit self, limit: Moment?) -> Occurrence? {
+// Returns the earliest occurrence if it comes before the limit, or if there's no limit.
+pub fn Lineup.release_before(edit self, limit: Place?) -> Occurrence? {
   claim @added == old @added
   claim if result is some(first) {
     @released == old @released + [first] and @added.has(first)
@@ -62,15 +72,15 @@ pub fn Lineup.release_before(edit self, limit: Moment?) -> Occurrence? {
     @released == old @released
   }
 
-  claim if result is some(first) and limit is some(moment) { first.start < moment }
+  claim if result is some(first) and limit is some(place) { place_of(first).is_before(place) }
   claim if result is some(first) {
     every gone in old @released { not is_same(gone, first) }
   }
 
   claim if result is none and limit is none { is_permutation(@released, @added) }
 
-  start = (try @waiting.peek()).start
-  if limit is some(moment) and start >= moment { return none }
+  earliest = place_of(try @waiting.peek())
+  if limit is some(place) and not earliest.is_before(place) { return none }
   first = try @waiting.pop(comes_before)
   @released = proof_only(@released + [first])
   first

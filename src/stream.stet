@@ -1,23 +1,35 @@
 // Merges the occurrences of several series in time order, doing a little work at each step.
 //
 // It can't ask each series for its next occurrence and take the earliest, since a series may never
-// have one. Instead it knows how far each has been searched, and always advances the one that's
-// furthest behind. An occurrence is released once no search could find an earlier one.
-import time { DayNumber }
-import ./clock
+// have one. Instead it knows how far each part of each has been searched, and always advances the
+// one that's furthest behind. An occurrence is released once no search could find an earlier one.
 import ./days { Date }
 import ./expansion { Expansion, is_regular }
-import ./lineup { Lineup, is_in_order, is_same }
+import ./lineup { Lineup, Place, is_in_order, is_same, place_of }
 import ./scope { Occurrence, Scope }
 import ./series { Series }
 import ./series_spec { is_moved_in }
 import ./stray_checks { Purpose, StrayChecks }
 import ./stray_list { Exception }
 
-// A series that has been searched up to, but not including, `day`.
-data Search { series: Size, day: DayNumber }
+// A part of the series `frontier.series`, in which nothing is left to find before `frontier`.
+data Search { frontier: Place, part: Size }
 
-fn is_behind(a: Search, b: Search) -> Bool { a.day < b.day }
+fn is_behind(a: Search, b: Search) -> Bool { a.frontier.is_before(b.frontier) }
+
+spec fn Search.is_right(self, expansions: [Expansion], scope: Scope) -> Bool {
+  expansions.get(@frontier.series) is some(expansion)
+    and @part < expansion.parts.size
+    and every one: Occurrence {
+      if one.series == @frontier.series and expansion.owes(@part, scope, one) {
+        not place_of(one).is_before(@frontier)
+      }
+    }
+}
+
+spec fn has_search(searches: [Search], series: Int, part: Int) -> Bool {
+  any search in searches { search.frontier.series == series and search.part == part }
+}
 
 // Whether a stream of these series has to give `one`.
 pub spec fn is_due(all_series: [Series], scope: Scope, one: Occurrence) -> Bool {
@@ -50,17 +62,21 @@ pub type Stream {
 }
   claim is_heap(@searches.items(), is_behind)
 
-  // No series is forgotten, or taken to be further on than it is.
-  claim every series in 0..@expansions.size {
-    @expansions[series].is_finished() or any search in @searches.items() { search.series == series }
+  // No part of a series is forgotten, or taken to be further on than it is.
+  claim every series, expansion in @expansions {
+    every part: Size {
+      expansion.is_finished_with(part) or has_search(@searches.items(), series, part)
+    }
   }
-  claim every search in @searches.items() {
-    search.series < @expansions.size and search.day <= @expansions[search.series].next_day()
-  }
+  claim every search in @searches.items() { search.is_right(@expansions, @scope) }
 
   // Nothing is released while a search could still find something earlier.
-  claim every search in @searches.items() {
-    every gone in @lineup.released { gone.start < clock.earliest_instant(search.day) }
+  claim every one: Occurrence {
+    if @expansions.get(one.series) is some(expansion)
+        and is_regular(expansion.series, @scope, one)
+        and not expansion.has_passed(one.day) {
+      every gone in @lineup.released { is_in_order(gone, one) }
+    }
   }
 
   // What has been found won't be found again.
@@ -136,7 +152,11 @@ fn Stream.add(edit self, series: Series) {
 
   // A move may come from any date, so it can't wait for the search to reach that.
   @checks.add(index, series, expansion, @scope)
-  @searches.push(Search { series: index, day: expansion.next_day() }, is_behind)
+  for part in 0..expansion.parts.size {
+    frontier = expansion.frontier(index, part, @scope) else continue
+    @searches.push(Search { frontier, part }, is_behind)
+  }
+
   @expansions.push(expansion)
   @all_series = proof_only(@all_series + [series])
 }
@@ -234,7 +254,7 @@ pub fn Stream.step(edit self) -> Step {
   }
 
   proof stray_checks.finished_checks_are_complete(@checks)
-  limit = @searches.peek().map(slowest => clock.earliest_instant(slowest.day))
+  limit = @searches.peek().map(slowest => slowest.frontier)
   if @lineup.release_before(limit) is some(next) { return :found(next) }
   if @searches.is_empty() { return :ended }
   @advance_slowest_search()
@@ -247,10 +267,12 @@ fn Stream.advance_slowest_search(edit self) {
   claim (old @searches).is_empty() or @work_left() < (old self).work_left()
   claim @expansions.size == old @expansions.size and @lineup.released == old @lineup.released
 
-  series = (@searches.pop(is_behind) else return).series
+  Search { frontier: Place { series, .. }, part } = @searches.peek() else return
   edit expansion = @expansions[series]
-  if expansion.step(series, @scope) is some(found) { @lineup.add(found) }
-  if not expansion.is_finished() {
-    @searches.push(Search { series, day: expansion.next_day() }, is_behind)
+  if expansion.step(series, part, @scope) is some(found) { @lineup.add(found) }
+  if expansion.frontier(series, part, @scope) is some(frontier) {
+    @searches.replace_first(Search { frontier, part }, is_behind)
+  } else {
+    @searches.pop(is_behind)
   }
 }

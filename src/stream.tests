@@ -5,6 +5,7 @@ import ./model
 import ./protocol
 import ./query { Query }
 import ./samples
+import ./clock
 
 fn take_steps(edit stream: Stream, max_steps: Int, horizon: Moment? = none) -> List<Occurrence> {
   var found = List<Occurrence>()
