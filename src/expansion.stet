@@ -3,8 +3,8 @@
 part proofs/expansion
 
 import time
-import ./clock
 import ./days { Day, WorkingDays }
+import ./if_closed { Landing }
 import ./lineup { Place }
 import ./rule { Walk }
 import ./rule_spec { Schedule }
@@ -123,20 +123,21 @@ fn start_walk(series: Series, parts: [Part], index: Size, scope: Scope) -> Walk 
     if is_from_part(series, index, scope, one) { result.next <= one.day }
   }
 
+  part = parts[index]
   proof regular_occurrences_of_part(series, parts, index, scope)
   prove every one: Occurrence {
-    if parts[index].slot.holds(scope.clocks, one.day, one) and is_asked_for(scope, one) {
-      scope.first_day_to_search(parts[index].slot.minutes) <= one.day <= scope.last_day_to_search()
+    if scope.lands_in(part.slot, part.if_closed, one) and is_asked_for(scope, one) {
+      scope.first_day_to_search(part.slot.minutes, part.if_closed) <= one.day
+        and one.day <= scope.last_day_to_search(part.if_closed)
     }
   } by {
-    searched_days_are_enough(scope, parts[index].slot, one)
+    searched_days_are_enough(scope, part.slot, part.if_closed, one)
   }
 
   proof days_of_part(series, parts, index)
 
-  part = parts[index]
-  first = max(part.from, scope.first_day_to_search(part.slot.minutes))
-  var last: Int = scope.last_day_to_search()
+  first = max(part.from, scope.first_day_to_search(part.slot.minutes, part.if_closed))
+  var last: Int = scope.last_day_to_search(part.if_closed)
   if parts.get(index + 1) is some(next) { last = min(last, next.from - 1) }
 
   var walk = Walk(part.rule, part.start, scope.working_days, first, last)
@@ -171,7 +172,7 @@ pub fn Expansion.frontier(self, index: Size, part: Size, scope: Scope) -> Place?
   walk = @walks[part]
   if walk.is_finished() { return none }
   day: Day = max(walk.first, walk.next)
-  Place { start: clock.earliest_instant(day), series: index, day }
+  Place { start: scope.earliest_start(@parts[part].if_closed, day), series: index, day }
 }
 
 pub spec fn Expansion.is_done_with(self, day: Day) -> Bool {
@@ -230,7 +231,8 @@ pub fn Expansion.step(edit self, index: Size, part: Size, scope: Scope) -> Occur
   if walk.is_finished() { @walks_left -= 1 }
   day = try given
   if @exceptions.has(day) { return none }
-  scope.place(index, day, day, @parts[part].slot)
+  landing = try @parts[part].if_closed.land(scope.working_days, day)
+  scope.place(index, day, landing, @parts[part].slot)
 }
 
 // Returns where the move of `day` would put its occurrence, if the call is about that.
@@ -242,7 +244,7 @@ pub fn Expansion.place_move(self, index: Size, scope: Scope, day: Day, move: Mov
 
   slot = @part_on(day).slot.changed(move.start.time, move.room, move.minutes)
   proof move_is_placed(@series, @parts, scope, day, move, slot)
-  scope.place(index, day, days.day_of(move.start.date), slot)
+  scope.place(index, day, Landing { day: days.day_of(move.start.date) }, slot)
 }
 
 // Whether the call is about this date, and the room that the series' splits give it then.

@@ -1,5 +1,6 @@
 // What happens to an occurrence whose rule gives a day that isn't a working day.
 import ./days { Day, WorkingDays }
+import ./if_closed_spec
 
 pub type Action = keep | skip | next | previous | nearest
 
@@ -13,6 +14,8 @@ pub data IfClosed { then: Action, within: Reach? = none }
 
 // What a series does if it doesn't say.
 pub fn keep() -> IfClosed { IfClosed { then: :keep } }
+
+pub fn IfClosed.shifts(self) -> Bool { @then is not :keep | :skip }
 
 pub fn IfClosed.days_forward(self) -> Int {
   if @then is :next | :nearest { @within else default_reach } else { 0 }
@@ -29,6 +32,8 @@ pub data Landing { day: Day, closed_day: ClosedDay? = none }
 
 // Returns where the occurrence for `day` takes place, or none if it doesn't.
 pub fn IfClosed.land(self, working_days: WorkingDays, day: Day) -> Landing? {
+  claim result == if_closed_spec.landing(self, working_days, day)
+
   if @then is :keep or working_days.has(days.date_of(day)) { return Landing { day } }
   if @then is :skip { return none }
 

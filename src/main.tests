@@ -559,6 +559,7 @@ fn watch(screen: Str, id: Str, query: Query) -> Watched {
     `"room":` + json.quote(one.room),
     `"start":` + json.quote(written_time(query, one.start)),
     `"end":` + json.quote(written_time(query, one.end)),
+    one.closed_day.map(mark => `"closed_day":` + json.quote(mark.name)) else "",
   ]))
   named = model.strays(query)
   report = request("strays", id, [`"series":` + json.encode(named)])

@@ -122,7 +122,13 @@ pub fn start_of_day(clock: ClockTable, date: Date) -> Moment {
   ways.filter_map(moment => moment).min() else panic("neither shown nor skipped")
 }
 
-pub data Booking { date: Date, room: Text, wall: Moment, minutes: Int }
+pub data Booking {
+  date: Date,
+  room: Text,
+  wall: Moment,
+  minutes: Int,
+  closed_day: ClosedDay? = none,
+}
 
 pub fn bookings(query: Query, index: Int, last: Date) -> List<Booking> {
   series = query.series[index]
@@ -153,6 +159,20 @@ pub fn bookings(query: Query, index: Int, last: Date) -> List<Booking> {
   booked.filter(booking => not series.skips.has(booking.date))
 }
 
+// Applies the `if_closed` that was in force on its date, unless it was moved.
+fn off_closed_days(query: Query, series: Series, booking: Booking) -> Booking? {
+  if series.moves.has(booking.date) { return booking }
+  begun = series.splits.filter(split => split.from <= booking.date)
+  choice =
+    (begun.filter_map(split => split.if_closed).last() else series.if_closed) else return booking
+  (date, closed_day) = try landing(choice, query.working_days, booking.date)
+  Booking {
+    ..booking,
+    wall: booking.wall + 24h * time.days_between(booking.date, date),
+    closed_day,
+  }
+}
+
 // The dates that a series' rules give, up to its last skip or move.
 pub fn given_dates(query: Query, index: Int) -> Set<Date> {
   series = query.series[index]
@@ -180,7 +200,8 @@ pub fn occurrences(query: Query) -> List<Occurrence> {
 
   var found = List<Occurrence>()
   for series in 0..query.series.size {
-    for booking in bookings(query, series, plus_clamped(until, 200)) {
+    for given in bookings(query, series, plus_clamped(until, 400)) {
+      booking = off_closed_days(query, query.series[series], given) else continue
       start = instant(query.clock, booking.wall)
       end = start + 1m * booking.minutes
       found.push(Occurrence {
@@ -189,6 +210,7 @@ pub fn occurrences(query: Query) -> List<Occurrence> {
         room: booking.room,
         start,
         end,
+        closed_day: booking.closed_day,
       })
     }
   }

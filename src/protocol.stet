@@ -3,6 +3,7 @@ import format { Flat }
 import json { Json }
 import ./clock { ClockTable }
 import ./days { Date }
+import ./if_closed { ClosedDay }
 import ./query { Query }
 import ./scope { Occurrence, Scope }
 import ./series { Series }
@@ -48,7 +49,14 @@ pub data Delivery { id: Id, entry: Flat<Entry> }
 pub data ClashReport { id: Id, first: Entry, second: Entry }
 
 // An occurrence as a client sees it.
-pub data Entry is Json { series: Text, date: Date, room: Text, start: Text, end: Text }
+pub data Entry is Json {
+  series: Text,
+  date: Date,
+  room: Text,
+  start: Text,
+  end: Text,
+  closed_day: ClosedDay? = none,
+}
 
 pub spec fn Entry.describes(
   self,
@@ -63,6 +71,7 @@ pub spec fn Entry.describes(
     and @room == one.room
     and @start == clock.format(clocks, one.start)
     and @end == clock.format(clocks, one.end)
+    and @closed_day == one.closed_day
 }
 
 pub fn entry(stream: Stream, occurrence: Occurrence) -> Entry {
@@ -75,6 +84,7 @@ pub fn entry(stream: Stream, occurrence: Occurrence) -> Entry {
     room: occurrence.room,
     start: clock.format(stream.scope.clocks, occurrence.start),
     end: clock.format(stream.scope.clocks, occurrence.end),
+    closed_day: occurrence.closed_day,
   }
 }
 

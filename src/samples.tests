@@ -164,6 +164,17 @@ fn add_moves(edit rng: Rng, era: Era, edit made: Query, index: Size) {
   }
 }
 
+// Has some of the series and splits say what happens on a closed day.
+fn add_if_closed(edit rng: Rng, era: Era, edit made: Query) {
+  made.working_days = working_days_with_closures(edit rng, era)
+  for edit one in made.series {
+    if rng.below(4) > 0 { one.if_closed = any_if_closed(edit rng) }
+    for edit split in one.splits {
+      if rng.below(2) == 0 { split.if_closed = any_if_closed(edit rng) }
+    }
+  }
+}
+
 pub fn any_query(edit rng: Rng, series_count: Size) -> Query {
   era = any_era(edit rng, 90)
   from = date(edit rng, era)
@@ -176,6 +187,7 @@ pub fn any_query(edit rng: Rng, series_count: Size) -> Query {
     series: List.filled_by(series_count, index => one_series(edit rng, era, "series {index}")),
   }
 
+  if rng.below(2) == 0 { add_if_closed(edit rng, era, edit made) }
   for index in 0..series_count { add_moves(edit rng, era, edit made, index) }
   made
 }

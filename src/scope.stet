@@ -2,6 +2,8 @@
 import time
 import ./clock { ClockTable }
 import ./days { Date, Day, WorkingDays }
+import ./if_closed { ClosedDay, IfClosed, Landing }
+import ./if_closed_spec
 import ./series_spec
 
 pub type Name = Text where 1 <= it.size <= 200
@@ -11,8 +13,14 @@ pub type Minutes = Int where 1 <= it <= 366 * 1440
 
 // `series` is a position in the call's list, and `day` is the date that the series gave. Together
 // they identify the occurrence, wherever it takes place.
-pub data Occurrence { series: Size, day: Day, room: Name, start: Moment, end: Moment }
-  where start < end
+pub data Occurrence {
+  series: Size,
+  day: Day,
+  room: Name,
+  start: Moment,
+  end: Moment,
+  closed_day: ClosedDay? = none,
+} where start < end
 
 pub type Scope {
   pub readonly clocks: ClockTable,
@@ -56,19 +64,27 @@ pub fn Scope.includes(self, occurrence: Occurrence) -> Bool {
 }
 
 // Two offsets differ by less than two days, so no clock change takes an occurrence further than
-// that from its date.
+// that from the day on which it lands.
 const drift_days = 2
 
 // Returns the first date from which an occurrence of this length might reach into the range.
-pub fn Scope.first_day_to_search(self, minutes: Minutes) -> Day {
-  max(@from - minutes.ceil_div(1440) - drift_days, days.first_day)
+pub fn Scope.first_day_to_search(self, minutes: Minutes, choice: IfClosed) -> Day {
+  max(@from - minutes.ceil_div(1440) - drift_days - choice.days_forward(), days.first_day)
 }
 
-pub fn Scope.last_day_to_search(self) -> Day { min(@until + drift_days, days.last_day) }
+pub fn Scope.last_day_to_search(self, choice: IfClosed) -> Day {
+  min(@until + drift_days + choice.days_back(), days.last_day)
+}
 
-pub proof fn searched_days_are_enough(scope: Scope, slot: Slot, one: Occurrence) {
-  require slot.holds(scope.clocks, one.day, one), series_spec.is_asked_for(scope, one)
-  claim scope.first_day_to_search(slot.minutes) <= one.day <= scope.last_day_to_search()
+pub proof fn searched_days_are_enough(scope: Scope, slot: Slot, choice: IfClosed, one: Occurrence) {
+  require scope.lands_in(slot, choice, one), series_spec.is_asked_for(scope, one)
+  claim scope.first_day_to_search(slot.minutes, choice) <= one.day
+  claim one.day <= scope.last_day_to_search(choice)
+}
+
+// Returns an instant that no occurrence starts before, if its date is `day` or later.
+pub fn Scope.earliest_start(self, choice: IfClosed, day: Day) -> Moment {
+  clock.earliest_instant(max(day - choice.days_back(), days.first_day))
 }
 
 // Where and when in the day something takes place, and for how long.
@@ -78,23 +94,39 @@ pub fn Slot.changed(self, time_of_day: time.TimeOfDay, room: Name?, minutes: Min
   Slot { room: room else @room, time: time_of_day, minutes: minutes else @minutes }
 }
 
-pub spec fn Slot.holds(self, clocks: ClockTable, held_on: Day, one: Occurrence) -> Bool {
-  one.start == clock.instant(clocks, held_on, @time)
+pub spec fn Slot.holds(self, clocks: ClockTable, landing: Landing, one: Occurrence) -> Bool {
+  one.start == clock.instant(clocks, landing.day, @time)
     and one.end.micros() - one.start.micros() == @minutes * clock.micros_per_minute
     and one.room == @room
+    and one.closed_day == landing.closed_day
 }
 
-// Puts a series' occurrence for `day` in a slot on `held_on`, and returns it if the call is about
-// it.
-pub fn Scope.place(self, series: Size, day: Day, held_on: Day, slot: Slot) -> Occurrence? {
+// Whether `one` is in the slot, on the day where its date lands.
+pub spec fn Scope.lands_in(self, slot: Slot, choice: IfClosed, one: Occurrence) -> Bool {
+  if_closed_spec.landing(choice, @working_days, one.day) is some(landing)
+    and slot.holds(@clocks, landing, one)
+}
+
+// Puts a series' occurrence for `day` in a slot where it lands, and returns it if the call is
+// about it.
+pub fn Scope.place(self, series: Size, day: Day, landing: Landing, slot: Slot) -> Occurrence? {
   claim every one: Occurrence {
     (result == one)
       == ((one.series, one.day) == (series, day)
-        and slot.holds(@clocks, held_on, one)
+        and slot.holds(@clocks, landing, one)
         and series_spec.is_asked_for(self, one))
   }
 
-  start = clock.instant(@clocks, held_on, slot.time)
-  occurrence = Occurrence { series, day, room: slot.room, start, end: start + 1m * slot.minutes }
+  start = clock.instant(@clocks, landing.day, slot.time)
+  end = start + 1m * slot.minutes
+  occurrence = Occurrence {
+    series,
+    day,
+    room: slot.room,
+    start,
+    end,
+    closed_day: landing.closed_day,
+  }
+
   if @includes(occurrence) { occurrence } else { none }
 }

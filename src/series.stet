@@ -1,6 +1,7 @@
 // A series as a caller describes it.
 import json { Json }
 import ./days { Date, Day, WallTime, WorkingDays }
+import ./if_closed { IfClosed }
 import ./rule { Rule }
 import ./rule_spec { Schedule }
 import ./scope { Minutes, Name, Slot }
@@ -12,6 +13,7 @@ pub data Series is Json {
   start: WallTime,
   minutes: Minutes,
   repeat: Rule? = none,
+  if_closed: IfClosed? = none,
   splits: List<Split> = [],
   skips: Set<Date> = Set(),
   moves: Map<Date, Move> = Map(),
@@ -30,10 +32,11 @@ pub data Split {
   repeat: Rule,
   room: Name? = none,
   minutes: Minutes? = none,
+  if_closed: IfClosed? = none,
 } where from <= start.date, "can't have `start` before `from`"
 
 // A stretch of a series that follows one rule. It's in force until the next part's `from`.
-pub data Part { from: Day, rule: Frozen<Rule>, start: Date, slot: Slot }
+pub data Part { from: Day, rule: Frozen<Rule>, start: Date, slot: Slot, if_closed: IfClosed }
 
 pub spec fn Series.has_part(self, index: Int, part: Part) -> Bool {
   part.from == (@splits.get(index - 1).map(split => split.from.day_number()) else days.first_day)
@@ -41,6 +44,7 @@ pub spec fn Series.has_part(self, index: Int, part: Part) -> Bool {
     and part.slot.time == series_spec.start_of(self, index).time
     and part.slot.room == series_spec.room_of(self, index)
     and part.slot.minutes == series_spec.minutes_of(self, index)
+    and part.if_closed == series_spec.if_closed_of(self, index)
     and identical(
       part.rule,
       Frozen.of((@splits.get(index - 1)?.repeat else @repeat) else rule.once()),
@@ -65,18 +69,24 @@ pub fn Series.parts(self) -> List<Part> {
 
   own_rule = Frozen.of(@repeat else rule.once())
   var slot = Slot { room: @room, time: @start.time, minutes: @minutes }
-  var parts: List<Part> = [Part { from: days.first_day, rule: own_rule, start: @start.date, slot }]
+  var choice = @if_closed else if_closed.keep()
+  var parts: List<Part> = [
+    Part { from: days.first_day, rule: own_rule, start: @start.date, slot, if_closed: choice },
+  ]
   for at, split in @splits {
     invariant parts.size == at + 1 and parts[0].from == days.first_day
     invariant every i in 0..at { parts[i + 1].from == days.day_of(@splits[i].from) }
-    invariant slot == parts[at].slot and every index, part in parts { @has_part(index, part) }
+    invariant slot == parts[at].slot and choice == parts[at].if_closed
+    invariant every index, part in parts { @has_part(index, part) }
 
     slot = slot.changed(split.start.time, split.room, split.minutes)
+    choice = split.if_closed else choice
     parts.push(Part {
       from: days.day_of(split.from),
       rule: Frozen.of(split.repeat),
       start: split.start.date,
       slot,
+      if_closed: choice,
     })
   }
 

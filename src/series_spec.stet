@@ -2,8 +2,10 @@
 //
 // Part 0 of a series is its own schedule, and part n is that of its nth split.
 import time
-import ./clock { ClockTable }
+import ./clock
 import ./days { Day, WallTime, WorkingDays }
+import ./if_closed { IfClosed }
+import ./if_closed_spec
 import ./rule_spec { Schedule }
 import ./scope { Minutes, Name, Occurrence, Scope }
 import ./series { Series }
@@ -13,7 +15,7 @@ import ./stray_list { Exception }
 pub spec fn is_due(series: Series, scope: Scope, one: Occurrence) -> Bool {
   has_date(series, scope.working_days, one.day)
     and not is_skipped(series, one.day)
-    and is_placed(series, scope.clocks, one)
+    and is_placed(series, scope, one)
     and is_asked_for(scope, one)
 }
 
@@ -31,7 +33,7 @@ pub spec fn is_moved(series: Series, day: Day) -> Bool {
 
 // Whether a move puts it in the range. It's only due if the series has its date.
 pub spec fn is_moved_in(series: Series, scope: Scope, one: Occurrence) -> Bool {
-  is_moved(series, one.day) and is_placed(series, scope.clocks, one) and is_asked_for(scope, one)
+  is_moved(series, one.day) and is_placed(series, scope, one) and is_asked_for(scope, one)
 }
 
 // Whether a stream about `scope` has to name `exception` as a stray of this series.
@@ -71,20 +73,24 @@ pub spec fn part_gives(series: Series, part: Int, working_days: WorkingDays, day
   Schedule { rule, start, working_days }.gives(day)
 }
 
-// Whether `one` has the start, length and room that its move gives it, or else its part does.
-pub spec fn is_placed(series: Series, clocks: ClockTable, one: Occurrence) -> Bool {
+// Whether `one` has the start, length and room that its move gives it, or else that its part does
+// on the day where it lands.
+pub spec fn is_placed(series: Series, scope: Scope, one: Occurrence) -> Bool {
   opaque
 
   part = part_on(series, one.day)
   length = one.end.micros() - one.start.micros()
   if series.moves.get(time.date_of_epoch_day(one.day)) is some(move) {
-    one.start == clock.instant(clocks, days.day_of(move.start.date), move.start.time)
+    one.start == clock.instant(scope.clocks, days.day_of(move.start.date), move.start.time)
       and length == (move.minutes else minutes_of(series, part)) * clock.micros_per_minute
       and one.room == (move.room else room_of(series, part))
+      and one.closed_day is none
   } else {
-    one.start == clock.instant(clocks, one.day, start_of(series, part).time)
+    if_closed_spec.landing(if_closed_of(series, part), scope.working_days, one.day) is some(landing)
+      and one.start == clock.instant(scope.clocks, landing.day, start_of(series, part).time)
       and length == minutes_of(series, part) * clock.micros_per_minute
       and one.room == room_of(series, part)
+      and one.closed_day == landing.closed_day
   }
 }
 
@@ -110,11 +116,16 @@ pub spec fn minutes_of(series: Series, part: Int) -> Minutes {
   split.minutes else minutes_of(series, part - 1)
 }
 
+pub spec fn if_closed_of(series: Series, part: Int) -> IfClosed {
+  split = series.splits.get(part - 1) else return series.if_closed else IfClosed { then: :keep }
+  split.if_closed else if_closed_of(series, part - 1)
+}
+
 // Adding or removing strays never hides an appointment, and never adds one.
 pub proof fn strays_change_nothing(a: Series, b: Series, scope: Scope, one: Occurrence) {
   spec date = time.date_of_epoch_day(one.day)
 
-  require (a.room, a.start, a.minutes) == (b.room, b.start, b.minutes)
+  require (a.room, a.start, a.minutes, a.if_closed) == (b.room, b.start, b.minutes, b.if_closed)
   require identical(a.repeat, b.repeat) and identical(a.splits, b.splits)
   require not has_date(a, scope.working_days, one.day)
     or (a.skips.has(date) == b.skips.has(date) and a.moves.get(date) == b.moves.get(date))

@@ -24,7 +24,7 @@ proof fn regular_occurrences_of_part(series: Series, parts: [Part], index: Size,
         == (parts[index].schedule(scope.working_days).gives(one.day)
           and not is_skipped(series, one.day)
           and not is_moved(series, one.day)
-          and parts[index].slot.holds(scope.clocks, one.day, one)
+          and scope.lands_in(parts[index].slot, parts[index].if_closed, one)
           and is_asked_for(scope, one))
     }
   }
@@ -45,11 +45,11 @@ proof fn move_is_placed(
     and slot == part.slot.changed(move.start.time, move.room, move.minutes)
   claim every one: Occurrence {
     if one.day == day {
-      is_placed(series, scope.clocks, one)
-        == slot.holds(scope.clocks, days.day_of(move.start.date), one)
+      is_placed(series, scope, one)
+        == slot.holds(scope.clocks, Landing { day: days.day_of(move.start.date) }, one)
     }
   } by {
-    unfold is_placed(series, scope.clocks, one)
+    unfold is_placed(series, scope, one)
   }
 
   unfold series.has_parts(parts)
