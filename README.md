@@ -46,10 +46,10 @@ Each message is a JSON object on one line, which ends in a newline. A request ha
 | `cancel` | | `canceled`, after which the call sends nothing |
 | `ping` | | `pong` |
 
-- An `occurrence` is identified by its `series` and `date`. That's the date that the rule gave, even if it was moved. Occurrences come in order of `start`, then of the series in the request, then of `date`.
+- An `occurrence` is identified by its `series` and `date`. That's the date that the rule gave, even if it was moved or shifted. Occurrences come in order of `start`, then of the series in the request, then of `date`.
 - A stream with no credit does no work. So `strays` and `end` only come while there's credit left, though they cost none.
 - A `clash` has two occurrences, `first` and `second`. The overlap begins when `second` does, and no other begins earlier. One that ends as the other starts isn't a clash.
-- A series doesn't clash with itself, even if one of its occurrences is moved onto another. Series in different rooms do clash, since they may share a dentist, unless the call names a room.
+- A series doesn't clash with itself, even if one of its occurrences is moved or shifted onto another. Series in different rooms do clash, since they may share a dentist, unless the call names a room.
 - `refused` means that the request changed nothing. It has a `message`, and a `code` of `invalid`, `id_in_use`, `unknown_id` or `over_quota`. A `credit` or `cancel` that crosses with the call's last reply gets `unknown_id`, which you can ignore.
 - `failed` ends a `clash` call whose answer couldn't be trusted. Its `code` is `stray_move`: a move into the room and range is from a `date` on which the `series` has no occurrence. A stream never fails.
 - `working` has no id. It comes when the server has been searching for a second with nothing else to say.
@@ -71,7 +71,8 @@ Each message is a JSON object on one line, which ends in a newline. A request ha
 | `name`, `room` | Any text. Each series needs its own name |
 | `start`, `minutes` | The local date and time that it starts from, and each occurrence's length |
 | `repeat` | Optional. Without a rule, it happens once |
-| `splits` | Optional, in date order. From the date `from`, a split's `start` and `repeat` replace the schedule. It may also change `room` and `minutes` |
+| `if_closed` | Optional. What happens on a day that isn't a working day. See [Closed days](#closed-days) |
+| `splits` | Optional, in date order. From the date `from`, a split's `start` and `repeat` replace the schedule. It may also change `room`, `minutes` and `if_closed` |
 | `skips` | Optional. Dates whose occurrences are canceled |
 | `moves` | Optional. For an occurrence's date, its new `start`, and any new `room` or `minutes` |
 
@@ -90,6 +91,35 @@ A `start` must give its time, in a series, a split or a move, or the request is 
 | `until`, `count` | Stop after this date, or after this many dates |
 
 A rule with no `month_days`, `weekdays` or `working_days_only` repeats the weekday, the day of the month or the anniversary of `start` (with `months`, a yearly one takes that day in each of them). Dates before `start` are left out, and so are ones that don't exist, such as 31 April. The second Tuesday of the month is `{"every":"month","weekdays":["tue"],"positions":[2]}`.
+
+### Closed days
+A closed day is one that isn't a working day by the call's `working_days`. This six-monthly recall goes to the next working day whenever its rule gives a closed one:
+
+    {"name":"recall","room":"1","start":"2026-09-27T09:00","minutes":30,
+     "repeat":{"every":"month","interval":6},"if_closed":{"then":"next","within":14}}
+
+27 March 2027 is a Saturday. If the Monday is a holiday, a stream gives:
+
+    {"type":"occurrence","id":"s","series":"recall","date":"2027-03-27","room":"1","start":"2027-03-30T09:00:00+00:00","end":"2027-03-30T09:30:00+00:00","closed_day":"shifted"}
+
+| `then` | An occurrence on a closed day |
+|-|-|
+| `keep` | stays there, as it does without `if_closed` |
+| `skip` | doesn't take place |
+| `next` | is shifted to the first working day after it |
+| `previous` | is shifted to the last working day before it |
+| `nearest` | is shifted to the nearer of those two, or the later if they tie |
+
+`within` is the furthest that it may be shifted, in calendar days, from 1 to 366. It's 7 if left out, and is refused with `keep` or `skip`. Nothing is shifted outside the years 1 to 9990. If no working day qualifies, the occurrence is stranded, and stays on its own date.
+
+A shifted occurrence has `"closed_day":"shifted"` and a stranded one has `"closed_day":"stranded"`, in a `clash` too. No other has that member.
+
+- Only an occurrence's `date` decides whether it's on a closed day, even if it runs past midnight.
+- The rule gives its dates first. So an occurrence may be shifted before `start` or past `until`, and one that `skip` drops still counts toward `count`.
+- A shifted occurrence keeps its local start time, room and length. The clock rules, the range, the order and clashes all go by where it lands. Several dates may land on one day, and all appear.
+- Skips and moves go by `date`, and come first. A moved occurrence goes just where its move says, even to a closed day, and even if `skip` would have dropped it. A move can't have `if_closed`.
+- `if_closed` has no effect on strays. So to cancel the recall above, skip 27 March. A skip of 30 March is a stray.
+- A split's `if_closed` replaces the earlier one whole, and a split without one keeps the one in force. An occurrence that's shifted across a split keeps all that was in force on its `date`.
 
 ### Strays
 A stray is a skip or a move of a date on which its series has no occurrence. Adding a holiday can make one: if 31 March becomes a holiday, an audit on the last working day falls on 30 March, and a move of the 31st no longer applies to it.
