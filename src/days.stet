@@ -60,23 +60,5 @@ pub fn WorkingDays.has(self, date: time.Date) -> Bool {
   @weekdays.has(weekday_of(date)) and not @holidays.has(date)
 }
 
-// Returns the first working day of the `count` days after `day`.
-pub fn WorkingDays.first_after(self, day: Day, count: Size) -> Day? {
-  for later in day + 1..=min(day + count, last_day) {
-    if @has(date_of(later)) { return later }
-  }
-
-  none
-}
-
-// Returns the last working day of the `count` days before `day`.
-pub fn WorkingDays.last_before(self, day: Day, count: Size) -> Day? {
-  for earlier in reverse max(day - count, first_day)..day {
-    if @has(date_of(earlier)) { return earlier }
-  }
-
-  none
-}
-
 expect "{date_of(first_day)} {date_of(last_day)}" == "0001-01-01 9990-12-31"
 expect weekday_of(date_of(0)) == :thu

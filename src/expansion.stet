@@ -231,7 +231,7 @@ pub fn Expansion.step(edit self, index: Size, part: Size, scope: Scope) -> Occur
   if walk.is_finished() { @walks_left -= 1 }
   day = try given
   if @exceptions.has(day) { return none }
-  landing = try @parts[part].if_closed.land(scope.working_days, day)
+  landing = try scope.land(@parts[part].if_closed, day)
   scope.place(index, day, landing, @parts[part].slot)
 }
 

@@ -1,4 +1,5 @@
 // What happens to an occurrence whose rule gives a day that isn't a working day.
+import ./closures { Closures }
 import ./days { Day, WorkingDays }
 import ./if_closed_spec
 
@@ -31,14 +32,15 @@ pub type ClosedDay = shifted | stranded
 pub data Landing { day: Day, closed_day: ClosedDay? = none }
 
 // Returns where the occurrence for `day` takes place, or none if it doesn't.
-pub fn IfClosed.land(self, working_days: WorkingDays, day: Day) -> Landing? {
+pub fn IfClosed.land(self, working_days: WorkingDays, closures: Closures, day: Day) -> Landing? {
+  proved require closures.are_right(working_days)
   claim result == if_closed_spec.landing(self, working_days, day)
 
   if @then is :keep or working_days.has(days.date_of(day)) { return Landing { day } }
   if @then is :skip { return none }
 
-  next = working_days.first_after(day, @days_forward())
-  previous = working_days.last_before(day, @days_back())
+  next = closures.next_working(working_days, day, @days_forward())
+  previous = closures.previous_working(working_days, day, @days_back())
   shifted_to = nearer(day, previous, next) else return Landing { day, closed_day: :stranded }
   Landing { day: shifted_to, closed_day: :shifted }
 }

@@ -7,7 +7,8 @@ import ./samples
 // Says where a date lands, as "date mark".
 fn landed(choice: IfClosed, working_days: Str, date: Str) -> Text {
   day = days.day_of(json.decode<days.Date>(json.quote(date)))
-  landing = choice.land(json.decode<WorkingDays>(working_days), day) else return "dropped"
+  worked = json.decode<WorkingDays>(working_days)
+  landing = choice.land(worked, Closures(worked), day) else return "dropped"
   "{days.date_of(landing.day)} {landing.closed_day?.name else "unmarked"}"
 }
 
@@ -47,14 +48,15 @@ test "nothing is shifted outside the years 1 to 9990" {
   expect landed(IfClosed { then: :nearest }, ends, "9990-12-31") == "9990-12-29 shifted"
 }
 
-test "a date lands where the model's does" (seed: u64) {
+test "a date lands where the model's does, whether or not the closures are known" (seed: u64) {
   var rng = random.new(seed)
   era = samples.any_era(edit rng, 90)
   working_days = samples.working_days_with_closures(edit rng, era)
+  closures = if each(true, false) { Closures(working_days) } else { Closures.unknown() }
   for _ in 0..100 {
     choice = samples.any_if_closed(edit rng)
     date = samples.date(edit rng, era)
-    landing = choice.land(working_days, days.day_of(date))
+    landing = choice.land(working_days, closures, days.day_of(date))
     expect landing.map(one => (time.Date.from_day_number(one.day), one.closed_day))
       == model.landing(choice, working_days, date)
   }

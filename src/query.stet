@@ -36,5 +36,7 @@ pub fn Query.stream(take self, purpose: Purpose) -> Stream {
   claim @is_begun_by(result, purpose)
 
   until = @until else days.date_of(days.last_day)
-  Stream(Scope(take @clock, take @working_days, take @room, @from, until), @series, purpose)
+  may_shift = @series.any(one => one.may_shift())
+  scope = Scope(take @clock, take @working_days, take @room, @from, until, may_shift)
+  Stream(scope, @series, purpose)
 }

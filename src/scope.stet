@@ -1,6 +1,7 @@
 // Occurrences, and which of them a call is about.
 import time
 import ./clock { ClockTable }
+import ./closures { Closures }
 import ./days { Date, Day, WorkingDays }
 import ./if_closed { ClosedDay, IfClosed, Landing }
 import ./if_closed_spec
@@ -25,6 +26,7 @@ pub data Occurrence {
 pub type Scope {
   pub readonly clocks: ClockTable,
   pub readonly working_days: WorkingDays,
+  closures: Closures,
   pub readonly room: Name?,
   pub readonly from: Day,
   pub readonly until: Day,
@@ -34,6 +36,7 @@ pub type Scope {
   // The range is from the start of `from` to the end of `until`, by the local clocks.
   claim @start == clock.start_of_day(@clocks, @from)
   claim @end == clock.start_of_day(@clocks, @until + 1)
+  claim @closures.are_right(@working_days)
 
 pub fn Scope.new(
   take clocks: ClockTable,
@@ -41,11 +44,13 @@ pub fn Scope.new(
   take room: Name?,
   from: Date,
   until: Date,
+  may_shift: Bool,
 ) -> Scope {
   start = clock.start_of_day(clocks, days.day_of(from))
   end = clock.start_of_day(clocks, days.day_of(until) + 1)
   Scope {
     clocks,
+    closures: if may_shift { Closures(working_days) } else { Closures.unknown() },
     working_days,
     room,
     from: days.day_of(from),
@@ -61,6 +66,13 @@ pub fn Scope.includes(self, occurrence: Occurrence) -> Bool {
   claim result == series_spec.is_asked_for(self, occurrence)
 
   @has_room(occurrence.room) and occurrence.start < @end and @start < occurrence.end
+}
+
+// Returns where the occurrence for `day` takes place, or none if it doesn't.
+pub fn Scope.land(self, choice: IfClosed, day: Day) -> Landing? {
+  claim result == if_closed_spec.landing(choice, @working_days, day)
+
+  choice.land(@working_days, @closures, day)
 }
 
 // Two offsets differ by less than two days, so no clock change takes an occurrence further than

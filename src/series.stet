@@ -35,6 +35,10 @@ pub data Split {
   if_closed: IfClosed? = none,
 } where from <= start.date, "can't have `start` before `from`"
 
+pub fn Series.may_shift(self) -> Bool {
+  @if_closed?.shifts() == true or @splits.any(split => split.if_closed?.shifts() == true)
+}
+
 // A stretch of a series that follows one rule. It's in force until the next part's `from`.
 pub data Part { from: Day, rule: Frozen<Rule>, start: Date, slot: Slot, if_closed: IfClosed }
 

@@ -93,6 +93,20 @@ def a_new_screen_does_not_wait_in_line_behind_a_long_search(process):
     busy.close()
 
 
+def a_search_through_closed_days_holds_nobody_up(process, working_days):
+    """No date has a working day in reach, and the searches share a connection with a screen."""
+    pair = stream("c", DAILY, 0, series_count=2)["series"]
+    pair[0]["if_closed"] = pair[1]["if_closed"] = {"then": "nearest", "within": 366}
+    pair[1]["start"] = "2027-01-01T10:00"
+    busy = Client()
+    for i in range(20):
+        request = {"type": "clash", "id": str(i), "from": "2027-01-01", "series": pair}
+        assert busy.ask({**request, "working_days": working_days})["type"] == "opened"
+    assert is_shown_a_month_promptly(process, busy)
+    assert is_shown_a_month_promptly(process, Client())
+    busy.close()
+
+
 def no_screen_waits_whatever_others_have_done(process, rng):
     standing, others = Client(), []
     deeds = [start_long_search, finish_long_search, leave_long_search, stop_reading] * 2
@@ -208,6 +222,11 @@ with server() as running:
 
 with server() as running:
     a_new_screen_does_not_wait_in_line_behind_a_long_search(running)
+
+many_years = [str(date(2026, 1, 1) + timedelta(i)) for i in range(10_000)]
+for closed in [{"weekdays": []}, {"holidays": many_years}]:
+    with server() as running:
+        a_search_through_closed_days_holds_nobody_up(running, closed)
 
 for seed in range(4):
     with server() as running:

@@ -19,6 +19,14 @@ def series(name, **more):
     return {"name": name, "room": "1", "start": f"{day(0)}T09:00", "minutes": 1, **more}
 
 
+def farthest(then):
+    return {"then": then, "within": 366}
+
+
+def closed_for(days):
+    return {"holidays": [day(i) for i in reversed(range(days))]}
+
+
 # Each of these returns a query of size n, and how many occurrences it has.
 def many_series(n):
     return {"series": [series(f"{i:x}") for i in range(n)]}, n
@@ -52,6 +60,18 @@ def many_splits(n):
 def many_holidays(n):
     only = series("a", repeat={**DAILY, "working_days_only": True, "count": 1})
     return {"working_days": {"holidays": [day(i) for i in range(n)]}, "series": [only]}, 1
+
+
+def many_holidays_in_the_way(n):
+    """Each date is stranded or shifted by the one closure. The holidays come in reverse."""
+    only = series("a", repeat={**DAILY, "count": n}, if_closed=farthest("nearest"))
+    return {"from": day(-7), "working_days": closed_for(n), "series": [only]}, n
+
+
+def many_series_with_no_working_day(n):
+    rule = {**DAILY, "count": 3}
+    stranded = [series(f"{i:x}", repeat=rule, if_closed=farthest("nearest")) for i in range(n)]
+    return {"working_days": {"weekdays": []}, "series": stranded}, 3 * n
 
 
 def many_clock_changes(n):
@@ -153,6 +173,8 @@ with server():
     fill_the_quota(many_skips)
     fill_the_quota(many_splits)
     fill_the_quota(many_holidays)
+    fill_the_quota(many_holidays_in_the_way)
+    fill_the_quota(many_series_with_no_working_day)
     fill_the_quota(many_clock_changes)
     fill_the_quota_with_strays(many_stray_skips)
     fill_the_quota_with_strays(many_stray_skips_of_an_old_count)
