@@ -162,6 +162,17 @@ pub fn instant(clocks: ClockTable, day: Day, time_of_day: time.TimeOfDay) -> Mom
 // Nothing on this day or a later one happens before the result, since an offset is under a day.
 pub fn earliest_instant(day: DayNumber) -> Moment { Moment.from_seconds((day - 1) * 86_400) }
 
+// Returns the earliest that this time happens on `day` or a later one. If the clocks jump forward
+// by over a day, the next day's may come first.
+pub fn first_instant_from(clocks: ClockTable, day: Day, time_of_day: time.TimeOfDay) -> Moment {
+  claim every later: Day {
+    if day <= later { result <= instant(clocks, later, time_of_day) }
+  }
+
+  next_day = min(day + 1, days.last_day)
+  min(instant(clocks, day, time_of_day), instant(clocks, next_day, time_of_day))
+}
+
 // Writes what the clocks show at `moment`, and their offset.
 pub fn format(clocks: ClockTable, moment: Moment) -> Text {
   claim result == format_at(clocks.offset_at(moment), moment)

@@ -172,7 +172,8 @@ pub fn Expansion.frontier(self, index: Size, part: Size, scope: Scope) -> Place?
   walk = @walks[part]
   if walk.is_finished() { return none }
   day: Day = max(walk.first, walk.next)
-  Place { start: scope.earliest_start(@parts[part].if_closed, day), series: index, day }
+  start = scope.earliest_start(@parts[part].slot, @parts[part].if_closed, day)
+  Place { start, series: index, day }
 }
 
 pub spec fn Expansion.is_done_with(self, day: Day) -> Bool {

@@ -94,9 +94,19 @@ pub proof fn searched_days_are_enough(scope: Scope, slot: Slot, choice: IfClosed
   claim one.day <= scope.last_day_to_search(choice)
 }
 
-// Returns an instant that no occurrence starts before, if its date is `day` or later.
-pub fn Scope.earliest_start(self, choice: IfClosed, day: Day) -> Moment {
-  clock.earliest_instant(max(day - choice.days_back(), days.first_day))
+// Returns an instant that nothing in this slot starts before, if its date is `day` or later. Up to
+// two years of dates may be shifted to one instant, so for a shifted date this is exact, and each
+// can be sent before the next is found.
+pub fn Scope.earliest_start(self, slot: Slot, choice: IfClosed, day: Day) -> Moment {
+  claim every one: Occurrence {
+    if day <= one.day and @lands_in(slot, choice, one) { result <= one.start }
+  }
+
+  if @land(choice, day) is some(landing) and landing.closed_day == :shifted {
+    clock.first_instant_from(@clocks, landing.day, slot.time)
+  } else {
+    clock.earliest_instant(day)
+  }
 }
 
 // Where and when in the day something takes place, and for how long.

@@ -1,5 +1,6 @@
 import json
 import random
+import time
 import ./days
 import ./model
 import ./protocol
@@ -108,6 +109,57 @@ test "a date can't be moved twice, or both moved and skipped" {
   move = `"2027-03-02":{"start":"2027-03-03T09:00"}`
   expect tuesdays_in_march(`"moves":{` + "{move},{move}}") fails json.Error { .. }
   expect tuesdays_in_march(`"skips":["2027-03-02"],"moves":{` + "{move}}") fails json.Error { .. }
+}
+
+// A daily series at 09:00 from 2027, with some more members.
+fn daily(name: Str, then: Str, more: Str = "") -> Text {
+  `{"name":"`
+    + name
+    + `","room":"1","start":"2027-01-01T09:00","minutes":30,`
+    + `"repeat":{"every":"day"},"if_closed":{"then":"`
+    + then
+    + `","within":366}`
+    + more
+    + "}"
+}
+
+test "a stream doesn't look a year ahead just because it may shift that far" {
+  query = `{"from":"2027-01-01","series":[` + daily("a", "previous") + "]}"
+  expect listed(query, max_steps: 12).first_items(4)
+    == ["a 01-01 09:00", "a 01-01 09:00", "a 01-01 09:00", "a 01-04 09:00"]
+}
+
+test "a year of dates that land together are given as they're found" {
+  first = time.Date { year: 2027, month: 1, day: 5 }
+  holidays = json.encode(first.through(model.plus(first, 364)))
+  then = each("next", "previous", "nearest")
+  split = each(
+    "",
+    `,"splits":[{"from":"2027-12-01","start":"2027-12-01T08:00","repeat":{"every":"day"},`
+      + `"if_closed":{"then":"previous","within":366}}]`,
+  )
+  query = `{"from":"2027-01-01","until":"2028-01-31","working_days":{"holidays":`
+    + holidays
+    + `},"series":[`
+    + daily("a", then, split)
+    + ","
+    + daily("b", then, split)
+    + "]}"
+
+  // Each step finds one occurrence or gives one, so few are waiting if those take turns.
+  var stream = json.decode_strict<Query>(query).stream(:screen)
+  _ = take_steps(edit stream, 60)
+  for _ in 0..12 { expect take_steps(edit stream, 100).size >= 40 }
+  compare_with_model(json.decode_strict<Query>(query))
+}
+
+test "a shifted occurrence waits for the next day's, if the clocks put that first" {
+  query = `{"from":"2027-01-02","until":"2027-01-05","series":[`
+    + daily("a", "next")
+    + "],"
+    + `"clock":{"offset":-1439,"changes":[{"at":"2027-01-05T08:00:00Z","offset":0},`
+    + `{"at":"2027-01-05T08:01:00Z","offset":30}]}}`
+  expect listed(query) == ["a 01-05 09:00", "a 01-05 09:29", "a 01-05 09:29", "a 01-05 09:29"]
 }
 
 fn compare_with_model(query: Query) {

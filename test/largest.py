@@ -151,6 +151,32 @@ def fill_the_quota_with_strays(make):
     print(f"{make.__name__}: {count} strays, {time.monotonic() - began:.2f} s")
 
 
+def many_series_across_a_closed_year(n):
+    """Each has a year of dates that land together, and a split whose dates land before those."""
+    split = {"from": day(300), "start": f"{day(300)}T08:00", "repeat": DAILY}
+    more = {"repeat": DAILY, "if_closed": farthest("next")}
+    more["splits"] = [{**split, "if_closed": farthest("previous")}]
+    all_series = [series(f"{i:x}", **more) for i in range(n)]
+    return {"from": day(-7), "working_days": closed_for(365), "series": all_series}, n
+
+
+def fill_the_quota_with_shifts():
+    """Holding a year of occurrences for each series would pass the connection's memory limit."""
+    query, _ = largest(many_series_across_a_closed_year)
+    client = Client()
+    for i in range(LINES_IN_QUOTA):
+        assert client.ask({"type": "open", "id": str(i), **query})["type"] == "opened"
+    for i in range(LINES_IN_QUOTA):
+        client.send({"type": "credit", "id": str(i), "credit": 67})
+        found = [client.receive() for _ in range(67)]
+
+        # Day 365 is a Saturday, and the last that's within reach of the day before the closure.
+        expected = [("0", day(n)) for n in range(300, 366)] + [("1", day(300))]
+        assert [(one["series"], one["date"]) for one in found] == expected
+        assert {one["start"] for one in found} == {f"{day(-1)}T08:00:00+00:00"}
+    client.close()
+
+
 def try_the_longest_lines():
     client = Client()
     ping = encode({"type": "ping", "id": "p"})
@@ -180,3 +206,4 @@ with server():
     fill_the_quota_with_strays(many_stray_skips_of_an_old_count)
     fill_the_quota_with_strays(many_stray_moves)
     fill_the_quota_with_strays(many_series_with_a_stray)
+    fill_the_quota_with_shifts()
