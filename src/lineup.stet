@@ -6,7 +6,8 @@ import ./scope { Occurrence }
 pub data Place { start: Moment, series: Size, day: Day }
 
 pub fn Place.is_before(self, other: Place) -> Bool {
-  (@start, @series, @day) < (other.start, other.series, other.day)
+  if @start != other.start { return @start < other.start }
+  if @series != other.series { @series < other.series } else { @day < other.day }
 }
 
 pub fn place_of(one: Occurrence) -> Place {
