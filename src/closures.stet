@@ -25,6 +25,8 @@ pub fn Closures.new(working_days: WorkingDays) -> Closures {
 
   var known = List<Closure>()
   for holiday in working_days.holidays.filter_map(date => Day.of(date.day_number())).sorted() {
+    invariant every run in known { is_closed(working_days, run.first, run.last) }
+
     if edit known.last() is some(run) and has_none(working_days, run.last + 1, holiday) {
       run.last = holiday
     } else {
@@ -37,7 +39,12 @@ pub fn Closures.new(working_days: WorkingDays) -> Closures {
 
 // Returns whether no day from `first` to `last` is worked.
 fn has_none(working_days: WorkingDays, first: Int, last: Day) -> Bool {
-  for day in first..=last {
+  proved require first >= days.first_day
+  claim result == is_closed(working_days, first, last)
+
+  for day in first..last + 1 {
+    invariant is_closed(working_days, first, day - 1)
+
     if working_days.has(days.date_of(day)) { return false }
   }
 
@@ -61,6 +68,9 @@ pub fn Closures.next_working(self, working_days: WorkingDays, day: Day, count: S
 
   var later: Int = day + 1
   while later <= min(day + count, days.last_day) {
+    invariant day < later and is_closed(working_days, day + 1, later - 1)
+    decreases days.last_day - later
+
     if working_days.has(days.date_of(later)) { return later }
     later = @around(later).last + 1
   }
@@ -75,6 +85,9 @@ pub fn Closures.previous_working(self, working_days: WorkingDays, day: Day, coun
 
   var earlier: Int = day - 1
   while earlier >= max(day - count, days.first_day) {
+    invariant earlier < day and is_closed(working_days, earlier + 1, day - 1)
+    decreases earlier - days.first_day
+
     if working_days.has(days.date_of(earlier)) { return earlier }
     earlier = @around(earlier).first - 1
   }

@@ -169,7 +169,16 @@ pub fn Expansion.frontier(self, index: Size, part: Size, scope: Scope) -> Place?
     }
   }
 
+  proof regular_occurrences_of_part(@series, @parts, part, scope)
   walk = @walks[part]
+  prove suits(walk, @parts[part], part, @series, scope)
+  prove every one: Occurrence {
+    if @owes(part, scope, one) {
+      max(walk.first, walk.next) <= one.day <= walk.last
+        and scope.lands_in(@parts[part].slot, @parts[part].if_closed, one)
+    }
+  }
+
   if walk.is_finished() { return none }
   day: Day = max(walk.first, walk.next)
   start = scope.earliest_start(@parts[part].slot, @parts[part].if_closed, day)

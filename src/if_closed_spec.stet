@@ -68,3 +68,51 @@ spec fn shifted(day: Day, to: Day?) -> Landing {
   working_day = to else return Landing { day, closed_day: :stranded }
   Landing { day: working_day, closed_day: :shifted }
 }
+
+// Whether someone who made this choice would accept `other` in place of `day`.
+spec fn will_do(choice: IfClosed, working_days: WorkingDays, day: Day, other: Day) -> Bool {
+  is_worked(working_days, other)
+    and (other - day).abs() <= (choice.within else 7)
+    and not (choice.then is :next and other < day)
+    and not (choice.then is :previous and other > day)
+}
+
+// An appointment that may be shifted is never lost. It's on the closest day that will do, or it's
+// said to be stranded and no day would.
+pub proof fn a_shift_loses_nothing(choice: IfClosed, working_days: WorkingDays, day: Day) {
+  require choice.then is :next | :previous | :nearest
+  claim landing(choice, working_days, day) is not none
+  claim if landing(choice, working_days, day) is some(landed) {
+    if landed.closed_day == :stranded {
+      landed.day == day and every other: Day { not will_do(choice, working_days, day, other) }
+    } else {
+      will_do(choice, working_days, day, landed.day)
+        and (landed.closed_day == :shifted) == (landed.day != day)
+        and every other: Day {
+          if will_do(choice, working_days, day, other) {
+            (landed.day - day).abs() <= (other - day).abs()
+          }
+        }
+    }
+  }
+}
+
+// One date never overtakes another that has the same choice.
+pub proof fn landings_are_in_order(
+  choice: IfClosed,
+  working_days: WorkingDays,
+  earlier: Day,
+  later: Day,
+) {
+  require earlier <= later
+  claim if landing(choice, working_days, later) is some(second) {
+    (landing(choice, working_days, earlier)?.day else earlier) <= second.day
+  }
+}
+
+pub proof fn landing_is_in_reach(choice: IfClosed, working_days: WorkingDays, day: Day) {
+  claim if landing(choice, working_days, day) is some(landed) {
+    day - choice.days_back() <= landed.day <= day + choice.days_forward()
+      and (landed.closed_day == :shifted or landed.day == day)
+  }
+}

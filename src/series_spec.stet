@@ -132,3 +132,30 @@ pub proof fn strays_change_nothing(a: Series, b: Series, scope: Scope, one: Occu
 
   claim is_due(a, scope, one) == is_due(b, scope, one)
 }
+
+// A date that may be shifted always has an occurrence, which is due wherever it's asked for.
+pub proof fn a_shifted_date_is_due(series: Series, scope: Scope, day: Day) {
+  spec part = part_on(series, day)
+
+  require has_date(series, scope.working_days, day)
+  require not is_skipped(series, day) and not is_moved(series, day)
+  require if_closed_of(series, part).then is :next | :previous | :nearest
+
+  claim any one: Occurrence {
+    one.day == day
+      and is_placed(series, scope, one)
+      and is_due(series, scope, one) == is_asked_for(scope, one)
+  }
+
+  if_closed_spec.a_shift_loses_nothing(if_closed_of(series, part), scope.working_days, day)
+  landing = if_closed_spec.landing(if_closed_of(series, part), scope.working_days, day) else return
+  start = clock.instant(scope.clocks, landing.day, start_of(series, part).time)
+  prove is_placed(series, scope, Occurrence {
+    series: 0,
+    day,
+    room: room_of(series, part),
+    start,
+    end: start + 1m * minutes_of(series, part),
+    closed_day: landing.closed_day,
+  })
+}

@@ -17,14 +17,12 @@ data Search { frontier: Place, part: Size }
 
 fn is_behind(a: Search, b: Search) -> Bool { a.frontier.is_before(b.frontier) }
 
-spec fn Search.is_right(self, expansions: [Expansion], scope: Scope) -> Bool {
-  expansions.get(@frontier.series) is some(expansion)
-    and @part < expansion.parts.size
-    and every one: Occurrence {
-      if one.series == @frontier.series and expansion.owes(@part, scope, one) {
-        not place_of(one).is_before(@frontier)
-      }
+spec fn Search.is_right(self, expansion: Expansion, scope: Scope) -> Bool {
+  @part < expansion.parts.size and every one: Occurrence {
+    if one.series == @frontier.series and expansion.owes(@part, scope, one) {
+      not place_of(one).is_before(@frontier)
     }
+  }
 }
 
 spec fn has_search(searches: [Search], series: Int, part: Int) -> Bool {
@@ -68,7 +66,10 @@ pub type Stream {
       expansion.is_finished_with(part) or has_search(@searches.items(), series, part)
     }
   }
-  claim every search in @searches.items() { search.is_right(@expansions, @scope) }
+  claim every search in @searches.items() {
+    @expansions.get(search.frontier.series) is some(expansion)
+      and search.is_right(expansion, @scope)
+  }
 
   // Nothing is released while a search could still find something earlier.
   claim every one: Occurrence {
@@ -152,13 +153,39 @@ fn Stream.add(edit self, series: Series) {
 
   // A move may come from any date, so it can't wait for the search to reach that.
   @checks.add(index, series, expansion, @scope)
-  for part in 0..expansion.parts.size {
-    frontier = expansion.frontier(index, part, @scope) else continue
-    @searches.push(Search { frontier, part }, is_behind)
-  }
-
+  add_searches(edit @searches, index, expansion, @scope)
   @expansions.push(expansion)
   @all_series = proof_only(@all_series + [series])
+}
+
+fn add_searches(edit searches: Heap<Search>, series: Size, expansion: Expansion, scope: Scope) {
+  proved require is_heap(searches.items(), is_behind) and expansion.is_on_track(scope)
+  claim is_heap(searches.items(), is_behind)
+  claim every search in old searches.items() { searches.items().has(search) }
+  claim every search in searches.items() {
+    (old searches).items().has(search)
+      or (search.frontier.series == series and search.is_right(expansion, scope))
+  }
+
+  claim every part: Size {
+    expansion.is_finished_with(part) or has_search(searches.items(), series, part)
+  }
+
+  for part in 0..expansion.parts.size {
+    invariant is_heap(searches.items(), is_behind)
+    invariant every search in old searches.items() { searches.items().has(search) }
+    invariant every search in searches.items() {
+      (old searches).items().has(search)
+        or (search.frontier.series == series and search.is_right(expansion, scope))
+    }
+
+    invariant every done in 0..part {
+      expansion.is_finished_with(done) or has_search(searches.items(), series, done)
+    }
+
+    frontier = expansion.frontier(series, part, scope) else continue
+    searches.push(Search { frontier, part }, is_behind)
+  }
 }
 
 // Returns true if all of a series' occurrences are known to end by `moment`.
@@ -167,6 +194,14 @@ pub fn Stream.is_over_by(self, series: Size, moment: Moment) -> Bool {
   claim never panics
   claim every one: Occurrence {
     if result and one.series == series and @is_due(one) { one.end <= moment }
+  }
+
+  prove every one: Occurrence {
+    if @expansions[series].is_finished() and is_regular(@all_series[series], @scope, one) {
+      @expansions[series].has_passed(one.day)
+    }
+  } by {
+    expansion.what_is_owed_is_searched_for(@expansions[series], @scope, one)
   }
 
   @expansions[series].is_finished() and @lineup.all_end_by(series, moment)
@@ -254,6 +289,7 @@ pub fn Stream.step(edit self) -> Step {
   }
 
   proof stray_checks.finished_checks_are_complete(@checks)
+  proof slowest_search_is_the_limit(self)
   limit = @searches.peek().map(slowest => slowest.frontier)
   if @lineup.release_before(limit) is some(next) { return :found(next) }
   if @searches.is_empty() { return :ended }
@@ -274,5 +310,31 @@ fn Stream.advance_slowest_search(edit self) {
     @searches.replace_first(Search { frontier, part }, is_behind)
   } else {
     @searches.pop(is_behind)
+  }
+}
+
+// Nothing that's still to be found comes before the frontier of the slowest search.
+proof fn slowest_search_is_the_limit(stream: Stream) {
+  spec searches = stream.searches.items()
+
+  claim every one: Occurrence {
+    if stream.expansions.get(one.series) is some(own)
+        and is_regular(own.series, stream.scope, one)
+        and not own.has_passed(one.day) {
+      searches.first() is some(slowest) and not place_of(one).is_before(slowest.frontier)
+    }
+  } by {
+    own = stream.expansions[one.series]
+    part = series_spec.part_on(own.series, one.day)
+    expansion.what_is_owed_is_searched_for(own, stream.scope, one)
+    prove has_search(searches, one.series, part)
+    prove own.owes(part, stream.scope, one)
+    prove any search in searches { not place_of(one).is_before(search.frontier) }
+  }
+
+  claim every own in stream.expansions {
+    if searches.is_empty() { own.is_finished() }
+  } by {
+    if searches.is_empty() { expansion.is_finished_with_its_parts(own) }
   }
 }

@@ -54,3 +54,25 @@ proof fn move_is_placed(
 
   unfold series.has_parts(parts)
 }
+
+pub proof fn what_is_owed_is_searched_for(expansion: Expansion, scope: Scope, one: Occurrence) {
+  spec part = series_spec.part_on(expansion.series, one.day)
+
+  require expansion.is_on_track(scope)
+
+  claim if is_regular(expansion.series, scope, one) and not expansion.has_passed(one.day) {
+    not expansion.is_finished_with(part) and not expansion.is_finished()
+  }
+
+  prove part < expansion.walks.size
+  prove suits(expansion.walks[part], expansion.parts[part], part, expansion.series, scope)
+}
+
+pub proof fn is_finished_with_its_parts(expansion: Expansion) {
+  require every part: Size { expansion.is_finished_with(part) }
+  claim expansion.is_finished()
+
+  prove every part, walk in expansion.walks {
+    expansion.is_finished_with(part) and walk.is_finished()
+  }
+}
