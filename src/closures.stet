@@ -43,8 +43,6 @@ fn has_none(working_days: WorkingDays, first: Int, last: Day) -> Bool {
   claim result == is_closed(working_days, first, last)
 
   for day in first..last + 1 {
-    invariant is_closed(working_days, first, day - 1)
-
     if working_days.has(days.date_of(day)) { return false }
   }
 

@@ -171,14 +171,6 @@ pub fn Expansion.frontier(self, index: Size, part: Size, scope: Scope) -> Place?
 
   proof regular_occurrences_of_part(@series, @parts, part, scope)
   walk = @walks[part]
-  prove suits(walk, @parts[part], part, @series, scope)
-  prove every one: Occurrence {
-    if @owes(part, scope, one) {
-      max(walk.first, walk.next) <= one.day <= walk.last
-        and scope.lands_in(@parts[part].slot, @parts[part].if_closed, one)
-    }
-  }
-
   if walk.is_finished() { return none }
   day: Day = max(walk.first, walk.next)
   start = scope.earliest_start(@parts[part].slot, @parts[part].if_closed, day)
@@ -290,7 +282,6 @@ pub fn Expansion.has_split_between(self, a: Day, b: Day) -> Bool {
   }
 
   proof part_lasts_until_the_next(@series, @parts, series_spec.part_on(@series, a))
-  proof part_lasts_until_the_next(@series, @parts, series_spec.part_on(@series, b))
   @part_on(a).from != @part_on(b).from
 }
 

@@ -109,10 +109,3 @@ pub proof fn landings_are_in_order(
     (landing(choice, working_days, earlier)?.day else earlier) <= second.day
   }
 }
-
-pub proof fn landing_is_in_reach(choice: IfClosed, working_days: WorkingDays, day: Day) {
-  claim if landing(choice, working_days, day) is some(landed) {
-    day - choice.days_back() <= landed.day <= day + choice.days_forward()
-      and (landed.closed_day == :shifted or landed.day == day)
-  }
-}

@@ -92,8 +92,6 @@ pub proof fn searched_days_are_enough(scope: Scope, slot: Slot, choice: IfClosed
   require scope.lands_in(slot, choice, one), series_spec.is_asked_for(scope, one)
   claim scope.first_day_to_search(slot.minutes, choice) <= one.day
   claim one.day <= scope.last_day_to_search(choice)
-
-  if_closed_spec.landing_is_in_reach(choice, scope.working_days, one.day)
 }
 
 // Returns an instant that nothing in this slot starts before, if its date is `day` or later. Up to
@@ -106,7 +104,6 @@ pub fn Scope.earliest_start(self, slot: Slot, choice: IfClosed, day: Day) -> Mom
     if_closed_spec.landings_are_in_order(choice, @working_days, day, one.day)
   }
 
-  proof if_closed_spec.landing_is_in_reach(choice, @working_days, day)
   if @land(choice, day) is some(landing) and landing.closed_day == :shifted {
     clock.first_instant_from(@clocks, landing.day, slot.time)
   } else {

@@ -147,7 +147,6 @@ pub proof fn a_shifted_date_is_due(series: Series, scope: Scope, day: Day) {
       and is_due(series, scope, one) == is_asked_for(scope, one)
   }
 
-  if_closed_spec.a_shift_loses_nothing(if_closed_of(series, part), scope.working_days, day)
   landing = if_closed_spec.landing(if_closed_of(series, part), scope.working_days, day) else return
   start = clock.instant(scope.clocks, landing.day, start_of(series, part).time)
   prove is_placed(series, scope, Occurrence {

@@ -172,13 +172,6 @@ fn add_searches(edit searches: Heap<Search>, series: Size, expansion: Expansion,
   }
 
   for part in 0..expansion.parts.size {
-    invariant is_heap(searches.items(), is_behind)
-    invariant every search in old searches.items() { searches.items().has(search) }
-    invariant every search in searches.items() {
-      (old searches).items().has(search)
-        or (search.frontier.series == series and search.is_right(expansion, scope))
-    }
-
     invariant every done in 0..part {
       expansion.is_finished_with(done) or has_search(searches.items(), series, done)
     }
@@ -200,8 +193,6 @@ pub fn Stream.is_over_by(self, series: Size, moment: Moment) -> Bool {
     if @expansions[series].is_finished() and is_regular(@all_series[series], @scope, one) {
       @expansions[series].has_passed(one.day)
     }
-  } by {
-    expansion.what_is_owed_is_searched_for(@expansions[series], @scope, one)
   }
 
   @expansions[series].is_finished() and @lineup.all_end_by(series, moment)
@@ -328,8 +319,6 @@ proof fn slowest_search_is_the_limit(stream: Stream) {
     part = series_spec.part_on(own.series, one.day)
     expansion.what_is_owed_is_searched_for(own, stream.scope, one)
     prove has_search(searches, one.series, part)
-    prove own.owes(part, stream.scope, one)
-    prove any search in searches { not place_of(one).is_before(search.frontier) }
   }
 
   claim every own in stream.expansions {

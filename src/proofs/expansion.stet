@@ -48,8 +48,6 @@ proof fn move_is_placed(
       is_placed(series, scope, one)
         == slot.holds(scope.clocks, Landing { day: days.day_of(move.start.date) }, one)
     }
-  } by {
-    unfold is_placed(series, scope, one)
   }
 
   unfold series.has_parts(parts)
@@ -63,16 +61,9 @@ pub proof fn what_is_owed_is_searched_for(expansion: Expansion, scope: Scope, on
   claim if is_regular(expansion.series, scope, one) and not expansion.has_passed(one.day) {
     not expansion.is_finished_with(part) and not expansion.is_finished()
   }
-
-  prove part < expansion.walks.size
-  prove suits(expansion.walks[part], expansion.parts[part], part, expansion.series, scope)
 }
 
 pub proof fn is_finished_with_its_parts(expansion: Expansion) {
   require every part: Size { expansion.is_finished_with(part) }
   claim expansion.is_finished()
-
-  prove every part, walk in expansion.walks {
-    expansion.is_finished_with(part) and walk.is_finished()
-  }
 }

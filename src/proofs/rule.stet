@@ -81,7 +81,6 @@ proof fn nothing_is_chosen_until(schedule: Schedule, from: Day, number: Int) {
     if from <= day < kind.beginning(number) { not schedule.chooses(day) }
   } by {
     period.periods_are_in_order(kind, from, day)
-    period.beginning_divides_days(kind, number, day)
   }
 }
 
@@ -115,7 +114,5 @@ pub proof fn once_gives_its_start(start: Date, working_days: WorkingDays, day: D
 
   claim schedule.gives(day) == (day == first)
 
-  unfold schedule.chooses(first)
-  unfold schedule.uses_period(Period.day.containing(first))
   count_ends_the_rule(schedule, first + 1)
 }
