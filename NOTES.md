@@ -32,4 +32,5 @@ None.
 - A client that leaves its replies unread for a minute, once the network's buffers are full, is reset. To pause a stream, withhold credit.
 - A client that closes only its sending side still gets its clash results and what it has credit for.
 - A shutdown ends open calls unfinished.
+- A connection that passes 128 MB is reset. Shifts only take it there if thousands of series each have months of dates shifted to one day, and the clocks jump forward by over 24 hours on that day, as no real ones have.
 - When the server is nearly out of memory, a connection that sends a large request is reset.
