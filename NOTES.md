@@ -1,10 +1,10 @@
 # Notes
 
 ## Open questions
-None.
+- **Should `after` give the occurrences that start at the same instant as it?** The ticket says to give those that "start later". But a screen that was cut off between two 09:00 appointments would then never get the second, which breaks rule 1. So a tie is given if it comes later in the usual order, by series and then by `date`.
 
 ## Rules that must always hold
-1. Every appointment in my room and dates appears exactly once, even if it was moved in from elsewhere, shifted in from before or after them, or its series was split. One that was skipped or moved away doesn't appear.
+1. Every appointment in my room and dates appears exactly once, even if it was moved in from elsewhere, shifted in from before or after them, or its series was split. One that was skipped or moved away doesn't appear. If I carry on with `after`, that holds of the two streams together.
 2. Appointments arrive in time order, by where they were moved or shifted to.
 3. My screen never gets more appointments than it asked for.
 4. A 09:00 appointment is still at 09:00 after the clocks change. One in an hour that's skipped or repeated happens once.
@@ -13,6 +13,7 @@ None.
 7. A stray, which is a skip or a move of a date on which its series has no occurrence, never hides an appointment in my stream, and never adds one.
 8. Before my first appointment, I'm told once of every stray that concerns my room and dates, and of nothing that isn't a stray.
 9. An appointment that I asked to have shifted is never lost. It's on the working day that I asked for, or I'm told that it's stranded.
+10. When I carry on with the same calendar, I'm never sent an appointment that I already had.
 
 ## Other rules
 - A series' `start` date is an occurrence only if its rule gives that date.
@@ -25,6 +26,8 @@ None.
 - A `start` with no time is refused, however its date is written. An hour alone, as in `T09`, is a time.
 - Times are whole minutes, and a `start` at 24:00 is read as 00:00 on the next date.
 - A stream's first occurrence waits until all the skips and moves that concern it have been checked. That can take a while if one is centuries after the start of a rule with a `count`.
+- The `start` in `after` may be written in any way that a series' `start` may, such as without seconds, so long as an offset or `Z` follows. It may be in the years 0 to 9999, since an occurrence can start just outside the calendar.
+- Carrying on centuries after the start of a rule with a `count` can take a while, since its dates have to be counted.
 - `minutes` is time that really passes, so an occurrence that spans a clock change ends at a different local time than usual.
 - A time that the clocks jump over, but then go back and show, happens when they show it. One that they jump over twice goes by the first jump.
 - An occurrence that spans midnight appears in the ranges on both sides, and a clash that's under way when a range begins is reported.
