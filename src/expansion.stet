@@ -234,7 +234,8 @@ pub fn Expansion.step(edit self, index: Size, part: Size, scope: Scope) -> Occur
   day = try given
   if @exceptions.has(day) { return none }
   landing = try scope.land(@parts[part].if_closed, day)
-  scope.place(index, day, landing, @parts[part].slot)
+  found = try scope.place(index, day, landing, @parts[part].slot)
+  if scope.is_still_to_come(found) { found } else { none }
 }
 
 // Returns where the move of `day` would put its occurrence, if the call is about that.

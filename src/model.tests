@@ -5,6 +5,7 @@ import time { Date }
 import ./clock { ClockTable }
 import ./days { WorkingDays }
 import ./if_closed { ClosedDay, IfClosed }
+import ./lineup { Place }
 import ./period { Period }
 import ./query { Query }
 import ./rule { Rule }
@@ -218,6 +219,13 @@ pub fn occurrences(query: Query) -> List<Occurrence> {
   found.retain(one => one.start < range_end and one.end > range_start)
   if query.room is some(room) { found.retain(one => one.room == room) }
   found.sorted_by(one => (one.start, one.series, one.day))
+}
+
+// Those that a screen hasn't had, if it got as far as `after`.
+pub fn occurrences_after(query: Query, after: Place) -> List<Occurrence> {
+  occurrences(query).filter(one => {
+    (one.start, one.series, one.day) > (after.start, after.series, after.day)
+  })
 }
 
 // A series' room and length on a date, counting its splits.

@@ -2,6 +2,7 @@
 import json { Json }
 import ./clock { ClockTable }
 import ./days { Date, WorkingDays }
+import ./lineup { Place }
 import ./scope { Name, Scope }
 import ./series { Series }
 import ./stray_checks { Purpose }
@@ -31,12 +32,12 @@ pub spec fn Query.is_begun_by(self, stream: Stream, purpose: Purpose) -> Bool {
     and stream.checks.strays.is_empty()
 }
 
-pub fn Query.stream(take self, purpose: Purpose) -> Stream {
+pub fn Query.stream(take self, purpose: Purpose, after: Place? = none) -> Stream {
   claim never panics
-  claim @is_begun_by(result, purpose)
+  claim @is_begun_by(result, purpose) and result.scope.after == after
 
   until = @until else days.date_of(days.last_day)
   may_shift = @series.any(one => one.may_shift())
-  scope = Scope(take @clock, take @working_days, take @room, @from, until, may_shift)
+  scope = Scope(take @clock, take @working_days, take @room, @from, until, after, may_shift)
   Stream(scope, @series, purpose)
 }

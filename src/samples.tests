@@ -4,6 +4,7 @@ import time { Date }
 import ./clock { Change, ClockTable }
 import ./days { WallTime, Weekday, WorkingDays }
 import ./if_closed { Action, IfClosed }
+import ./lineup { Place }
 import ./model
 import ./period { Period }
 import ./query { Query }
@@ -213,4 +214,17 @@ pub fn query_with_strays(edit rng: Rng, series_count: Size) -> Query {
   }
 
   made
+}
+
+// How far a screen might say that it got. That occurrence needn't exist, or be in the range.
+pub fn any_place(edit rng: Rng, query: Query) -> Place {
+  day = date(edit rng, Era { first: model.plus_clamped(query.from, -30), length: 150 })
+  given = rng.choice(model.occurrences(query))
+  start = if given is some(one) and rng.below(4) > 0 {
+    one.start + 1m * [0, 0, 0, -1, 1][rng.below(5)]
+  } else {
+    day.start_of_day() + 30m * rng.below(48)
+  }
+
+  Place { start, series: rng.below(query.series.size), day: day.day_number() }
 }

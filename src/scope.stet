@@ -5,6 +5,7 @@ import ./closures { Closures }
 import ./days { Date, Day, WorkingDays }
 import ./if_closed { ClosedDay, IfClosed, Landing }
 import ./if_closed_spec
+import ./lineup { Place, place_of }
 import ./series_spec
 
 pub type Name = Text where 1 <= it.size <= 200
@@ -32,6 +33,7 @@ pub type Scope {
   pub readonly until: Day,
   pub readonly start: Moment,
   pub readonly end: Moment,
+  pub readonly after: Place?,  // how far the screen got in an earlier stream
 }
   // The range is from the start of `from` to the end of `until`, by the local clocks.
   claim @start == clock.start_of_day(@clocks, @from)
@@ -44,6 +46,7 @@ pub fn Scope.new(
   take room: Name?,
   from: Date,
   until: Date,
+  after: Place?,
   may_shift: Bool,
 ) -> Scope {
   start = clock.start_of_day(clocks, days.day_of(from))
@@ -57,6 +60,7 @@ pub fn Scope.new(
     until: days.day_of(until),
     start,
     end,
+    after,
   }
 }
 
@@ -66,6 +70,15 @@ pub fn Scope.includes(self, occurrence: Occurrence) -> Bool {
   claim result == series_spec.is_asked_for(self, occurrence)
 
   @has_room(occurrence.room) and occurrence.start < @end and @start < occurrence.end
+}
+
+// Whether the screen has yet to be given it. Several occurrences may start at one instant, so this
+// goes by the whole order, and not just by the start.
+pub fn Scope.is_still_to_come(self, occurrence: Occurrence) -> Bool {
+  claim result == series_spec.is_still_to_come(self, occurrence)
+
+  place = @after else return true
+  place.is_before(place_of(occurrence))
 }
 
 // Returns where the occurrence for `day` takes place, or none if it doesn't.

@@ -17,10 +17,17 @@ pub spec fn is_due(series: Series, scope: Scope, one: Occurrence) -> Bool {
     and not is_skipped(series, one.day)
     and is_placed(series, scope, one)
     and is_asked_for(scope, one)
+    and is_still_to_come(scope, one)
 }
 
 pub spec fn is_asked_for(scope: Scope, one: Occurrence) -> Bool {
   one.room == (scope.room else one.room) and one.start < scope.end and one.end > scope.start
+}
+
+// Whether it comes later than any `after`, in order of start, then of series, then of date.
+pub spec fn is_still_to_come(scope: Scope, one: Occurrence) -> Bool {
+  after = scope.after else return true
+  (one.start, one.series, one.day) > (after.start, after.series, after.day)
 }
 
 pub spec fn is_skipped(series: Series, day: Day) -> Bool {
@@ -31,7 +38,8 @@ pub spec fn is_moved(series: Series, day: Day) -> Bool {
   series.moves.has(time.date_of_epoch_day(day))
 }
 
-// Whether a move puts it in the range. It's only due if the series has its date.
+// Whether a move puts it in the range, whatever `after` says. It's only due if the series has its
+// date.
 pub spec fn is_moved_in(series: Series, scope: Scope, one: Occurrence) -> Bool {
   is_moved(series, one.day) and is_placed(series, scope, one) and is_asked_for(scope, one)
 }

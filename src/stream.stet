@@ -275,7 +275,8 @@ pub fn Stream.step(edit self) -> Step {
   }
 
   if not @checks.is_finished() {
-    if @checks.step(@expansions, @scope.working_days) is some(moved) { @lineup.add(moved) }
+    checked = @checks.step(@expansions, @scope.working_days)
+    if checked is some(moved) and @scope.is_still_to_come(moved) { @lineup.add(moved) }
     return if @checks.has_report() { :strays } else { :searching }
   }
 

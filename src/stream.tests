@@ -210,6 +210,36 @@ test "a stream names the model's strays once, before anything else" (seed: u64) 
   }
 }
 
+test "a screen that's cut off again and again gets each occurrence once" (seed: u64) {
+  var rng = random.new(seed)
+  for _ in 0..5 {
+    query = samples.any_query(edit rng, rng.below(5))
+    var had = List<Occurrence>()
+    loop {
+      var stream = query.stream(:screen, had.last().map(one => place_of(one)))
+      given = take_steps(edit stream, 10_000, model.horizon(query))
+      if given.is_empty() { break }
+      expect not had.has(given[0])
+      had.extend(given.first_items(1 + rng.below(given.size)))
+    }
+
+    expect had == model.occurrences(query)
+  }
+}
+
+test "a stream carries on from any place as the model does, and names the same strays" (seed: u64) {
+  var rng = random.new(seed)
+  for _ in 0..5 {
+    query = samples.query_with_strays(edit rng, 1 + rng.below(4))
+    after = samples.any_place(edit rng, query)
+    var stream = query.stream(:screen, after)
+    expect take_steps(edit stream, 10_000, model.horizon(query))
+      == model.occurrences_after(query, after)
+    expect json.encode(protocol.stray_report("s", stream).series)
+      == json.encode(model.strays(query))
+  }
+}
+
 test "a move that the model has no occurrence for is left out, or fails a search for a clash" (
   seed: u64,
 ) {
@@ -242,4 +272,9 @@ test "any query that's accepted can be stepped through" (query: Query, purpose: 
   }
 
   expect found.map(one => (one.start, one.series, one.day)).is_sorted()
+}
+
+test "any query can be carried on from any place" (query: Query, after: Place) {
+  var stream = query.stream(:screen, after)
+  expect take_steps(edit stream, 300).all(one => after.is_before(place_of(one)))
 }
