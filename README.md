@@ -40,7 +40,7 @@ Each message is a JSON object on one line, which ends in a newline. A request ha
 
 | Request | Its other members | Replies |
 |-|-|-|
-| `open` | a query, and `credit` (0 if left out) | `opened`, any `strays`, an `occurrence` for each credit, and finally `end` |
+| `open` | a query, `credit` (0 if left out), and optionally [`after`](#carrying-on) | `opened`, any `strays`, an `occurrence` for each credit, and finally `end` |
 | `credit` | `credit`, to add to an open stream | its next occurrences |
 | `clash` | a query with exactly two series | `opened`, and later `clash` or `no_clash` |
 | `cancel` | | `canceled`, after which the call sends nothing |
@@ -135,6 +135,21 @@ That comes once, before the first `occurrence` or `end`, and only if there's som
 **A stray outside the stream's dates isn't named, though it may still matter.** Above, a stream of 30 March alone shows the audit with no warning.
 
 A `clash` call never sends `strays`. It fails for a stray move into its room and range, and ignores any other stray.
+
+### Carrying on
+If a screen's connection drops, it can open the same query again with `after`, which has three members of the last occurrence that it was given:
+
+    "after":{"series":"hygiene","date":"2027-03-16","start":"2027-03-16T09:00:00+00:00"}
+
+The stream gives just the occurrences that come after that one in the usual order. Those that it leaves out cost no credit. With the query in "Try it", it begins with hygiene on 30 March.
+
+- An occurrence that starts at the same instant is given if its series is later in the request, or if it's of the same series and has a later `date`. So keep the series in the same order.
+- `start` is an instant, so it may be written with any offset, or with `Z`. It needn't be in the range.
+- `after` is taken as given. That occurrence needn't still exist.
+- A moved or shifted occurrence goes by where it lands. One that started earlier is left out, even if it's still under way.
+- `strays` names just what it would without `after`.
+
+`after` is refused as `invalid` if it lacks a member, its `series` isn't in the request, its `date` isn't a date, or its `start` has no offset or `Z`, or isn't a whole minute. A `clash` can't have it.
 
 ### Clock changes
 An occurrence keeps its local start time. As in RFC 5545:

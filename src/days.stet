@@ -38,6 +38,24 @@ pub type WallTime = DateAndTime
   where 1 <= it.date.year <= 9990, "must be in the years 1 to 9990",
     it.time.second == 0 and it.time.ms == 0, "must be a whole minute"
 
+// An instant at a whole minute. It's written as a WallTime is, and then has an offset or Z.
+pub data Instant { moment: Moment }
+
+pub Instant is Shown {
+  fn text(self) -> Text { "{@moment}" }
+}
+
+pub Instant is FromText {
+  misfit = "must be a whole minute with an offset or Z, such as 2026-01-02T03:04:00Z"
+
+  fn read(text: Str) -> Instant? {
+    parsed = try zone.parse_iso8601(text)
+    moment = try parsed.moment()
+    if parsed.extra_nanos != 0 or moment != moment.round_down(1m) { return none }
+    Instant { moment }
+  }
+}
+
 pub fn day_of(date: Date) -> Day {
   claim never panics
   claim result == time.epoch_day(date) and time.date_of_epoch_day(result) == date

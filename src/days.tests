@@ -1,3 +1,5 @@
+import ./clock
+
 fn read_start(text: Str) -> Text { "{json.decode<WallTime>(json.quote(text))}" }
 
 test "a date with no time is refused, however it's written" {
@@ -18,4 +20,11 @@ test "a date with a time is read, however it's written" {
     "2027-W10-4T00:00",
   )
   expect read_start(text) == "2027-03-11T00:00:00"
+}
+
+test "any start that a stream writes is read back as the same instant" (day: Day, minute: u16) {
+  offset = each(0, 60, -1439, 1439)
+  near = each(day, first_day - 2, last_day - 40)
+  moment = Moment.from_seconds(near * 86_400) + 1m * minute
+  expect Instant.read(clock.format(clock.ClockTable { offset }, moment)) == Instant { moment }
 }

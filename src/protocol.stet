@@ -2,10 +2,11 @@
 import format { Flat }
 import json { Json }
 import ./clock { ClockTable }
-import ./days { Date }
+import ./days { Date, Instant }
 import ./if_closed { ClosedDay }
+import ./lineup { Place }
 import ./query { Query }
-import ./scope { Occurrence, Scope }
+import ./scope { Name, Occurrence, Scope }
 import ./series { Series }
 import ./stray_checks
 import ./stray_list { Exception, Group, StrayList }
@@ -22,7 +23,31 @@ pub type Credit = Int where 0 <= it <= max_credit
 pub type Request = open(Open) | clash(FindClash) | credit(Grant) | cancel(Subject) | ping(Subject)
 pub Request is Json { tag = :member("type") }
 
-pub data Open { id: Id, credit: Credit = 0, query: Flat<Query> }
+pub data Open { id: Id, credit: Credit = 0, after: After? = none, query: Flat<Query> }
+  where after is none or query.value.series.any(one => one.name == after?.series),
+    "must have the series that `after` names"
+
+// The last occurrence that a screen was given. It needn't still exist.
+pub data After { series: Name, date: Date, start: Instant }
+
+// Whether the request says to carry on from `place`, or from the beginning if that's none.
+pub spec fn Open.carries_on_from(self, place: Place?) -> Bool {
+  after = @after else return place is none
+  place is some(Place { start, series, day })
+    and start == after.start.moment
+    and @query.value.series.get(series)?.name == after.series
+    and day == after.date.day_number()
+}
+
+pub fn Open.place(self) -> Place? {
+  claim never panics
+  claim @carries_on_from(result)
+
+  after = try @after
+  series = @query.value.series.find_where(one => one.name == after.series)
+    else panic("`after` names one of the request's series")
+  Place { start: after.start.moment, series, day: days.day_of(after.date) }
+}
 
 pub data FindClash { id: Id, query: Flat<Query> }
   where query.value.series.size == 2, "must have exactly two series"

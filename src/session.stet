@@ -46,12 +46,14 @@ spec fn is_carried_out(
       and (new.id, new.request_size, new.credit) == (open.id, size, open.credit)
       and new.job is :stream(stream)
       and open.query.value.is_begun_by(stream, :screen)
+      and open.carries_on_from(stream.scope.after)
       and reply == :opened(Subject { id: open.id })
     :clash(find) => after.last() is some(new)
       and identical(after, before + [new])
       and (new.id, new.request_size) == (find.id, size)
       and new.job is :clash(search)
       and find.query.value.is_begun_by(search.stream, :clash)
+      and search.stream.scope.after is none
       and reply == :opened(Subject { id: find.id })
     :credit(grant) => reply is none and after.size == before.size and every i, call in before {
       after[i].is_with_more_credit(call, if call.id == grant.id { grant.credit } else { 0 })
@@ -107,7 +109,8 @@ fn Session.apply(edit self, take request: Request, size: Size) -> Reply? {
   match take request {
     :open(open) => {
       @check_can_open(open.id, size)
-      @open(Call(open.id, size, :stream(open.query.value.stream(:screen)), open.credit))
+      after = open.place()
+      @open(Call(open.id, size, :stream(open.query.value.stream(:screen, after)), open.credit))
     }
     :clash(find) => {
       @check_can_open(find.id, size)
