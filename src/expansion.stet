@@ -11,7 +11,7 @@ import ./rule_spec { Schedule }
 import ./scope { Name, Occurrence, Scope, Slot, searched_days_are_enough }
 import ./series { Move, Part, Series, part_has_its_dates, part_lasts_until_the_next }
 import ./series_spec {
-  has_date, is_asked_for, is_due, is_moved, is_moved_in, is_placed, is_skipped,
+  has_date, is_asked_for, is_due, is_moved, is_moved_in, is_placed, is_skipped, is_still_to_come,
 }
 
 pub type Expansion {
@@ -126,7 +126,9 @@ fn start_walk(series: Series, parts: [Part], index: Size, scope: Scope) -> Walk 
   part = parts[index]
   proof regular_occurrences_of_part(series, parts, index, scope)
   prove every one: Occurrence {
-    if scope.lands_in(part.slot, part.if_closed, one) and is_asked_for(scope, one) {
+    if scope.lands_in(part.slot, part.if_closed, one)
+        and is_asked_for(scope, one)
+        and is_still_to_come(scope, one) {
       scope.first_day_to_search(part.slot.minutes, part.if_closed) <= one.day
         and one.day <= scope.last_day_to_search(part.if_closed)
     }

@@ -879,6 +879,21 @@ test "strays from before `after` are still named" with scenarios {
   })
 }
 
+test "carrying on centuries into a stream lets other calls by" with scenarios {
+  carry_on = after("huddle", "9000-01-01", "9000-01-01T08:30:00+00:00")
+  huddle = open("far", 1, daily, carry_on).replace("checkup", "huddle").replace("T09:00", "T08:30")
+
+  with_server(() => {
+    expect exchange("a", [huddle, open("s", 1, daily)])
+      == ["far opened", "far occurrence 9000-01-02", "s opened", "s occurrence 2027-01-01"]
+
+    // A rule with a count can't jump there.
+    counted = huddle.replace(daily, `{"every":"day","count":9999999}`).replace("9000", "2500")
+    expect exchange("b", [counted, open("s", 1, daily)])
+      == ["far opened", "s opened", "s occurrence 2027-01-01", "far occurrence 2500-01-02"]
+  })
+}
+
 test "a mistake in `after` is refused, and so is `after` in a search for a clash" with scenarios {
   right = try_it(after_16_march())
   starts = ["09:00", "09:00:00", "09:00:30Z", "09:00:00.001Z", "09:00:00.000000001Z"]

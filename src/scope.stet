@@ -92,9 +92,15 @@ pub fn Scope.land(self, choice: IfClosed, day: Day) -> Landing? {
 // that from the day on which it lands.
 const drift_days = 2
 
-// Returns the first date from which an occurrence of this length might reach into the range.
+// Returns the first date from which an occurrence of this length might reach into the range, and
+// still be to come.
 pub fn Scope.first_day_to_search(self, minutes: Minutes, choice: IfClosed) -> Day {
-  max(@from - minutes.ceil_div(1440) - drift_days - choice.days_forward(), days.first_day)
+  var earliest = @from - minutes.ceil_div(1440)
+  if @after is some(place) {
+    earliest = max(earliest, place.start.micros().floor_div(clock.micros_per_day))
+  }
+
+  (earliest - drift_days - choice.days_forward()).clamp(days.first_day, days.last_day)
 }
 
 pub fn Scope.last_day_to_search(self, choice: IfClosed) -> Day {
@@ -103,6 +109,7 @@ pub fn Scope.last_day_to_search(self, choice: IfClosed) -> Day {
 
 pub proof fn searched_days_are_enough(scope: Scope, slot: Slot, choice: IfClosed, one: Occurrence) {
   require scope.lands_in(slot, choice, one), series_spec.is_asked_for(scope, one)
+  require series_spec.is_still_to_come(scope, one)
   claim scope.first_day_to_search(slot.minutes, choice) <= one.day
   claim one.day <= scope.last_day_to_search(choice)
 }

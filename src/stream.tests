@@ -162,6 +162,16 @@ test "a shifted occurrence waits for the next day's, if the clocks put that firs
   expect listed(query) == ["a 01-05 09:00", "a 01-05 09:29", "a 01-05 09:29", "a 01-05 09:29"]
 }
 
+test "a stream goes straight to where it carries on, however far off that is" {
+  query = json.decode_strict<Query>(`{"from":"2027-01-01","series":[` + daily("a", "next") + "]}")
+  wednesday = time.Date { year: 9000, month: 1, day: 1 }
+  after = Place { start: wednesday.start_of_day() + 9h, series: 0, day: wednesday.day_number() }
+  var stream = query.stream(:screen, after)
+
+  // It has to look at the year of dates that might be shifted past that.
+  expect take_steps(edit stream, 400).first()?.day == after.day + 1
+}
+
 fn compare_with_model(query: Query) {
   var stream = query.stream(:screen)
   if model.is_followed_to_its_end(query) {

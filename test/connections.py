@@ -180,6 +180,21 @@ def a_request_full_of_skips_holds_nobody_up(process):
     assert busy.ask({"type": "cancel", "id": "skips"})["type"] == "canceled"
 
 
+def carrying_on_centuries_later_holds_nobody_up(process):
+    """Rules without a count go straight there. Those with one are counted for minutes."""
+    after = {"series": "4999", "date": "9000-01-01", "start": "9000-01-01T09:00:00Z"}
+    before = ticks(process)
+    busy = Client()
+    for name, repeat in [("counted", {**DAILY, "count": 10**9}), ("endless", DAILY)]:
+        assert busy.ask({**stream(name, repeat, 1, 5000), "after": after})["type"] == "opened"
+    first = busy.receive()
+    assert (first["id"], first["series"], first["date"]) == ("endless", "0", "9000-01-02")
+    assert ticks(process) - before < 150
+    for client in [busy, Client()]:
+        assert is_shown_a_month_promptly(process, client)
+    assert busy.ask({"type": "cancel", "id": "counted"})["type"] == "canceled"
+
+
 def a_client_that_stops_sending_gets_what_it_asked_for():
     client = Client()
     client.send(stream("never", FEBRUARY_30, 1, series_count=5))
@@ -215,6 +230,7 @@ with server() as running:
     a_screen_that_keeps_granting_credit_hears_that_a_search_is_alive()
     many_moves_among_many_clock_changes_hold_nobody_up(running)
     a_request_full_of_skips_holds_nobody_up(running)
+    carrying_on_centuries_later_holds_nobody_up(running)
     a_client_that_stops_sending_gets_what_it_asked_for()
     work_stops_for_a_client_that_leaves(running)
     work_stops_for_a_client_that_does_not_read(running)

@@ -103,6 +103,11 @@ def fill_the_quota(make):
     found = client.occurrences({"type": "open", "id": "s", **query})
     assert len(found) == len({(one["series"], one["date"]) for one in found}) == count
 
+    had = count // 2
+    after = {member: found[had][member] for member in ["series", "date", "start"]}
+    rest = client.occurrences({"type": "open", "id": "s", **query, "after": after})
+    assert rest == found[had + 1 :]
+
     pair = [query["series"][0], series("later", start=f"{day(0)}T15:00", repeat=DAILY)]
     assert client.ask({**query, "type": "clash", "id": "c", "series": pair})["type"] == "opened"
     assert client.receive()["type"] == "no_clash"
