@@ -141,7 +141,8 @@ pub proof fn strays_change_nothing(a: Series, b: Series, scope: Scope, one: Occu
   claim is_due(a, scope, one) == is_due(b, scope, one)
 }
 
-// A date that may be shifted always has an occurrence, which is due wherever it's asked for.
+// A date that may be shifted always has an occurrence, which is due wherever it's asked for,
+// unless the screen has carried on from later than that.
 pub proof fn a_shifted_date_is_due(series: Series, scope: Scope, day: Day) {
   spec part = part_on(series, day)
 
@@ -152,7 +153,7 @@ pub proof fn a_shifted_date_is_due(series: Series, scope: Scope, day: Day) {
   claim any one: Occurrence {
     one.day == day
       and is_placed(series, scope, one)
-      and is_due(series, scope, one) == is_asked_for(scope, one)
+      and is_due(series, scope, one) == (is_asked_for(scope, one) and is_still_to_come(scope, one))
   }
 
   landing = if_closed_spec.landing(if_closed_of(series, part), scope.working_days, day) else return

@@ -25,7 +25,8 @@ proof fn regular_occurrences_of_part(series: Series, parts: [Part], index: Size,
           and not is_skipped(series, one.day)
           and not is_moved(series, one.day)
           and scope.lands_in(parts[index].slot, parts[index].if_closed, one)
-          and is_asked_for(scope, one))
+          and is_asked_for(scope, one)
+          and is_still_to_come(scope, one))
     }
   }
 
