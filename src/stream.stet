@@ -3,6 +3,8 @@
 // It can't ask each series for its next occurrence and take the earliest, since a series may never
 // have one. Instead it knows how far each part of each has been searched, and always advances the
 // one that's furthest behind. An occurrence is released once no search could find an earlier one.
+part proofs/carrying_on
+
 import ./days { Date }
 import ./expansion { Expansion, is_regular }
 import ./lineup { Lineup, Place, is_in_order, is_same, place_of }

@@ -1,0 +1,73 @@
+// What a screen gets from two streams, where the second carries on from the first.
+part of stream
+
+// Whether two calls have the same query, whatever their `after` is.
+spec fn ask_the_same(a: Stream, b: Stream) -> Bool {
+  identical(a.all_series, b.all_series)
+    and identical(a.scope.working_days, b.scope.working_days)
+    and (a.scope.clocks, a.scope.room) == (b.scope.clocks, b.scope.room)
+    and (a.scope.from, a.scope.until) == (b.scope.from, b.scope.until)
+}
+
+// `had` is what reached the screen before its connection dropped.
+pub proof fn carrying_on_repeats_and_loses_nothing(
+  first: Stream,
+  had: [Occurrence],
+  second: Stream,
+  one: Occurrence,
+) {
+  require ask_the_same(first, second) and had.is_prefix_of(first.lineup.released)
+  require had.last() is some(last) and second.scope.after == place_of(last)
+
+  claim if second.is_due(one) {
+    every earlier in had { not is_same(earlier, one) }
+  }
+
+  claim first.is_due(one) == (had.has(one) or second.is_due(one))
+
+  latest = had[had.size - 1]
+  prove every earlier in had {
+    first.lineup.released.has(earlier) and is_in_order(earlier, latest)
+  }
+
+  prove every earlier in had { first.is_due(earlier) }
+  only_after_differs(first, second, latest, one)
+  prove every earlier in had {
+    if first.is_due(one) and is_same(earlier, one) { earlier == one }
+  } by {
+    a_date_has_one_occurrence(first, earlier, one)
+  }
+
+  nothing_is_passed_over(first, had.size - 1, one)
+}
+
+pub proof fn carrying_on_names_the_same_strays(first: Stream, second: Stream, one: Exception) {
+  require ask_the_same(first, second)
+  claim must_name(first.all_series, first.scope, one)
+    == must_name(second.all_series, second.scope, one)
+}
+
+proof fn only_after_differs(first: Stream, second: Stream, last: Occurrence, one: Occurrence) {
+  require ask_the_same(first, second), first.is_due(last), second.scope.after == place_of(last)
+  claim second.is_due(one) == (first.is_due(one) and not is_in_order(one, last))
+}
+
+proof fn a_date_has_one_occurrence(stream: Stream, a: Occurrence, b: Occurrence) {
+  claim if stream.is_due(a) and stream.is_due(b) and is_same(a, b) { a == b }
+}
+
+// Whatever is due by the time of a released occurrence has been released by then, even in a tie.
+proof fn nothing_is_passed_over(stream: Stream, at: Size, one: Occurrence) {
+  spec released = stream.lineup.released
+
+  require at < released.size
+
+  claim if stream.is_due(one) and is_in_order(one, released[at]) { released[..at + 1].has(one) }
+
+  prove stream.is_due(released[at])
+  a_date_has_one_occurrence(stream, released[at], one)
+  if stream.is_due(one) and is_in_order(one, released[at]) and one != released[at] {
+    prove stream.lineup.added.has(one)
+    prove released.has(one)
+  }
+}
