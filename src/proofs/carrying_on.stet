@@ -25,20 +25,14 @@ pub proof fn carrying_on_repeats_and_loses_nothing(
 
   claim first.is_due(one) == (had.has(one) or second.is_due(one))
 
-  latest = had[had.size - 1]
-  prove every earlier in had {
-    first.lineup.released.has(earlier) and is_in_order(earlier, latest)
-  }
-
+  nothing_is_passed_over(first, had.size - 1, one)
   prove every earlier in had { first.is_due(earlier) }
-  only_after_differs(first, second, latest, one)
+  only_after_differs(first, second, had[had.size - 1], one)
   prove every earlier in had {
     if first.is_due(one) and is_same(earlier, one) { earlier == one }
   } by {
     a_date_has_one_occurrence(first, earlier, one)
   }
-
-  nothing_is_passed_over(first, had.size - 1, one)
 }
 
 pub proof fn carrying_on_names_the_same_strays(first: Stream, second: Stream, one: Exception) {
