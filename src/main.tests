@@ -226,7 +226,8 @@ test "no mistake in a line of JSON costs a screen its other streams" with scenar
     + `"splits":[{"from":"2027-02-01","start":"2027-02-01T11:00","repeat":{"every":"week"}}]`
   customs = `"working_days":{"holidays":["2027-01-01"]},`
     + `"clock":{"changes":[{"at":"2027-03-28T01:00:00Z","offset":60}]}`
-  right = open("t", 0, "{daily},{exceptions}", customs)
+  carry_on = after("checkup", "2027-01-01", "2027-01-01T09:00:00Z")
+  right = open("t", 0, "{daily},{exceptions}", "{customs},{carry_on}")
   mistakes = with_one_mistake(json.parse(right).root())
 
   with_server(() => {

@@ -179,6 +179,14 @@ def fill_the_quota_with_shifts():
         expected = [("0", day(n)) for n in range(300, 366)] + [("1", day(300))]
         assert [(one["series"], one["date"]) for one in found] == expected
         assert {one["start"] for one in found} == {f"{day(-1)}T08:00:00+00:00"}
+
+    # Carrying on from the last series' last date there leaves out all that land with it.
+    last = query["series"][-1]["name"]
+    after = {"series": last, "date": day(365), "start": f"{day(-1)}T08:00:00+00:00"}
+    assert client.ask({"type": "cancel", "id": "0"})["type"] == "canceled"
+    request = {"type": "open", "id": "s", "credit": 1, **query, "after": after}
+    assert client.ask(request)["type"] == "opened"
+    assert client.receive()["date"] == day(0)
     client.close()
 
 
