@@ -165,7 +165,8 @@ Dates are in the years 1 to 9990, and an endless series stops there. An occurren
 The proofs begin with a request once it has been parsed, and end with a reply before it's written as JSON. They hold the code to the rules above, as src/rule_spec.stet, src/if_closed_spec.stet and src/series_spec.stet state them.
 
 Proved, for every input:
-- **Exactly once.** A stream gives just the occurrences in its room and range, in the order above, and none twice. That covers every repeat rule, skip and split, a move from however far away, and a shift from either side of the range. It never passes one over, and `end` means that it has given them all.
+- **Exactly once.** A stream gives just the occurrences in its room and range that come after any `after`, in the order above, and none twice. That covers every repeat rule, skip and split, a move from however far away, and a shift from either side of the range. It never passes one over, and `end` means that it has given them all.
+- **Carrying on.** If a screen opens the same query `after` the last occurrence that it got, it's given none that it had, and all the others that the first stream owed it, even those that start at the same instant. It's told of the same strays.
 - **The right time and place.** Each has the start, length and room that its move gives it, or else its split or its series, on the day that `if_closed` gives it.
 - **Closed days.** An occurrence that may be shifted is never lost. Unless it's skipped or moved, it's on the closest working day that its `then` and `within` allow, or it's marked `stranded` on its own date and there's no such day. Just those that `if_closed` took to another day are marked `shifted`.
 - **Clock changes.** By the caller's table, a local time happens when the clocks first show it. If they never do, it's read by the offset from before the first jump over it. A range's day begins when the clocks first reach its midnight.
@@ -178,14 +179,14 @@ Proved, for every input:
 - Setting up a stream and taking a turn never panic.
 
 Only tested:
-- That the three spec files say what this page does. The code is also compared with a separate, plain model (src/model.tests), on random calendars from any century, with and without an `until` or `if_closed`, and with clock changes as little as a minute apart. Rules in real time zones are compared with Python's dateutil (test/reference.py).
-- Reading requests and their defaults, that a `start` with no time or a bad `if_closed` is refused, that a bad request doesn't close the connection, and writing replies and the times in them.
+- That the three spec files say what this page does. The code is also compared with a separate, plain model (src/model.tests), on random calendars from any century, with and without an `until`, `if_closed` or `after`, and with clock changes as little as a minute apart. Rules in real time zones are compared with Python's dateutil (test/reference.py).
+- Reading requests and their defaults, that a `start` with no time or a bad `if_closed` or `after` is refused, that a `start` which the server wrote is read back as the same instant, that a bad request doesn't close the connection, and writing replies and the times in them.
 - The socket: that `working` and immediate replies such as `opened` are sent, that the server doesn't wait for a request while a call has work, that connections don't hold each other up, and clients that stall or leave.
-- That turns are short, even while looking for strays or for a working day, and the time and memory that the largest requests take.
+- That turns are short, even while looking for strays or for a working day, or carrying on centuries ahead, and the time and memory that the largest requests take.
 
 In reading a request and handling a connection, some indexes and arithmetic are checked at run time, where a failure would end just that connection. The proofs take the libraries' own claims as given, and suppose that formatting a time returns.
 
 ## The code
-In src/, a request passes from `talk` (the socket) through `protocol` and `query` to `session` and `call` (turns and credit). A `stream` merges an `expansion` of each `series` through its `lineup`, and `clash` reads a stream. First, a stream's `stray_checks` try the skips and moves that concern it, and put the strays in a `stray_list`. `rule` finds dates, `if_closed` shifts them past `closures`, `clock` turns them into instants, and `scope` says which belong in the range.
+In src/, a request passes from `talk` (the socket) through `protocol` and `query` to `session` and `call` (turns and credit). A `stream` merges an `expansion` of each `series` through its `lineup`, and `clash` reads a stream. First, a stream's `stray_checks` try the skips and moves that concern it, and put the strays in a `stray_list`. `rule` finds dates, `if_closed` shifts them past `closures`, `clock` turns them into instants, and `scope` says which belong in the range and come after any `after`.
 
-`rule_spec`, `if_closed_spec` and `series_spec` are only for claims, and src/proofs/ has lemmas. The claims to read first are those on `Stream.step`, `protocol.stray_report`, `ClashSearch.step`, `a_shift_loses_nothing`, `clock.instant`, `Session.receive` and `Session.take_turn`.
+`rule_spec`, `if_closed_spec` and `series_spec` are only for claims, and src/proofs/ has lemmas. The claims to read first are those on `Stream.step`, `protocol.stray_report`, `ClashSearch.step`, `a_shift_loses_nothing`, `carrying_on_repeats_and_loses_nothing`, `clock.instant`, `Session.receive` and `Session.take_turn`.
