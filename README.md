@@ -162,27 +162,29 @@ The last clock change holds forever, so a screen's table has to cover the dates 
 Dates are in the years 1 to 9990, and an endless series stops there. An occurrence lasts from a minute to 366 days, an interval is at most a million, an offset is under a day, and an id, a name or a room has 1 to 200 bytes. A line has at most 1 MiB. A connection can have 256 calls open, whose requests total 4 MiB, and a stream can hold a billion credits.
 
 ## What's proved, and what's tested
-The proofs begin with a request once it has been parsed, and end with a reply before it's written as JSON. They hold the code to the rules above, as src/rule_spec.stet, src/if_closed_spec.stet and src/series_spec.stet state them.
+The proofs cover what happens between reading a request and writing its replies. Reading and writing are only tested. Nor do the proofs promise that a connection lasts: a shutdown, a minute of unread replies or a lack of memory can cut a call short, so only `end` means that a stream is complete.
 
-Proved, for every input:
-- **Exactly once.** A stream gives just the occurrences in its room and range that come after any `after`, in the order above, and none twice. That covers every repeat rule, skip and split, a move from however far away, and a shift from either side of the range. It never passes one over, and `end` means that it has given them all.
-- **Carrying on.** If a screen opens the same query `after` the last occurrence that it got, it's given none that it had, and all the others that the first stream owed it, even those that start at the same instant. It's told of the same strays.
-- **The right time and place.** Each has the start, length and room that its move gives it, or else its split or its series, on the day that `if_closed` gives it.
-- **Closed days.** An occurrence that may be shifted is never lost. Unless it's skipped or moved, it's on the closest working day that its `then` and `within` allow, or it's marked `stranded` on its own date and there's no such day. Just those that `if_closed` took to another day are marked `shifted`.
+Proved, for every request that has been read:
+- **Exactly once.** A stream gives just the occurrences in its room and range that come after any `after`. It gives them in the order above, passes none over and gives none twice, and `end` means that it has given them all. That covers every repeat rule, skip and split, a move from however far away, and a shift from either side of the range.
+- **Carrying on.** If a screen opens the same query `after` the last occurrence that it got, it's given all the rest and none that it had, even where several start at one instant. It's told of the same strays. That needs an unchanged calendar, with its series in the same order.
+- **The right time and place.** An occurrence has the start, length and room that its move gives it. If it wasn't moved, it has those of its split or series, on the day that `if_closed` gives it.
+- **Closed days.** An occurrence that may be shifted is never lost. Unless it's skipped or moved, it's on the closest working day that its `then` and `within` allow. If there's no such day, it stays on its own date and is marked `stranded`. It's marked `shifted` just when `if_closed` took it to another day.
 - **Clock changes.** By the caller's table, a local time happens when the clocks first show it. If they never do, it's read by the offset from before the first jump over it. A range's day begins when the clocks first reach its midnight.
-- **Strays.** A stream never fails, and strays don't change which occurrences it gives. Before its first occurrence or `end`, it names just the strays described above, once and in that order. With none to name, it sends no `strays`.
-- **Stray moves in a search.** A `clash` call fails only for a stray move into its room and range, which it names, and with one it gives no result. It never sends `strays`.
-- **Clashes.** A reported clash is a real overlap of the two series, and none among the range's occurrences begins earlier, wherever they were moved or shifted. After `no_clash` there's none among them, even if the search stopped early.
-- **Credit.** A stream spends one credit for each occurrence, never overspends, and stands still without credit. A grant changes only the credit of the stream that it names. A turn's replies carry its call's id and are its stream's strays and the occurrences that it released, and they're handed on once to be written.
-- **Requests.** One that's refused changes nothing. One that's well formed, has a fitting id and is within the quotas is accepted, and the quotas on calls and credit are never passed.
-- **Nothing hangs.** A turn always ends, and brings its call nearer to its own end, even if no rule has a date. It also moves every other call that has work up a place in line. No request moves one back, and a turn comes between any two requests.
-- Setting up a stream and taking a turn never panic.
+- **Strays.** Strays don't change which occurrences a stream gives, and a stream never sends `failed`. Before its first occurrence or `end`, it names just the strays described above, once and in that order. With none to name, it sends no `strays`.
+- **Clashes.** A reported clash is a real overlap of the two series, and none in the room and range begins earlier, wherever they were moved or shifted. `no_clash` means that there's none there.
+- **Stray moves in a search.** If a stray move lands in a `clash` call's room and range, the call fails and names such a move, in place of a result. It fails for nothing else, and never sends `strays`.
+- **Credit.** A stream spends one credit for each occurrence, never overspends, and does nothing without credit. A grant changes only the credit of the stream that it names.
+- **Replies.** Each occurrence, `strays` and result carries its call's id, and is passed on to be written just once.
+- **Requests.** One that's refused changes nothing. One that's valid and within the quotas is accepted, if its id is free (to open a call) or in use (to cancel a call, or to grant a stream credit). The quotas on calls and credit are never passed.
+- **No search goes on forever.** A connection's calls take turns to work. Every turn ends, and brings its call nearer to its end, even if no rule has a date. No call that has work is passed over, and a flood of requests can't stop the turns. How long any of this takes is only tested.
+- **No crash in a search.** Setting up a stream and taking a turn never panic.
 
 Only tested:
-- That the three spec files say what this page does. The code is also compared with a separate, plain model (src/model.tests), on random calendars from any century, with and without an `until`, `if_closed` or `after`, and with clock changes as little as a minute apart. Rules in real time zones are compared with Python's dateutil (test/reference.py).
-- Reading requests and their defaults, that a `start` with no time or a bad `if_closed` or `after` is refused, that a `start` which the server wrote is read back as the same instant, that a bad request doesn't close the connection, and writing replies and the times in them.
+- That the proofs' own statement of the rules (src/rule_spec.stet, src/if_closed_spec.stet and src/series_spec.stet) says what this page does. The code is also compared with a separate, plain model (src/model.tests), on random calendars from any century, with and without an `until`, `if_closed` or `after`, and with clock changes as little as a minute apart. Rules in real time zones are compared with Python's dateutil (test/reference.py).
+- Reading requests: their defaults, which are refused as `invalid` (such as a `start` with no time, or a bad `if_closed` or `after`), and that a bad request doesn't close the connection.
+- Writing replies and the times in them, and that a `start` which the server wrote is read back as the same instant. Carrying on depends on that.
 - The socket: that `working` and immediate replies such as `opened` are sent, that the server doesn't wait for a request while a call has work, that connections don't hold each other up, and clients that stall or leave.
-- That turns are short, even while looking for strays or for a working day, or carrying on centuries ahead, and the time and memory that the largest requests take.
+- Time and memory: that opening a call is quick, that turns are short, even while looking for strays or for a working day, or carrying on centuries ahead, and what the largest requests take.
 
 In reading a request and handling a connection, some indexes and arithmetic are checked at run time, where a failure would end just that connection. The proofs take the libraries' own claims as given, and suppose that formatting a time returns.
 
