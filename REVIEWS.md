@@ -36,3 +36,28 @@ README.md or NOTES.md names each of these gaps, so they aren't bugs. I tried eac
 7. **A stream whose credit is exactly enough never ends.** It holds its id and one of the 256 places until it's canceled or given more.
 
 I also saw the reset that NOTES.md describes for a clock jump of over 24 hours. No real calendar meets it, and a jump of just 24 hours was fine.
+
+## 2027-01-08, a second look at the same code
+I found no new bug. Bug 1 above is still open, and doesn't need pings: 1 of 150 clients that sent random requests while not reading got its `goodbye` after 79 seconds. It had sent an invalid request, a ping and another invalid request.
+
+### What I tried
+The first review covered the calendar's rules, so I looked at what's around them. All of it was on the built server.
+- 600 random conversations, six at once, with 674,000 opens, clashes, grants, cancels and bad requests. They reused ids, cut lines anywhere, and ended by closing the sending side. Each call gave just what it gives alone, within its credit, and each refusal had the right code.
+- One request in 5,000 spellings, with its members shuffled, its text escaped and spaces added. All got the same answer. I also repeated each of its members, gave it 21 odd values, and put unknown ones beside it.
+- Dates with 37 odd endings, as a `start`, an `after`, a clock change, a skip and a holiday. None without a time was taken for midnight. Two oddities do no harm: `09:30:60` is read as 09:31, and `09:30:00.0001` as 09:30.
+- A full quota in 17 shapes, and then more 1 MiB requests for it to refuse. The server peaked at 98 MB. It stayed under 50 MB while one connection sent 21,000 opens and kept canceling to make room, and at 3 MB through a stream of 20 million occurrences.
+- A full server, which turned newcomers away and kept every open stream. A shutdown while busy, in which all 16 clients got `goodbye`, and then a restart.
+- A stream of 3,100 occurrences beside 255 calls whose rules have no dates. It took up to 3 s on their connection, and 0.01 s on another.
+- Half a line left waiting during a search, a stream and a pause, and clients that read 5 to 300 replies a second.
+
+### For the owner to decide
+These add to the seven above. Each follows from README.md or NOTES.md, so I don't count it as a bug, but each could surprise a user. Dates are in 2027 unless a year is given.
+
+8. **"Every other Tuesday, on working days only" gives every working day of those weeks.** From Tuesday 5 January, `{"every":"week","interval":2,"working_days_only":true}` gives 5, 6, 7, 8 and 18 January, and so on. The screen has to add `weekdays`, or use an `if_closed` of `skip`. Should README.md warn of that?
+9. **Leaving out past holidays loses appointments still to come.** A course of 10 working days starts on 21 December 2026. With holidays on 25 and 28 December and 1 January, a stream from 1 January gives 4, 5 and 6 January. If the screen sends only this year's holidays, it gives 4 January and `end`. README.md says which dates a clock table has to cover, but not which the holidays have to.
+10. **A course with a `count` can come out short or long.** Three Mondays from 4 January, with an `if_closed` of `skip` and a holiday on the 11th, give two visits. Four Tuesdays from 5 January, split on the 19th with the same rule at a new time, give six.
+11. **A monthly series on the 31st misses the shorter months, even if it asks to be shifted.** From 31 January to 30 June with an `if_closed` of `previous`, there's nothing in February, April or June, and nothing is marked `stranded`.
+12. **A screen that grants more than it can soon read may be reset, though it never stops reading.** It gets no `end`, so it can tell, and can carry on with `after`. Both cases are a daily series with a credit of a million, and the numbers depend on the network's buffers.
+    - With a `count` of 100,000, a client that read 10 replies a second was reset after 872. One that read 20 a second got them all.
+    - With a `count` of 1,500, a client that read 10 a second and sent a ping after 70 seconds was reset after 872. Without the ping it got them all. The server had written `end` over a minute before, so to it the connection was idle.
+13. **A clock change's `at` needs its seconds, though a `start` doesn't.** `2027-03-28T01:00Z` is refused there, and accepted in `after`. The refusal shows the right form, but README.md only calls it an instant.
