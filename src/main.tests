@@ -917,6 +917,75 @@ test "a mistake in `after` is refused, and so is `after` in a search for a clash
   })
 }
 
+// Opens a stream between two dates of any year, with no holidays.
+fn between(from: Str, until: Str, all_series: List<Text>, more: Str = "") -> Text {
+  request("open", "s", [
+    `"credit":99,"from":` + json.quote(from),
+    if until == "" { "" } else { `"until":` + json.quote(until) },
+    "\"series\":[{all_series.join(",")}]",
+    more,
+  ])
+}
+
+// Returns the dates of a stream that names no strays.
+fn dates(line: Text) -> List<Text> {
+  replies = exchange("a", [line])
+  expect replies.first() == "s opened" and replies.last() == "s end"
+  replies[1..replies.size - 1].map(reply => "{reply.trim_prefix("s occurrence ")}")
+}
+
+fn month_end_recall(more: Str = "") -> List<Text> {
+  [series("recall", "2026-08-31T09:00", `{"every":"month","interval":6}`, more)]
+}
+
+test "a recall on the 31st is on the last day of February" with scenarios {
+  with_server(() => {
+    expect dates(between("2027-01-01", "2028-12-31", month_end_recall()))
+      == ["2027-02-28", "2027-08-31", "2028-02-29", "2028-08-31"]
+  })
+}
+
+test "a short month's last day is the date that's shifted, skipped or moved" with scenarios {
+  august = "08-31 at 08-31T09:00 in 1"
+  skipped = month_end_recall(`"skips":["2027-02-28"]`)
+  moved = month_end_recall(`"moves":{"2027-02-28":{"start":"2027-03-02T10:00"}}`)
+
+  with_server(() => {
+    expect landed(between("2027-03-01", "2027-03-01", month_end_recall(when_closed("next"))))
+      == ["02-28 at 03-01T09:00 in 1 shifted"]
+    expect landed(between("2027-01-01", "2027-12-31", skipped)) == [august]
+    expect landed(between("2027-01-01", "2027-12-31", moved))
+      == ["02-28 at 03-02T10:00 in 1", august]
+  })
+}
+
+test "a short month counts, in a split too, but month_days stays exact" with scenarios {
+  four = series("a", "2027-01-31T09:00", `{"every":"month","count":4}`)
+  exact = four.replace(`"count"`, `"month_days":[31],"count"`)
+  split = `"splits":[{"from":"2027-03-20","start":"2027-03-31T10:00","repeat":{"every":"month"}}]`
+  changed = series("a", "2027-01-15T09:00", `{"every":"month"}`, split)
+
+  with_server(() => {
+    expect dates(between("2027-01-01", "", [four]))
+      == ["2027-01-31", "2027-02-28", "2027-03-31", "2027-04-30"]
+    expect dates(between("2027-01-01", "", [exact]))
+      == ["2027-01-31", "2027-03-31", "2027-05-31", "2027-07-31"]
+    expect dates(between("2027-03-01", "2027-06-30", [changed]))
+      == ["2027-03-15", "2027-03-31", "2027-04-30", "2027-05-31", "2027-06-30"]
+  })
+}
+
+test "a yearly rule takes the last day of a short month too" with scenarios {
+  leap_day = series("a", "2024-02-29T09:00", `{"every":"year"}`)
+  twice = series("a", "2027-01-30T09:00", `{"every":"year","months":[2,4]}`)
+
+  with_server(() => {
+    expect dates(between("2027-01-01", "2028-12-31", [leap_day])) == ["2027-02-28", "2028-02-29"]
+    expect dates(between("2027-01-01", "2027-12-31", [twice])) == ["2027-02-28", "2027-04-30"]
+    expect dates(between("2027-01-01", "", [series("a", "2027-01-30T09:00", february_30)])) == []
+  })
+}
+
 fn written_time(query: Query, moment: Moment) -> Text {
   shown = model.shown(query.clock, moment)
   minutes = (shown - moment).seconds().abs() / 60
