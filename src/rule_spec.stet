@@ -75,3 +75,23 @@ pub spec fn Schedule.candidates(self, from: Int, end: Int) -> Int {
 
   range_list(from, end).count(day => @is_candidate(day))
 }
+
+// A rule that repeats its start's day of the month has a date in every month that it uses, however
+// short, until its `until` or `count` stops it. `month` is any date in that month.
+pub proof fn a_short_month_loses_nothing(schedule: Schedule, month: Date) {
+  spec rule = schedule.rule
+
+  require rule.period is :month | :year and not rule.working_days_only
+  require rule.month_days.is_empty() and rule.weekdays.is_empty() and rule.positions.is_empty()
+  require (month.year, month.month) >= (schedule.start.year, schedule.start.month)
+  require schedule.uses_period(rule.period.containing(month.day_number()))
+  require rule.months.has(month.month)
+    or (rule.months.is_empty() and (rule.period is :month or month.month == schedule.start.month))
+
+  claim any date: Date {
+    (date.year, date.month) == (month.year, month.month) and schedule.chooses(date.day_number())
+  }
+
+  day = min(schedule.start.day, time.month_length(month.year, month.month))
+  prove schedule.chooses(days.day_of(time.Date { ..month, day }))
+}
