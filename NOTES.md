@@ -14,6 +14,7 @@
 8. Before my first appointment, I'm told once of every stray that concerns my room and dates, and of nothing that isn't a stray.
 9. An appointment that I asked to have shifted is never lost. It's on the working day that I asked for, or I'm told that it's stranded.
 10. When I carry on with the same calendar, I'm never sent an appointment that I already had.
+11. An appointment that repeats its start's day of the month is never lost because a month is short.
 
 ## Other rules
 - A series' `start` date is an occurrence only if its rule gives that date.

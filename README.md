@@ -90,7 +90,9 @@ A `start` must give its time, in a series, a split or a move, or the request is 
 | `positions` | Of the days in a period that pass the filters above, only these. 2 is the second, and -1 the last |
 | `until`, `count` | Stop after this date, or after this many dates |
 
-A rule with no `month_days`, `weekdays` or `working_days_only` repeats the weekday, the day of the month or the anniversary of `start` (with `months`, a yearly one takes that day in each of them). Dates before `start` are left out, and so are ones that don't exist, such as 31 April. The second Tuesday of the month is `{"every":"month","weekdays":["tue"],"positions":[2]}`.
+A rule with no `month_days`, `weekdays` or `working_days_only` repeats the weekday, the day of the month or the anniversary of `start` (with `months`, a yearly one takes that day in each of them). Dates before `start` are left out. The second Tuesday of the month is `{"every":"month","weekdays":["tue"],"positions":[2]}`.
+
+If a month is too short for the day that a rule takes from `start`, the rule gives that month's last day. So a monthly series from 31 January is on 28 February, 31 March and 30 April. That day is the occurrence's `date`, for `count`, skips, moves and `if_closed` too. `month_days` is exact, so its 31 leaves out April.
 
 ### Closed days
 A closed day is one that isn't a working day by the call's `working_days`. This six-monthly recall goes to the next working day whenever its rule gives a closed one:

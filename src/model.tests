@@ -44,7 +44,10 @@ fn passes_filters(rule: Rule, start: Date, working_days: WorkingDays, date: Date
   var weekdays = rule.weekdays.map(weekday => "{weekday.name}")
   if month_days.is_empty() and weekdays.is_empty() and not rule.working_days_only {
     if rule.period is :week { weekdays.push(weekday_names[start.weekday() - 1]) }
-    if rule.period is :month | :year { month_days.push(start.day) }
+    if rule.period is :month | :year {
+      month_days.push(if start.day > date.year_month().last_day().day { -1 } else { start.day })
+    }
+
     if rule.period is :year and months.is_empty() { months.push(start.month) }
   }
 

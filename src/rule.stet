@@ -55,9 +55,14 @@ fn Rule.is_like_start(self, start: Date, date: time.Date) -> Bool {
   match @period {
     :day => true
     :week => date.weekday() == start.weekday()
-    :month => date.day == start.day
-    :year => date.day == start.day and (date.month == start.month or not @months.is_empty())
+    :month => is_on_day(date, start.day)
+    :year => (date.month == start.month or not @months.is_empty()) and is_on_day(date, start.day)
   }
+}
+
+// In a month that's too short to have `day`, the last day stands in for it.
+fn is_on_day(date: time.Date, day: Int) -> Bool {
+  date.day == min(day, time.days_in_month(date.year, date.month))
 }
 
 fn Rule.has_month_day(self, date: time.Date) -> Bool {

@@ -41,9 +41,18 @@ test "a position counts the days before the start too" {
   expect first_three(second_tuesday, "2027-01-10") == "2027-01-12 2027-02-09 2027-03-09"
 }
 
-test "a day that a month doesn't have is left out" {
-  expect first_three(`{"every":"month"}`, "2027-01-31") == "2027-01-31 2027-03-31 2027-05-31"
-  expect first_three(`{"every":"year"}`, "2096-02-29") == "2096-02-29 2104-02-29 2108-02-29"
+test "a month that's too short for the start's day gives its last, unless the rule names the day" {
+  expect first_three(`{"every":"month"}`, "2027-01-31") == "2027-01-31 2027-02-28 2027-03-31"
+  expect first_three(`{"every":"month"}`, "2027-02-28") == "2027-02-28 2027-03-28 2027-04-28"
+  expect first_three(`{"every":"year","interval":4}`, "2096-02-29")
+    == "2096-02-29 2100-02-28 2104-02-29"
+  expect first_three(`{"every":"year","months":[1,2,3],"positions":[2]}`, "2027-01-30")
+    == "2027-02-28 2028-02-29 2029-02-28"
+
+  expect first_three(`{"every":"month","month_days":[31]}`, "2027-01-31")
+    == "2027-01-31 2027-03-31 2027-05-31"
+  expect first_three(`{"every":"year","months":[2],"month_days":[29]}`, "2096-02-29")
+    == "2096-02-29 2104-02-29 2108-02-29"
 }
 
 test "a count runs from the start, and `until` includes its date" {

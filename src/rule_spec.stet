@@ -45,11 +45,12 @@ pub spec fn Schedule.is_candidate(self, day: Int) -> Bool {
   days_left = time.month_length(date.year, date.month) - date.day
   is_worked = @working_days.weekdays.has(weekday) and not @working_days.holidays.has(date)
   names_days = @rule.month_days.size + @rule.weekdays.size > 0 or @rule.working_days_only
+  is_starts_day = date.day == @start.day or (days_left == 0 and date.day < @start.day)
   repeats_start = match @rule.period {
     :day => true
     :week => time.weekday_of(date) == time.weekday_of(@start)
-    :year if @rule.months.is_empty() => (date.month, date.day) == (@start.month, @start.day)
-    :month | :year => date.day == @start.day
+    :year if @rule.months.is_empty() => date.month == @start.month and is_starts_day
+    :month | :year => is_starts_day
   }
 
   (names_days or repeats_start)

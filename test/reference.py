@@ -9,6 +9,7 @@ from support.harness import Client, server
 
 try:
     from dateutil import rrule
+    from dateutil.relativedelta import relativedelta
     from zoneinfo import ZoneInfo
 
     NAMES = ["Europe/London", "America/Sao_Paulo", "Australia/Lord_Howe", "Pacific/Apia"]
@@ -53,9 +54,12 @@ def random_rule():
 
 
 def expected_times(rule, start, zone, first, last):
+    # RFC 5545 leaves out a month that's too short. So the rule finds the months, and relativedelta
+    # finds the day in each.
+    takes_day = rule["every"] in ["month", "year"] and not (rule["weekdays"] or rule["month_days"])
     walls = rrule.rrule(
         PERIODS[rule["every"]],
-        dtstart=start,
+        dtstart=start.replace(day=1) if takes_day else start,
         interval=rule["interval"],
         count=rule["count"],
         wkst=rrule.MO,
@@ -63,7 +67,9 @@ def expected_times(rule, start, zone, first, last):
         bymonth=rule["months"] or None,
         bymonthday=rule["month_days"] or None,
         bysetpos=rule["positions"] or None,
-    ).between(start, datetime(2015, 1, 1), inc=True)
+    ).between(datetime(2009, 1, 1), datetime(2015, 1, 1), inc=True)
+    if takes_day:
+        walls = [wall + relativedelta(day=start.day) for wall in walls]
     range_start = datetime.combine(first, time(), zone).astimezone(UTC)
     range_end = datetime.combine(last + timedelta(1), time(), zone).astimezone(UTC)
     for wall in walls:
