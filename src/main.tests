@@ -986,6 +986,62 @@ test "a yearly rule takes the last day of a short month too" with scenarios {
   })
 }
 
+// Series that each happen once, at 09:00 on 16 March.
+fn tied(names: [Str], more: Str = "") -> List<Text> {
+  names.map(name => one_off("2027-03-16T09:00", more).replace("visit", name))
+}
+
+fn after_tie(name: Str) -> Text { after(name, "2027-03-16", "2027-03-16T09:00:00+00:00") }
+
+// What a stream shows if it gives just those.
+fn with_ties(names: [Str]) -> List<Text> {
+  ["opened"] + names.map(name => "{name} 03-16") + ["end"]
+}
+
+test "occurrences that start together come in the order of their names' bytes" with scenarios {
+  with_server(() => {
+    expect shown([about("open", "03-01", "03-31", tied(["b", "a", "B", "9", "10"]))])
+      == with_ties(["10", "9", "B", "a", "b"])
+    expect shown([about("open", "03-01", "03-31", tied(["😀", "～", "é", "za", "z"]))])
+      == with_ties(["z", "za", "é", "～", "😀"])
+  })
+}
+
+test "a screen carries on from a tie, however it lists its series" with scenarios {
+  five = tied(["b", "a", "B", "9", "10"])
+
+  with_server(() => {
+    for listed in [five, five.reversed()] {
+      expect shown([about("open", "03-01", "03-31", listed, after_tie("B"))])
+        == with_ties(["a", "b"])
+      expect shown([about("open", "03-01", "03-31", listed, after_tie("b"))]) == with_ties([])
+    }
+  })
+}
+
+test "a clash between series that start together has them in the order of their names"
+    with scenarios {
+  with_server(() => {
+    for names in [["b", "a"], ["a", "b"]] {
+      report = json.parse(send("a", [find_clash("c", tied(names))])[1])
+      expect report.at("first").at("series").text() == "a"
+      expect report.at("second").at("series").text() == "b"
+    }
+  })
+}
+
+test "strays still go by the request's order" with scenarios {
+  skipping = tied(["b", "a"], `"skips":["2027-03-17"]`)
+  moving = tied(["b", "a"], `"moves":{"2027-03-17":{"start":"2027-03-18T09:00"}}`)
+
+  with_server(() => {
+    expect shown([about("open", "03-01", "03-31", skipping)])[1]
+      == `[{"name":"b","skips":["2027-03-17"],"moves":[]},`
+        + `{"name":"a","skips":["2027-03-17"],"moves":[]}]`
+    expect json.parse(send("a", [find_clash("c", moving)])[1]).at("series").text() == "b"
+  })
+}
+
 fn written_time(query: Query, moment: Moment) -> Text {
   shown = model.shown(query.clock, moment)
   minutes = (shown - moment).seconds().abs() / 60
