@@ -44,3 +44,18 @@ test "a search finds the earliest overlap of all the model's pairs" (seed: u64) 
     }
   }
 }
+
+// The name and date of the first clash's `first`, and then those of its `second`.
+fn named_clash(query: Query) -> List<(Text, Int)> {
+  :clash(Clash { first, second }) = search(query, 10_000) else return []
+  [first, second].map(one => (query.series[one.series].name, one.day))
+}
+
+test "a search finds the same clash whichever series is listed first" (seed: u64) {
+  var rng = random.new(seed)
+  for _ in 0..10 {
+    var query = samples.any_query(edit rng, 2)
+    if rng.below(2) == 0 { query.series[1].start.time = query.series[0].start.time }
+    expect named_clash(query) == named_clash(Query { ..query, series: query.series.reversed() })
+  }
+}

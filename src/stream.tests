@@ -1,3 +1,4 @@
+import format { Flat }
 import json
 import random
 import time
@@ -234,6 +235,33 @@ test "a screen that's cut off again and again gets each occurrence once" (seed: 
     }
 
     expect had == model.occurrences(query)
+  }
+}
+
+// What a screen is given if it asks in this way, and carries on after `last`.
+fn entries_after(query: Query, last: protocol.Entry?) -> List<protocol.Entry> {
+  after = last.map(one => protocol.After {
+    series: one.series,
+    date: one.date,
+    start: days.Instant.read(one.start) else panic("a start can't be read back"),
+  })
+
+  var stream = query.stream(:screen, protocol.Open { id: "s", after, query: Flat(query) }.place())
+  take_steps(edit stream, 10_000, model.horizon(query)).map(one => protocol.entry(stream, one))
+}
+
+test "listing the series another way changes nothing, even as a screen carries on" (seed: u64) {
+  var rng = random.new(seed)
+  for _ in 0..3 {
+    var query = samples.any_query(edit rng, 2 + rng.below(4))
+    all = entries_after(query, none)
+    var had = 0
+    loop {
+      rng.shuffle(edit query.series)
+      expect entries_after(query, all[..had].last()) == all[had..]
+      if had == all.size { break }
+      had += 1 + rng.below(all.size - had)
+    }
   }
 }
 
