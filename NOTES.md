@@ -1,7 +1,7 @@
 # Notes
 
 ## Open questions
-- **Should `after` give the occurrences that start at the same instant as it?** The ticket says to give those that "start later". But a screen that was cut off between two 09:00 appointments would then never get the second, which breaks rule 1. So a tie is given if it comes later in the usual order, by series and then by `date`.
+None.
 
 ## Rules that must always hold
 1. Every appointment in my room and dates appears exactly once, even if it was moved in from elsewhere, shifted in from before or after them, or its series was split. One that was skipped or moved away doesn't appear. If I carry on with `after`, that holds of the two streams together.
@@ -15,6 +15,7 @@
 9. An appointment that I asked to have shifted is never lost. It's on the working day that I asked for, or I'm told that it's stranded.
 10. When I carry on with the same calendar, I'm never sent an appointment that I already had.
 11. An appointment that repeats its start's day of the month is never lost because a month is short.
+12. The order in which I list my series never changes which appointments I get, or their order, even when I carry on.
 
 ## Other rules
 - A series' `start` date is an occurrence only if its rule gives that date.
@@ -22,6 +23,7 @@
 - A split keeps the room and length that were in force before it, and a move keeps those of its original date, unless they give new ones.
 - `nearest` chooses among the working days that qualify. So at either end of the years 1 to 9990 it goes the other way, if there's a working day within reach there.
 - A split's `if_closed` with no `within` has a `within` of 7, whatever was in force. To stop shifting, a split says `keep`.
+- If a `clash` call has several stray moves to fail for, it names the first, by the request's order of series and then by date.
 - A date that's both skipped and moved is refused.
 - An unknown or repeated member is refused, and so is a repeated item in a filter, `skips`, `moves` or `holidays`. An empty filter is the same as none.
 - A `start` with no time is refused, however its date is written. An hour alone, as in `T09`, is a time.

@@ -46,9 +46,9 @@ Each message is a JSON object on one line, which ends in a newline. A request ha
 | `cancel` | | `canceled`, after which the call sends nothing |
 | `ping` | | `pong` |
 
-- An `occurrence` is identified by its `series` and `date`. That's the date that the rule gave, even if it was moved or shifted. Occurrences come in order of `start`, then of the series in the request, then of `date`.
+- An `occurrence` is identified by its `series` and `date`. That's the date that the rule gave, even if it was moved or shifted. Occurrences come in order of `start`, then of the series' name, then of `date`. Names are compared by their UTF-8 bytes, so `10` is before `9`, and `B` before `a`.
 - A stream with no credit does no work. So `strays` and `end` only come while there's credit left, though they cost none.
-- A `clash` has two occurrences, `first` and `second`. The overlap begins when `second` does, and no other begins earlier. One that ends as the other starts isn't a clash.
+- A `clash` has two occurrences, `first` and `second`, in that same order. The overlap begins when `second` does, and no other begins earlier. One that ends as the other starts isn't a clash.
 - A series doesn't clash with itself, even if one of its occurrences is moved or shifted onto another. Series in different rooms do clash, since they may share a dentist, unless the call names a room.
 - `refused` means that the request changed nothing. It has a `message`, and a `code` of `invalid`, `id_in_use`, `unknown_id` or `over_quota`. A `credit` or `cancel` that crosses with the call's last reply gets `unknown_id`, which you can ignore.
 - `failed` ends a `clash` call whose answer couldn't be trusted. Its `code` is `stray_move`: a move into the room and range is from a `date` on which the `series` has no occurrence. A stream never fails.
@@ -145,7 +145,7 @@ If a screen's connection drops, it can open the same query again with `after`, w
 
 The stream gives just the occurrences that come after that one in the usual order. Those that it leaves out cost no credit. With the query in "Try it", it begins with hygiene on 30 March.
 
-- An occurrence that starts at the same instant is given if its series is later in the request, or if it's of the same series and has a later `date`. So keep the series in the same order.
+- An occurrence that starts at the same instant is given if its series has a later name, or if it's of the same series and has a later `date`. So the series may be listed in any order.
 - `start` is an instant, so it may be written with any offset, or with `Z`. It needn't be in the range.
 - `after` is taken as given. That occurrence needn't still exist.
 - A moved or shifted occurrence goes by where it lands. One that started earlier is left out, even if it's still under way.

@@ -161,10 +161,9 @@ pub spec fn Expansion.owes(self, part: Int, scope: Scope, one: Occurrence) -> Bo
 // Returns a place in the order that nothing still to be found in this part comes before, or none if
 // its search is over. `index` is the series' position in the call.
 pub fn Expansion.frontier(self, index: Size, part: Size, scope: Scope) -> Place? {
-  proved require @is_on_track(scope) and part < @parts.size
+  proved require @is_on_track(scope) and part < @parts.size and index < scope.ranks.size
   claim never panics
   claim (result is none) == @is_finished_with(part)
-  claim if result is some(place) { place.series == index }
   claim every one: Occurrence {
     if one.series == index and @owes(part, scope, one) {
       result is some(place) and not lineup.place_of(one).is_before(place)
@@ -176,7 +175,7 @@ pub fn Expansion.frontier(self, index: Size, part: Size, scope: Scope) -> Place?
   if walk.is_finished() { return none }
   day: Day = max(walk.first, walk.next)
   start = scope.earliest_start(@parts[part].slot, @parts[part].if_closed, day)
-  Place { start, series: index, day }
+  Place { start, rank: scope.ranks[index], day }
 }
 
 pub spec fn Expansion.is_done_with(self, day: Day) -> Bool {
@@ -193,7 +192,7 @@ pub spec fn Expansion.work_left(self) -> Int {
 
 // Does a bounded amount of work on one part. `index` is the series' position in the call.
 pub fn Expansion.step(edit self, index: Size, part: Size, scope: Scope) -> Occurrence? {
-  proved require @is_on_track(scope) and part < @parts.size
+  proved require @is_on_track(scope) and part < @parts.size and index < scope.ranks.size
 
   claim never panics
   claim identical(@series, old @series) and identical(@parts, old @parts)

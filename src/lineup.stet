@@ -2,16 +2,16 @@
 import ./days { Day }
 import ./scope { Occurrence }
 
-// A position in a stream's order.
-pub data Place { start: Moment, series: Size, day: Day }
+// A position in a stream's order. `rank` stands for a series' name, and is quicker to compare.
+pub data Place { start: Moment, rank: Size, day: Day }
 
 pub fn Place.is_before(self, other: Place) -> Bool {
   if @start != other.start { return @start < other.start }
-  if @series != other.series { @series < other.series } else { @day < other.day }
+  if @rank != other.rank { @rank < other.rank } else { @day < other.day }
 }
 
 pub fn place_of(one: Occurrence) -> Place {
-  Place { start: one.start, series: one.series, day: one.day }
+  Place { start: one.start, rank: one.rank, day: one.day }
 }
 
 fn comes_before(a: Occurrence, b: Occurrence) -> Bool { place_of(a).is_before(place_of(b)) }
@@ -22,7 +22,7 @@ pub spec fn is_same(a: Occurrence, b: Occurrence) -> Bool {
 
 pub spec fn is_in_order(a: Occurrence, b: Occurrence) -> Bool {
   if a.start != b.start { return a.start < b.start }
-  if a.series != b.series { a.series < b.series } else { a.day <= b.day }
+  if a.rank != b.rank { a.rank < b.rank } else { a.day <= b.day }
 }
 
 spec fn has_no_repeats(all: [Occurrence]) -> Bool { all.all_distinct(one => (one.series, one.day)) }
@@ -37,7 +37,7 @@ pub type Lineup {
   claim is_permutation(@released + @waiting.items(), @added)
   claim has_no_repeats(@added)
 
-  // Occurrences are released in time order, and ties in order of series and then of date.
+  // Occurrences are released in time order, and ties in order of rank and then of date.
   claim every j in 0..@released.size {
     every i in 0..j { is_in_order(@released[i], @released[j]) }
   }

@@ -853,15 +853,15 @@ test "a screen that was cut off among occurrences that start together gets the r
   course = series("course", "2027-03-28T09:00", `{"every":"day","count":3}`, when_closed("next"))
   pair: List<Text> = [recall(when_closed("next")), course]
   tied: List<Text> = [
-    shifted_recall,
     "03-28 at 03-30T09:00 in 1 shifted",
     "03-29 at 03-30T09:00 in 1 shifted",
     "03-30 at 03-30T09:00 in 1",
+    shifted_recall,
   ]
 
   with_server(() => {
-    for at, name in ["recall", "course", "course", "course"] {
-      carry_on = after(name, "2027-03-{27 + at}", "2027-03-30T09:00:00+00:00")
+    for at, name in ["course", "course", "course", "recall"] {
+      carry_on = after(name, "2027-{tied[at][..5]}", "2027-03-30T09:00:00+00:00")
       expect landed(over_easter("open", "03-01", "03-31", pair, carry_on)) == tied[at + 1..]
     }
   })

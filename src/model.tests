@@ -202,6 +202,7 @@ pub fn occurrences(query: Query) -> List<Occurrence> {
   range_start = start_of_day(query.clock, query.from)
   range_end = horizon(query)
 
+  names = query.series.map(one => one.name).sorted_by(name => copy name.bytes)
   var found = List<Occurrence>()
   for series in 0..query.series.size {
     for given in bookings(query, series, plus_clamped(until, 400)) {
@@ -210,6 +211,7 @@ pub fn occurrences(query: Query) -> List<Occurrence> {
       end = start + 1m * booking.minutes
       found.push(Occurrence {
         series,
+        rank: names.find(query.series[series].name) else panic("no such series"),
         day: booking.date.day_number(),
         room: booking.room,
         start,
@@ -221,13 +223,13 @@ pub fn occurrences(query: Query) -> List<Occurrence> {
 
   found.retain(one => one.start < range_end and one.end > range_start)
   if query.room is some(room) { found.retain(one => one.room == room) }
-  found.sorted_by(one => (one.start, one.series, one.day))
+  found.sorted_by(one => (one.start, one.rank, one.day))
 }
 
 // Those that a screen hasn't had, if it got as far as `after`.
 pub fn occurrences_after(query: Query, after: Place) -> List<Occurrence> {
   occurrences(query).filter(one => {
-    (one.start, one.series, one.day) > (after.start, after.series, after.day)
+    (one.start, one.rank, one.day) > (after.start, after.rank, after.day)
   })
 }
 

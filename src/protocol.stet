@@ -6,6 +6,7 @@ import ./days { Date, Instant }
 import ./if_closed { ClosedDay }
 import ./lineup { Place }
 import ./query { Query }
+import ./ranks
 import ./scope { Name, Occurrence, Scope }
 import ./series { Series }
 import ./stray_checks
@@ -33,9 +34,9 @@ pub data After { series: Name, date: Date, start: Instant }
 // Whether the request says to carry on from `place`, or from the beginning if that's none.
 pub spec fn Open.carries_on_from(self, place: Place?) -> Bool {
   after = @after else return place is none
-  place is some(Place { start, series, day })
+  place is some(Place { start, rank, day })
     and start == after.start.moment
-    and @query.value.series.get(series)?.name == after.series
+    and rank == ranks.of_name(@query.value.series, after.series)
     and day == after.date.day_number()
 }
 
@@ -44,9 +45,8 @@ pub fn Open.place(self) -> Place? {
   claim @carries_on_from(result)
 
   after = try @after
-  series = @query.value.series.find_where(one => one.name == after.series)
-    else panic("`after` names one of the request's series")
-  Place { start: after.start.moment, series, day: days.day_of(after.date) }
+  rank = ranks.of_name(@query.value.series, after.series)
+  Place { start: after.start.moment, rank, day: days.day_of(after.date) }
 }
 
 pub data FindClash { id: Id, query: Flat<Query> }

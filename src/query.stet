@@ -3,6 +3,7 @@ import json { Json }
 import ./clock { ClockTable }
 import ./days { Date, WorkingDays }
 import ./lineup { Place }
+import ./ranks
 import ./scope { Name, Scope }
 import ./series { Series }
 import ./stray_checks { Purpose }
@@ -26,6 +27,7 @@ pub spec fn Query.is_begun_by(self, stream: Stream, purpose: Purpose) -> Bool {
     and stream.scope.clocks == @clock
     and identical(stream.scope.working_days, @working_days)
     and stream.scope.room == @room
+    and stream.is_ranked_by_name()
     and stream.scope.from == @from.day_number()
     and stream.scope.until == (@until?.day_number() else days.last_day)
     and stream.lineup.released.is_empty()
@@ -38,6 +40,15 @@ pub fn Query.stream(take self, purpose: Purpose, after: Place? = none) -> Stream
 
   until = @until else days.date_of(days.last_day)
   may_shift = @series.any(one => one.may_shift())
-  scope = Scope(take @clock, take @working_days, take @room, @from, until, after, may_shift)
+  scope = Scope(
+    take @clock,
+    take @working_days,
+    take @room,
+    @from,
+    until,
+    after,
+    ranks.of_all(@series),
+    may_shift,
+  )
   Stream(scope, @series, purpose)
 }

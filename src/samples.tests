@@ -177,6 +177,8 @@ fn add_if_closed(edit rng: Rng, era: Era, edit made: Query) {
 }
 
 pub fn any_query(edit rng: Rng, series_count: Size) -> Query {
+  var names = ["a", "ab", "b", "B", "9", "10", "é"]
+  rng.shuffle(edit names)
   era = any_era(edit rng, 90)
   from = date(edit rng, era)
   var made = Query {
@@ -185,7 +187,7 @@ pub fn any_query(edit rng: Rng, series_count: Size) -> Query {
     room: if rng.below(2) == 0 { room(edit rng) } else { none },
     clock: clock_table(edit rng, era),
     working_days: working_days(edit rng, era),
-    series: List.filled_by(series_count, index => one_series(edit rng, era, "series {index}")),
+    series: List.filled_by(series_count, index => one_series(edit rng, era, names[index])),
   }
 
   if rng.below(2) == 0 { add_if_closed(edit rng, era, edit made) }
@@ -226,5 +228,5 @@ pub fn any_place(edit rng: Rng, query: Query) -> Place {
     day.start_of_day() + 30m * rng.below(48)
   }
 
-  Place { start, series: rng.below(query.series.size), day: day.day_number() }
+  Place { start, rank: rng.below(query.series.size), day: day.day_number() }
 }

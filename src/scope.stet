@@ -14,9 +14,10 @@ pub type Name = Text where 1 <= it.size <= 200
 pub type Minutes = Int where 1 <= it <= 366 * 1440
 
 // `series` is a position in the call's list, and `day` is the date that the series gave. Together
-// they identify the occurrence, wherever it takes place.
+// they identify the occurrence, wherever it takes place. `rank` is that of the series' name.
 pub data Occurrence {
   series: Size,
+  rank: Size,
   day: Day,
   room: Name,
   start: Moment,
@@ -33,7 +34,8 @@ pub type Scope {
   pub readonly until: Day,
   pub readonly start: Moment,
   pub readonly end: Moment,
-  pub readonly after: Place?,  // how far the screen got in an earlier stream
+  pub readonly after: Place?,      // how far the screen got in an earlier stream
+  pub readonly ranks: List<Size>,  // for each series in the call's list
 }
   // The range is from the start of `from` to the end of `until`, by the local clocks.
   claim @start == clock.start_of_day(@clocks, @from)
@@ -47,6 +49,7 @@ pub fn Scope.new(
   from: Date,
   until: Date,
   after: Place?,
+  take ranks: List<Size>,
   may_shift: Bool,
 ) -> Scope {
   start = clock.start_of_day(clocks, days.day_of(from))
@@ -61,6 +64,7 @@ pub fn Scope.new(
     start,
     end,
     after,
+    ranks,
   }
 }
 
@@ -138,26 +142,28 @@ pub fn Slot.changed(self, time_of_day: time.TimeOfDay, room: Name?, minutes: Min
   Slot { room: room else @room, time: time_of_day, minutes: minutes else @minutes }
 }
 
-pub spec fn Slot.holds(self, clocks: ClockTable, landing: Landing, one: Occurrence) -> Bool {
-  one.start == clock.instant(clocks, landing.day, @time)
+pub spec fn Slot.holds(self, scope: Scope, landing: Landing, one: Occurrence) -> Bool {
+  one.start == clock.instant(scope.clocks, landing.day, @time)
     and one.end.micros() - one.start.micros() == @minutes * clock.micros_per_minute
     and one.room == @room
     and one.closed_day == landing.closed_day
+    and scope.ranks.get(one.series) == one.rank
 }
 
 // Whether `one` is in the slot, on the day where its date lands.
 pub spec fn Scope.lands_in(self, slot: Slot, choice: IfClosed, one: Occurrence) -> Bool {
   if_closed_spec.landing(choice, @working_days, one.day) is some(landing)
-    and slot.holds(@clocks, landing, one)
+    and slot.holds(self, landing, one)
 }
 
 // Puts a series' occurrence for `day` in a slot where it lands, and returns it if the call is
 // about it.
 pub fn Scope.place(self, series: Size, day: Day, landing: Landing, slot: Slot) -> Occurrence? {
+  require series < @ranks.size
   claim every one: Occurrence {
     (result == one)
       == ((one.series, one.day) == (series, day)
-        and slot.holds(@clocks, landing, one)
+        and slot.holds(self, landing, one)
         and series_spec.is_asked_for(self, one))
   }
 
@@ -165,6 +171,7 @@ pub fn Scope.place(self, series: Size, day: Day, landing: Landing, slot: Slot) -
   end = start + 1m * slot.minutes
   occurrence = Occurrence {
     series,
+    rank: @ranks[series],
     day,
     room: slot.room,
     start,

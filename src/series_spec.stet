@@ -24,10 +24,10 @@ pub spec fn is_asked_for(scope: Scope, one: Occurrence) -> Bool {
   one.room == (scope.room else one.room) and one.start < scope.end and one.end > scope.start
 }
 
-// Whether it comes later than any `after`, in order of start, then of series, then of date.
+// Whether it comes later than any `after`, in order of start, then of name, then of date.
 pub spec fn is_still_to_come(scope: Scope, one: Occurrence) -> Bool {
   after = scope.after else return true
-  (one.start, one.series, one.day) > (after.start, after.series, after.day)
+  (one.start, one.rank, one.day) > (after.start, after.rank, after.day)
 }
 
 pub spec fn is_skipped(series: Series, day: Day) -> Bool {
@@ -82,10 +82,11 @@ pub spec fn part_gives(series: Series, part: Int, working_days: WorkingDays, day
 }
 
 // Whether `one` has the start, length and room that its move gives it, or else that its part does
-// on the day where it lands.
+// on the day where it lands. It has its series' rank too.
 pub spec fn is_placed(series: Series, scope: Scope, one: Occurrence) -> Bool {
   opaque
 
+  if scope.ranks.get(one.series) != one.rank { return false }
   part = part_on(series, one.day)
   length = one.end.micros() - one.start.micros()
   if series.moves.get(time.date_of_epoch_day(one.day)) is some(move) {
@@ -143,15 +144,15 @@ pub proof fn strays_change_nothing(a: Series, b: Series, scope: Scope, one: Occu
 
 // A date that may be shifted always has an occurrence, which is due wherever it's asked for,
 // unless the screen has carried on from later than that.
-pub proof fn a_shifted_date_is_due(series: Series, scope: Scope, day: Day) {
+pub proof fn a_shifted_date_is_due(series: Series, index: Size, scope: Scope, day: Day) {
   spec part = part_on(series, day)
 
-  require has_date(series, scope.working_days, day)
+  require index < scope.ranks.size and has_date(series, scope.working_days, day)
   require not is_skipped(series, day) and not is_moved(series, day)
   require if_closed_of(series, part).then is :next | :previous | :nearest
 
   claim any one: Occurrence {
-    one.day == day
+    (one.series, one.day) == (index, day)
       and is_placed(series, scope, one)
       and is_due(series, scope, one) == (is_asked_for(scope, one) and is_still_to_come(scope, one))
   }
@@ -159,7 +160,8 @@ pub proof fn a_shifted_date_is_due(series: Series, scope: Scope, day: Day) {
   landing = if_closed_spec.landing(if_closed_of(series, part), scope.working_days, day) else return
   start = clock.instant(scope.clocks, landing.day, start_of(series, part).time)
   prove is_placed(series, scope, Occurrence {
-    series: 0,
+    series: index,
+    rank: scope.ranks[index],
     day,
     room: room_of(series, part),
     start,

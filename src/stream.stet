@@ -8,27 +8,28 @@ part proofs/carrying_on
 import ./days { Date }
 import ./expansion { Expansion, is_regular }
 import ./lineup { Lineup, Place, is_in_order, is_same, place_of }
+import ./ranks
 import ./scope { Occurrence, Scope }
 import ./series { Series }
 import ./series_spec { is_moved_in }
 import ./stray_checks { Purpose, StrayChecks }
 import ./stray_list { Exception }
 
-// A part of the series `frontier.series`, in which nothing is left to find before `frontier`.
-data Search { frontier: Place, part: Size }
+// A part of a series, in which nothing is left to find before `frontier`.
+data Search { series: Size, part: Size, frontier: Place }
 
 fn is_behind(a: Search, b: Search) -> Bool { a.frontier.is_before(b.frontier) }
 
 spec fn Search.is_right(self, expansion: Expansion, scope: Scope) -> Bool {
   @part < expansion.parts.size and every one: Occurrence {
-    if one.series == @frontier.series and expansion.owes(@part, scope, one) {
+    if one.series == @series and expansion.owes(@part, scope, one) {
       not place_of(one).is_before(@frontier)
     }
   }
 }
 
 spec fn has_search(searches: [Search], series: Int, part: Int) -> Bool {
-  any search in searches { search.frontier.series == series and search.part == part }
+  any search in searches { search.series == series and search.part == part }
 }
 
 // Whether a stream of these series has to give `one`.
@@ -69,8 +70,7 @@ pub type Stream {
     }
   }
   claim every search in @searches.items() {
-    @expansions.get(search.frontier.series) is some(expansion)
-      and search.is_right(expansion, @scope)
+    @expansions.get(search.series) is some(expansion) and search.is_right(expansion, @scope)
   }
 
   // Nothing is released while a search could still find something earlier.
@@ -88,7 +88,7 @@ pub type Stream {
   }
   claim every one in @lineup.added { @scope.includes(one) }
 
-  claim @all_series.size == @expansions.size
+  claim @all_series.size == @expansions.size <= @scope.ranks.size
   claim every i, expansion in @expansions {
     identical(expansion.series, @all_series[i]) and expansion.is_on_track(@scope)
   }
@@ -117,6 +117,8 @@ pub type Stream {
 
 pub spec fn Stream.is_due(self, one: Occurrence) -> Bool { is_due(@all_series, @scope, one) }
 
+pub spec fn Stream.is_ranked_by_name(self) -> Bool { ranks.are_right(@scope.ranks, @all_series) }
+
 pub spec fn Stream.has_stray_move(self, name: Text, date: Date) -> Bool {
   any one: Occurrence {
     is_stray_move(@all_series, @scope, one)
@@ -135,6 +137,7 @@ pub spec fn Stream.has_same_query(self, other: Stream) -> Bool {
 pub type Step = strays | found(Occurrence) | searching | ended
 
 pub fn Stream.new(take scope: Scope, all_series: [Series], purpose: Purpose) -> Stream {
+  proved require scope.ranks.size == all_series.size
   claim result.lineup.released.is_empty() and result.expansions.size == all_series.size
   claim identical(result.scope, scope) and identical(result.all_series[..], all_series)
   claim result.checks.purpose == purpose and result.checks.strays.is_empty()
@@ -147,6 +150,7 @@ pub fn Stream.new(take scope: Scope, all_series: [Series], purpose: Purpose) -> 
 
 fn Stream.add(edit self, series: Series) {
   proved require @lineup.released.is_empty() and @checks.walk is none
+  proved require @expansions.size < @scope.ranks.size
   claim identical(@all_series, old @all_series + [series]) and @checks.walk is none
   claim @lineup.released.is_empty() and @expansions.size == old @expansions.size + 1
 
@@ -162,11 +166,12 @@ fn Stream.add(edit self, series: Series) {
 
 fn add_searches(edit searches: Heap<Search>, series: Size, expansion: Expansion, scope: Scope) {
   proved require is_heap(searches.items(), is_behind) and expansion.is_on_track(scope)
+  proved require series < scope.ranks.size
   claim is_heap(searches.items(), is_behind)
   claim every search in old searches.items() { searches.items().has(search) }
   claim every search in searches.items() {
     (old searches).items().has(search)
-      or (search.frontier.series == series and search.is_right(expansion, scope))
+      or (search.series == series and search.is_right(expansion, scope))
   }
 
   claim every part: Size {
@@ -179,7 +184,7 @@ fn add_searches(edit searches: Heap<Search>, series: Size, expansion: Expansion,
     }
 
     frontier = expansion.frontier(series, part, scope) else continue
-    searches.push(Search { frontier, part }, is_behind)
+    searches.push(Search { series, part, frontier }, is_behind)
   }
 }
 
@@ -297,11 +302,11 @@ fn Stream.advance_slowest_search(edit self) {
   claim (old @searches).is_empty() or @work_left() < (old self).work_left()
   claim @expansions.size == old @expansions.size and @lineup.released == old @lineup.released
 
-  Search { frontier: Place { series, .. }, part } = @searches.peek() else return
+  Search { series, part, .. } = @searches.peek() else return
   edit expansion = @expansions[series]
   if expansion.step(series, part, @scope) is some(found) { @lineup.add(found) }
   if expansion.frontier(series, part, @scope) is some(frontier) {
-    @searches.replace_first(Search { frontier, part }, is_behind)
+    @searches.replace_first(Search { series, part, frontier }, is_behind)
   } else {
     @searches.pop(is_behind)
   }

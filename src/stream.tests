@@ -33,14 +33,14 @@ fn listed(query: Str, max_steps: Int = 10_000) -> List<Text> {
   })
 }
 
-test "series are merged in time order, and a tie goes to the one that's listed first" {
+test "series are merged in time order, and a tie goes to the earlier name" {
   query = `{"from":"2027-01-04","until":"2027-01-06","room":"1","series":[`
     + `{"name":"z","room":"1","start":"2020-01-01T09:00","minutes":30,"repeat":{"every":"day"},`
     + `"skips":["2027-01-05"]},`
     + `{"name":"a","room":"1","start":"2027-01-06T09:00","minutes":30},`
     + `{"name":"elsewhere","room":"2","start":"2027-01-05T09:00","minutes":30},`
     + `{"name":"b","room":"1","start":"2027-01-06T08:00","minutes":30}]}`
-  expect listed(query) == ["z 01-04 09:00", "b 01-06 08:00", "z 01-06 09:00", "a 01-06 09:00"]
+  expect listed(query) == ["z 01-04 09:00", "b 01-06 08:00", "a 01-06 09:00", "z 01-06 09:00"]
 }
 
 test "a range has what reaches into it, and not what only touches it" {
@@ -166,7 +166,7 @@ test "a shifted occurrence waits for the next day's, if the clocks put that firs
 test "a stream goes straight to where it carries on, however far off that is" {
   query = json.decode_strict<Query>(`{"from":"2027-01-01","series":[` + daily("a", "next") + "]}")
   wednesday = time.Date { year: 9000, month: 1, day: 1 }
-  after = Place { start: wednesday.start_of_day() + 9h, series: 0, day: wednesday.day_number() }
+  after = Place { start: wednesday.start_of_day() + 9h, rank: 0, day: wednesday.day_number() }
   var stream = query.stream(:screen, after)
 
   // It has to look at the year of dates that might be shifted past that.
@@ -309,7 +309,7 @@ test "any query that's accepted can be stepped through" (query: Query, purpose: 
     return
   }
 
-  expect found.map(one => (one.start, one.series, one.day)).is_sorted()
+  expect found.map(one => (one.start, query.series[one.series].name, one.day)).is_sorted()
 }
 
 test "any query can be carried on from any place" (query: Query, after: Place) {

@@ -182,7 +182,7 @@ def a_request_full_of_skips_holds_nobody_up(process):
 
 def carrying_on_centuries_later_holds_nobody_up(process):
     """Rules without a count go straight there. Those with one are counted for minutes."""
-    after = {"series": "4999", "date": "9000-01-01", "start": "9000-01-01T09:00:00Z"}
+    after = {"series": "999", "date": "9000-01-01", "start": "9000-01-01T09:00:00Z"}
     before = ticks(process)
     busy = Client()
     for name, repeat in [("counted", {**DAILY, "count": 10**9}), ("endless", DAILY)]:

@@ -181,7 +181,7 @@ def fill_the_quota_with_shifts():
         assert {one["start"] for one in found} == {f"{day(-1)}T08:00:00+00:00"}
 
     # Carrying on from the last series' last date there leaves out all that land with it.
-    last = query["series"][-1]["name"]
+    last = max(one["name"] for one in query["series"])
     after = {"series": last, "date": day(365), "start": f"{day(-1)}T08:00:00+00:00"}
     assert client.ask({"type": "cancel", "id": "0"})["type"] == "canceled"
     request = {"type": "open", "id": "s", "credit": 1, **query, "after": after}

@@ -4,6 +4,8 @@ part of stream
 // Whether two calls have the same query, whatever their `after` is.
 spec fn ask_the_same(a: Stream, b: Stream) -> Bool {
   identical(a.all_series, b.all_series)
+    and a.is_ranked_by_name()
+    and b.is_ranked_by_name()
     and identical(a.scope.working_days, b.scope.working_days)
     and (a.scope.clocks, a.scope.room) == (b.scope.clocks, b.scope.room)
     and (a.scope.from, a.scope.until) == (b.scope.from, b.scope.until)
@@ -39,11 +41,32 @@ pub proof fn carrying_on_names_the_same_strays(first: Stream, second: Stream, on
   require ask_the_same(first, second)
   claim must_name(first.all_series, first.scope, one)
     == must_name(second.all_series, second.scope, one)
+
+  prove first.scope.ranks == second.scope.ranks
+}
+
+// The order that a stream is proved to keep is that of start, then of name, then of date.
+pub proof fn ties_go_by_name(stream: Stream, a: Occurrence, b: Occurrence) {
+  spec all = stream.all_series
+
+  require stream.is_ranked_by_name()
+
+  claim if stream.is_due(a) and stream.is_due(b) {
+    is_in_order(a, b)
+        == ((a.start, all[a.series].name, a.day) <= (b.start, all[b.series].name, b.day))
+      and (a.rank == b.rank) == (a.series == b.series)
+  }
+
+  if stream.is_due(a) and stream.is_due(b) {
+    ranks.are_in_order_of_name(stream.scope.ranks, all, a.series, b.series)
+  }
 }
 
 proof fn only_after_differs(first: Stream, second: Stream, last: Occurrence, one: Occurrence) {
   require ask_the_same(first, second), first.is_due(last), second.scope.after == place_of(last)
   claim second.is_due(one) == (first.is_due(one) and not is_in_order(one, last))
+
+  prove first.scope.ranks == second.scope.ranks
 }
 
 proof fn a_date_has_one_occurrence(stream: Stream, a: Occurrence, b: Occurrence) {
@@ -54,12 +77,13 @@ proof fn a_date_has_one_occurrence(stream: Stream, a: Occurrence, b: Occurrence)
 proof fn nothing_is_passed_over(stream: Stream, at: Size, one: Occurrence) {
   spec released = stream.lineup.released
 
-  require at < released.size
+  require stream.is_ranked_by_name(), at < released.size
 
   claim if stream.is_due(one) and is_in_order(one, released[at]) { released[..at + 1].has(one) }
 
   prove stream.is_due(released[at])
   a_date_has_one_occurrence(stream, released[at], one)
+  ties_go_by_name(stream, one, released[at])
   if stream.is_due(one) and is_in_order(one, released[at]) and one != released[at] {
     prove stream.lineup.added.has(one)
     prove released.has(one)

@@ -47,7 +47,7 @@ proof fn move_is_placed(
   claim every one: Occurrence {
     if one.day == day {
       is_placed(series, scope, one)
-        == slot.holds(scope.clocks, Landing { day: days.day_of(move.start.date) }, one)
+        == slot.holds(scope, Landing { day: days.day_of(move.start.date) }, one)
     }
   }
 
