@@ -168,12 +168,13 @@ The proofs cover what happens between reading a request and writing its replies.
 
 Proved, for every request that has been read:
 - **Exactly once.** A stream gives just the occurrences in its room and range that come after any `after`. It gives them in the order above, passes none over and gives none twice, and `end` means that it has given them all. That covers every repeat rule, skip and split, a move from however far away, and a shift from either side of the range.
-- **Carrying on.** If a screen opens the same query `after` the last occurrence that it got, it's given all the rest and none that it had, even where several start at one instant. It's told of the same strays. That needs an unchanged calendar, with its series in the same order.
+- **Carrying on.** If a screen opens the same query `after` the last occurrence that it got, it's given all the rest and none that it had, even where several start at one instant. It's told of the same strays. That needs an unchanged calendar.
+- **The order of the series.** However a request lists its series, its stream has the same occurrences in the same order, with or without `after`.
 - **The right time and place.** An occurrence has the start, length and room that its move gives it. If it wasn't moved, it has those of its split or series, on the day that `if_closed` gives it.
 - **Closed days.** An occurrence that may be shifted is never lost. Unless it's skipped or moved, it's on the closest working day that its `then` and `within` allow. If there's no such day, it stays on its own date and is marked `stranded`. It's marked `shifted` just when `if_closed` took it to another day.
 - **Clock changes.** By the caller's table, a local time happens when the clocks first show it. If they never do, it's read by the offset from before the first jump over it. A range's day begins when the clocks first reach its midnight.
 - **Strays.** Strays don't change which occurrences a stream gives, and a stream never sends `failed`. Before its first occurrence or `end`, it names just the strays described above, once and in that order. With none to name, it sends no `strays`.
-- **Clashes.** A reported clash is a real overlap of the two series, and none in the room and range begins earlier, wherever they were moved or shifted. `no_clash` means that there's none there.
+- **Clashes.** A reported clash is a real overlap of the two series, with `first` and `second` in a stream's order, and none in the room and range begins earlier, wherever they were moved or shifted. `no_clash` means that there's none there.
 - **Stray moves in a search.** If a stray move lands in a `clash` call's room and range, the call fails and names such a move, in place of a result. It fails for nothing else, and never sends `strays`.
 - **Credit.** A stream spends one credit for each occurrence, never overspends, and does nothing without credit. A grant changes only the credit of the stream that it names.
 - **Replies.** Each occurrence, `strays` and result carries its call's id, and is passed on to be written just once.
@@ -191,6 +192,6 @@ Only tested:
 In reading a request and handling a connection, some indexes and arithmetic are checked at run time, where a failure would end just that connection. The proofs take the libraries' own claims as given, and suppose that formatting a time returns.
 
 ## The code
-In src/, a request passes from `talk` (the socket) through `protocol` and `query` to `session` and `call` (turns and credit). A `stream` merges an `expansion` of each `series` through its `lineup`, and `clash` reads a stream. First, a stream's `stray_checks` try the skips and moves that concern it, and put the strays in a `stray_list`. `rule` finds dates, `if_closed` shifts them past `closures`, `clock` turns them into instants, and `scope` says which belong in the range and come after any `after`.
+In src/, a request passes from `talk` (the socket) through `protocol` and `query` to `session` and `call` (turns and credit). A `stream` merges an `expansion` of each `series` through its `lineup`, and `clash` reads a stream. First, a stream's `stray_checks` try the skips and moves that concern it, and put the strays in a `stray_list`. `rule` finds dates, `if_closed` shifts them past `closures`, `clock` turns them into instants, and `scope` says which belong in the range and come after any `after`. `ranks` numbers the series by name, to break ties.
 
-`rule_spec`, `if_closed_spec` and `series_spec` are only for claims, and src/proofs/ has lemmas. The claims to read first are those on `Stream.step`, `protocol.stray_report`, `ClashSearch.step`, `a_shift_loses_nothing`, `carrying_on_repeats_and_loses_nothing`, `clock.instant`, `Session.receive` and `Session.take_turn`.
+`rule_spec`, `if_closed_spec` and `series_spec` are only for claims, and src/proofs/ has lemmas. The claims to read first are those on `Stream.step`, `protocol.stray_report`, `ClashSearch.step`, `a_shift_loses_nothing`, `carrying_on_repeats_and_loses_nothing`, `listing_order_changes_nothing`, `clock.instant`, `Session.receive` and `Session.take_turn`.

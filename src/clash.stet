@@ -1,4 +1,5 @@
 // Looks ahead for the first time that two series overlap.
+import ./lineup { is_in_order }
 import ./scope { Occurrence, Scope }
 import ./series { Series }
 import ./stream { Stream, has_no_stray_move, is_due }
@@ -18,7 +19,7 @@ spec fn is_right(outcome: ClashStep, seen: [Occurrence]) -> Bool {
     seen.has(first)
       and seen.has(second)
       and do_clash(first, second)
-      and first.start <= second.start
+      and is_in_order(first, second)
       and every a in seen {
         every b in seen { not do_clash(a, b) or second.start <= max(a.start, b.start) }
       }
@@ -36,7 +37,7 @@ pub spec fn is_answer(outcome: ClashStep, all_series: [Series], scope: Scope) ->
     :clash(Clash { first, second }) => is_due(all_series, scope, first)
       and is_due(all_series, scope, second)
       and do_clash(first, second)
-      and first.start <= second.start
+      and is_in_order(first, second)
       and is_clear_before(second.start, all_series, scope)
     :no_clash => is_clear_before(none, all_series, scope)
   }

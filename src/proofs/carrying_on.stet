@@ -3,7 +3,12 @@ part of stream
 
 // Whether two calls have the same query, whatever their `after` is.
 spec fn ask_the_same(a: Stream, b: Stream) -> Bool {
-  identical(a.all_series, b.all_series)
+  identical(a.all_series, b.all_series) and ask_the_same_in_any_order(a, b)
+}
+
+// The same, but they may list their series in different orders.
+spec fn ask_the_same_in_any_order(a: Stream, b: Stream) -> Bool {
+  is_permutation(a.all_series, b.all_series)
     and a.is_ranked_by_name()
     and b.is_ranked_by_name()
     and identical(a.scope.working_days, b.scope.working_days)
@@ -43,6 +48,29 @@ pub proof fn carrying_on_names_the_same_strays(first: Stream, second: Stream, on
     == must_name(second.all_series, second.scope, one)
 
   prove first.scope.ranks == second.scope.ranks
+}
+
+// Each occurrence of one stream is in the other, at the same place in the order. Only its series'
+// position differs. A name's rank is the same too, so both read an `after` in the same way.
+pub proof fn listing_order_changes_nothing(a: Stream, b: Stream, one: Occurrence, name: Str) {
+  require ask_the_same_in_any_order(a, b) and a.scope.after == b.scope.after
+
+  claim ranks.of_name(a.all_series, name) == ranks.of_name(b.all_series, name)
+  claim if a.is_due(one) {
+    any series in 0..b.all_series.size {
+      identical(b.all_series[series], a.all_series[one.series])
+        and b.is_due(Occurrence { ..one, series })
+    }
+  }
+
+  if a.is_due(one) {
+    own = a.all_series[one.series]
+    prove any other in b.all_series { identical(other, own) }
+    series = b.all_series.find_where(other => identical(other, own)) else return
+    prove ranks.of_name(a.all_series, own.name) == ranks.of_name(b.all_series, own.name)
+    prove b.scope.ranks[series] == one.rank
+    prove b.is_due(Occurrence { ..one, series })
+  }
 }
 
 // The order that a stream is proved to keep is that of start, then of name, then of date.
