@@ -1042,6 +1042,56 @@ test "strays still go by the request's order" with scenarios {
   })
 }
 
+fn on_working_days(members: Str) -> Text { object([members, `"working_days_only":true`]) }
+
+test "working_days_only is refused if the rule doesn't say which of them" with scenarios {
+  unclear = [
+    `"every":"week","interval":2`,
+    `"every":"month"`,
+    `"every":"year","months":[8]`,
+    `"every":"week","weekdays":[]`,
+    `"every":"month","month_days":[],"positions":[],"count":3`,
+  ]
+  reason = "must say which working days it means, by adding `weekdays`, `month_days` or `positions`"
+
+  with_server(() => {
+    for members in unclear {
+      repeat = on_working_days(members)
+      split = object([`"from":"2027-02-01","start":"2027-02-02T09:00"`, `"repeat":` + repeat])
+      for (wrong, member) in [
+        (series("a", "2027-01-05T09:00", repeat), "series[1].repeat"),
+        (hygiene("\"splits\":[{split}]"), "series[1].splits[0].repeat"),
+      ] {
+        message = json.quote("{json.quote(member)}: {reason}")
+        for kind in ["open", "clash"] {
+          expect send("a", [about(kind, "01-01", "02-28", [audit(), wrong])])
+            == [request("refused", "s", [`"code":"invalid","message":` + message])]
+        }
+      }
+    }
+  })
+}
+
+// The dates in January and February of a series from Tuesday 5 January. The 19th is a holiday.
+fn working_dates(members: Str) -> Text {
+  one = series("a", "2027-01-05T09:00", on_working_days(members))
+  line = between("2027-01-01", "2027-02-28", [one], `"working_days":{"holidays":["2027-01-19"]}`)
+  dates(line).map(date => date[5..]).join(" ")
+}
+
+test "working_days_only is accepted in a daily rule, or one that says which days" with scenarios {
+  with_server(() => {
+    expect working_dates(`"every":"week","interval":2,"weekdays":["tue"]`) == "01-05 02-02 02-16"
+    expect working_dates(`"every":"day","interval":14`) == "01-05 02-02 02-16"
+    expect working_dates(`"every":"month","positions":[-1]`) == "01-29 02-26"
+    expect working_dates(`"every":"month","month_days":[19]`) == "02-19"
+
+    all_week = `"weekdays":["mon","tue","wed","thu","fri","sat","sun"]`
+    expect working_dates(`"every":"week","interval":2,"count":8,` + all_week)
+      == "01-05 01-06 01-07 01-08 01-18 01-20 01-21 01-22"
+  })
+}
+
 fn written_time(query: Query, moment: Moment) -> Text {
   shown = model.shown(query.clock, moment)
   minutes = (shown - moment).seconds().abs() / 60
