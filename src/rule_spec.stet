@@ -96,3 +96,12 @@ pub proof fn a_short_month_loses_nothing(schedule: Schedule, month: Date) {
   day = min(schedule.start.day, time.month_length(month.year, month.month))
   prove schedule.chooses(days.day_of(time.Date { ..month, day }))
 }
+
+// Without `positions` or `count`, adding `working_days_only` only ever takes dates away.
+pub proof fn working_days_only_adds_nothing(schedule: Schedule, day: Day) {
+  spec without = Schedule { ..schedule, rule: Rule { ..schedule.rule, working_days_only: false } }
+
+  require schedule.rule.positions.is_empty() and schedule.rule.count is none
+
+  claim if schedule.gives(day) { without.gives(day) }
+}
