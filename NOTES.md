@@ -16,6 +16,7 @@ None.
 10. When I carry on with the same calendar, I'm never sent an appointment that I already had.
 11. An appointment that repeats its start's day of the month is never lost because a month is short.
 12. The order in which I list my series never changes which appointments I get, or their order, even when I carry on.
+13. Adding `working_days_only` to a rule with no `positions` or `count` never gives me an appointment that I didn't have without it.
 
 ## Other rules
 - A series' `start` date is an occurrence only if its rule gives that date.

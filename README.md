@@ -86,13 +86,20 @@ A `start` must give its time, in a series, a split or a move, or the request is 
 | `months` | Only these, from 1 to 12 |
 | `month_days` | Only these. -1 is the last day of the month |
 | `weekdays` | Only these, from `mon` to `sun` |
-| `working_days_only` | If true, only working days |
+| `working_days_only` | If true, only working days. Unless the rule is daily, it needs `weekdays`, `month_days` or `positions` too |
 | `positions` | Of the days in a period that pass the filters above, only these. 2 is the second, and -1 the last |
 | `until`, `count` | Stop after this date, or after this many dates |
 
 A rule with no `month_days`, `weekdays` or `working_days_only` repeats the weekday, the day of the month or the anniversary of `start` (with `months`, a yearly one takes that day in each of them). Dates before `start` are left out. The second Tuesday of the month is `{"every":"month","weekdays":["tue"],"positions":[2]}`.
 
 If a month is too short for the day that a rule takes from `start`, the rule gives that month's last day. So a monthly series from 31 January is on 28 February, 31 March and 30 April. That day is the occurrence's `date`, for `count`, skips, moves and `if_closed` too. `month_days` is exact, so its 31 leaves out April.
+
+A weekly, monthly or yearly rule with `working_days_only` and no `weekdays`, `month_days` or `positions` is refused as `invalid`, since it could mean two things. An empty list counts as none. Say which you mean:
+
+| Meaning | Rule |
+|-|-|
+| Every other Tuesday, unless it's closed | `{"every":"week","interval":2,"working_days_only":true,"weekdays":["tue"]}` |
+| Every working day of every other week | `{"every":"week","interval":2,"working_days_only":true,"weekdays":["mon","tue","wed","thu","fri","sat","sun"]}` |
 
 ### Closed days
 A closed day is one that isn't a working day by the call's `working_days`. This six-monthly recall goes to the next working day whenever its rule gives a closed one:
@@ -170,6 +177,8 @@ Proved, for every request that has been read:
 - **Exactly once.** A stream gives just the occurrences in its room and range that come after any `after`. It gives them in the order above, passes none over and gives none twice, and `end` means that it has given them all. That covers every repeat rule, skip and split, a move from however far away, and a shift from either side of the range.
 - **Carrying on.** If a screen opens the same query `after` the last occurrence that it got, it's given all the rest and none that it had, even where several start at one instant. It's told of the same strays. That needs an unchanged calendar.
 - **The order of the series.** However a request lists its series, its stream has the same occurrences in the same order, with or without `after`.
+- **Short months.** A rule with no `positions` that takes its day of the month from `start` has a date in every month that it uses, until its `until` or `count` stops it.
+- **Working days only.** Adding `working_days_only` to a rule with no `positions` or `count` never gives it a new date.
 - **The right time and place.** An occurrence has the start, length and room that its move gives it. If it wasn't moved, it has those of its split or series, on the day that `if_closed` gives it.
 - **Closed days.** An occurrence that may be shifted is never lost. Unless it's skipped or moved, it's on the closest working day that its `then` and `within` allow. If there's no such day, it stays on its own date and is marked `stranded`. It's marked `shifted` just when `if_closed` took it to another day.
 - **Clock changes.** By the caller's table, a local time happens when the clocks first show it. If they never do, it's read by the offset from before the first jump over it. A range's day begins when the clocks first reach its midnight.

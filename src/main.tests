@@ -1052,7 +1052,8 @@ test "working_days_only is refused if the rule doesn't say which of them" with s
     `"every":"week","weekdays":[]`,
     `"every":"month","month_days":[],"positions":[],"count":3`,
   ]
-  reason = "must say which working days it means, by adding `weekdays`, `month_days` or `positions`"
+  reason =
+    "must add `weekdays`, `month_days` or `positions` to `working_days_only`, to say which days"
 
   with_server(() => {
     for members in unclear {

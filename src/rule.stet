@@ -27,6 +27,11 @@ pub data Rule {
   until: Date? = none,
   count: Count? = none,
 }
+  // Otherwise it could mean every working day of the period, or just the start's day if it's one.
+  where not working_days_only
+      or period is :day
+      or not (weekdays.is_empty() and month_days.is_empty() and positions.is_empty()),
+    "must add `weekdays`, `month_days` or `positions` to `working_days_only`, to say which days"
 
 pub Rule is Json { period as "every" }
 

@@ -42,17 +42,20 @@ fn some_of<T: Key + Copy + Owned>(edit rng: Rng, choices: [T]) -> Set<T> {
 }
 
 pub fn repeat_rule(edit rng: Rng, era: Era) -> Rule {
-  Rule {
+  var made = Rule {
     period: Period.all[rng.below(4)],
     interval: [1, 1, 1, 2, 3, 1 + rng.below(60)][rng.below(6)],
     months: some_of<time.Month>(edit rng, [1, 2, 3, 4, 12]),
     month_days: some_of<rule.MonthDay>(edit rng, [1, 2, 15, 29, 30, 31, -1, -2, -29, -31]),
     weekdays: some_of(edit rng, Weekday.all),
-    working_days_only: rng.below(4) == 0,
     positions: some_of<rule.Position>(edit rng, [1, 2, 5, -1, -2, -5]),
     until: if rng.below(4) == 0 { date(edit rng, era.doubled()) } else { none },
     count: if rng.below(4) == 0 { 1 + rng.below(20) } else { none },
   }
+
+  says_which = made.weekdays.size + made.month_days.size + made.positions.size > 0
+  if made.period is :day or says_which { made.working_days_only = rng.below(3) == 0 }
+  made
 }
 
 pub fn working_days(edit rng: Rng, era: Era) -> WorkingDays {
