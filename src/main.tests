@@ -340,6 +340,25 @@ test "the time that a call took doesn't count as its client's silence" with scen
   })
 }
 
+// Call this just after a connection's last reply.
+fn expect_goodbye_in_a_minute(connection: Str) {
+  since = checkpoint()
+  expect write_bytes(connection, "", 5m).bytes() == `{"type":"goodbye","reason":"idle"}` + "\n"
+  expect 59_000 <= checkpoint().at - since.at <= 61_000
+}
+
+test "a client that pinged while it wasn't reading is dropped a minute after its last reply"
+    with scenarios {
+  with_server(() => {
+    // The third ping is the last thing that the server reads before the network's buffers fill.
+    line = open("s", 1_000_000, `{"every":"day","count":3000}`)
+    _ = write_bytes("a", "{line}\n" + "{ping}\n".repeat(3), 0s)
+    wait(45s)
+    expect send("a", []).last() == request("end", "s")
+    expect_goodbye_in_a_minute("a")
+  })
+}
+
 test "half of a request is given a minute, even beside an open stream" with scenarios {
   with_server(() => {
     _ = write_bytes("a", "{open("s", 0, daily)}\n{ping[..9]}", 1s)
