@@ -359,6 +359,34 @@ test "a client that pinged while it wasn't reading is dropped a minute after its
   })
 }
 
+test "whatever a client did before, it's dropped a minute after its last reply" (seed: u64)
+    with scenarios {
+  var rng = random.new(seed)
+  others: List<Text> = [ping, grant("s", 1), request("cancel", "t"), request("dance", "d")]
+
+  with_server(() => {
+    for _ in 0..=rng.below(2) {
+      wait(1s * rng.below(59))
+
+      // There's too much for the network's buffers, so the stream only ends once the client reads.
+      var lines: List<Text> = [open("s", 9999, `{"every":"day","count":1500}`)]
+      for _ in 0..rng.below(7) { lines.push(others[rng.below(others.size)]) }
+      _ = write_bytes("a", "{lines.join("\n")}\n", 0s)
+      wait(1s * rng.below(59))
+      expect send("a", []).has(request("end", "s"))
+    }
+
+    // A stream with no credit keeps the connection for as long as it's open.
+    if rng.below(3) == 0 {
+      expect exchange("a", [open("t", 0, daily)]) == ["t opened"]
+      wait(1s * rng.below(300))
+      expect exchange("a", [request("cancel", "t")]) == ["t canceled"]
+    }
+
+    expect_goodbye_in_a_minute("a")
+  })
+}
+
 test "half of a request is given a minute, even beside an open stream" with scenarios {
   with_server(() => {
     _ = write_bytes("a", "{open("s", 0, daily)}\n{ping[..9]}", 1s)
