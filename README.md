@@ -195,7 +195,7 @@ Only tested:
 - That the proofs' own statement of the rules (src/rule_spec.stet, src/if_closed_spec.stet and src/series_spec.stet) says what this page does. The code is also compared with a separate, plain model (src/model.tests), on random calendars from any century, with and without an `until`, `if_closed` or `after`, and with clock changes as little as a minute apart. Rules in real time zones are compared with Python's dateutil (test/reference.py).
 - Reading requests: their defaults, which are refused as `invalid` (such as a `start` with no time, or a bad `if_closed` or `after`), and that a bad request doesn't close the connection.
 - Writing replies and the times in them, and that a `start` which the server wrote is read back as the same instant. Carrying on depends on that.
-- The socket: that `working` and immediate replies such as `opened` are sent, that the server doesn't wait for a request while a call has work, that connections don't hold each other up, and clients that stall or leave.
+- The socket: that `working` and immediate replies such as `opened` are sent, that the server doesn't wait for a request while a call has work, that connections don't hold each other up, clients that stall or leave, and when an idle connection is closed.
 - Time and memory: that opening a call is quick, that turns are short, even while looking for strays or for a working day, or carrying on centuries ahead, and what the largest requests take.
 
 In reading a request and handling a connection, some indexes and arithmetic are checked at run time, where a failure would end just that connection. The proofs take the libraries' own claims as given, and suppose that formatting a time returns.

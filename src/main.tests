@@ -347,6 +347,10 @@ fn expect_goodbye_in_a_minute(connection: Str) {
   expect 59_000 <= checkpoint().at - since.at <= 61_000
 }
 
+test "a client that never sends anything is dropped after a minute" with scenarios {
+  with_server(() => expect_goodbye_in_a_minute("a"))
+}
+
 test "a client that pinged while it wasn't reading is dropped a minute after its last reply"
     with scenarios {
   with_server(() => {

@@ -52,18 +52,17 @@ pub fn handle_connection(edit connection: listener.Connection) {
       and not replies[..replies.size - turn.size].any(reply => reply is :occurrence(_))
   }
 
-  var session = Session(), is_reading = true
-  var last_request = Clock.monotonic(), quiet_since = last_request
+  var session = Session(), is_reading = true, quiet_since = Clock.monotonic()
   while is_reading or session.has_work() {
     connection.mark_idle()
     was_working = session.has_work()
     if was_working { let_others_run() }
 
-    connection.idle_timeout = idle_timeout(session, quiet_since - last_request)
     var replies = List<Reply>()
     if next_line(edit connection, edit is_reading, session) is some(line) {
-      last_request = Clock.monotonic()
-      if not was_working { quiet_since = last_request }  // Time spent waiting isn't searching.
+      // A screen may sit on an open stream all day. TCP keepalive drops one that has died.
+      connection.idle_timeout = forever
+      if not was_working { quiet_since = Clock.monotonic() }  // Time spent waiting isn't searching.
       reply = session.receive(line) catch NotJson(_) { return connection.send(goodbye(:not_json)) }
       if reply is some(immediate) { replies.push(immediate) }
     }
@@ -77,15 +76,17 @@ pub fn handle_connection(edit connection: listener.Connection) {
 
     send(edit connection, replies)
     quiet_since = Clock.monotonic()
+    if is_reading and not session.has_calls() { wait_for_another_request(edit connection) }
   }
 }
 
-fn idle_timeout(session: Session, time_spent_answering: Duration) -> Duration {
-  // A screen may sit on an open stream all day. TCP keepalive drops one that has died.
-  if session.has_calls() { return forever }
-
-  // The listener counts from the last request, but waiting for a long call isn't being idle.
-  options.idle_timeout + time_spent_answering
+// A connection is idle from the reply that leaves it with no call open. The listener's own timeout
+// counts from the client's input, so that only serves for the first request.
+fn wait_for_another_request(edit connection: listener.Connection) {
+  connection.mark_idle()
+  if connection.wait_for_input_or(never_woken, options.idle_timeout, () => false) is :timed_out {
+    fail listener.EndReason.idle
+  }
 }
 
 // Waits for a line only if there's nothing else to do. A client that stops sending may still be

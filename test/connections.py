@@ -217,6 +217,15 @@ def work_stops_for_a_client_that_does_not_read(process):
     stalled.close()
 
 
+def silent_clients_do_not_shut_a_screen_out():
+    """A full server only evicts a client that it's waiting for in a read."""
+    silent = [Client() for _ in range(130)]
+    time.sleep(6)
+    assert Client().ask(PING)["type"] == "pong"
+    for client in silent:
+        client.close()
+
+
 def a_shutdown_ends_a_long_search(process):
     client = start_long_search()
     process.terminate()
@@ -238,6 +247,9 @@ with server() as running:
 
 with server() as running:
     a_new_screen_does_not_wait_in_line_behind_a_long_search(running)
+
+with server(max_files=128):
+    silent_clients_do_not_shut_a_screen_out()
 
 many_years = [str(date(2026, 1, 1) + timedelta(i)) for i in range(10_000)]
 for closed in [{"weekdays": []}, {"holidays": many_years}]:

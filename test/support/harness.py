@@ -2,6 +2,7 @@
 import contextlib
 import json
 import os
+import resource
 import socket
 import subprocess
 
@@ -9,12 +10,16 @@ PORT = int(os.environ["PORT"])
 
 
 @contextlib.contextmanager
-def server():
+def server(max_files=None):
+    def limit_files():
+        resource.setrlimit(resource.RLIMIT_NOFILE, (max_files, max_files))
+
     # One core, so that the connections have to share it.
     process = subprocess.Popen(
         [os.environ["PROGRAM"], "--listen", f"127.0.0.1:{PORT}"],
         stdout=subprocess.PIPE,
         env={**os.environ, "STET_CORES": "1"},
+        preexec_fn=limit_files if max_files else None,
     )
     try:
         assert process.stdout.readline().startswith(b"listening on")
