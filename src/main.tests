@@ -1144,6 +1144,61 @@ test "working_days_only is accepted in a daily rule, or one that says which days
   })
 }
 
+fn change_at(at: Str) -> Text {
+  `"clock":{"changes":[` + object([`"at":` + json.quote(at), `"offset":60`]) + "]}"
+}
+
+fn on_30_march(more: Str) -> Text {
+  about("open", "03-01", "03-31", [one_off("2027-03-30T09:00")], more)
+}
+
+test "a clock change needn't give its seconds" with scenarios {
+  with_server(() => {
+    for at in ["2027-03-28T01:00Z", "2027-03-28T02:00+01:00"] {
+      expect send("a", [on_30_march(change_at(at))]) is [_, occurrence, _]
+        and json.parse(occurrence).at("start").text() == "2027-03-30T09:00:00+01:00"
+    }
+  })
+}
+
+test "the start in `after` may be anywhere in the years 0 to 9999, as it's written" with scenarios {
+  with_server(() => {
+    expect shown([on_30_march(after("visit", "2027-03-30", "9999-12-31T23:59:00-00:01"))])
+      == ["opened", "end"]
+    expect shown([on_30_march(after("visit", "2027-03-30", "0000-01-01T00:00:00+23:59"))])
+      == ["opened", "visit 03-30", "end"]
+  })
+}
+
+test "seconds that aren't exactly zero are refused, wherever there's a time" with scenarios {
+  with_server(() => {
+    for time_of_day in ["09:30:60", "23:59:60", "09:30:00.0001", "09:30:30"] {
+      start = "\"start\":\"2027-03-16T{time_of_day}\""
+      for wrong in [
+        one_off("2027-03-16T{time_of_day}"),
+        hygiene(`"splits":[{"from":"2027-03-10","repeat":{"every":"day"},` + start + "}]"),
+        hygiene(`"moves":{"2027-03-02":{` + start + "}}"),
+      ] {
+        expect send("a", [about("open", "03-01", "03-31", [wrong])]) is [reply]
+          and reply.contains(`"code":"invalid"`)
+          and reply.ends_with(`.start\": must be a whole minute"}`)
+      }
+    }
+
+    leap = "2027-03-16T08:59:60Z"
+    for wrong in [change_at(leap), after("visit", "2027-03-30", leap)] {
+      expect exchange("a", [on_30_march(wrong)]) == ["s refused invalid"]
+    }
+  })
+}
+
+test "a start may have a fraction that's zero, or be at 24:00" with scenarios {
+  with_server(() => {
+    expect landed(in_march(one_off("2027-03-16T09:30:00.000"))) == ["03-16 at 03-16T09:30 in 1"]
+    expect landed(in_march(one_off("2027-03-16T24:00"))) == ["03-17 at 03-17T00:00 in 1"]
+  })
+}
+
 fn written_time(query: Query, moment: Moment) -> Text {
   shown = model.shown(query.clock, moment)
   minutes = (shown - moment).seconds().abs() / 60
