@@ -28,9 +28,9 @@ None.
 - A date that's both skipped and moved is refused.
 - An unknown or repeated member is refused, and so is a repeated item in a filter, `skips`, `moves` or `holidays`. An empty filter is the same as none.
 - A `start` with no time is refused, however its date is written. An hour alone, as in `T09`, is a time.
-- Times are whole minutes, and a `start` at 24:00 is read as 00:00 on the next date.
+- A time of 24:00 is read as 00:00 on the next date.
 - A stream's first occurrence waits until all the skips and moves that concern it have been checked. That can take a while if one is centuries after the start of a rule with a `count`.
-- The `start` in `after` may be written in any way that a series' `start` may, such as without seconds, so long as an offset or `Z` follows. It may be in the years 0 to 9999, since an occurrence can start just outside the calendar.
+- An instant may be written in any way that a series' `start` may, so long as an offset or `Z` follows. In RFC 3339's form, it may also have a signed year of six digits, such as `+002027`, or a fraction of over nine zeros.
 - Carrying on centuries after the start of a rule with a `count` can take a while, since its dates have to be counted.
 - `minutes` is time that really passes, so an occurrence that spans a clock change ends at a different local time than usual.
 - A time that the clocks jump over, but then go back and show, happens when they show it. One that they jump over twice goes by the first jump.

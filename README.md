@@ -78,6 +78,8 @@ Each message is a JSON object on one line, which ends in a newline. A request ha
 
 A `start` must give its time, in a series, a split or a move, or the request is refused. Midnight is written `T00:00`.
 
+Every time in a request is a whole minute. Its seconds may be left out, and any but zero are refused, even `:60` or `:00.0001`. An instant, which is a clock change's `at` or the `start` in `after`, also has an offset or `Z`, as in `2027-03-28T01:00Z`. It may be in the years 0 to 9999, as it's written.
+
 ### A repeat rule
 | Member | Meaning |
 |-|-|
@@ -193,7 +195,7 @@ Proved, for every request that has been read:
 
 Only tested:
 - That the proofs' own statement of the rules (src/rule_spec.stet, src/if_closed_spec.stet and src/series_spec.stet) says what this page does. The code is also compared with a separate, plain model (src/model.tests), on random calendars from any century, with and without an `until`, `if_closed` or `after`, and with clock changes as little as a minute apart. Rules in real time zones are compared with Python's dateutil (test/reference.py).
-- Reading requests: their defaults, which are refused as `invalid` (such as a `start` with no time, or a bad `if_closed` or `after`), and that a bad request doesn't close the connection.
+- Reading requests: their defaults, which are refused as `invalid` (such as a `start` with no time, a time with seconds, an unclear `working_days_only`, or a bad `if_closed` or `after`), and that a bad request doesn't close the connection.
 - Writing replies and the times in them, and that a `start` which the server wrote is read back as the same instant. Carrying on depends on that.
 - The socket: that `working` and immediate replies such as `opened` are sent, that the server doesn't wait for a request while a call has work, that connections don't hold each other up, clients that stall or leave, and when an idle connection is closed.
 - Time and memory: that opening a call is quick, that turns are short, even while looking for strays or for a working day, or carrying on centuries ahead, and what the largest requests take.

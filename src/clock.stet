@@ -4,17 +4,16 @@
 import json { Json }
 import time { DayNumber }
 import zone
-import ./days { Day }
+import ./days { Day, Instant }
 
 // Minutes ahead of UTC.
 pub type Offset = Int where -1440 < it < 1440
 
-pub data Change { at: Moment, offset: Offset }
-  where at.micros() % 60_000_000 == 0, "must be at a whole minute"
+pub data Change { at: Instant, offset: Offset }
 
 // `offset` holds until the first change, and the last change holds forever.
 pub data ClockTable is Json { offset: Offset = 0, changes: List<Change> = [] }
-  where every i in 1..changes.size { changes[i - 1].at < changes[i].at },
+  where every i in 1..changes.size { changes[i - 1].at.moment < changes[i].at.moment },
     "must list its changes in time order"
 
 // Claims count time in microseconds from 1970, both for an instant and for what a clock shows.
@@ -28,7 +27,7 @@ pub spec fn wall_time(day: Int, time_of_day: time.TimeOfDay) -> Int {
 spec fn ClockTable.offset_at(self, moment: Moment) -> Offset {
   opaque
 
-  latest = @changes.find_last_where(change => change.at <= moment) else return @offset
+  latest = @changes.find_last_where(change => change.at.moment <= moment) else return @offset
   @changes[latest].offset
 }
 
@@ -46,8 +45,8 @@ fn ClockTable.offset_in(self, stretch: Size) -> Offset {
 fn ClockTable.is_in(self, stretch: Size, moment: Moment) -> Bool {
   require stretch <= @changes.size
 
-  (stretch == 0 or @changes[stretch - 1].at <= moment)
-    and (stretch == @changes.size or moment < @changes[stretch].at)
+  (stretch == 0 or @changes[stretch - 1].at.moment <= moment)
+    and (stretch == @changes.size or moment < @changes[stretch].at.moment)
 }
 
 proof fn stretch_has_one_offset(clocks: ClockTable, stretch: Size) {
@@ -60,7 +59,7 @@ proof fn stretch_has_one_offset(clocks: ClockTable, stretch: Size) {
 fn ClockTable.stretch_at(self, moment: Moment) -> Size {
   claim result <= @changes.size and @is_in(result, moment)
 
-  @changes.partition_point(change => change.at <= moment)
+  @changes.partition_point(change => change.at.moment <= moment)
 }
 
 // Returns the first instant at which the clocks show `wall` or a later time, and its stretch.
@@ -70,7 +69,7 @@ fn ClockTable.first_reaching(self, wall: Wall) -> (Moment, Size) {
   claim result.1 <= @changes.size and @is_in(result.1, result.0)
   claim @first_reach(wall.micros(), result.0)
   claim result.0 == wall - 1m * @offset_in(result.1)
-    or (result.1 > 0 and result.0 == @changes[result.1 - 1].at)
+    or (result.1 > 0 and result.0 == @changes[result.1 - 1].at.moment)
   claim wall - 24h < result.0 < wall + 24h
 
   var from = wall - 24h, stretch = @stretch_at(wall - 24h)
@@ -85,7 +84,7 @@ fn ClockTable.first_reaching(self, wall: Wall) -> (Moment, Size) {
     proof stretch_has_one_offset(self, stretch)
     moment = max(from, wall - 1m * @offset_in(stretch))
     if @is_in(stretch, moment) { return (moment, stretch) }
-    from = @changes[stretch].at
+    from = @changes[stretch].at.moment
     stretch += 1
   }
 }
@@ -122,8 +121,8 @@ pub fn instant(clocks: ClockTable, day: Day, time_of_day: time.TimeOfDay) -> Mom
 
   // Otherwise it's when they would have shown it, but for the first jump over it.
   claim clocks.shown_at(result) == wanted or any i, jump in clocks.changes {
-    clocks.first_reach(wanted, jump.at)
-      and jump.at <= result
+    clocks.first_reach(wanted, jump.at.moment)
+      and jump.at.moment <= result
       and result.micros() + clocks.offset_in(i) * micros_per_minute == wanted
   }
 
@@ -137,7 +136,7 @@ pub fn instant(clocks: ClockTable, day: Day, time_of_day: time.TimeOfDay) -> Mom
   var from = reached, stretch = first
   while from < wall + 24h {
     invariant first <= stretch <= clocks.changes.size and clocks.is_in(stretch, from)
-    invariant from == reached or (stretch > 0 and from == clocks.changes[stretch - 1].at)
+    invariant from == reached or (stretch > 0 and from == clocks.changes[stretch - 1].at.moment)
     invariant every earlier: Moment {
       if earlier < from { clocks.shown_at(earlier) != wanted }
     }
@@ -149,7 +148,7 @@ pub fn instant(clocks: ClockTable, day: Day, time_of_day: time.TimeOfDay) -> Mom
     proof stretch_has_one_offset(clocks, stretch)
     moment = wall - 1m * clocks.offset_in(stretch)
     if clocks.is_in(stretch, moment) { return moment }
-    from = (clocks.changes.get(stretch) else break).at
+    from = (clocks.changes.get(stretch) else break).at.moment
     stretch += 1
   }
 

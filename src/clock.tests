@@ -64,7 +64,11 @@ test "times and midnights are the model's, however close together the changes ar
 test "every table of three changes within hours agrees with the model" {
   date = time.Date { year: 2027, month: 3, day: 28 }
   offsets = [-180, -60, 0, 60, 240]
-  changes = List.filled_by(3, i => Change { at: date.start_of_day() + 11h + 1h * i, offset: 0 })
+  changes = List.filled_by(3, i => Change {
+    at: Instant { moment: date.start_of_day() + 11h + 1h * i },
+    offset: 0,
+  })
+
   var clocks = ClockTable { offset: each(offsets), changes }
   for i in 0..3 { clocks.changes[i].offset = each(offsets) }
   for half_hours in 12..36 {
@@ -78,7 +82,7 @@ test "times are resolved and written as the zone library does it" (seed: u64) {
   var rng = random.new(seed)
   era = samples.any_era(edit rng, 30)
   clocks = samples.clock_table(edit rng, era)
-  changes = clocks.changes.map(change => (change.at, unnamed(change.offset)))
+  changes = clocks.changes.map(change => (change.at.moment, unnamed(change.offset)))
   reference = zone.Zone.from_changes(unnamed(clocks.offset), changes)
   for _ in 0..200 {
     wall = samples.time_on(edit rng, samples.date(edit rng, era))

@@ -101,7 +101,9 @@ pub fn landing(choice: IfClosed, working_days: WorkingDays, date: Date) -> (Date
 }
 
 pub fn shown(clock: ClockTable, moment: Moment) -> Moment {
-  moment + 1m * (clock.changes.last_where(change => change.at <= moment)?.offset else clock.offset)
+  moment
+    + 1m
+      * (clock.changes.last_where(change => change.at.moment <= moment)?.offset else clock.offset)
 }
 
 // Tries each of the table's offsets.
@@ -111,7 +113,7 @@ fn first_showing(clock: ClockTable, wall: Moment) -> Moment? {
 }
 
 fn first_change_past(clock: ClockTable, wall: Moment) -> Moment? {
-  clock.changes.first_where(change => shown(clock, change.at) > wall)?.at
+  clock.changes.first_where(change => shown(clock, change.at.moment) > wall)?.at.moment
 }
 
 pub fn instant(clock: ClockTable, wall: Moment) -> Moment {

@@ -2,7 +2,7 @@
 import random { Rng }
 import time { Date }
 import ./clock { Change, ClockTable }
-import ./days { WallTime, Weekday, WorkingDays }
+import ./days { Instant, WallTime, Weekday, WorkingDays }
 import ./if_closed { Action, IfClosed }
 import ./lineup { Place }
 import ./model
@@ -101,7 +101,7 @@ pub fn clock_table(edit rng: Rng, era: Era) -> ClockTable {
   offsets = [0, 0, 60, 60, 30, -300, -600, 840, 1439, -1439]
   var changes = List<Change>(), at = era.first.start_of_day() + 30m * (rng.below(480) - 96)
   for _ in 0..rng.below(30) {
-    changes.push(Change { at, offset: offsets[rng.below(offsets.size)] })
+    changes.push(Change { at: Instant { moment: at }, offset: offsets[rng.below(offsets.size)] })
     at += [1m, 30m, 3h, 24h, 24h][rng.below(5)] * (1 + rng.below(13))
   }
 

@@ -69,7 +69,6 @@ pub proof fn listing_order_changes_nothing(a: Stream, b: Stream, one: Occurrence
     series = b.all_series.find_where(other => identical(other, own)) else return
     prove ranks.of_name(a.all_series, own.name) == ranks.of_name(b.all_series, own.name)
     prove b.scope.ranks[series] == one.rank
-    prove b.is_due(Occurrence { ..one, series })
   }
 }
 
