@@ -20,7 +20,6 @@ pub fn of_all(all_series: [Series]) -> List<Size> {
   by_name = List.filled_by(all_series.size, i => i).sorted_by(i => all_series[i].name[..])
   var ranks = List.filled(all_series.size, Size(0))
   for rank, i in by_name {
-    invariant ranks.size == all_series.size
     invariant every done in by_name[..rank] {
       ranks[done] == of_name(all_series, all_series[done].name)
     }
@@ -29,7 +28,6 @@ pub fn of_all(all_series: [Series]) -> List<Size> {
     ranks[i] = rank
   }
 
-  prove every i in 0..all_series.size { by_name.has(i) }
   ranks
 }
 
@@ -45,12 +43,8 @@ proof fn sorting_gives_the_rank(all_series: [Series], by_name: [Int], rank: Size
   claim rank == of_name(all_series, all_series[by_name[rank]].name)
 
   name = all_series[by_name[rank]].name
-  prove by_name.all_distinct(i => i)
   prove by_name[..rank].count(i => all_series[i].name < name) == rank
   prove by_name[rank..].count(i => all_series[i].name < name) == 0
-  count_join(by_name[..rank], by_name[rank..], i => all_series[i].name < name)
-  prove positions.count(i => all_series[i].name < name) == rank
-  prove identical(positions.map(i => all_series[i]), all_series)
 }
 
 // Ranks compare just as their names do.
@@ -59,20 +53,4 @@ pub proof fn are_in_order_of_name(ranks: [Size], all_series: [Series], a: Size, 
   claim ranks.size == all_series.size
   claim (ranks[a] < ranks[b]) == (all_series[a].name < all_series[b].name)
   claim (ranks[a] == ranks[b]) == (a == b)
-
-  unfold are_right(ranks, all_series)
-  earlier_name_has_lower_rank(all_series, all_series[a].name, all_series[b].name)
-  earlier_name_has_lower_rank(all_series, all_series[b].name, all_series[a].name)
-}
-
-proof fn earlier_name_has_lower_rank(all_series: [Series], a: Str, b: Str) {
-  decreases all_series.size
-  claim if a < b { of_name(all_series, a) <= of_name(all_series, b) }
-  claim if a < b and all_series.any(one => one.name == a) {
-    of_name(all_series, a) < of_name(all_series, b)
-  }
-
-  if not all_series.is_empty() {
-    earlier_name_has_lower_rank(all_series[..all_series.size - 1], a, b)
-  }
 }
