@@ -164,6 +164,7 @@ pub fn Expansion.frontier(self, index: Size, part: Size, scope: Scope) -> Place?
   proved require @is_on_track(scope) and part < @parts.size and index < scope.ranks.size
   claim never panics
   claim (result is none) == @is_finished_with(part)
+  claim if result is some(place) { place.rank == scope.ranks[index] }
   claim every one: Occurrence {
     if one.series == index and @owes(part, scope, one) {
       result is some(place) and not lineup.place_of(one).is_before(place)
