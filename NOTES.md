@@ -33,6 +33,5 @@
 ### Waiting, and connections
 - A stream's first occurrence waits until all the skips and moves that concern it have been checked. A rule with a `count` has to be counted from its start, so a skip, a move or an `after` that's centuries later can take a while.
 - A connection with no open call is closed a minute after its last request or reply. One with an open call may stay silent indefinitely, except for a minute at most in the middle of a line.
-- A client that leaves its replies unread for a minute, once the network's buffers are full, is reset. To pause a stream, withhold credit.
 - A client that closes only its sending side still gets its clash results and what it has credit for.
 - A connection that passes 128 MB is reset, and so is one that sends a large request when the server is nearly out of memory. Shifts only take a connection to 128 MB if thousands of series each have months of dates shifted to one day, and the clocks jump forward by over 24 hours on that day, as no real ones have.

@@ -35,6 +35,13 @@ show 2
 {"type":"occurrence","id":"s","series":"audit","date":"2027-03-31","room":"1","start":"2027-03-31T16:00:00+01:00","end":"2027-03-31T17:00:00+01:00"}
 ```
 
+## What a screen has to take care of
+The server can't tell when a screen gets one of these wrong, so it gives no warning.
+
+- **After its calendar changes, a screen has to start afresh.** [Carrying on](#carrying-on) misses whatever was added or moved to before `after`. If a screen had got to 09:00 on 16 March, and an appointment is then moved from the 17th to 08:00 on the 16th, it never hears of that appointment.
+- **With `working_days_only` and a `count`, the holidays have to reach back to the rule's start.** The rule is counted from there, so a past holiday that's left out is counted as a working day, and the series ends early. Ten working days from 21 December 2026, with holidays on 25 and 28 December and 1 January, end on 6 January. If the screen sends only 2027's holidays, they end on the 4th.
+- **A screen should grant only what it can read within a minute, or it may be reset.** The server writes all that it has credit for. Once the network's buffers are full, it waits a minute at most for room, and a slow reader may not make room in time. The minute after which an idle connection is closed also runs from when `end` was written, and not from when it was read. A screen that's reset gets no `end`, so it can tell, and can carry on. To pause a stream, withhold credit.
+
 ## The protocol
 Each message is a JSON object on one line, which ends in a newline. A request has a `type` and an `id` of your choice, which its replies carry. A connection's calls run side by side, so replies with different ids are interleaved.
 
