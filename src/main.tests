@@ -8,7 +8,7 @@ import ./model
 import ./query { Query }
 import ./samples
 
-fn with_server(scenario: fn()) {
+pub fn with_server(scenario: fn()) {
   scenarios.run(main, settings: ["--listen", "127.0.0.1:8090"], scenario)
 }
 
@@ -27,33 +27,6 @@ test "a request that isn't understood is refused, and the connection carries on"
     expect replies.size == 2
     expect replies[0].starts_with(`{"type":"refused","id":"x","code":"invalid",`)
     expect replies[1] == pong
-  })
-}
-
-test "a line that isn't JSON closes the connection" with scenarios {
-  with_server(() => {
-    reply = write_bytes("a", "hello\n{ping}\n", 1s)
-    expect reply.bytes() == `{"type":"goodbye","reason":"not_json"}` + "\n"
-    expect reply.is_closed()
-  })
-}
-
-test "a silent client is dropped after a minute" with scenarios {
-  with_server(() => {
-    expect send("a", [ping]) == [pong]
-    wait(61s)
-    expect send("a", []) == [`{"type":"goodbye","reason":"idle"}`]
-  })
-}
-
-test "a shutdown doesn't wait for an idle client" with scenarios {
-  with_server(() => {
-    expect send("a", [ping]) == [pong]
-    since = checkpoint()
-    send_sigterm()
-    expect since.exit_codes() == [0]
-    expect checkpoint().at - since.at < 1000
-    expect send("a", []) == [`{"type":"goodbye","reason":"shutting_down"}`]
   })
 }
 
@@ -326,76 +299,6 @@ test "a search for a clash needs exactly two series" with scenarios {
       several = List.filled_by(count, i => series("{i}", "2027-01-01T09:00", daily))
       expect exchange("a", [find_clash("c", several)]) == ["c refused invalid"]
     }
-  })
-}
-
-test "the time that a call took doesn't count as its client's silence" with scenarios {
-  with_server(() => {
-    line = open("s", 9999, `{"every":"day","count":3000}`)
-    _ = write_bytes("a", "{line}\n", 0s)  // The call lasts until the client reads.
-    wait(50s)
-    expect send("a", []).last() == request("end", "s")
-    wait(50s)
-    expect send("a", [ping]) == [pong]
-  })
-}
-
-// Call this just after a connection's last reply.
-fn expect_goodbye_in_a_minute(connection: Str) {
-  since = checkpoint()
-  expect write_bytes(connection, "", 5m).bytes() == `{"type":"goodbye","reason":"idle"}` + "\n"
-  expect 59_000 <= checkpoint().at - since.at <= 61_000
-}
-
-test "a client that never sends anything is dropped after a minute" with scenarios {
-  with_server(() => expect_goodbye_in_a_minute("a"))
-}
-
-test "a client that pinged while it wasn't reading is dropped a minute after its last reply"
-    with scenarios {
-  with_server(() => {
-    // The third ping is the last thing that the server reads before the network's buffers fill.
-    line = open("s", 1_000_000, `{"every":"day","count":3000}`)
-    _ = write_bytes("a", "{line}\n" + "{ping}\n".repeat(3), 0s)
-    wait(45s)
-    expect send("a", []).last() == request("end", "s")
-    expect_goodbye_in_a_minute("a")
-  })
-}
-
-test "whatever a client did before, it's dropped a minute after its last reply" (seed: u64)
-    with scenarios {
-  var rng = random.new(seed)
-  others: List<Text> = [ping, grant("s", 1), request("cancel", "t"), request("dance", "d")]
-
-  with_server(() => {
-    for _ in 0..=rng.below(2) {
-      wait(1s * rng.below(59))
-
-      // There's too much for the network's buffers, so the stream only ends once the client reads.
-      var lines: List<Text> = [open("s", 9999, `{"every":"day","count":1500}`)]
-      for _ in 0..rng.below(7) { lines.push(others[rng.below(others.size)]) }
-      _ = write_bytes("a", "{lines.join("\n")}\n", 0s)
-      wait(1s * rng.below(59))
-      expect send("a", []).has(request("end", "s"))
-    }
-
-    // A stream with no credit keeps the connection for as long as it's open.
-    if rng.below(3) == 0 {
-      expect exchange("a", [open("t", 0, daily)]) == ["t opened"]
-      wait(1s * rng.below(300))
-      expect exchange("a", [request("cancel", "t")]) == ["t canceled"]
-    }
-
-    expect_goodbye_in_a_minute("a")
-  })
-}
-
-test "half of a request is given a minute, even beside an open stream" with scenarios {
-  with_server(() => {
-    _ = write_bytes("a", "{open("s", 0, daily)}\n{ping[..9]}", 1s)
-    wait(61s)
-    expect send("a", []) == [`{"type":"goodbye","reason":"idle"}`]
   })
 }
 
