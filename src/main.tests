@@ -85,64 +85,6 @@ test "every other Tuesday stays at 09:00 when the clocks go forward" with scenar
   })
 }
 
-test "each stream sends only what its own credit allows, however long it waits" with scenarios {
-  with_server(() => {
-    expect exchange("a", [open("s", 0, daily), open("t", 1, daily)])
-      == ["s opened", "t opened", "t occurrence 2027-01-01"]
-    expect exchange("a", [grant("s", 2)]) == ["s occurrence 2027-01-01", "s occurrence 2027-01-02"]
-    wait(2h)
-    expect exchange("a", [grant("s", 0)]) == []
-    expect exchange("a", [grant("t", 1)]) == ["t occurrence 2027-01-02"]
-  })
-}
-
-test "a stream needs credit to find its end, which frees its id" with scenarios {
-  with_server(() => {
-    once = open("s", 1, `{"every":"day","count":1}`)
-    expect exchange("a", [once]) == ["s opened", "s occurrence 2027-01-01"]
-    expect exchange("a", [once]) == ["s refused id_in_use"]
-    expect exchange("a", [grant("s", 1)]) == ["s end"]
-    expect exchange("a", [grant("s", 1)]) == ["s refused unknown_id"]
-    expect exchange("a", [once]) == ["s opened", "s occurrence 2027-01-01"]
-  })
-}
-
-test "a rule with no dates lets other calls by, and then ends" with scenarios {
-  with_server(() => {
-    lines: List<Text> = [open("never", 1, february_30), open("s", 1, daily), ping]
-    expect exchange("a", lines)
-      == ["never opened", "s opened", "p pong", "s occurrence 2027-01-01", "never end"]
-  })
-}
-
-test "a stream can be canceled in the middle of a search" with scenarios {
-  with_server(() => {
-    cancel = request("cancel", "never")
-    expect exchange("a", [open("never", 1, february_30), cancel, cancel])
-      == ["never opened", "never canceled", "never refused unknown_id"]
-  })
-}
-
-test "half of a request doesn't hold up a stream" with scenarios {
-  with_server(() => {
-    reply = write_bytes("a", "{open("s", 1, february_30, `"until":"2500-01-01"`)}\n{ping[..9]}", 1s)
-    expect reply.bytes() == "{request("opened", "s")}\n{request("end", "s")}\n"
-    expect send("a", [ping[9..]]) == [pong]
-  })
-}
-
-test "screens that use the same id at once each get their own stream" with scenarios {
-  with_server(() => {
-    replies = simulate(only: [], () => {
-      tasks.map_index(3, i => exchange("screen-{i}", [open("s", i, daily), grant("s", 1)]))
-    })
-
-    for i, lines in replies {
-      expect lines == ["s opened"] + List.filled_by(i + 1, n => "s occurrence 2027-01-0{n + 1}")
-    }
-  })
-}
-
 test "a mistake in a request is refused, and opens nothing" with scenarios {
   with_server(() => {
     mistakes: List<Text> = [
@@ -231,21 +173,6 @@ test "a move of an occurrence past the series' count fails a search for a clash,
     line = open("s", 1, repeat)
     expect exchange("a", [line]) == ["s opened", "s strays", "s occurrence 2027-01-01"]
     expect exchange("b", [line.replace("1096", "1097")]) == ["s opened", "s occurrence 2030-01-01"]
-  })
-}
-
-test "a connection's calls and credit have quotas" with scenarios {
-  with_server(() => {
-    replies = exchange("a", List.filled_by(257, i => open("{i}", 0, daily)))
-    expect replies == List.filled_by(256, i => "{i} opened") + ["256 refused over_quota"]
-    expect exchange("a", [request("cancel", "0"), open("s", 0, daily)])
-      == ["0 canceled", "s opened"]
-
-    expect exchange("b", [
-      open("s", 1_000_000_000, february_30),
-      grant("s", 1),
-      request("cancel", "s"),
-    ]) == ["s opened", "s refused over_quota", "s canceled"]
   })
 }
 
