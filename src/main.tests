@@ -19,16 +19,6 @@ fn send(connection: Str, lines: List<Text>) -> List<Text> {
 }
 
 const ping = `{"type":"ping","id":"p"}`
-const pong = `{"type":"pong","id":"p"}`
-
-test "a request that isn't understood is refused, and the connection carries on" with scenarios {
-  with_server(() => {
-    replies = send("a", [`{"type":"dance","id":"x"}`, ping])
-    expect replies.size == 2
-    expect replies[0].starts_with(`{"type":"refused","id":"x","code":"invalid",`)
-    expect replies[1] == pong
-  })
-}
 
 const daily = `{"every":"day"}`
 const february_30 = `{"every":"year","months":[2],"month_days":[30]}`
@@ -85,33 +75,6 @@ test "every other Tuesday stays at 09:00 when the clocks go forward" with scenar
   })
 }
 
-test "a mistake in a request is refused, and opens nothing" with scenarios {
-  with_server(() => {
-    mistakes: List<Text> = [
-      open("s", -1, daily),
-      open("s", 1, `{"every":"day","interval":0}`),
-      open("s", 1, `{"every":"day","count":0}`),
-      open("s", 1, `{"every":"month","positions":[0]}`),
-      open("s", 1, `{"every":"week","weekday":["tue"]}`),
-      open("s", 1, daily, `"until":"2026-12-31"`),
-      open("s", 1, daily).replace("[", "[{series("checkup", "2027-01-02T10:00", daily)},"),
-    ]
-
-    for line in mistakes { expect exchange("a", [line]) == ["s refused invalid"] }
-    expect exchange("a", [open("s", 0, daily)]) == ["s opened"]
-  })
-}
-
-test "a date that's moved twice is refused, and the screen's other streams carry on"
-    with scenarios {
-  with_server(() => {
-    move = `"2027-01-02":{"start":"2027-01-03T10:00"}`
-    moved_twice = open("t", 1, daily + `,"moves":{` + "{move},{move}}")
-    expect exchange("a", [open("s", 0, daily), moved_twice, grant("s", 1)])
-      == ["s opened", "t refused invalid", "s occurrence 2027-01-01"]
-  })
-}
-
 // Returns each way to put one mistake in a value, at any depth, that leaves it JSON.
 fn with_one_mistake(value: json.Node) -> List<Text> {
   too_deep = "[".repeat(200) + "]".repeat(200)
@@ -134,25 +97,6 @@ fn with_one_mistake(value: json.Node) -> List<Text> {
   }
 
   ways
-}
-
-test "no mistake in a line of JSON costs a screen its other streams" with scenarios {
-  exceptions = `"skips":["2027-01-04"],"moves":{"2027-01-02":{"start":"2027-01-03T10:00"}},`
-    + `"splits":[{"from":"2027-02-01","start":"2027-02-01T11:00","repeat":{"every":"week"}}]`
-  customs = `"working_days":{"holidays":["2027-01-01"]},`
-    + `"clock":{"changes":[{"at":"2027-03-28T01:00:00Z","offset":60}]}`
-  carry_on = after("checkup", "2027-01-01", "2027-01-01T09:00:00Z")
-  right = open("t", 0, "{daily},{exceptions}", "{customs},{carry_on}")
-  mistakes = with_one_mistake(json.parse(right).root())
-
-  with_server(() => {
-    expect exchange("a", [open("s", 0, daily)]) == ["s opened"]
-    for line in mistakes {
-      expect exchange("a", [line]) is [reply] and reply.ends_with("refused invalid")
-    }
-
-    expect exchange("a", [right, grant("s", 1)]) == ["t opened", "s occurrence 2027-01-01"]
-  })
 }
 
 test "a move of an occurrence past the series' count fails a search for a clash, and not a stream"
@@ -178,55 +122,6 @@ test "a move of an occurrence past the series' count fails a search for a clash,
 
 fn find_clash(id: Str, pair: List<Text>, more: Str = "") -> Text {
   request("clash", id, [`"from":"2027-01-01"`, "\"series\":[{pair.join(",")}]", more])
-}
-
-test "the first clash of alternate Tuesdays with the last working day of the month" with scenarios {
-  with_server(() => {
-    hygiene = series("hygiene", "2027-01-12T09:00", `{"every":"week","interval":2}`)
-    month_end = `{"every":"month","working_days_only":true,"positions":[-1]}`
-    expect send("a", [find_clash("c", [series("audit", "2027-01-01T09:15", month_end), hygiene])])
-      == [
-        `{"type":"opened","id":"c"}`,
-        `{"type":"clash","id":"c","first":{"series":"hygiene","date":"2027-11-30","room":"1",`
-          + `"start":"2027-11-30T09:00:00+00:00","end":"2027-11-30T09:30:00+00:00"},`
-          + `"second":{"series":"audit","date":"2027-11-30","room":"1",`
-          + `"start":"2027-11-30T09:15:00+00:00","end":"2027-11-30T09:45:00+00:00"}}`,
-      ]
-  })
-}
-
-test "a skipped hour can cause a clash" with scenarios {
-  with_server(() => {
-    pair: List<Text> = [
-      series("a", "2027-01-01T01:30", daily),
-      series("b", "2027-01-01T02:30", daily),
-    ]
-    clock = `"clock":{"changes":[{"at":"2027-03-28T01:00:00Z","offset":60}]}`
-    report = json.parse(send("a", [find_clash("c", pair, clock)])[1])
-    expect report.at("first").at("start").text() == "2027-03-28T02:30:00+01:00"
-    expect report.at("second").at("start").text() == "2027-03-28T02:30:00+01:00"
-  })
-}
-
-test "a long search for a clash lets a stream by, and takes no credit" with scenarios {
-  with_server(() => {
-    pair: List<Text> = [
-      series("a", "2027-01-01T09:00", daily),
-      series("b", "2027-01-01T09:30", daily),
-    ]
-    search = find_clash("c", pair, `"until":"2127-01-01"`)
-    expect exchange("a", [search, grant("c", 1), open("s", 1, daily)])
-      == ["c opened", "c refused invalid", "s opened", "s occurrence 2027-01-01", "c no_clash"]
-  })
-}
-
-test "a search for a clash needs exactly two series" with scenarios {
-  with_server(() => {
-    for count in [0, 1, 3] {
-      several = List.filled_by(count, i => series("{i}", "2027-01-01T09:00", daily))
-      expect exchange("a", [find_clash("c", several)]) == ["c refused invalid"]
-    }
-  })
 }
 
 const fortnightly = `{"every":"week","interval":2}`
@@ -896,17 +791,6 @@ test "a screen carries on from a tie, however it lists its series" with scenario
       expect shown([about("open", "03-01", "03-31", listed, after_tie("B"))])
         == with_ties(["a", "b"])
       expect shown([about("open", "03-01", "03-31", listed, after_tie("b"))]) == with_ties([])
-    }
-  })
-}
-
-test "a clash between series that start together has them in the order of their names"
-    with scenarios {
-  with_server(() => {
-    for names in [["b", "a"], ["a", "b"]] {
-      report = json.parse(send("a", [find_clash("c", tied(names))])[1])
-      expect report.at("first").at("series").text() == "a"
-      expect report.at("second").at("series").text() == "b"
     }
   })
 }

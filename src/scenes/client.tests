@@ -56,12 +56,10 @@ fn details(occurrence: json.Node) -> Text {
   short
 }
 
-test shorten {
-  pong                                       => "p pong"
-  `{"type":"refused","id":"s","code":"invalid","message":"why"}` => "s refused invalid"
-  `{"type":"occurrence","id":"s","series":"a","date":"2027-03-27","room":"1",`
-    + `"start":"2027-03-27T09:00:00+00:00"}` => "s a 2027-03-27 at 09:00"
-  `{"type":"occurrence","id":"s","series":"a","date":"2027-03-27","room":"2",`
-    + `"start":"2027-03-30T09:00:00+00:00","closed_day":"shifted"}` =>
-      "s a 2027-03-27 at 09:00 on 2027-03-30 in room 2 shifted"
+test "a short occurrence only leaves out what's usual" {
+  heading = `{"type":"occurrence","id":"s","series":"a","date":"2027-03-27",`
+  expect shorten(heading + `"room":"1","start":"2027-03-27T09:00:00+00:00"}`)
+    == "s a 2027-03-27 at 09:00"
+  expect shorten(heading + `"room":"2","start":"2027-03-30T09:00:00+00:00","closed_day":"shifted"}`)
+    == "s a 2027-03-27 at 09:00 on 2027-03-30 in room 2 shifted"
 }

@@ -11,3 +11,25 @@ pub const checkup = Series { name: "checkup", start: "2027-01-01T09:00", repeat:
 pub fn checkups(repeat: Raw) -> Query {
   Query { from: "2027-01-01", series: [Series { ..checkup, repeat }] }
 }
+
+// Every other Tuesday. In March 2027, that's the 2nd, the 16th and the 30th.
+pub const hygiene = Series {
+  name: "hygiene",
+  start: "2027-01-05T09:00",
+  repeat: `{"every":"week","interval":2}`,
+}
+
+// The last working day of the month.
+pub const audit = Series {
+  name: "audit",
+  start: "2027-01-01T16:00",
+  minutes: 60,
+  repeat: `{"every":"month","working_days_only":true,"positions":[-1]}`,
+}
+
+// A clock that goes forward an hour on 28 March.
+pub const summer_time = `{"changes":[{"at":"2027-03-28T01:00:00Z","offset":60}]}`
+
+pub fn march(series: List<Series>) -> Query {
+  Query { from: "2027-03-01", until: "2027-03-31", series }
+}
