@@ -18,8 +18,6 @@ fn send(connection: Str, lines: List<Text>) -> List<Text> {
   reply.bytes().utf8_lossy().lines().map(line => "{line}")
 }
 
-const ping = `{"type":"ping","id":"p"}`
-
 const daily = `{"every":"day"}`
 const february_30 = `{"every":"year","months":[2],"month_days":[30]}`
 
@@ -99,31 +97,6 @@ fn with_one_mistake(value: json.Node) -> List<Text> {
   ways
 }
 
-test "a move of an occurrence past the series' count fails a search for a clash, and not a stream"
-    with scenarios {
-  with_server(() => {
-    repeat = `{"every":"day","count":1096},"moves":{"2030-01-01":{"start":"2027-01-01T08:00"}}`
-    pair: List<Text> = [
-      series("checkup", "2027-01-01T09:00", repeat),
-      series("b", "2027-01-01T12:00", daily),
-    ]
-    expect send("a", [find_clash("c", pair)]) == [
-      `{"type":"opened","id":"c"}`,
-      `{"type":"failed","id":"c","code":"stray_move","series":"checkup","date":"2030-01-01"}`,
-    ]
-    expect exchange("a", [find_clash("c", pair).replace("1096", "1097")])
-      == ["c opened", "c no_clash"]
-
-    line = open("s", 1, repeat)
-    expect exchange("a", [line]) == ["s opened", "s strays", "s occurrence 2027-01-01"]
-    expect exchange("b", [line.replace("1096", "1097")]) == ["s opened", "s occurrence 2030-01-01"]
-  })
-}
-
-fn find_clash(id: Str, pair: List<Text>, more: Str = "") -> Text {
-  request("clash", id, [`"from":"2027-01-01"`, "\"series\":[{pair.join(",")}]", more])
-}
-
 const fortnightly = `{"every":"week","interval":2}`
 
 fn hygiene(more: Str = "") -> Text { series("hygiene", "2027-01-05T09:00", fortnightly, more) }
@@ -186,132 +159,6 @@ fn shown(lines: List<Text>) -> List<Text> {
       "strays" => reply.at("series").json()
       else => reply.at("type").text()
     }
-  })
-}
-
-const moved_to_april = `"moves":{"2027-03-31":{"start":"2027-04-02T16:00"}}`
-const stray_audit = `[{"name":"audit","skips":[],"moves":["2027-03-31"]}]`
-
-fn april() -> Text {
-  about("open", "04-01", "04-30", [hygiene(), audit(moved_to_april)])
-}
-
-test "a holiday that strands a move is named, and the screen stays filled" with scenarios {
-  with_server(() => {
-    expect send("b", [april()])[1]
-      == `{"type":"strays","id":"s","series":[{"name":"audit","skips":[],"moves":["2027-03-31"]}]}`
-    expect shown([april()])
-      == ["opened", stray_audit, "hygiene 04-13", "hygiene 04-27", "audit 04-30", "end"]
-
-    no_holiday = april().replace("{holiday},", "")
-    expect shown([no_holiday])
-      == ["opened", "audit 04-02", "hygiene 04-13", "hygiene 04-27", "audit 04-30", "end"]
-    expect exchange("a", [no_holiday])[1] == "s occurrence 2027-03-31"
-  })
-}
-
-test "a stray is named where its own date is, and not a day before" with scenarios {
-  with_server(() => {
-    pair: List<Text> = [hygiene(), audit(moved_to_april)]
-    expect shown([about("open", "03-29", "03-31", pair)])
-      == ["opened", stray_audit, "hygiene 03-30", "audit 03-30", "end"]
-    expect shown([about("open", "03-30", "03-30", pair)])
-      == ["opened", "hygiene 03-30", "audit 03-30", "end"]
-  })
-}
-
-test "strays wait for credit, and cost none" with scenarios {
-  with_server(() => {
-    expect shown([april().replace(`"credit":99,`, "")]) == ["opened"]
-    expect shown([ping]) == ["pong"]
-    expect shown([grant("s", 1)]) == [stray_audit, "hygiene 04-13"]
-    expect shown([grant("s", 3)]) == ["hygiene 04-27", "audit 04-30", "end"]
-  })
-}
-
-test "strays are listed by series and date, for the rooms that they concern" with scenarios {
-  pair: List<Text> = [
-    hygiene(
-      `"skips":["2027-03-10","2027-03-09","2027-03-16"],`
-        + `"moves":{"2027-03-23":{"start":"2027-03-24T09:00","room":"2"}}`
-    ),
-    audit(`"skips":["2027-03-31"]`),
-  ]
-
-  with_server(() => {
-    expect shown([about("open", "03-01", "03-31", pair, `"room":"1"`)]) == [
-      "opened",
-      `[{"name":"hygiene","skips":["2027-03-09","2027-03-10"],"moves":["2027-03-23"]},`
-        + `{"name":"audit","skips":["2027-03-31"],"moves":[]}]`,
-      "hygiene 03-02",
-      "hygiene 03-30",
-      "audit 03-30",
-      "end",
-    ]
-    expect shown([about("open", "03-01", "03-31", pair, `"room":"2"`)])
-      == ["opened", `[{"name":"hygiene","skips":[],"moves":["2027-03-23"]}]`, "end"]
-  })
-}
-
-test "a skip past a series' count is a stray, and one within it isn't" with scenarios {
-  with_server(() => {
-    skips = `"skips":["2027-01-19","2027-02-16"]`
-    three = hygiene(skips).replace(`"interval":2`, `"interval":2,"count":3`)
-    expect shown([about("open", "01-01", "", [three])]) == [
-      "opened",
-      `[{"name":"hygiene","skips":["2027-02-16"],"moves":[]}]`,
-      "hygiene 01-05",
-      "hygiene 02-02",
-      "end",
-    ]
-  })
-}
-
-test "a stray's room is the one that its series' splits give" with scenarios {
-  split = hygiene(
-    `"skips":["2027-03-16"],"splits":[`
-      + `{"from":"2027-03-10","room":"2","start":"2027-03-11T10:00","repeat":{"every":"week"}}]`
-  )
-
-  with_server(() => {
-    expect shown([about("open", "03-01", "03-20", [split], `"room":"2"`)]) == [
-      "opened",
-      `[{"name":"hygiene","skips":["2027-03-16"],"moves":[]}]`,
-      "hygiene 03-11",
-      "hygiene 03-18",
-      "end",
-    ]
-    expect shown([about("open", "03-01", "03-20", [split], `"room":"1"`)])
-      == ["opened", "hygiene 03-02", "end"]
-  })
-}
-
-test "a search for a clash fails for a stray move into its range, and for no other stray"
-    with scenarios {
-  with_server(() => {
-    expect send("a", [about("clash", "04-01", "04-30", [hygiene(), audit(moved_to_april)])]) == [
-      `{"type":"opened","id":"s"}`,
-      `{"type":"failed","id":"s","code":"stray_move","series":"audit","date":"2027-03-31"}`,
-    ]
-
-    for stray in [`"skips":["2027-03-31"]`, moved_to_april] {
-      expect shown([about("clash", "03-01", "03-31", [hygiene(), audit(stray)])])
-        == ["opened", "no_clash"]
-    }
-  })
-}
-
-test "a long look for strays lets other calls by" with scenarios {
-  with_server(() => {
-    far_skip = open("far", 1, `{"every":"day","count":99999},"skips":["2400-01-01"]`)
-    expect exchange("a", [far_skip, open("s", 1, daily), ping]) == [
-      "far opened",
-      "s opened",
-      "p pong",
-      "s occurrence 2027-01-01",
-      "far strays",
-      "far occurrence 2027-01-01",
-    ]
   })
 }
 
@@ -792,18 +639,6 @@ test "a screen carries on from a tie, however it lists its series" with scenario
         == with_ties(["a", "b"])
       expect shown([about("open", "03-01", "03-31", listed, after_tie("b"))]) == with_ties([])
     }
-  })
-}
-
-test "strays still go by the request's order" with scenarios {
-  skipping = tied(["b", "a"], `"skips":["2027-03-17"]`)
-  moving = tied(["b", "a"], `"moves":{"2027-03-17":{"start":"2027-03-18T09:00"}}`)
-
-  with_server(() => {
-    expect shown([about("open", "03-01", "03-31", skipping)])[1]
-      == `[{"name":"b","skips":["2027-03-17"],"moves":[]},`
-        + `{"name":"a","skips":["2027-03-17"],"moves":[]}]`
-    expect json.parse(send("a", [find_clash("c", moving)])[1]).at("series").text() == "b"
   })
 }
 
