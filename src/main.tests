@@ -203,186 +203,6 @@ fn landed(line: Text) -> List<Text> {
 
 const shifted_recall = "03-27 at 03-30T09:00 in 1 shifted"
 
-test "a recall on a closed day goes where its if_closed says" with scenarios {
-  with_server(() => {
-    expect send("a", [in_march(recall(when_closed("next")))]) == [
-      `{"type":"opened","id":"s"}`,
-      `{"type":"occurrence","id":"s","series":"recall","date":"2027-03-27","room":"1",`
-        + `"start":"2027-03-30T09:00:00+00:00","end":"2027-03-30T09:30:00+00:00",`
-        + `"closed_day":"shifted"}`,
-      `{"type":"end","id":"s"}`,
-    ]
-
-    clock = `"clock":{"changes":[{"at":"2027-03-28T01:00:00Z","offset":60}]}`
-    reply = json.parse(send("a", [in_march(recall(when_closed("next")), clock)])[1])
-    expect reply.at("start").text() == "2027-03-30T09:00:00+01:00"
-
-    for then in ["previous", "nearest"] {
-      expect landed(in_march(recall(when_closed(then)))) == ["03-27 at 03-25T09:00 in 1 shifted"]
-    }
-
-    expect landed(in_march(recall(when_closed("skip")))) == []
-    expect landed(in_march(recall(when_closed("keep")))) == ["03-27 at 03-27T09:00 in 1"]
-  })
-}
-
-test "a shifted occurrence belongs to the range where it lands" with scenarios {
-  with_server(() => {
-    next = recall(when_closed("next"))
-    expect landed(over_easter("open", "03-30", "03-30", [next])) == [shifted_recall]
-    expect landed(over_easter("open", "03-27", "03-27", [next])) == []
-    expect landed(over_easter("open", "03-25", "03-25", [recall(when_closed("previous"))]))
-      == ["03-27 at 03-25T09:00 in 1 shifted"]
-  })
-}
-
-test "an occurrence with no working day in reach is stranded" with scenarios {
-  with_server(() => {
-    stranded = "03-27 at 03-27T09:00 in 1 stranded"
-    expect landed(in_march(recall(when_closed("next", 3)))) == [shifted_recall]
-    expect landed(in_march(recall(when_closed("next", 2)))) == [stranded]
-
-    never_open = `"working_days":{"weekdays":[]}`
-    expect landed(in_march(recall(when_closed("next"))).replace(easter, never_open)) == [stranded]
-  })
-}
-
-test "several dates may land on one day, and one that's dropped still counts" with scenarios {
-  with_server(() => {
-    course =
-      series("course", "2027-03-25T09:00", `{"every":"day","count":6}`, when_closed("nearest"))
-    expect landed(in_march(course)) == [
-      "03-25 at 03-25T09:00 in 1",
-      "03-26 at 03-25T09:00 in 1 shifted",
-      "03-27 at 03-25T09:00 in 1 shifted",
-      "03-28 at 03-30T09:00 in 1 shifted",
-      "03-29 at 03-30T09:00 in 1 shifted",
-      "03-30 at 03-30T09:00 in 1",
-    ]
-    expect shown([over_easter("clash", "03-01", "03-31", [course, audit()])])
-      == ["opened", "no_clash"]
-    expect landed(over_easter("open", "03-01", "04-30", [course.replace("nearest", "skip")]))
-      == ["03-25 at 03-25T09:00 in 1", "03-30 at 03-30T09:00 in 1"]
-  })
-}
-
-test "a series that happens once is shifted too" with scenarios {
-  with_server(() => {
-    line = in_march(one_off("2027-03-10T09:00", when_closed("nearest")))
-    expect landed(line.replace(easter, `"working_days":{"holidays":["2027-03-10"]}`))
-      == ["03-10 at 03-11T09:00 in 1 shifted"]
-  })
-}
-
-test "skips and moves go by date, and come before if_closed" with scenarios {
-  with_server(() => {
-    expect landed(in_march(recall(when_closed("next"), `"skips":["2027-03-27"]`))) == []
-    expect landed(in_march(recall(when_closed("next"), `"skips":["2027-03-30"]`)))
-      == [`[{"name":"recall","skips":["2027-03-30"],"moves":[]}]`, shifted_recall]
-
-    to_sunday = `"moves":{"2027-03-27":{"start":"2027-03-28T10:00"}}`
-    for then in ["next", "skip"] {
-      expect landed(in_march(recall(when_closed(then), to_sunday))) == ["03-27 at 03-28T10:00 in 1"]
-    }
-  })
-}
-
-// On Fridays in room 1, and from 27 March on Saturdays in room 2.
-fn clinic(split_choice: Str) -> Text {
-  split = object([
-    `"from":"2027-03-27","room":"2","start":"2027-03-27T14:00","repeat":{"every":"week"}`,
-    split_choice,
-  ])
-  weekly = `{"every":"week"},` + when_closed("next")
-  series("clinic", "2027-03-19T09:00", weekly, "\"splits\":[{split}]")
-}
-
-test "a split keeps or replaces if_closed, and occurrences cross it both ways" with scenarios {
-  with_server(() => {
-    expect landed(over_easter("open", "03-20", "04-05", [clinic("")])) == [
-      "03-26 at 03-30T09:00 in 1 shifted",
-      "03-27 at 03-30T14:00 in 2 shifted",
-      "04-03 at 04-05T14:00 in 2 shifted",
-    ]
-    expect landed(over_easter("open", "03-20", "04-05", [clinic(when_closed("previous"))])) == [
-      "03-27 at 03-25T14:00 in 2 shifted",
-      "03-26 at 03-30T09:00 in 1 shifted",
-      "04-03 at 04-02T14:00 in 2 shifted",
-    ]
-
-    // The split doesn't keep the earlier `within`.
-    short_reach = clinic(when_closed("next", 7))
-      .replace(when_closed("next"), when_closed("next", 1))
-      .replace(when_closed("next", 7), when_closed("next"))
-    expect landed(over_easter("open", "03-20", "03-31", [short_reach]))
-      == ["03-26 at 03-26T09:00 in 1 stranded", "03-27 at 03-30T14:00 in 2 shifted"]
-  })
-}
-
-test "a shifted occurrence clashes where it lands" with scenarios {
-  with_server(() => {
-    pair: List<Text> = [recall(when_closed("next")), hygiene().replace("09:00", "09:15")]
-    line = over_easter("clash", "03-01", "03-31", pair)
-    expect send("a", [line]) == [
-      `{"type":"opened","id":"s"}`,
-      `{"type":"clash","id":"s","first":{"series":"recall","date":"2027-03-27","room":"1",`
-        + `"start":"2027-03-30T09:00:00+00:00","end":"2027-03-30T09:30:00+00:00",`
-        + `"closed_day":"shifted"},`
-        + `"second":{"series":"hygiene","date":"2027-03-30","room":"1",`
-        + `"start":"2027-03-30T09:15:00+00:00","end":"2027-03-30T09:45:00+00:00"}}`,
-    ]
-    expect shown([line.replace("next", "previous")]) == ["opened", "no_clash"]
-  })
-}
-
-test "an occurrence is shifted across a whole summer, if it may go that far" with scenarios {
-  dates =
-    time.Date { year: 2027, month: 6, day: 1 }.through(time.Date { year: 2027, month: 8, day: 31 })
-  summer = `"working_days":` + object([`"holidays":` + json.encode(dates)])
-
-  with_server(() => {
-    far = one_off("2027-06-01T09:00", when_closed("next", 92))
-    expect landed(about("open", "09-01", "09-01", [far]).replace(holiday, summer))
-      == ["06-01 at 09-01T09:00 in 1 shifted"]
-
-    short = one_off("2027-06-01T09:00", when_closed("next", 91))
-    expect landed(about("open", "06-01", "09-01", [short]).replace(holiday, summer))
-      == ["06-01 at 06-01T09:00 in 1 stranded"]
-  })
-}
-
-test "a series that's always dropped lets other calls by, and then ends" with scenarios {
-  with_server(() => {
-    sundays = series("sundays", "2027-01-03T09:00", `{"every":"week"}`, when_closed("skip"))
-    expect exchange("a", [over_easter("open", "03-01", "", [sundays]), open("t", 1, daily)])
-      == ["s opened", "t opened", "t occurrence 2027-01-01", "s end"]
-  })
-}
-
-test "a mistake in if_closed is refused, and so is one in a move" with scenarios {
-  choices = [
-    `{}`,
-    `{"then":"later"}`,
-    `{"then":"next","within":0}`,
-    `{"then":"next","within":367}`,
-    `{"then":"skip","within":3}`,
-    `{"then":"keep","within":7}`,
-  ]
-  in_a_move = `"moves":{"2027-03-27":{"start":"2027-03-28T10:00","if_closed":{"then":"next"}}}`
-  mistakes = choices.map(choice => recall(`"if_closed":` + choice))
-    + choices.map(choice => clinic(`"if_closed":` + choice))
-    + [recall(in_a_move)]
-
-  with_server(() => {
-    for kind in ["open", "clash"] {
-      for wrong in mistakes {
-        expect exchange("a", [over_easter(kind, "03-01", "03-31", [wrong, audit()])])
-          == ["s refused invalid"]
-      }
-    }
-  })
-}
-
 fn after(name: Str, date: Str, start: Str) -> Text {
   `"after":` + object([
     `"series":` + json.quote(name),

@@ -27,9 +27,24 @@ pub const audit = Series {
   repeat: `{"every":"month","working_days_only":true,"positions":[-1]}`,
 }
 
+// Its date in March 2027 is Saturday the 27th.
+pub fn recall(if_closed: Raw?) -> Series {
+  repeat = `{"every":"month","interval":6}`
+  Series { name: "recall", start: "2026-09-27T09:00", repeat, if_closed }
+}
+
+pub const shift_to_next = `{"then":"next"}`
+
+// Friday 26 and Monday 29 March are holidays.
+pub const easter = `{"holidays":["2027-03-26","2027-03-29"]}`
+
 // A clock that goes forward an hour on 28 March.
 pub const summer_time = `{"changes":[{"at":"2027-03-28T01:00:00Z","offset":60}]}`
 
 pub fn march(series: List<Series>) -> Query {
   Query { from: "2027-03-01", until: "2027-03-31", series }
+}
+
+pub fn march_with_easter(series: List<Series>) -> Query {
+  Query { ..march(series), working_days: easter }
 }
