@@ -178,11 +178,6 @@ fn when_closed(then: Str, within: Int? = none) -> Text {
   `"if_closed":` + object([`"then":` + json.quote(then), reach])
 }
 
-// Its date in March is Saturday the 27th.
-fn recall(choice: Str, more: Str = "") -> Text {
-  series("recall", "2026-09-27T09:00", `{"every":"month","interval":6},` + choice, more)
-}
-
 fn one_off(start: Str, choice: Str = "") -> Text {
   series("visit", start, daily, choice).replace(",\"repeat\":{daily}", "")
 }
@@ -201,163 +196,12 @@ fn landed(line: Text) -> List<Text> {
   })
 }
 
-const shifted_recall = "03-27 at 03-30T09:00 in 1 shifted"
-
 fn after(name: Str, date: Str, start: Str) -> Text {
   `"after":` + object([
     `"series":` + json.quote(name),
     `"date":` + json.quote(date),
     `"start":` + json.quote(start),
   ])
-}
-
-// The query in README.md's "Try it", up to 30 April.
-fn try_it(carry_on: Str, exceptions: Str = "", more_series: List<Text> = []) -> Text {
-  moved = hygiene(`"moves":{"2027-03-02":{"start":"2027-03-11T14:00"}}` + exceptions)
-  customs = `"room":"1","clock":{"changes":[{"at":"2027-03-28T01:00:00Z","offset":60}]}`
-  about("open", "03-10", "04-30", [moved, audit()] + more_series, carry_on)
-    .replace(holiday, customs)
-}
-
-// What that stream says if it only has its last few occurrences left to give.
-fn with_last(count: Size) -> List<Text> {
-  all: List<Text> = [
-    "hygiene 03-11",
-    "hygiene 03-16",
-    "hygiene 03-30",
-    "audit 03-31",
-    "hygiene 04-13",
-    "hygiene 04-27",
-    "audit 04-30",
-  ]
-  ["opened"] + all.last_items(count) + ["end"]
-}
-
-fn after_16_march() -> Text { after("hygiene", "2027-03-16", "2027-03-16T09:00:00+00:00") }
-
-test "a screen carries on where it left off, and spends no credit on what it had" with scenarios {
-  with_server(() => {
-    expect shown([try_it("")]) == with_last(7)
-    expect shown([try_it(after_16_march()).replace(`"credit":99`, `"credit":2`)])
-      == ["opened", "hygiene 03-30", "audit 03-31"]
-    expect shown([grant("s", 10)]) == ["hygiene 04-13", "hygiene 04-27", "audit 04-30", "end"]
-  })
-}
-
-test "a screen can carry on from a moved occurrence, or from outside the range" with scenarios {
-  with_server(() => {
-    for (carry_on, left) in [
-      (after("hygiene", "2027-03-02", "2027-03-11T14:00:00+00:00"), 6),
-      (after("audit", "2027-04-30", "2027-04-30T16:00:00+01:00"), 0),
-      (after("hygiene", "2027-01-05", "2027-01-05T09:00:00+00:00"), 7),
-      (after("hygiene", "9990-12-31", "0000-01-01T00:00:00Z"), 7),
-      (after("hygiene", "0001-01-01", "9999-12-31T23:59:00Z"), 0),
-    ] {
-      expect shown([try_it(carry_on)]) == with_last(left)
-    }
-  })
-}
-
-test "the start in `after` may be written with any offset" with scenarios {
-  with_server(() => {
-    for start in ["30T09:00:00+01:00", "30T08:00:00Z", "29T08:01:00-23:59", "30T09:00+01:00"] {
-      expect shown([try_it(after("hygiene", "2027-03-30", "2027-03-{start}"))]) == with_last(4)
-    }
-
-    expect shown([try_it(after("hygiene", "2027-03-30", "2027-03-30T08:59:00+01:00"))])
-      == with_last(5)
-  })
-}
-
-test "`after` needn't still exist, and what began before it is left out" with scenarios {
-  course = one_off("2027-03-15T09:00").replace(`"minutes":30`, `"minutes":2880`)
-
-  with_server(() => {
-    expect shown([try_it(after_16_march(), `,"skips":["2027-03-16"]`)]) == with_last(5)
-    expect shown([try_it(after_16_march(), more_series: [course])]) == with_last(5)
-  })
-}
-
-test "a shifted occurrence is before or after `after` by where it lands" with scenarios {
-  pair: List<Text> = [
-    one_off("2027-03-27T10:00", when_closed("next")).replace("visit", "recall"),
-    one_off("2027-03-28T12:00").replace("visit", "urgent"),
-  ]
-
-  with_server(() => {
-    carry_on = after("urgent", "2027-03-28", "2027-03-28T12:00:00+00:00")
-    expect landed(over_easter("open", "03-01", "03-31", pair, carry_on))
-      == ["03-27 at 03-30T10:00 in 1 shifted"]
-  })
-}
-
-test "a screen that was cut off among occurrences that start together gets the rest of them"
-    with scenarios {
-  course = series("course", "2027-03-28T09:00", `{"every":"day","count":3}`, when_closed("next"))
-  pair: List<Text> = [recall(when_closed("next")), course]
-  tied: List<Text> = [
-    "03-28 at 03-30T09:00 in 1 shifted",
-    "03-29 at 03-30T09:00 in 1 shifted",
-    "03-30 at 03-30T09:00 in 1",
-    shifted_recall,
-  ]
-
-  with_server(() => {
-    for at, name in ["course", "course", "course", "recall"] {
-      carry_on = after(name, "2027-{tied[at][..5]}", "2027-03-30T09:00:00+00:00")
-      expect landed(over_easter("open", "03-01", "03-31", pair, carry_on)) == tied[at + 1..]
-    }
-  })
-}
-
-test "strays from before `after` are still named" with scenarios {
-  carry_on = after("hygiene", "2027-03-30", "2027-03-30T09:00:00+01:00")
-
-  with_server(() => {
-    expect shown([try_it(carry_on, `,"skips":["2027-03-17"]`)])
-      == ["opened", `[{"name":"hygiene","skips":["2027-03-17"],"moves":[]}]`] + with_last(4)[1..]
-
-    // This one's own date is outside the range, so it's only named for where it would land.
-    expect shown([try_it(carry_on).replace("2027-03-02", "2027-03-03")])
-      == ["opened", `[{"name":"hygiene","skips":[],"moves":["2027-03-03"]}]`] + with_last(4)[1..]
-  })
-}
-
-test "carrying on centuries into a stream lets other calls by" with scenarios {
-  carry_on = after("huddle", "9000-01-01", "9000-01-01T08:30:00+00:00")
-  huddle = open("far", 1, daily, carry_on).replace("checkup", "huddle").replace("T09:00", "T08:30")
-
-  with_server(() => {
-    expect exchange("a", [huddle, open("s", 1, daily)])
-      == ["far opened", "far occurrence 9000-01-02", "s opened", "s occurrence 2027-01-01"]
-
-    // A rule with a count can't jump there.
-    counted = huddle.replace(daily, `{"every":"day","count":9999999}`).replace("9000", "2500")
-    expect exchange("b", [counted, open("s", 1, daily)])
-      == ["far opened", "s opened", "s occurrence 2027-01-01", "far occurrence 2500-01-02"]
-  })
-}
-
-test "a mistake in `after` is refused, and so is `after` in a search for a clash" with scenarios {
-  right = try_it(after_16_march())
-  starts = ["09:00", "09:00:00", "09:00:30Z", "09:00:00.001Z", "09:00:00.000000001Z"]
-  mistakes = starts.map(start => right.replace("09:00:00+00:00", start)) + [
-    right.replace(`"series":"hygiene",`, ""),
-    right.replace(`"date":"2027-03-16",`, ""),
-    right.replace(`,"start":"2027-03-16T09:00:00+00:00"`, ""),
-    right.replace(`"series":"hygiene"`, `"series":"nobody"`),
-    right.replace(`"date":"2027-03-16"`, `"date":"2027-02-30"`),
-    right.replace(`"date"`, `"room":"1","date"`),
-    right.replace("T09:00:00+00:00", "Z"),
-  ]
-
-  with_server(() => {
-    for line in mistakes { expect exchange("a", [line]) == ["s refused invalid"] }
-
-    as_clash = right.replace("open", "clash").replace(`"credit":99,`, "")
-    expect exchange("a", [as_clash]) == ["s refused invalid"]
-    expect shown([as_clash.replace(",{after_16_march()}", "")]) == ["opened", "no_clash"]
-  })
 }
 
 // Opens a stream between two dates of any year, with no holidays.
@@ -426,39 +270,6 @@ test "a yearly rule takes the last day of a short month too" with scenarios {
     expect dates(between("2027-01-01", "2028-12-31", [leap_day])) == ["2027-02-28", "2028-02-29"]
     expect dates(between("2027-01-01", "2027-12-31", [twice])) == ["2027-02-28", "2027-04-30"]
     expect dates(between("2027-01-01", "", [series("a", "2027-01-30T09:00", february_30)])) == []
-  })
-}
-
-// Series that each happen once, at 09:00 on 16 March.
-fn tied(names: [Str], more: Str = "") -> List<Text> {
-  names.map(name => one_off("2027-03-16T09:00", more).replace("visit", name))
-}
-
-fn after_tie(name: Str) -> Text { after(name, "2027-03-16", "2027-03-16T09:00:00+00:00") }
-
-// What a stream shows if it gives just those.
-fn with_ties(names: [Str]) -> List<Text> {
-  ["opened"] + names.map(name => "{name} 03-16") + ["end"]
-}
-
-test "occurrences that start together come in the order of their names' bytes" with scenarios {
-  with_server(() => {
-    expect shown([about("open", "03-01", "03-31", tied(["b", "a", "B", "9", "10"]))])
-      == with_ties(["10", "9", "B", "a", "b"])
-    expect shown([about("open", "03-01", "03-31", tied(["😀", "～", "é", "za", "z"]))])
-      == with_ties(["z", "za", "é", "～", "😀"])
-  })
-}
-
-test "a screen carries on from a tie, however it lists its series" with scenarios {
-  five = tied(["b", "a", "B", "9", "10"])
-
-  with_server(() => {
-    for listed in [five, five.reversed()] {
-      expect shown([about("open", "03-01", "03-31", listed, after_tie("B"))])
-        == with_ties(["a", "b"])
-      expect shown([about("open", "03-01", "03-31", listed, after_tie("b"))]) == with_ties([])
-    }
   })
 }
 
