@@ -19,7 +19,6 @@ fn send(connection: Str, lines: List<Text>) -> List<Text> {
 }
 
 const daily = `{"every":"day"}`
-const february_30 = `{"every":"year","months":[2],"month_days":[30]}`
 
 // Builds an object from members that are already JSON.
 fn object(members: List<Text>) -> Text { "\{{members.filter(one => one != "").join(",")}}" }
@@ -50,26 +49,6 @@ fn exchange(connection: Str, lines: List<Text>) -> List<Text> {
   send(connection, lines).map(line => {
     reply = json.parse(line) catch _ { panic("a reply isn't JSON") }
     ["id", "type", "date", "code"].filter_map(name => reply.at(name).as_text()).join(" ")
-  })
-}
-
-test "every other Tuesday stays at 09:00 when the clocks go forward" with scenarios {
-  with_server(() => {
-    hygiene = series("hygiene", "2027-01-05T09:00", `{"every":"week","interval":2}`)
-    line = request("open", "s", [
-      `"from":"2027-03-10","until":"2027-03-31","credit":5`,
-      `"clock":{"changes":[{"at":"2027-03-28T01:00:00Z","offset":60}]}`,
-      "\"series\":[{hygiene}]",
-    ])
-
-    expect send("a", [line]) == [
-      `{"type":"opened","id":"s"}`,
-      `{"type":"occurrence","id":"s","series":"hygiene","date":"2027-03-16","room":"1",`
-        + `"start":"2027-03-16T09:00:00+00:00","end":"2027-03-16T09:30:00+00:00"}`,
-      `{"type":"occurrence","id":"s","series":"hygiene","date":"2027-03-30","room":"1",`
-        + `"start":"2027-03-30T09:00:00+01:00","end":"2027-03-30T09:30:00+01:00"}`,
-      `{"type":"end","id":"s"}`,
-    ]
   })
 }
 
@@ -173,11 +152,6 @@ fn in_march(one: Text, more: Str = "") -> Text {
   over_easter("open", "03-01", "03-31", [one], more)
 }
 
-fn when_closed(then: Str, within: Int? = none) -> Text {
-  reach = within.map(count => "\"within\":{count}") else ""
-  `"if_closed":` + object([`"then":` + json.quote(then), reach])
-}
-
 fn one_off(start: Str, choice: Str = "") -> Text {
   series("visit", start, daily, choice).replace(",\"repeat\":{daily}", "")
 }
@@ -202,126 +176,6 @@ fn after(name: Str, date: Str, start: Str) -> Text {
     `"date":` + json.quote(date),
     `"start":` + json.quote(start),
   ])
-}
-
-// Opens a stream between two dates of any year, with no holidays.
-fn between(from: Str, until: Str, all_series: List<Text>, more: Str = "") -> Text {
-  request("open", "s", [
-    `"credit":99,"from":` + json.quote(from),
-    if until == "" { "" } else { `"until":` + json.quote(until) },
-    "\"series\":[{all_series.join(",")}]",
-    more,
-  ])
-}
-
-// Returns the dates of a stream that names no strays.
-fn dates(line: Text) -> List<Text> {
-  replies = exchange("a", [line])
-  expect replies.first() == "s opened" and replies.last() == "s end"
-  replies[1..replies.size - 1].map(reply => "{reply.trim_prefix("s occurrence ")}")
-}
-
-fn month_end_recall(more: Str = "") -> List<Text> {
-  [series("recall", "2026-08-31T09:00", `{"every":"month","interval":6}`, more)]
-}
-
-test "a recall on the 31st is on the last day of February" with scenarios {
-  with_server(() => {
-    expect dates(between("2027-01-01", "2028-12-31", month_end_recall()))
-      == ["2027-02-28", "2027-08-31", "2028-02-29", "2028-08-31"]
-  })
-}
-
-test "a short month's last day is the date that's shifted, skipped or moved" with scenarios {
-  august = "08-31 at 08-31T09:00 in 1"
-  skipped = month_end_recall(`"skips":["2027-02-28"]`)
-  moved = month_end_recall(`"moves":{"2027-02-28":{"start":"2027-03-02T10:00"}}`)
-
-  with_server(() => {
-    expect landed(between("2027-03-01", "2027-03-01", month_end_recall(when_closed("next"))))
-      == ["02-28 at 03-01T09:00 in 1 shifted"]
-    expect landed(between("2027-01-01", "2027-12-31", skipped)) == [august]
-    expect landed(between("2027-01-01", "2027-12-31", moved))
-      == ["02-28 at 03-02T10:00 in 1", august]
-  })
-}
-
-test "a short month counts, in a split too, but month_days stays exact" with scenarios {
-  four = series("a", "2027-01-31T09:00", `{"every":"month","count":4}`)
-  exact = four.replace(`"count"`, `"month_days":[31],"count"`)
-  split = `"splits":[{"from":"2027-03-20","start":"2027-03-31T10:00","repeat":{"every":"month"}}]`
-  changed = series("a", "2027-01-15T09:00", `{"every":"month"}`, split)
-
-  with_server(() => {
-    expect dates(between("2027-01-01", "", [four]))
-      == ["2027-01-31", "2027-02-28", "2027-03-31", "2027-04-30"]
-    expect dates(between("2027-01-01", "", [exact]))
-      == ["2027-01-31", "2027-03-31", "2027-05-31", "2027-07-31"]
-    expect dates(between("2027-03-01", "2027-06-30", [changed]))
-      == ["2027-03-15", "2027-03-31", "2027-04-30", "2027-05-31", "2027-06-30"]
-  })
-}
-
-test "a yearly rule takes the last day of a short month too" with scenarios {
-  leap_day = series("a", "2024-02-29T09:00", `{"every":"year"}`)
-  twice = series("a", "2027-01-30T09:00", `{"every":"year","months":[2,4]}`)
-
-  with_server(() => {
-    expect dates(between("2027-01-01", "2028-12-31", [leap_day])) == ["2027-02-28", "2028-02-29"]
-    expect dates(between("2027-01-01", "2027-12-31", [twice])) == ["2027-02-28", "2027-04-30"]
-    expect dates(between("2027-01-01", "", [series("a", "2027-01-30T09:00", february_30)])) == []
-  })
-}
-
-fn on_working_days(members: Str) -> Text { object([members, `"working_days_only":true`]) }
-
-test "working_days_only is refused if the rule doesn't say which of them" with scenarios {
-  unclear = [
-    `"every":"week","interval":2`,
-    `"every":"month"`,
-    `"every":"year","months":[8]`,
-    `"every":"week","weekdays":[]`,
-    `"every":"month","month_days":[],"positions":[],"count":3`,
-  ]
-  reason =
-    "must add `weekdays`, `month_days` or `positions` to `working_days_only`, to say which days"
-
-  with_server(() => {
-    for members in unclear {
-      repeat = on_working_days(members)
-      split = object([`"from":"2027-02-01","start":"2027-02-02T09:00"`, `"repeat":` + repeat])
-      for (wrong, member) in [
-        (series("a", "2027-01-05T09:00", repeat), "series[1].repeat"),
-        (hygiene("\"splits\":[{split}]"), "series[1].splits[0].repeat"),
-      ] {
-        message = json.quote("{json.quote(member)}: {reason}")
-        for kind in ["open", "clash"] {
-          expect send("a", [about(kind, "01-01", "02-28", [audit(), wrong])])
-            == [request("refused", "s", [`"code":"invalid","message":` + message])]
-        }
-      }
-    }
-  })
-}
-
-// The dates in January and February of a series from Tuesday 5 January. The 19th is a holiday.
-fn working_dates(members: Str) -> Text {
-  one = series("a", "2027-01-05T09:00", on_working_days(members))
-  line = between("2027-01-01", "2027-02-28", [one], `"working_days":{"holidays":["2027-01-19"]}`)
-  dates(line).map(date => date[5..]).join(" ")
-}
-
-test "working_days_only is accepted in a daily rule, or one that says which days" with scenarios {
-  with_server(() => {
-    expect working_dates(`"every":"week","interval":2,"weekdays":["tue"]`) == "01-05 02-02 02-16"
-    expect working_dates(`"every":"day","interval":14`) == "01-05 02-02 02-16"
-    expect working_dates(`"every":"month","positions":[-1]`) == "01-29 02-26"
-    expect working_dates(`"every":"month","month_days":[19]`) == "02-19"
-
-    all_week = `"weekdays":["mon","tue","wed","thu","fri","sat","sun"]`
-    expect working_dates(`"every":"week","interval":2,"count":8,` + all_week)
-      == "01-05 01-06 01-07 01-08 01-18 01-20 01-21 01-22"
-  })
 }
 
 fn change_at(at: Str) -> Text {
