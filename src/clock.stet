@@ -4,7 +4,8 @@
 import json { Json }
 import time { DayNumber }
 import zone
-import ./days { Day, Instant }
+import ./days { Day }
+import ./times { Instant }
 
 // Minutes ahead of UTC.
 pub type Offset = Int where -1440 < it < 1440

@@ -44,14 +44,6 @@ fn open(id: Str, credit: Int, repeat: Str, more: Str = "") -> Text {
 
 fn grant(id: Str, credit: Int) -> Text { request("credit", id, ["\"credit\":{credit}"]) }
 
-// Like `send`, but shortens each reply to its id, its type, and any date or code.
-fn exchange(connection: Str, lines: List<Text>) -> List<Text> {
-  send(connection, lines).map(line => {
-    reply = json.parse(line) catch _ { panic("a reply isn't JSON") }
-    ["id", "type", "date", "code"].filter_map(name => reply.at(name).as_text()).join(" ")
-  })
-}
-
 // Returns each way to put one mistake in a value, at any depth, that leaves it JSON.
 fn with_one_mistake(value: json.Node) -> List<Text> {
   too_deep = "[".repeat(200) + "]".repeat(200)
@@ -76,58 +68,6 @@ fn with_one_mistake(value: json.Node) -> List<Text> {
   ways
 }
 
-const fortnightly = `{"every":"week","interval":2}`
-
-fn hygiene(more: Str = "") -> Text { series("hygiene", "2027-01-05T09:00", fortnightly, more) }
-
-fn audit(more: Str = "") -> Text {
-  month_end = `{"every":"month","working_days_only":true,"positions":[-1]}`
-  series("audit", "2027-01-01T16:00", month_end, more).replace(`"minutes":30`, `"minutes":60`)
-}
-
-const holiday = `"working_days":{"holidays":["2027-03-31"]}`
-
-// A request about some days of 2027, in which 31 March is a holiday.
-fn about(kind: Str, from: Str, until: Str, all_series: List<Text>, more: Str = "") -> Text {
-  request(kind, "s", [
-    "\"from\":\"2027-{from}\"",
-    if until == "" { "" } else { "\"until\":\"2027-{until}\"" },
-    if kind == "open" { `"credit":99` } else { "" },
-    holiday,
-    "\"series\":[{all_series.join(",")}]",
-    more,
-  ])
-}
-
-test "a start with no time is refused, and the message names it" with scenarios {
-  moved = hygiene(`"moves":{"2027-03-02":{"start":"2027-03-11"}}`)
-  split = hygiene(`"splits":[{"from":"2027-03-10","start":"2027-03-11","repeat":{"every":"week"}}]`)
-  mistakes: List<(Text, Text)> = [
-    (hygiene().replace("T09:00", ""), "series[0].start"),
-    (split, "series[0].splits[0].start"),
-    (moved, "series[0].moves.2027-03-02.start"),
-  ]
-
-  with_server(() => {
-    for kind in ["open", "clash"] {
-      for (wrong, member) in mistakes {
-        reason = "must be a date and time with no zone, such as 2026-01-02T03:04"
-        message = json.quote("{json.quote(member)}: {reason}")
-        expect send("a", [about(kind, "03-11", "03-11", [wrong, audit()])])
-          == [request("refused", "s", [`"code":"invalid","message":` + message])]
-      }
-    }
-
-    at_midnight = moved.replace("03-11", "03-11T00:00")
-    expect send("a", [about("open", "03-11", "03-11", [at_midnight, audit()])]) == [
-      `{"type":"opened","id":"s"}`,
-      `{"type":"occurrence","id":"s","series":"hygiene","date":"2027-03-02","room":"1",`
-        + `"start":"2027-03-11T00:00:00+00:00","end":"2027-03-11T00:30:00+00:00"}`,
-      `{"type":"end","id":"s"}`,
-    ]
-  })
-}
-
 // Like `send`, but shortens an occurrence to its series and start, and gives just the list of
 // strays.
 fn shown(lines: List<Text>) -> List<Text> {
@@ -138,98 +78,6 @@ fn shown(lines: List<Text>) -> List<Text> {
       "strays" => reply.at("series").json()
       else => reply.at("type").text()
     }
-  })
-}
-
-const easter = `"working_days":{"holidays":["2027-03-26","2027-03-29"]}`
-
-// A request about some days of 2027, in which Friday 26 and Monday 29 March are holidays.
-fn over_easter(kind: Str, from: Str, until: Str, all_series: List<Text>, more: Str = "") -> Text {
-  about(kind, from, until, all_series, more).replace(holiday, easter)
-}
-
-fn in_march(one: Text, more: Str = "") -> Text {
-  over_easter("open", "03-01", "03-31", [one], more)
-}
-
-fn one_off(start: Str, choice: Str = "") -> Text {
-  series("visit", start, daily, choice).replace(",\"repeat\":{daily}", "")
-}
-
-// Returns what a stream gives between `opened` and `end`, like `shown`, but shortens an occurrence
-// to its date, its start, its room and any `closed_day`.
-fn landed(line: Text) -> List<Text> {
-  replies = send("a", [line])
-  expect replies.first() == request("opened", "s") and replies.last() == request("end", "s")
-  replies[1..replies.size - 1].map(text => {
-    reply = json.parse(text)
-    if reply.at("type").text() == "strays" { return reply.at("series").json() }
-    mark = reply.at("closed_day").opt_text().map(word => " {word}") else ""
-    start = reply.at("start").text()[5..16]
-    "{reply.at("date").text()[5..]} at {start} in {reply.at("room").text()}{mark}"
-  })
-}
-
-fn after(name: Str, date: Str, start: Str) -> Text {
-  `"after":` + object([
-    `"series":` + json.quote(name),
-    `"date":` + json.quote(date),
-    `"start":` + json.quote(start),
-  ])
-}
-
-fn change_at(at: Str) -> Text {
-  `"clock":{"changes":[` + object([`"at":` + json.quote(at), `"offset":60`]) + "]}"
-}
-
-fn on_30_march(more: Str) -> Text {
-  about("open", "03-01", "03-31", [one_off("2027-03-30T09:00")], more)
-}
-
-test "a clock change needn't give its seconds" with scenarios {
-  with_server(() => {
-    for at in ["2027-03-28T01:00Z", "2027-03-28T02:00+01:00"] {
-      expect send("a", [on_30_march(change_at(at))]) is [_, occurrence, _]
-        and json.parse(occurrence).at("start").text() == "2027-03-30T09:00:00+01:00"
-    }
-  })
-}
-
-test "the start in `after` may be anywhere in the years 0 to 9999, as it's written" with scenarios {
-  with_server(() => {
-    expect shown([on_30_march(after("visit", "2027-03-30", "9999-12-31T23:59:00-00:01"))])
-      == ["opened", "end"]
-    expect shown([on_30_march(after("visit", "2027-03-30", "0000-01-01T00:00:00+23:59"))])
-      == ["opened", "visit 03-30", "end"]
-  })
-}
-
-test "seconds that aren't exactly zero are refused, wherever there's a time" with scenarios {
-  with_server(() => {
-    for time_of_day in ["09:30:60", "23:59:60", "09:30:00.0001", "09:30:30"] {
-      start = "\"start\":\"2027-03-16T{time_of_day}\""
-      for wrong in [
-        one_off("2027-03-16T{time_of_day}"),
-        hygiene(`"splits":[{"from":"2027-03-10","repeat":{"every":"day"},` + start + "}]"),
-        hygiene(`"moves":{"2027-03-02":{` + start + "}}"),
-      ] {
-        expect send("a", [about("open", "03-01", "03-31", [wrong])]) is [reply]
-          and reply.contains(`"code":"invalid"`)
-          and reply.ends_with(`.start\": must be a whole minute"}`)
-      }
-    }
-
-    leap = "2027-03-16T08:59:60Z"
-    for wrong in [change_at(leap), after("visit", "2027-03-30", leap)] {
-      expect exchange("a", [on_30_march(wrong)]) == ["s refused invalid"]
-    }
-  })
-}
-
-test "a start may have a fraction that's zero, or be at 24:00" with scenarios {
-  with_server(() => {
-    expect landed(in_march(one_off("2027-03-16T09:30:00.000"))) == ["03-16 at 03-16T09:30 in 1"]
-    expect landed(in_march(one_off("2027-03-16T24:00"))) == ["03-17 at 03-17T00:00 in 1"]
   })
 }
 

@@ -2,7 +2,7 @@
 import format { Flat }
 import json { Json }
 import ./clock { ClockTable }
-import ./days { Date, Instant }
+import ./days { Date }
 import ./if_closed { ClosedDay }
 import ./lineup { Place }
 import ./query { Query }
@@ -12,6 +12,7 @@ import ./series { Series }
 import ./stray_checks
 import ./stray_list { Exception, Group, StrayList }
 import ./stream { Stream, must_name }
+import ./times { Instant }
 
 // The client chooses an id for each call, and the replies carry it.
 pub type Id = Text where 1 <= it.size <= 200

@@ -2,7 +2,7 @@
 import random { Rng }
 import time { Date }
 import ./clock { Change, ClockTable }
-import ./days { Instant, WallTime, Weekday, WorkingDays }
+import ./days { Weekday, WorkingDays }
 import ./if_closed { Action, IfClosed }
 import ./lineup { Place }
 import ./model
@@ -10,6 +10,7 @@ import ./period { Period }
 import ./query { Query }
 import ./rule { Rule }
 import ./series { Move, Series, Split }
+import ./times { Instant, WallTime }
 
 // The days that a calendar's dates are drawn from.
 pub data Era { first: Date, length: Int }
@@ -86,7 +87,7 @@ pub fn any_if_closed(edit rng: Rng) -> IfClosed {
 // Times are near midnight, where the clocks change and ranges end, and they often tie.
 pub fn time_on(edit rng: Rng, day: Date) -> WallTime {
   hour = [0, 0, 1, 2, 9, 23][rng.below(6)]
-  days.DateAndTime {
+  times.DateAndTime {
     date: day,
     time: time.TimeOfDay { hour, minute: 30 * rng.below(2), second: 0, ms: 0 },
   }

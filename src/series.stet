@@ -1,11 +1,12 @@
 // A series as a caller describes it.
 import json { Json }
-import ./days { Date, Day, WallTime, WorkingDays }
+import ./days { Date, Day, WorkingDays }
 import ./if_closed { IfClosed }
 import ./rule { Rule }
 import ./rule_spec { Schedule }
 import ./scope { Minutes, Name, Slot }
 import ./series_spec
+import ./times { WallTime }
 
 pub data Series is Json {
   name: Name,

@@ -3,13 +3,14 @@
 // Part 0 of a series is its own schedule, and part n is that of its nth split.
 import time
 import ./clock
-import ./days { Day, WallTime, WorkingDays }
+import ./days { Day, WorkingDays }
 import ./if_closed { IfClosed }
 import ./if_closed_spec
 import ./rule_spec { Schedule }
 import ./scope { Minutes, Name, Occurrence, Scope }
 import ./series { Series }
 import ./stray_list { Exception }
+import ./times { WallTime }
 
 // Whether a call about `scope` has to give `one` for this series.
 pub spec fn is_due(series: Series, scope: Scope, one: Occurrence) -> Bool {

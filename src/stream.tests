@@ -2,12 +2,12 @@ import format { Flat }
 import json
 import random
 import time
-import ./days
 import ./model
 import ./protocol
 import ./query { Query }
 import ./samples
 import ./clock
+import ./times
 
 fn take_steps(edit stream: Stream, max_steps: Int, horizon: Moment? = none) -> List<Occurrence> {
   var found = List<Occurrence>()
@@ -243,7 +243,7 @@ fn entries_after(query: Query, last: protocol.Entry?) -> List<protocol.Entry> {
   after = last.map(one => protocol.After {
     series: one.series,
     date: one.date,
-    start: days.Instant.read(one.start) else panic("a start can't be read back"),
+    start: times.Instant.read(one.start) else panic("a start can't be read back"),
   })
 
   var stream = query.stream(:screen, protocol.Open { id: "s", after, query: Flat(query) }.place())
@@ -288,7 +288,7 @@ test "a move that the model has no occurrence for is left out, or fails a search
   for _ in 0..10 {
     var changed = query
     date = model.plus_clamped(query.from, rng.below(190) - 90)
-    start = days.DateAndTime { ..query.series[0].start, date: query.from }
+    start = times.DateAndTime { ..query.series[0].start, date: query.from }
     changed.series[0].moves[date] = series.Move { start }
 
     compare_with_model(changed)
