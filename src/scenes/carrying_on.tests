@@ -5,6 +5,7 @@ import ../main { with_server }
 import ./client { exchange, plenty, whole_stream }
 import ./practice {
   audit, checkups, daily, hygiene, march, march_with_easter, recall, shift_to_next, summer_time,
+  year_2027,
 }
 import ./requests { Query, Raw, Series, find_clash, grant, last_had, member, message, open }
 
@@ -85,6 +86,27 @@ test "`after` needn't still exist, and what began before it is left out" with sc
       == all_of_spring[2..]
     expect whole_stream(Query { ..spring, series: spring.series + [under_way] }, after_16_march)
       == all_of_spring[2..]
+  })
+}
+
+test "carrying on misses what was moved to before `after`" with scenarios {
+  query = year_2027([
+    Series {
+      name: "a",
+      start: "2027-03-16T09:00",
+      repeat: `{"every":"day","count":3}`,
+      moves: `{"2027-03-17":{"start":"2027-03-16T08:00"}}`,
+    },
+  ])
+
+  with_server(() => {
+    expect whole_stream(query) == [
+      "s a 2027-03-17 at 08:00 on 2027-03-16",
+      "s a 2027-03-16 at 09:00",
+      "s a 2027-03-18 at 09:00",
+    ]
+    expect whole_stream(query, last_had("a", "2027-03-16", "2027-03-16T09:00Z"))
+      == ["s a 2027-03-18 at 09:00"]
   })
 }
 

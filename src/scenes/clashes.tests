@@ -54,6 +54,25 @@ test "a clash between series that start together has them in the order of their 
   })
 }
 
+test "a clash that's under way as the range begins is found, unless the call names a room"
+    with scenarios {
+  pair: List<Series> = [
+    Series { name: "a", start: "2027-03-15T23:00", minutes: 120 },
+    Series { name: "b", room: "2", start: "2027-03-15T23:30", minutes: 60 },
+  ]
+  query = Query { from: "2027-03-16", until: "2027-03-16", series: pair }
+
+  with_server(() => {
+    report = json.parse(send("a", [find_clash("c", query)])[1])
+    expect report.at("first").at("series").text() == "a"
+    expect report.at("second").at("series").text() == "b"
+
+    for room in ["1", "2"] {
+      expect exchange("a", [find_clash("c", Query { ..query, room })]) == ["c opened", "c no_clash"]
+    }
+  })
+}
+
 test "a long search for a clash lets a stream by, and takes no credit" with scenarios {
   century = Query {
     from: "2027-01-01",

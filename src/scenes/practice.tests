@@ -41,6 +41,10 @@ pub const easter = `{"holidays":["2027-03-26","2027-03-29"]}`
 // A clock that goes forward an hour on 28 March.
 pub const summer_time = `{"changes":[{"at":"2027-03-28T01:00:00Z","offset":60}]}`
 
+pub fn year_2027(series: List<Series>) -> Query {
+  Query { from: "2027-01-01", until: "2027-12-31", series }
+}
+
 pub fn march(series: List<Series>) -> Query {
   Query { from: "2027-03-01", until: "2027-03-31", series }
 }

@@ -3,9 +3,11 @@
 import json
 import server/scenarios
 import ../main { with_server }
-import ./client { exchange, pong, send }
-import ./practice { checkup, checkups, daily, summer_time, weekly }
+import ./client { exchange, plenty, pong, send, whole_stream }
+import ./practice { checkup, checkups, daily, summer_time, weekly, year_2027 }
 import ./requests { Query, Series, Split, grant, last_had, object, open, ping }
+
+const visit = Series { name: "a", start: "2027-03-16T09:00" }
 
 // Returns each way to put one mistake in a value, at any depth, that leaves it JSON.
 fn with_one_mistake(value: json.Node) -> List<Text> {
@@ -55,6 +57,52 @@ test "a mistake in a request is refused, and opens nothing" with scenarios {
   with_server(() => {
     for line in mistakes { expect exchange("a", [line]) == ["s refused invalid"] }
     expect exchange("a", [open("s", checkups(daily), credit: 0)]) == ["s opened"]
+  })
+}
+
+test "an id, a name and a room each have 1 to 200 bytes" with scenarios {
+  longest = "é".repeat(100)
+  wrong_sizes: List<Text> = [longest + "a", ""]
+
+  with_server(() => {
+    expect exchange("a", [open(longest, year_2027([visit]), plenty)])
+      == ["{longest} opened", "{longest} a 2027-03-16 at 09:00", "{longest} end"]
+    expect whole_stream(year_2027([Series { ..visit, name: longest }]))
+      == ["s {longest} 2027-03-16 at 09:00"]
+    expect whole_stream(year_2027([Series { ..visit, room: longest }]))
+      == ["s a 2027-03-16 at 09:00 in room {longest}"]
+
+    for wrong in wrong_sizes {
+      expect exchange("a", [
+        open(wrong, year_2027([visit]), plenty),
+        open("s", year_2027([Series { ..visit, name: wrong }]), plenty),
+        open("s", year_2027([Series { ..visit, room: wrong }]), plenty),
+      ]) == ["{wrong} refused invalid", "s refused invalid", "s refused invalid"]
+    }
+  })
+}
+
+test "an occurrence lasts 366 days at most" with scenarios {
+  longest = open("s", year_2027([Series { ..visit, minutes: 527_040 }]), plenty)
+  too_long = open("s", year_2027([Series { ..visit, minutes: 527_041 }]), plenty)
+
+  with_server(() => {
+    expect json.parse(send("a", [longest])[1]).at("end").text() == "2028-03-16T09:00:00+00:00"
+    expect exchange("a", [too_long]) == ["s refused invalid"]
+  })
+}
+
+test "a weekday, a skip or a holiday that's listed twice is refused" with scenarios {
+  mistakes: List<Query> = [
+    year_2027([Series { ..visit, repeat: `{"every":"week","weekdays":["tue","tue"]}` }]),
+    year_2027([Series { ..visit, skips: `["2027-03-16","2027-03-16"]` }]),
+    Query { ..year_2027([visit]), working_days: `{"holidays":["2027-01-01","2027-01-01"]}` },
+  ]
+
+  with_server(() => {
+    for query in mistakes {
+      expect exchange("a", [open("s", query, plenty)]) == ["s refused invalid"]
+    }
   })
 }
 

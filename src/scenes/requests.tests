@@ -28,18 +28,27 @@ pub data Series {
   moves: Raw? = none,
 }
 
-pub data Split { from: Text, room: Text? = none, start: Text, repeat: Raw, if_closed: Raw? = none }
+pub data Split {
+  from: Text,
+  room: Text? = none,
+  start: Text,
+  minutes: Int? = none,
+  repeat: Raw,
+  if_closed: Raw? = none,
+}
 
 pub const ping = `{"type":"ping","id":"p"}`
 
 pub fn open(id: Str, query: Query, credit: Int? = none, after: Raw? = none) -> Text {
-  own: List<Text?> = [member("credit", credit.map(count => "{count}")), member("after", after)]
+  own: List<Text?> = [number_member("credit", credit), member("after", after)]
   message("open", id, query.members() + own)
 }
 
 pub fn find_clash(id: Str, query: Query) -> Text { message("clash", id, query.members()) }
 
-pub fn grant(id: Str, credit: Int) -> Text { message("credit", id, [member("credit", "{credit}")]) }
+pub fn grant(id: Str, credit: Int) -> Text {
+  message("credit", id, [number_member("credit", credit)])
+}
 
 pub fn cancel(id: Str) -> Text { message("cancel", id) }
 
@@ -60,6 +69,8 @@ pub fn member(name: Str, value: Raw?) -> Text? { "{json.quote(name)}:{try value}
 
 pub fn text_member(name: Str, value: Text?) -> Text? { member(name, json.quote(try value)) }
 
+fn number_member(name: Str, value: Int?) -> Text? { member(name, "{try value}") }
+
 fn list(items: List<Raw>) -> Raw { "[{items.join(",")}]" }
 
 pub fn Query.members(self) -> List<Text?> {
@@ -78,7 +89,7 @@ fn Series.json(self) -> Raw {
     text_member("name", @name),
     text_member("room", @room),
     text_member("start", @start),
-    member("minutes", "{@minutes}"),
+    number_member("minutes", @minutes),
     member("repeat", @repeat),
     member("if_closed", @if_closed),
     if @splits.is_empty() { none } else { member("splits", list(@splits.map(one => one.json()))) },
@@ -92,6 +103,7 @@ fn Split.json(self) -> Raw {
     text_member("from", @from),
     text_member("room", @room),
     text_member("start", @start),
+    number_member("minutes", @minutes),
     member("repeat", @repeat),
     member("if_closed", @if_closed),
   ])

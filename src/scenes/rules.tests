@@ -1,8 +1,8 @@
-// The dates that repeat rules give, with short months and `working_days_only`.
+// The dates that repeat rules give, including in short months and with `working_days_only`.
 import server/scenarios
 import ../main { with_server }
 import ./client { plenty, refusal, send, whole_stream }
-import ./practice { audit, february_30, hygiene, shift_to_next }
+import ./practice { audit, february_30, hygiene, shift_to_next, year_2027 }
 import ./requests { Query, Raw, Series, Split, find_clash, open }
 
 const month_end_recall = Series {
@@ -24,6 +24,24 @@ fn two_months(repeat: Raw) -> Query {
   }
 }
 
+test "a start is only an occurrence if its rule gives that date" with scenarios {
+  repeat = `{"every":"week","weekdays":["thu"],"count":2}`
+
+  with_server(() => {
+    expect whole_stream(year_2027([Series { name: "a", start: "2027-01-05T09:00", repeat }]))
+      == at_nine(["2027-01-07", "2027-01-14"])
+  })
+}
+
+test "an empty filter is the same as none" with scenarios {
+  repeat = `{"every":"week","count":2,"weekdays":[],"months":[],"month_days":[],"positions":[]}`
+
+  with_server(() => {
+    expect whole_stream(year_2027([Series { name: "a", start: "2027-03-16T09:00", repeat }]))
+      == at_nine(["2027-03-16", "2027-03-23"])
+  })
+}
+
 test "a recall on the 31st is on the last day of February" with scenarios {
   query = Query { from: "2027-01-01", until: "2028-12-31", series: [month_end_recall] }
 
@@ -40,9 +58,8 @@ test "a short month's last day is the date that's shifted, skipped or moved" wit
   with_server(() => {
     expect whole_stream(Query { from: "2027-03-01", until: "2027-03-01", series: [shifted] })
       == ["s a 2027-02-28 at 09:00 on 2027-03-01 shifted"]
-    expect whole_stream(Query { from: "2027-01-01", until: "2027-12-31", series: [skipped] })
-      == ["s a 2027-08-31 at 09:00"]
-    expect whole_stream(Query { from: "2027-01-01", until: "2027-12-31", series: [moved] })
+    expect whole_stream(year_2027([skipped])) == ["s a 2027-08-31 at 09:00"]
+    expect whole_stream(year_2027([moved]))
       == ["s a 2027-02-28 at 10:00 on 2027-03-02", "s a 2027-08-31 at 09:00"]
   })
 }
@@ -77,8 +94,7 @@ test "a yearly rule takes the last day of a short month too" with scenarios {
   with_server(() => {
     expect whole_stream(Query { from: "2027-01-01", until: "2028-12-31", series: [leap_day] })
       == at_nine(["2027-02-28", "2028-02-29"])
-    expect whole_stream(Query { from: "2027-01-01", until: "2027-12-31", series: [twice] })
-      == at_nine(["2027-02-28", "2027-04-30"])
+    expect whole_stream(year_2027([twice])) == at_nine(["2027-02-28", "2027-04-30"])
     expect whole_stream(Query { from: "2027-01-01", series: [exact] }) == []
   })
 }
@@ -127,5 +143,18 @@ test "working_days_only is accepted in a daily rule, or one that says which days
     expect whole_stream(two_months(whole_weeks))
       == at_nine(["2027-01-05", "2027-01-06", "2027-01-07", "2027-01-08"])
         + at_nine(["2027-01-18", "2027-01-20", "2027-01-21", "2027-01-22"])
+  })
+}
+
+test "a count of working days goes by the holidays from before the range too" with scenarios {
+  repeat = `{"every":"day","working_days_only":true,"count":10}`
+  query = year_2027([Series { name: "a", start: "2026-12-21T09:00", repeat }])
+  since_its_start = `{"holidays":["2026-12-25","2026-12-28","2027-01-01"]}`
+
+  with_server(() => {
+    expect whole_stream(Query { ..query, working_days: since_its_start })
+      == at_nine(["2027-01-04", "2027-01-05", "2027-01-06"])
+    expect whole_stream(Query { ..query, working_days: `{"holidays":["2027-01-01"]}` })
+      == at_nine(["2027-01-04"])
   })
 }
