@@ -87,10 +87,7 @@ pub fn any_if_closed(edit rng: Rng) -> IfClosed {
 // Times are near midnight, where the clocks change and ranges end, and they often tie.
 pub fn time_on(edit rng: Rng, day: Date) -> WallTime {
   hour = [0, 0, 1, 2, 9, 23][rng.below(6)]
-  times.DateAndTime {
-    date: day,
-    time: time.TimeOfDay { hour, minute: 30 * rng.below(2), second: 0, ms: 0 },
-  }
+  WallTime { date: day, time: time.TimeOfDay { hour, minute: 30 * rng.below(2), second: 0, ms: 0 } }
 }
 
 fn room(edit rng: Rng) -> Text { "room {rng.below(2)}" }

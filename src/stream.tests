@@ -288,7 +288,7 @@ test "a move that the model has no occurrence for is left out, or fails a search
   for _ in 0..10 {
     var changed = query
     date = model.plus_clamped(query.from, rng.below(190) - 90)
-    start = times.DateAndTime { ..query.series[0].start, date: query.from }
+    start = times.WallTime { ..query.series[0].start, date: query.from }
     changed.series[0].moves[date] = series.Move { start }
 
     compare_with_model(changed)

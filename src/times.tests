@@ -11,7 +11,10 @@ import ./scenes/requests {
   Query, Raw, Series, Split, find_clash, last_had, member, object, open, text_member,
 }
 
-fn read_start(text: Str) -> Text { "{json.decode<WallTime>(json.quote(text))}" }
+fn read_start(text: Str) -> Text {
+  start = json.decode<WallTime>(json.quote(text))
+  "{zone.LocalTime { date: start.date, time: start.time }}"
+}
 
 test "a date with no time is refused, however it's written" {
   date = each("2027-03-11", "20270311", "2027-070", "2027070", "2027-W10-4", "2027W104")
@@ -104,6 +107,8 @@ test "an instant may have a signed year from 0 to 9999, or any number of zeros" 
   }
 }
 
+const not_a_start = "must be a date and time with no zone, such as 2026-01-02T03:04"
+
 fn visit(start: Text) -> Series { Series { name: "visit", start } }
 
 // Hygiene with one start of each kind, and the path by which a refusal names that start.
@@ -121,14 +126,13 @@ fn each_kind_of_start(start: Text) -> List<(Series, Text)> {
 fn changing_at(at: Str) -> Raw { `{"changes":[{"at":` + json.quote(at) + `,"offset":60}]}` }
 
 test "a start with no time is refused, and the message names it" with scenarios {
-  reason = "must be a date and time with no zone, such as 2026-01-02T03:04"
   day = "2027-03-11"
 
   with_server(() => {
     for (wrong, path) in each_kind_of_start(day) {
       query = Query { from: day, until: day, series: [wrong, audit] }
-      expect send("a", [open("s", query, plenty)]) == [refusal(path, reason)]
-      expect send("a", [find_clash("s", query)]) == [refusal(path, reason)]
+      expect send("a", [open("s", query, plenty)]) == [refusal(path, not_a_start)]
+      expect send("a", [find_clash("s", query)]) == [refusal(path, not_a_start)]
     }
 
     at_midnight = Series { ..hygiene, moves: `{"2027-03-02":{"start":"2027-03-11T00:00"}}` }
@@ -139,6 +143,22 @@ test "a start with no time is refused, and the message names it" with scenarios 
         + `"start":"2027-03-11T00:00:00+00:00","end":"2027-03-11T00:30:00+00:00"}`,
       `{"type":"end","id":"s"}`,
     ]
+  })
+}
+
+test "a start outside the calendar is refused for its year, even if it has seconds too"
+    with scenarios {
+  with_server(() => {
+    for start in ["0000-12-31T09:00", "9991-01-01T09:00:30", "9990-12-31T24:00"] {
+      for (wrong, path) in each_kind_of_start(start) {
+        expect send("a", [open("s", march([wrong]), plenty)])
+          == [refusal(path, "must be in the years 1 to 9990")]
+      }
+    }
+
+    // This would be in the year 10000, so it can't be read at all.
+    expect send("a", [open("s", march([visit("9999-12-31T24:00")]), plenty)])
+      == [refusal("series[0].start", not_a_start)]
   })
 }
 
