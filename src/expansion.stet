@@ -11,7 +11,7 @@ import ./rule_spec { Schedule }
 import ./scope { Name, Occurrence, Scope, Slot, searched_days_are_enough }
 import ./series { Move, Part, Series, part_has_its_dates, part_lasts_until_the_next }
 import ./series_spec {
-  has_date, is_asked_for, is_due, is_moved, is_moved_in, is_placed, is_skipped, is_still_to_come,
+  has_date, is_as_booked, is_asked_for, is_due, is_moved, is_moved_in, is_skipped, is_still_to_come,
 }
 
 pub type Expansion {
@@ -236,20 +236,26 @@ pub fn Expansion.step(edit self, index: Size, part: Size, scope: Scope) -> Occur
   day = try given
   if @exceptions.has(day) { return none }
   landing = try scope.land(@parts[part].if_closed, day)
-  found = try scope.place(index, day, landing, @parts[part].slot)
+  found = try scope.occurrence_in(index, day, landing, @parts[part].slot)
   if scope.is_still_to_come(found) { found } else { none }
 }
 
 // Returns where the move of `day` would put its occurrence, if the call is about that.
-pub fn Expansion.place_move(self, index: Size, scope: Scope, day: Day, move: Move) -> Occurrence? {
+pub fn Expansion.moved_occurrence(
+  self,
+  index: Size,
+  scope: Scope,
+  day: Day,
+  move: Move,
+) -> Occurrence? {
   proved require @series.moves.get(time.date_of_epoch_day(day)) == move
   claim every one: Occurrence {
     (result == one) == (one.series == index and one.day == day and is_moved_in(@series, scope, one))
   }
 
   slot = @part_on(day).slot.changed(move.start.time, move.room, move.minutes)
-  proof move_is_placed(@series, @parts, scope, day, move, slot)
-  scope.place(index, day, Landing { day: days.day_of(move.start.date) }, slot)
+  proof move_is_as_booked(@series, @parts, scope, day, move, slot)
+  scope.occurrence_in(index, day, Landing { day: days.day_of(move.start.date) }, slot)
 }
 
 // Whether the call is about this date, and the room that the series' splits give it then.

@@ -2,7 +2,7 @@
 import ./days { Day }
 import ./scope { Occurrence }
 
-// A position in a stream's order. `rank` stands for a series' name, and is quicker to compare.
+// A point in a stream's order. `rank` stands for a series' name, and is quicker to compare.
 pub data Place { start: Moment, rank: Size, day: Day }
 
 pub fn Place.is_before(self, other: Place) -> Bool {

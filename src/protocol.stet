@@ -41,7 +41,8 @@ pub spec fn Open.carries_on_from(self, place: Place?) -> Bool {
     and day == after.date.day_number()
 }
 
-pub fn Open.place(self) -> Place? {
+// Returns the place in the stream's order that `after` names.
+pub fn Open.after_place(self) -> Place? {
   claim never panics
   claim @carries_on_from(result)
 

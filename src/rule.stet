@@ -75,9 +75,9 @@ fn Rule.has_month_day(self, date: time.Date) -> Bool {
   @month_days.has(date.day) or @month_days.has(from_end)
 }
 
-// Returns whether the rule chooses the `rank`th of a period's `total` candidates.
-fn Rule.has_position(self, rank: Size, total: Size) -> Bool {
-  @positions.is_empty() or @positions.has(rank) or @positions.has(rank - total - 1)
+// Returns whether the rule chooses the `nth` of a period's `total` candidates.
+fn Rule.has_position(self, nth: Size, total: Size) -> Bool {
+  @positions.is_empty() or @positions.has(nth) or @positions.has(nth - total - 1)
 }
 
 // A step gives up after this many days, so that a rule with no dates can't keep the core.
@@ -95,9 +95,9 @@ pub type Walk {
   pub readonly next: Int = 0,  // the day to look at next
   dates_counted: Size = 0,     // toward the rule's `count`
   period_number: Int = 0,
-  period_end: DayNumber = 0,  // the first day after this period
-  rank: Size = 0,             // how many of this period's candidates have been passed
-  total: Size = 0,            // how many it has, once one is passed, if the rule has `positions`
+  period_end: DayNumber = 0,    // the first day after this period
+  candidates_passed: Size = 0,  // in this period
+  candidate_count: Size = 0,    // how many it has, once one is passed, if the rule has `positions`
 }
   claim @next >= days.first_day
   claim not (@rule.until is some(until) and @last > until.day_number())
@@ -119,10 +119,10 @@ spec fn Walk.knows_its_period(self, schedule: Schedule) -> Bool {
     and schedule.uses_period(@period_number)
     and @period_end == @rule.period.beginning(@period_number + 1)
     and period_start <= @next < @period_end
-    and @rank == schedule.candidates(period_start, @next)
-    and (@rank == 0
+    and @candidates_passed == schedule.candidates(period_start, @next)
+    and (@candidates_passed == 0
       or @rule.positions.is_empty()
-      or @total == @rank + schedule.candidates(@next, @period_end))
+      or @candidate_count == @candidates_passed + schedule.candidates(@next, @period_end))
 }
 
 spec fn Walk.has_counted(self, schedule: Schedule) -> Bool {
@@ -294,28 +294,32 @@ fn Walk.pass(edit self, working_days: WorkingDays, day: Day) -> Bool {
 // This has to see each day of a period once, in order, since it counts the candidates.
 fn Walk.is_chosen(edit self, working_days: WorkingDays, day: Day) -> Bool {
   spec schedule = (old self).schedule(working_days)
-  spec is_first =
-    schedule.is_candidate(day) and old @rank == 0 and not (old @rule).positions.is_empty()
+  spec is_first = schedule.is_candidate(day)
+    and old @candidates_passed == 0
+    and not (old @rule).positions.is_empty()
 
-  proved require @rank < step_limit
+  proved require @candidates_passed < step_limit
   claim never panics
-  claim @rank == old @rank + Int(schedule.is_candidate(day))
-  claim @total == if is_first { schedule.candidates(day, @period_end) } else { old @total }
+  claim @candidates_passed == old @candidates_passed + Int(schedule.is_candidate(day))
+  claim @candidate_count
+    == if is_first { schedule.candidates(day, @period_end) } else { old @candidate_count }
 
-  claim result == (schedule.is_candidate(day) and @rule.has_position(@rank, @total))
+  claim result
+    == (schedule.is_candidate(day) and @rule.has_position(@candidates_passed, @candidate_count))
 
   if not @rule.is_candidate(@start, working_days, day) { return false }
-  if @rank == 0 and not @rule.positions.is_empty() {
-    @total = 0
+  if @candidates_passed == 0 and not @rule.positions.is_empty() {
+    @candidate_count = 0
     for later in day..@period_end {
-      invariant @total == range_list(day, later).count(each => schedule.is_candidate(each))
+      invariant @candidate_count
+        == range_list(day, later).count(each => schedule.is_candidate(each))
 
-      if @rule.is_candidate(@start, working_days, later) { @total += 1 }
+      if @rule.is_candidate(@start, working_days, later) { @candidate_count += 1 }
     }
   }
 
-  @rank += 1
-  @rule.has_position(@rank, @total)
+  @candidates_passed += 1
+  @rule.has_position(@candidates_passed, @candidate_count)
 }
 
 fn Walk.move_on(edit self) {
@@ -341,7 +345,7 @@ fn Walk.enter_period(edit self, number: Int) {
         and @period_end == kind.beginning(number + 1)
         and @period_number == number
         and kind.containing(@next) == number
-        and @rank == 0
+        and @candidates_passed == 0
         and old @next <= @next
         and (@next < days.first_day or @next < @period_end)
     }
@@ -357,7 +361,7 @@ fn Walk.enter_period(edit self, number: Int) {
 
   @period_number = number
   @next = first_day
-  @rank = 0
+  @candidates_passed = 0
 }
 
 pub fn Walk.finish(edit self) { @next = days.last_day + 1 }

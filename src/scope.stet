@@ -158,7 +158,13 @@ pub spec fn Scope.lands_in(self, slot: Slot, choice: IfClosed, one: Occurrence) 
 
 // Puts a series' occurrence for `day` in a slot where it lands, and returns it if the call is
 // about it.
-pub fn Scope.place(self, series: Size, day: Day, landing: Landing, slot: Slot) -> Occurrence? {
+pub fn Scope.occurrence_in(
+  self,
+  series: Size,
+  day: Day,
+  landing: Landing,
+  slot: Slot,
+) -> Occurrence? {
   require series < @ranks.size
   claim every one: Occurrence {
     (result == one)

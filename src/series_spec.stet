@@ -16,7 +16,7 @@ import ./times { WallTime }
 pub spec fn is_due(series: Series, scope: Scope, one: Occurrence) -> Bool {
   has_date(series, scope.working_days, one.day)
     and not is_skipped(series, one.day)
-    and is_placed(series, scope, one)
+    and is_as_booked(series, scope, one)
     and is_asked_for(scope, one)
     and is_still_to_come(scope, one)
 }
@@ -42,7 +42,7 @@ pub spec fn is_moved(series: Series, day: Day) -> Bool {
 // Whether a move puts it in the range, whatever `after` says. It's only due if the series has its
 // date.
 pub spec fn is_moved_in(series: Series, scope: Scope, one: Occurrence) -> Bool {
-  is_moved(series, one.day) and is_placed(series, scope, one) and is_asked_for(scope, one)
+  is_moved(series, one.day) and is_as_booked(series, scope, one) and is_asked_for(scope, one)
 }
 
 // Whether a stream about `scope` has to name `exception` as a stray of this series.
@@ -84,7 +84,7 @@ pub spec fn part_gives(series: Series, part: Int, working_days: WorkingDays, day
 
 // Whether `one` has the start, length and room that its move gives it, or else that its part does
 // on the day where it lands. It has its series' rank too.
-pub spec fn is_placed(series: Series, scope: Scope, one: Occurrence) -> Bool {
+pub spec fn is_as_booked(series: Series, scope: Scope, one: Occurrence) -> Bool {
   opaque
 
   if scope.ranks.get(one.series) != one.rank { return false }
@@ -154,13 +154,13 @@ pub proof fn a_shifted_date_is_due(series: Series, index: Size, scope: Scope, da
 
   claim any one: Occurrence {
     (one.series, one.day) == (index, day)
-      and is_placed(series, scope, one)
+      and is_as_booked(series, scope, one)
       and is_due(series, scope, one) == (is_asked_for(scope, one) and is_still_to_come(scope, one))
   }
 
   landing = if_closed_spec.landing(if_closed_of(series, part), scope.working_days, day) else return
   start = clock.instant(scope.clocks, landing.day, start_of(series, part).time)
-  prove is_placed(series, scope, Occurrence {
+  prove is_as_booked(series, scope, Occurrence {
     series: index,
     rank: scope.ranks[index],
     day,

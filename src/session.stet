@@ -82,8 +82,8 @@ pub fn Session.receive(edit self, line: [u8]) -> Reply? {
   claim if protocol.parse(line) fails _ { fails or result is some(:refused(_)) }
 
   // No request makes a call wait longer for its turn.
-  claim every place, call in old @calls {
-    every later in place + 1..@calls.size { @calls[later].id != call.id }
+  claim every at, call in old @calls {
+    every later in at + 1..@calls.size { @calls[later].id != call.id }
   }
 
   claim if protocol.parse(line) returns request {
@@ -109,7 +109,7 @@ fn Session.apply(edit self, take request: Request, size: Size) -> Reply? {
   match take request {
     :open(open) => {
       @check_can_open(open.id, size)
-      after = open.place()
+      after = open.after_place()
       @open(Call(open.id, size, :stream(open.query.value.stream(:screen, after)), open.credit))
     }
     :clash(find) => {
@@ -187,10 +187,10 @@ pub fn Session.take_turn(edit self) -> List<Reply> {
     result.is_empty() and identical(self, old self)
   }
 
-  // Any other call that has work moves up a place, so it can't be passed over forever.
-  claim every place, call in old @calls {
-    if call.has_work() and (old @calls)[..place].any(ahead => ahead.has_work()) {
-      @calls.get(place - 1) is some(moved) and identical(moved, call)
+  // Any other call that has work moves up the line, so it can't be passed over forever.
+  claim every at, call in old @calls {
+    if call.has_work() and (old @calls)[..at].any(ahead => ahead.has_work()) {
+      @calls.get(at - 1) is some(moved) and identical(moved, call)
     }
   }
 

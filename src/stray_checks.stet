@@ -192,7 +192,7 @@ fn suspect_on(
 
   move = series.moves.get(days.date_of(day))
   exception = Exception { series: index, day, is_move: move is not none }
-  if move is some(to) and expansion.place_move(index, scope, day, to) is some(moved_in) {
+  if move is some(to) and expansion.moved_occurrence(index, scope, day, to) is some(moved_in) {
     return Suspect { exception, moved_in: Frozen.of(moved_in) }
   }
 

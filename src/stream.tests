@@ -246,7 +246,8 @@ fn entries_after(query: Query, last: protocol.Entry?) -> List<protocol.Entry> {
     start: times.Instant.read(one.start) else panic("a start can't be read back"),
   })
 
-  var stream = query.stream(:screen, protocol.Open { id: "s", after, query: Flat(query) }.place())
+  var stream =
+    query.stream(:screen, protocol.Open { id: "s", after, query: Flat(query) }.after_place())
   take_steps(edit stream, 10_000, model.horizon(query)).map(one => protocol.entry(stream, one))
 }
 

@@ -33,7 +33,7 @@ proof fn regular_occurrences_of_part(series: Series, parts: [Part], index: Size,
   part_has_its_dates(series, parts, index, scope.working_days)
 }
 
-proof fn move_is_placed(
+proof fn move_is_as_booked(
   series: Series,
   parts: [Part],
   scope: Scope,
@@ -46,7 +46,7 @@ proof fn move_is_placed(
     and slot == part.slot.changed(move.start.time, move.room, move.minutes)
   claim every one: Occurrence {
     if one.day == day {
-      is_placed(series, scope, one)
+      is_as_booked(series, scope, one)
         == slot.holds(scope, Landing { day: days.day_of(move.start.date) }, one)
     }
   }
