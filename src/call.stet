@@ -232,8 +232,8 @@ fn Job.step(edit self, id: Id) -> Reply? {
       :stream(stream) => step_stream(edit stream, id)
       :clash(search) => step_search(edit search, id)
     }
-  } catch StrayMove { series, date } {
-    :failed(Failure { id, code: :stray_move, series, date })
+  } catch StrayMove { series_name, date } {
+    :failed(Failure { id, code: :stray_move, series: series_name, date })
   }
 }
 

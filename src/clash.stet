@@ -10,7 +10,7 @@ pub data Clash { first: Occurrence, second: Occurrence }
 pub type ClashStep = clash(Clash) | searching | no_clash
 
 spec fn do_clash(a: Occurrence, b: Occurrence) -> Bool {
-  a.series != b.series and max(a.start, b.start) < min(a.end, b.end)
+  a.series_index != b.series_index and max(a.start, b.start) < min(a.end, b.end)
 }
 
 // Whether this is the right thing to say of the occurrences that have been seen.
@@ -66,14 +66,14 @@ pub type ClashSearch {
   claim is_right(@outcome, @stream.lineup.released)
   claim is_answer(@outcome, @stream.all_series, @stream.scope)
   claim @outcome is :searching or has_no_stray_move(@stream.all_series, @stream.scope)
-  claim every series in 0..2 {
-    if @last_to_end[series] is some(last) {
-      last.series == series and @stream.lineup.released.has(last)
+  claim every series_index in 0..2 {
+    if @last_to_end[series_index] is some(last) {
+      last.series_index == series_index and @stream.lineup.released.has(last)
     }
   }
   claim if @outcome is :searching {
     every one in @stream.lineup.released {
-      one.series < 2 and @last_to_end[one.series] is some(last) and one.end <= last.end
+      one.series_index < 2 and @last_to_end[one.series_index] is some(last) and one.end <= last.end
     }
   }
 
@@ -90,7 +90,7 @@ pub fn ClashSearch.step(edit self) -> ClashStep {
     result == @outcome and is_answer(result, @stream.all_series, @stream.scope)
   }
 
-  claim if fails stray { @stream.has_stray_move(stray.series, stray.date) }
+  claim if fails stray { @stream.has_stray_move(stray.series_name, stray.date) }
   claim @stream.has_same_query(old @stream)
   claim if succeeds and result is :searching { @stream.work_left() < (old @stream).work_left() }
 
@@ -100,13 +100,13 @@ pub fn ClashSearch.step(edit self) -> ClashStep {
     :ended => @outcome = :no_clash
     :found(next) => {
       prove is_clear_before(next.start, @stream.all_series, @stream.scope)
-      other_series = 1 - next.series
-      if @last_to_end[other_series] is some(other) and other.end > next.start {
+      other_index = 1 - next.series_index
+      if @last_to_end[other_index] is some(other) and other.end > next.start {
         @outcome = :clash(Clash { first: other, second: next })
-      } else if @stream.is_over_by(other_series, next.start) {
+      } else if @stream.is_over_by(other_index, next.start) {
         @outcome = :no_clash
-      } else if not (@last_to_end[next.series] is some(own) and own.end >= next.end) {
-        @last_to_end[next.series] = next
+      } else if not (@last_to_end[next.series_index] is some(own) and own.end >= next.end) {
+        @last_to_end[next.series_index] = next
       }
     }
   }

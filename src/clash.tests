@@ -30,7 +30,9 @@ test "a search finds the earliest overlap of all the model's pairs" (seed: u64) 
     for at, second in all {
       for first in all[..at] {
         overlaps = max(first.start, second.start) < min(first.end, second.end)
-        if overlaps and first.series != second.series { clashes.push(Clash { first, second }) }
+        if overlaps and first.series_index != second.series_index {
+          clashes.push(Clash { first, second })
+        }
       }
     }
 
@@ -48,7 +50,7 @@ test "a search finds the earliest overlap of all the model's pairs" (seed: u64) 
 // The name and date of the first clash's `first`, and then those of its `second`.
 fn named_clash(query: Query) -> List<(Text, Int)> {
   :clash(Clash { first, second }) = search(query, 10_000) else return []
-  [first, second].map(one => (query.series[one.series].name, one.day))
+  [first, second].map(one => (query.series[one.series_index].name, one.day))
 }
 
 test "a search finds the same clash whichever series is listed first" (seed: u64) {

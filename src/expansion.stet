@@ -35,29 +35,29 @@ pub spec fn is_regular(series: Series, scope: Scope, one: Occurrence) -> Bool {
 }
 
 // Whether it's regular, and comes from this part of the series.
-pub spec fn is_from_part(series: Series, index: Int, scope: Scope, one: Occurrence) -> Bool {
-  is_regular(series, scope, one) and series_spec.part_on(series, one.day) == index
+pub spec fn is_from_part(series: Series, part_index: Int, scope: Scope, one: Occurrence) -> Bool {
+  is_regular(series, scope, one) and series_spec.part_on(series, one.day) == part_index
 }
 
 // Whether `walk` follows this part's rule, through all the days that matter to the call.
-spec fn suits(walk: Walk, part: Part, index: Int, series: Series, scope: Scope) -> Bool {
+spec fn suits(walk: Walk, part: Part, part_index: Int, series: Series, scope: Scope) -> Bool {
   opaque
 
   walk.is_on_track(scope.working_days)
     and identical(walk.schedule(scope.working_days), part.schedule(scope.working_days))
     and (every one: Occurrence {
-      if is_from_part(series, index, scope, one) { walk.first <= one.day <= walk.last }
+      if is_from_part(series, part_index, scope, one) { walk.first <= one.day <= walk.last }
     })
     // A rule is only followed on the dates when it's in force.
     and every day: Day {
-      if walk.first <= day <= walk.last { series_spec.part_on(series, day) == index }
+      if walk.first <= day <= walk.last { series_spec.part_on(series, day) == part_index }
     }
 }
 
 pub spec fn Expansion.is_on_track(self, scope: Scope) -> Bool {
   opaque
 
-  every index, walk in @walks { suits(walk, @parts[index], index, @series, scope) }
+  every part_index, walk in @walks { suits(walk, @parts[part_index], part_index, @series, scope) }
 }
 
 pub spec fn Expansion.has_passed(self, day: Day) -> Bool {
@@ -77,7 +77,7 @@ pub fn Expansion.new(series: Series, scope: Scope) -> Expansion {
   claim every date, _ in series.moves { result.exceptions.has(days.day_of(date)) }
 
   parts = series.parts()
-  walks = List.filled_by(parts.size, index => start_walk(series, parts, index, scope))
+  walks = List.filled_by(parts.size, part_index => start_walk(series, parts, part_index, scope))
   Expansion {
     series: proof_only(series),
     name: series.name,
@@ -116,15 +116,15 @@ fn exceptions_of(series: Series) -> Set<Day> {
   exceptions
 }
 
-fn start_walk(series: Series, parts: [Part], index: Size, scope: Scope) -> Walk {
-  proved require series.has_parts(parts) and index < parts.size
-  claim suits(result, parts[index], index, series, scope)
+fn start_walk(series: Series, parts: [Part], part_index: Size, scope: Scope) -> Walk {
+  proved require series.has_parts(parts) and part_index < parts.size
+  claim suits(result, parts[part_index], part_index, series, scope)
   claim every one: Occurrence {
-    if is_from_part(series, index, scope, one) { result.next <= one.day }
+    if is_from_part(series, part_index, scope, one) { result.next <= one.day }
   }
 
-  part = parts[index]
-  proof regular_occurrences_of_part(series, parts, index, scope)
+  part = parts[part_index]
+  proof regular_occurrences_of_part(series, parts, part_index, scope)
   prove every one: Occurrence {
     if scope.lands_in(part.slot, part.if_closed, one)
         and is_asked_for(scope, one)
@@ -136,11 +136,11 @@ fn start_walk(series: Series, parts: [Part], index: Size, scope: Scope) -> Walk 
     searched_days_are_enough(scope, part.slot, part.if_closed, one)
   }
 
-  proof days_of_part(series, parts, index)
+  proof days_of_part(series, parts, part_index)
 
   first = max(part.from, scope.first_day_to_search(part.slot.minutes, part.if_closed))
   var last: Int = scope.last_day_to_search(part.if_closed)
-  if parts.get(index + 1) is some(next) { last = min(last, next.from - 1) }
+  if parts.get(part_index + 1) is some(next) { last = min(last, next.from - 1) }
 
   var walk = Walk(part.rule, part.start, scope.working_days, first, last)
   if last < first or not scope.has_room(part.slot.room) { walk.finish() }
@@ -149,34 +149,36 @@ fn start_walk(series: Series, parts: [Part], index: Size, scope: Scope) -> Walk 
 
 pub fn Expansion.is_finished(self) -> Bool { @walks_left == 0 }
 
-pub spec fn Expansion.is_finished_with(self, part: Int) -> Bool {
-  not (@walks.get(part) is some(walk) and not walk.is_finished())
+pub spec fn Expansion.is_finished_with(self, part_index: Int) -> Bool {
+  not (@walks.get(part_index) is some(walk) and not walk.is_finished())
 }
 
 // Whether it has yet to find `one` in this part.
-pub spec fn Expansion.owes(self, part: Int, scope: Scope, one: Occurrence) -> Bool {
-  is_from_part(@series, part, scope, one) and not @has_passed(one.day)
+pub spec fn Expansion.owes(self, part_index: Int, scope: Scope, one: Occurrence) -> Bool {
+  is_from_part(@series, part_index, scope, one) and not @has_passed(one.day)
 }
 
 // Returns a place in the order that nothing still to be found in this part comes before, or none if
-// its search is over. `index` is the series' position in the call.
-pub fn Expansion.frontier(self, index: Size, part: Size, scope: Scope) -> Place? {
-  proved require @is_on_track(scope) and part < @parts.size and index < scope.ranks.size
+// its search is over.
+pub fn Expansion.frontier(self, series_index: Size, part_index: Size, scope: Scope) -> Place? {
+  proved require @is_on_track(scope)
+    and part_index < @parts.size
+    and series_index < scope.ranks.size
   claim never panics
-  claim (result is none) == @is_finished_with(part)
-  claim if result is some(place) { place.rank == scope.ranks[index] }
+  claim (result is none) == @is_finished_with(part_index)
+  claim if result is some(place) { place.rank == scope.ranks[series_index] }
   claim every one: Occurrence {
-    if one.series == index and @owes(part, scope, one) {
+    if one.series_index == series_index and @owes(part_index, scope, one) {
       result is some(place) and not lineup.place_of(one).is_before(place)
     }
   }
 
-  proof regular_occurrences_of_part(@series, @parts, part, scope)
-  walk = @walks[part]
+  proof regular_occurrences_of_part(@series, @parts, part_index, scope)
+  walk = @walks[part_index]
   if walk.is_finished() { return none }
   day: Day = max(walk.first, walk.next)
-  start = scope.earliest_start(@parts[part].slot, @parts[part].if_closed, day)
-  Place { start, rank: scope.ranks[index], day }
+  start = scope.earliest_start(@parts[part_index].slot, @parts[part_index].if_closed, day)
+  Place { start, rank: scope.ranks[series_index], day }
 }
 
 pub spec fn Expansion.is_done_with(self, day: Day) -> Bool {
@@ -191,9 +193,16 @@ pub spec fn Expansion.work_left(self) -> Int {
   @walks.sum(walk => walk.work_left())
 }
 
-// Does a bounded amount of work on one part. `index` is the series' position in the call.
-pub fn Expansion.step(edit self, index: Size, part: Size, scope: Scope) -> Occurrence? {
-  proved require @is_on_track(scope) and part < @parts.size and index < scope.ranks.size
+// Does a bounded amount of work on one part.
+pub fn Expansion.step(
+  edit self,
+  series_index: Size,
+  part_index: Size,
+  scope: Scope,
+) -> Occurrence? {
+  proved require @is_on_track(scope)
+    and part_index < @parts.size
+    and series_index < scope.ranks.size
 
   claim never panics
   claim identical(@series, old @series) and identical(@parts, old @parts)
@@ -201,9 +210,11 @@ pub fn Expansion.step(edit self, index: Size, part: Size, scope: Scope) -> Occur
   claim @is_on_track(scope)
 
   // What it finds is due, and it passes nothing else that is, except what was moved.
-  claim if result is some(found) { (old self).owes(part, scope, found) }
+  claim if result is some(found) { (old self).owes(part_index, scope, found) }
   claim every one: Occurrence {
-    if one.series == index and is_regular(@series, scope, one) and @has_passed(one.day) {
+    if one.series_index == series_index
+        and is_regular(@series, scope, one)
+        and @has_passed(one.day) {
       (old self).has_passed(one.day) or result == one
     }
   }
@@ -218,44 +229,45 @@ pub fn Expansion.step(edit self, index: Size, part: Size, scope: Scope) -> Occur
   }
 
   // Every step gets nearer to the end.
-  claim @work_left() <= (old self).work_left() - Int(not (old self).is_finished_with(part))
-  claim if (old self).is_finished_with(part) { result is none }
+  claim @work_left() <= (old self).work_left() - Int(not (old self).is_finished_with(part_index))
+  claim if (old self).is_finished_with(part_index) { result is none }
 
   // No date is given twice, even across a split, and none that was skipped or moved is given.
   claim if result is some(found) {
     not (old self).is_done_with(found.day) and @has_passed(found.day)
   }
 
-  claim if result is some(found) { found.series == index and scope.includes(found) }
+  claim if result is some(found) { found.series_index == series_index and scope.includes(found) }
 
-  proof regular_occurrences_of_part(@series, @parts, part, scope)
-  edit walk = @walks[part]
+  proof regular_occurrences_of_part(@series, @parts, part_index, scope)
+  edit walk = @walks[part_index]
   if walk.is_finished() { return none }
   given = walk.step(scope.working_days)
   if walk.is_finished() { @walks_left -= 1 }
   day = try given
   if @exceptions.has(day) { return none }
-  landing = try scope.land(@parts[part].if_closed, day)
-  found = try scope.occurrence_in(index, day, landing, @parts[part].slot)
+  landing = try scope.land(@parts[part_index].if_closed, day)
+  found = try scope.occurrence_in(series_index, day, landing, @parts[part_index].slot)
   if scope.is_still_to_come(found) { found } else { none }
 }
 
 // Returns where the move of `day` would put its occurrence, if the call is about that.
 pub fn Expansion.moved_occurrence(
   self,
-  index: Size,
+  series_index: Size,
   scope: Scope,
   day: Day,
   move: Move,
 ) -> Occurrence? {
   proved require @series.moves.get(time.date_of_epoch_day(day)) == move
   claim every one: Occurrence {
-    (result == one) == (one.series == index and one.day == day and is_moved_in(@series, scope, one))
+    (result == one)
+      == (one.series_index == series_index and one.day == day and is_moved_in(@series, scope, one))
   }
 
   slot = @part_on(day).slot.changed(move.start.time, move.room, move.minutes)
   proof move_is_as_booked(@series, @parts, scope, day, move, slot)
-  scope.occurrence_in(index, day, Landing { day: days.day_of(move.start.date) }, slot)
+  scope.occurrence_in(series_index, day, Landing { day: days.day_of(move.start.date) }, slot)
 }
 
 // Whether the call is about this date, and the room that the series' splits give it then.
@@ -271,10 +283,10 @@ pub spec fn Expansion.schedule_on(self, working_days: WorkingDays, day: Day) -> 
   claim result.gives(day) == has_date(@series, working_days, day)
   claim identical(result.working_days, working_days)
 
-  index = series_spec.part_on(@series, day)
+  part_index = series_spec.part_on(@series, day)
   proof part_lasts_until_the_next(@series, @parts, 0)
-  proof part_has_its_dates(@series, @parts, index, working_days)
-  @parts[index].schedule(working_days)
+  proof part_has_its_dates(@series, @parts, part_index, working_days)
+  @parts[part_index].schedule(working_days)
 }
 
 // Returns a walk that gives `day` if the series' rules do, and no other date.

@@ -17,7 +17,7 @@ pub fn place_of(one: Occurrence) -> Place {
 fn comes_before(a: Occurrence, b: Occurrence) -> Bool { place_of(a).is_before(place_of(b)) }
 
 pub spec fn is_same(a: Occurrence, b: Occurrence) -> Bool {
-  a.series == b.series and a.day == b.day
+  a.series_index == b.series_index and a.day == b.day
 }
 
 pub spec fn is_in_order(a: Occurrence, b: Occurrence) -> Bool {
@@ -25,11 +25,13 @@ pub spec fn is_in_order(a: Occurrence, b: Occurrence) -> Bool {
   if a.rank != b.rank { a.rank < b.rank } else { a.day <= b.day }
 }
 
-spec fn has_no_repeats(all: [Occurrence]) -> Bool { all.all_distinct(one => (one.series, one.day)) }
+spec fn has_no_repeats(all: [Occurrence]) -> Bool {
+  all.all_distinct(one => (one.series_index, one.day))
+}
 
 pub type Lineup {
   waiting: Heap<Occurrence> = Heap(),
-  last_ends: Map<Size, Moment> = Map(),  // by series
+  last_ends: Map<Size, Moment> = Map(),  // by the series' index
   pub readonly added: ProofOnly<List<Occurrence>> = proof_only([]),
   pub readonly released: ProofOnly<List<Occurrence>> = proof_only([]),
 }
@@ -46,7 +48,9 @@ pub type Lineup {
   }
   claim is_heap(@waiting.items(), comes_before)
 
-  claim every one in @added { @last_ends.get(one.series) is some(end) and one.end <= end }
+  claim every one in @added {
+    @last_ends.get(one.series_index) is some(end) and one.end <= end
+  }
 
 pub fn Lineup.new() -> Lineup {
   claim result.added.is_empty() and result.released.is_empty()
@@ -59,7 +63,7 @@ pub fn Lineup.add(edit self, found: Occurrence) {
   proved require every gone in @released { is_in_order(gone, found) }
   claim @added == old @added + [found] and @released == old @released
 
-  @last_ends[found.series] = max(@last_ends.get(found.series) else found.end, found.end)
+  @last_ends[found.series_index] = max(@last_ends.get(found.series_index) else found.end, found.end)
   @added = proof_only(@added + [found])
   @waiting.push(found, comes_before)
 }
@@ -88,10 +92,10 @@ pub fn Lineup.release_before(edit self, limit: Place?) -> Occurrence? {
 }
 
 // Returns whether all that has been added of a series ends by `moment`.
-pub fn Lineup.all_end_by(self, series: Size, moment: Moment) -> Bool {
+pub fn Lineup.all_end_by(self, series_index: Size, moment: Moment) -> Bool {
   claim if result {
-    every one in @added { one.series != series or one.end <= moment }
+    every one in @added { one.series_index != series_index or one.end <= moment }
   }
 
-  not (@last_ends.get(series) is some(end) and end > moment)
+  not (@last_ends.get(series_index) is some(end) and end > moment)
 }

@@ -206,14 +206,14 @@ pub fn occurrences(query: Query) -> List<Occurrence> {
 
   names = query.series.map(one => one.name).sorted_by(name => copy name.bytes)
   var found = List<Occurrence>()
-  for series in 0..query.series.size {
-    for given in bookings(query, series, plus_clamped(until, 400)) {
-      booking = off_closed_days(query, query.series[series], given) else continue
+  for series_index in 0..query.series.size {
+    for given in bookings(query, series_index, plus_clamped(until, 400)) {
+      booking = off_closed_days(query, query.series[series_index], given) else continue
       start = instant(query.clock, booking.wall)
       end = start + 1m * booking.minutes
       found.push(Occurrence {
-        series,
-        rank: names.find(query.series[series].name) else panic("no such series"),
+        series_index,
+        rank: names.find(query.series[series_index].name) else panic("no such series_index"),
         day: booking.date.day_number(),
         room: booking.room,
         start,

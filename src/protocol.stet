@@ -93,7 +93,7 @@ pub spec fn Entry.describes(
 ) -> Bool {
   opaque
 
-  all_series.get(one.series)?.name == @series
+  all_series.get(one.series_index)?.name == @series
     and @date.day_number() == one.day
     and @room == one.room
     and @start == clock.format(clocks, one.start)
@@ -102,7 +102,7 @@ pub spec fn Entry.describes(
 }
 
 pub fn entry(stream: Stream, occurrence: Occurrence) -> Entry {
-  proved require occurrence.series < stream.all_series.size
+  proved require occurrence.series_index < stream.all_series.size
   claim result.describes(occurrence, stream.all_series, stream.scope.clocks)
 
   Entry {
@@ -119,7 +119,7 @@ pub data StrayReport { id: Id, series: List<SeriesStrays> }
 pub data SeriesStrays is Json { name: Text, skips: List<Date>, moves: List<Date> }
 
 spec fn SeriesStrays.describes(self, group: Group, all_series: [Series]) -> Bool {
-  all_series.get(group.series)?.name == @name
+  all_series.get(group.series_index)?.name == @name
     and @skips.map(date => date.day_number()) == group.skips
     and @moves.map(date => date.day_number()) == group.moves
 }
@@ -147,7 +147,7 @@ pub fn stray_report(id: Id, stream: Stream) -> StrayReport {
 
   proof if stream.checks.is_finished() { stray_checks.finished_checks_are_complete(stream.checks) }
   series = stream.checks.strays.groups.map(group => SeriesStrays {
-    name: stream.expansions[group.series].name,
+    name: stream.expansions[group.series_index].name,
     skips: group.skips.map(days.date_of),
     moves: group.moves.map(days.date_of),
   })

@@ -13,10 +13,10 @@ pub type Name = Text where 1 <= it.size <= 200
 // How long an occurrence lasts, in time that really passes.
 pub type Minutes = Int where 1 <= it <= 366 * 1440
 
-// `series` is a position in the call's list, and `day` is the date that the series gave. Together
-// they identify the occurrence, wherever it takes place. `rank` is that of the series' name.
+// Its series' index in the call's list and `day`, which is the date that the series gave, identify
+// an occurrence wherever it takes place. `rank` is that of the series' name.
 pub data Occurrence {
-  series: Size,
+  series_index: Size,
   rank: Size,
   day: Day,
   room: Name,
@@ -147,7 +147,7 @@ pub spec fn Slot.holds(self, scope: Scope, landing: Landing, one: Occurrence) ->
     and one.end.micros() - one.start.micros() == @minutes * clock.micros_per_minute
     and one.room == @room
     and one.closed_day == landing.closed_day
-    and scope.ranks.get(one.series) == one.rank
+    and scope.ranks.get(one.series_index) == one.rank
 }
 
 // Whether `one` is in the slot, on the day where its date lands.
@@ -160,15 +160,15 @@ pub spec fn Scope.lands_in(self, slot: Slot, choice: IfClosed, one: Occurrence) 
 // about it.
 pub fn Scope.occurrence_in(
   self,
-  series: Size,
+  series_index: Size,
   day: Day,
   landing: Landing,
   slot: Slot,
 ) -> Occurrence? {
-  require series < @ranks.size
+  require series_index < @ranks.size
   claim every one: Occurrence {
     (result == one)
-      == ((one.series, one.day) == (series, day)
+      == ((one.series_index, one.day) == (series_index, day)
         and slot.holds(self, landing, one)
         and series_spec.is_asked_for(self, one))
   }
@@ -176,8 +176,8 @@ pub fn Scope.occurrence_in(
   start = clock.instant(@clocks, landing.day, slot.time)
   end = start + 1m * slot.minutes
   occurrence = Occurrence {
-    series,
-    rank: @ranks[series],
+    series_index,
+    rank: @ranks[series_index],
     day,
     room: slot.room,
     start,

@@ -43,23 +43,24 @@ pub fn Series.may_shift(self) -> Bool {
 // A stretch of a series that follows one rule. It's in force until the next part's `from`.
 pub data Part { from: Day, rule: Frozen<Rule>, start: Date, slot: Slot, if_closed: IfClosed }
 
-pub spec fn Series.has_part(self, index: Int, part: Part) -> Bool {
-  part.from == (@splits.get(index - 1).map(split => split.from.day_number()) else days.first_day)
-    and part.start == series_spec.start_of(self, index).date
-    and part.slot.time == series_spec.start_of(self, index).time
-    and part.slot.room == series_spec.room_of(self, index)
-    and part.slot.minutes == series_spec.minutes_of(self, index)
-    and part.if_closed == series_spec.if_closed_of(self, index)
+pub spec fn Series.has_part(self, part_index: Int, part: Part) -> Bool {
+  part.from
+      == (@splits.get(part_index - 1).map(split => split.from.day_number()) else days.first_day)
+    and part.start == series_spec.start_of(self, part_index).date
+    and part.slot.time == series_spec.start_of(self, part_index).time
+    and part.slot.room == series_spec.room_of(self, part_index)
+    and part.slot.minutes == series_spec.minutes_of(self, part_index)
+    and part.if_closed == series_spec.if_closed_of(self, part_index)
     and identical(
       part.rule,
-      Frozen.of((@splits.get(index - 1)?.repeat else @repeat) else rule.once()),
+      Frozen.of((@splits.get(part_index - 1)?.repeat else @repeat) else rule.once()),
     )
 }
 
 pub spec fn Series.has_parts(self, parts: [Part]) -> Bool {
   opaque
 
-  parts.size == @splits.size + 1 and every index, part in parts { @has_part(index, part) }
+  parts.size == @splits.size + 1 and every part_index, part in parts { @has_part(part_index, part) }
 }
 
 pub spec fn Part.schedule(self, working_days: WorkingDays) -> Schedule {
@@ -82,7 +83,7 @@ pub fn Series.parts(self) -> List<Part> {
     invariant parts.size == at + 1 and parts[0].from == days.first_day
     invariant every i in 0..at { parts[i + 1].from == days.day_of(@splits[i].from) }
     invariant slot == parts[at].slot and choice == parts[at].if_closed
-    invariant every index, part in parts { @has_part(index, part) }
+    invariant every part_index, part in parts { @has_part(part_index, part) }
 
     slot = slot.changed(split.start.time, split.room, split.minutes)
     choice = split.if_closed else choice
@@ -101,23 +102,23 @@ pub fn Series.parts(self) -> List<Part> {
 pub proof fn part_has_its_dates(
   series: Series,
   parts: [Part],
-  index: Size,
+  part_index: Size,
   working_days: WorkingDays,
 ) {
-  require series.has_parts(parts), index < parts.size
+  require series.has_parts(parts), part_index < parts.size
   claim every day: Day {
-    parts[index].schedule(working_days).gives(day)
-      == series_spec.part_gives(series, index, working_days, day)
+    parts[part_index].schedule(working_days).gives(day)
+      == series_spec.part_gives(series, part_index, working_days, day)
   } by {
     rule.once_gives_its_start(series.start.date, working_days, day)
   }
 }
 
-pub proof fn part_lasts_until_the_next(series: Series, parts: [Part], index: Size) {
-  require series.has_parts(parts), index < parts.size
+pub proof fn part_lasts_until_the_next(series: Series, parts: [Part], part_index: Size) {
+  require series.has_parts(parts), part_index < parts.size
   claim parts.size == series.splits.size + 1
   claim every day: Day {
-    (parts[index].from <= day) == (index <= series_spec.part_on(series, day))
+    (parts[part_index].from <= day) == (part_index <= series_spec.part_on(series, day))
   }
 
   splits_are_in_order(series)

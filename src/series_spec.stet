@@ -73,12 +73,17 @@ pub spec fn has_date(series: Series, working_days: WorkingDays, day: Day) -> Boo
   part_gives(series, part_on(series, day), working_days, day)
 }
 
-pub spec fn part_gives(series: Series, part: Int, working_days: WorkingDays, day: Day) -> Bool {
+pub spec fn part_gives(
+  series: Series,
+  part_index: Int,
+  working_days: WorkingDays,
+  day: Day,
+) -> Bool {
   opaque
 
-  start = start_of(series, part).date
-  rule =
-    (series.splits.get(part - 1)?.repeat else series.repeat) else return day == start.day_number()
+  start = start_of(series, part_index).date
+  rule = (series.splits.get(part_index - 1)?.repeat else series.repeat)
+    else return day == start.day_number()
   Schedule { rule, start, working_days }.gives(day)
 }
 
@@ -87,19 +92,20 @@ pub spec fn part_gives(series: Series, part: Int, working_days: WorkingDays, day
 pub spec fn is_as_booked(series: Series, scope: Scope, one: Occurrence) -> Bool {
   opaque
 
-  if scope.ranks.get(one.series) != one.rank { return false }
-  part = part_on(series, one.day)
+  if scope.ranks.get(one.series_index) != one.rank { return false }
+  part_index = part_on(series, one.day)
   length = one.end.micros() - one.start.micros()
   if series.moves.get(time.date_of_epoch_day(one.day)) is some(move) {
     one.start == clock.instant(scope.clocks, days.day_of(move.start.date), move.start.time)
-      and length == (move.minutes else minutes_of(series, part)) * clock.micros_per_minute
-      and one.room == (move.room else room_of(series, part))
+      and length == (move.minutes else minutes_of(series, part_index)) * clock.micros_per_minute
+      and one.room == (move.room else room_of(series, part_index))
       and one.closed_day is none
   } else {
-    if_closed_spec.landing(if_closed_of(series, part), scope.working_days, one.day) is some(landing)
-      and one.start == clock.instant(scope.clocks, landing.day, start_of(series, part).time)
-      and length == minutes_of(series, part) * clock.micros_per_minute
-      and one.room == room_of(series, part)
+    if_closed_spec.landing(if_closed_of(series, part_index), scope.working_days, one.day)
+        is some(landing)
+      and one.start == clock.instant(scope.clocks, landing.day, start_of(series, part_index).time)
+      and length == minutes_of(series, part_index) * clock.micros_per_minute
+      and one.room == room_of(series, part_index)
       and one.closed_day == landing.closed_day
   }
 }
@@ -112,23 +118,24 @@ pub spec fn part_on(series: Series, day: Day) -> Int {
   (series.splits.find_last_where(split => split.from.day_number() <= day) else -1) + 1
 }
 
-pub spec fn start_of(series: Series, part: Int) -> WallTime {
-  series.splits.get(part - 1)?.start else series.start
+pub spec fn start_of(series: Series, part_index: Int) -> WallTime {
+  series.splits.get(part_index - 1)?.start else series.start
 }
 
-pub spec fn room_of(series: Series, part: Int) -> Name {
-  split = series.splits.get(part - 1) else return series.room
-  split.room else room_of(series, part - 1)
+pub spec fn room_of(series: Series, part_index: Int) -> Name {
+  split = series.splits.get(part_index - 1) else return series.room
+  split.room else room_of(series, part_index - 1)
 }
 
-pub spec fn minutes_of(series: Series, part: Int) -> Minutes {
-  split = series.splits.get(part - 1) else return series.minutes
-  split.minutes else minutes_of(series, part - 1)
+pub spec fn minutes_of(series: Series, part_index: Int) -> Minutes {
+  split = series.splits.get(part_index - 1) else return series.minutes
+  split.minutes else minutes_of(series, part_index - 1)
 }
 
-pub spec fn if_closed_of(series: Series, part: Int) -> IfClosed {
-  split = series.splits.get(part - 1) else return series.if_closed else IfClosed { then: :keep }
-  split.if_closed else if_closed_of(series, part - 1)
+pub spec fn if_closed_of(series: Series, part_index: Int) -> IfClosed {
+  split = series.splits.get(part_index - 1)
+    else return series.if_closed else IfClosed { then: :keep }
+  split.if_closed else if_closed_of(series, part_index - 1)
 }
 
 // Adding or removing strays never hides an appointment, and never adds one.
@@ -145,28 +152,29 @@ pub proof fn strays_change_nothing(a: Series, b: Series, scope: Scope, one: Occu
 
 // A date that may be shifted always has an occurrence, which is due wherever it's asked for,
 // unless the screen has carried on from later than that.
-pub proof fn a_shifted_date_is_due(series: Series, index: Size, scope: Scope, day: Day) {
-  spec part = part_on(series, day)
+pub proof fn a_shifted_date_is_due(series: Series, series_index: Size, scope: Scope, day: Day) {
+  spec part_index = part_on(series, day)
 
-  require index < scope.ranks.size and has_date(series, scope.working_days, day)
+  require series_index < scope.ranks.size and has_date(series, scope.working_days, day)
   require not is_skipped(series, day) and not is_moved(series, day)
-  require if_closed_of(series, part).then is :next | :previous | :nearest
+  require if_closed_of(series, part_index).then is :next | :previous | :nearest
 
   claim any one: Occurrence {
-    (one.series, one.day) == (index, day)
+    (one.series_index, one.day) == (series_index, day)
       and is_as_booked(series, scope, one)
       and is_due(series, scope, one) == (is_asked_for(scope, one) and is_still_to_come(scope, one))
   }
 
-  landing = if_closed_spec.landing(if_closed_of(series, part), scope.working_days, day) else return
-  start = clock.instant(scope.clocks, landing.day, start_of(series, part).time)
+  landing =
+    if_closed_spec.landing(if_closed_of(series, part_index), scope.working_days, day) else return
+  start = clock.instant(scope.clocks, landing.day, start_of(series, part_index).time)
   prove is_as_booked(series, scope, Occurrence {
-    series: index,
-    rank: scope.ranks[index],
+    series_index,
+    rank: scope.ranks[series_index],
     day,
-    room: room_of(series, part),
+    room: room_of(series, part_index),
     start,
-    end: start + 1m * minutes_of(series, part),
+    end: start + 1m * minutes_of(series, part_index),
     closed_day: landing.closed_day,
   })
 }

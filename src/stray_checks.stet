@@ -13,7 +13,7 @@ import ./stream
 pub type Purpose = screen | clash
 
 // A move from a date on which the series has no occurrence.
-pub data StrayMove { series: Text, date: Date }
+pub data StrayMove { series_name: Text, date: Date }
 
 // If the exception isn't a stray, the call has to give `moved_in`. That's behind a pointer, since a
 // request may be full of skips, which have none.
@@ -50,7 +50,7 @@ pub type StrayChecks {
     }
   }
   claim every suspect in @unchecked.items() {
-    @all_series.get(suspect.exception.series) is some(series)
+    @all_series.get(suspect.exception.series_index) is some(series)
       and suspect.is_right(series, @scope, @purpose)
   }
 
@@ -61,27 +61,27 @@ pub type StrayChecks {
     }
   }
   claim every one: Exception {
-    if @is_wanted(one) { @strays.has(one) or @is_waiting(one.series, one.day) }
+    if @is_wanted(one) { @strays.has(one) or @is_waiting(one.series_index, one.day) }
   }
-  claim every group in @strays.groups { group.series < @all_series.size }
+  claim every group in @strays.groups { group.series_index < @all_series.size }
   claim @purpose is :screen or @strays.groups.is_empty()
 
 spec fn StrayChecks.is_wanted(self, one: Exception) -> Bool {
-  @all_series.get(one.series) is some(series)
+  @all_series.get(one.series_index) is some(series)
     and concerns(series, @scope, @purpose, one)
     and not has_date(series, @scope.working_days, one.day)
 }
 
-pub spec fn StrayChecks.is_waiting(self, series: Int, day: Day) -> Bool {
+pub spec fn StrayChecks.is_waiting(self, series_index: Int, day: Day) -> Bool {
   any suspect in @unchecked.items() {
-    suspect.exception.series == series and suspect.exception.day == day
+    suspect.exception.series_index == series_index and suspect.exception.day == day
   }
 }
 
 pub spec fn StrayChecks.is_on_track(self, expansions: [Expansion]) -> Bool {
   walk = @walk else return true
   @unchecked.items().first()?.exception is some(first)
-    and expansions.get(first.series) is some(expansion)
+    and expansions.get(first.series_index) is some(expansion)
     and walk.is_looking_for(expansion.schedule_on(@scope.working_days, first.day), first.day)
 }
 
@@ -90,23 +90,31 @@ pub fn StrayChecks.new(scope: ProofOnly<Scope>, purpose: Purpose) -> StrayChecks
 }
 
 // Adds the call's next series.
-pub fn StrayChecks.add(edit self, index: Size, series: Series, expansion: Expansion, scope: Scope) {
-  proved require index == @all_series.size and @walk is none
+pub fn StrayChecks.add(
+  edit self,
+  series_index: Size,
+  series: Series,
+  expansion: Expansion,
+  scope: Scope,
+) {
+  proved require series_index == @all_series.size and @walk is none
   proved require identical(expansion.series, series) and identical(@scope, scope)
   claim identical(@all_series, old @all_series + [series])
-  claim every earlier in 0..index {
+  claim every earlier in 0..series_index {
     every day: Day {
       @is_waiting(earlier, day) == (old self).is_waiting(earlier, day)
     }
   }
 
   claim every one: Occurrence {
-    if one.series == index and is_moved_in(series, scope, one) { @is_waiting(index, one.day) }
+    if one.series_index == series_index and is_moved_in(series, scope, one) {
+      @is_waiting(series_index, one.day)
+    }
   }
 
-  suspects = suspects_of(index, series, expansion, scope, @purpose)
+  suspects = suspects_of(series_index, series, expansion, scope, @purpose)
   prove every one: Occurrence {
-    if one.series == index and is_moved_in(series, scope, one) {
+    if one.series_index == series_index and is_moved_in(series, scope, one) {
       any suspect in suspects { suspect.exception == move_of(one) }
     }
   } by {
@@ -124,7 +132,7 @@ pub fn StrayChecks.add(edit self, index: Size, series: Series, expansion: Expans
 
 // Returns the series' skips and moves that concern the call, in date order.
 fn suspects_of(
-  index: Size,
+  series_index: Size,
   series: Series,
   expansion: Expansion,
   scope: Scope,
@@ -132,11 +140,11 @@ fn suspects_of(
 ) -> List<Suspect> {
   proved require identical(expansion.series, series)
   claim every suspect in result {
-    suspect.exception.series == index and suspect.is_right(series, scope, purpose)
+    suspect.exception.series_index == series_index and suspect.is_right(series, scope, purpose)
   }
 
   claim every one: Exception {
-    if one.series == index and concerns(series, scope, purpose, one) {
+    if one.series_index == series_index and concerns(series, scope, purpose, one) {
       any suspect in result { suspect.exception == one }
     }
   }
@@ -149,20 +157,20 @@ fn suspects_of(
   dates = expansion.exceptions.keys().sorted()
   for at, day in dates {
     invariant every suspect in found {
-      suspect.exception.series == index
+      suspect.exception.series_index == series_index
         and suspect.is_right(series, scope, purpose)
         and any i in 0..at { dates[i] == suspect.exception.day }
     }
 
     invariant every one: Exception {
-      if one.series == index
+      if one.series_index == series_index
           and concerns(series, scope, purpose, one)
           and dates[..at].has(one.day) {
         any suspect in found { suspect.exception == one }
       }
     }
 
-    found.push(suspect_on(day, index, series, expansion, scope, purpose) else continue)
+    found.push(suspect_on(day, series_index, series, expansion, scope, purpose) else continue)
   }
 
   found
@@ -171,7 +179,7 @@ fn suspects_of(
 // Returns the series' skip or move of `day`, if it concerns the call.
 fn suspect_on(
   day: Day,
-  index: Size,
+  series_index: Size,
   series: Series,
   expansion: Expansion,
   scope: Scope,
@@ -179,20 +187,23 @@ fn suspect_on(
 ) -> Suspect? {
   proved require identical(expansion.series, series) and expansion.exceptions.has(day)
   claim if result is some(suspect) {
-    suspect.exception.series == index
+    suspect.exception.series_index == series_index
       and suspect.exception.day == day
       and suspect.is_right(series, scope, purpose)
   }
 
   claim every one: Exception {
-    if one.series == index and one.day == day and concerns(series, scope, purpose, one) {
+    if one.series_index == series_index
+        and one.day == day
+        and concerns(series, scope, purpose, one) {
       result?.exception == one
     }
   }
 
   move = series.moves.get(days.date_of(day))
-  exception = Exception { series: index, day, is_move: move is not none }
-  if move is some(to) and expansion.moved_occurrence(index, scope, day, to) is some(moved_in) {
+  exception = Exception { series_index, day, is_move: move is not none }
+  if move is some(to)
+      and expansion.moved_occurrence(series_index, scope, day, to) is some(moved_in) {
     return Suspect { exception, moved_in: Frozen.of(moved_in) }
   }
 
@@ -227,37 +238,37 @@ pub fn StrayChecks.step(
     @work_left() + 1 < (old self).work_left() + Int(result is none)
   }
 
-  claim every series: Size {
+  claim every series_index: Size {
     every day: Day {
-      if @is_waiting(series, day) { (old self).is_waiting(series, day) }
+      if @is_waiting(series_index, day) { (old self).is_waiting(series_index, day) }
     }
   }
 
   // It returns each move into the range whose series has its date, as that stops waiting.
   claim every one: Occurrence {
     (succeeds and result == one)
-      == (@all_series.get(one.series) is some(series)
+      == (@all_series.get(one.series_index) is some(series)
         and is_moved_in(series, @scope, one)
         and has_date(series, working_days, one.day)
-        and (old self).is_waiting(one.series, one.day)
-        and not @is_waiting(one.series, one.day))
+        and (old self).is_waiting(one.series_index, one.day)
+        and not @is_waiting(one.series_index, one.day))
   }
 
   // Only a search for a clash fails, and only for a stray move into its range.
   claim if fails stray {
     @purpose is :clash and any one: Occurrence {
-      @all_series.get(one.series) is some(series)
+      @all_series.get(one.series_index) is some(series)
         and is_moved_in(series, @scope, one)
         and not has_date(series, working_days, one.day)
-        and stray.series == series.name
+        and stray.series_name == series.name
         and stray.date.day_number() == one.day
     }
   }
 
   claim if fails { identical(@unchecked, old @unchecked) }
 
-  Exception { series, day, .. } = (try @unchecked.first()).exception
-  var walk = @walk.take() else expansions[series].walk_to(working_days, day)
+  Exception { series_index, day, .. } = (try @unchecked.first()).exception
+  var walk = @walk.take() else expansions[series_index].walk_to(working_days, day)
   is_real = walk.step(working_days) is not none
   if not is_real and not walk.is_finished() {
     @walk = walk
@@ -265,13 +276,13 @@ pub fn StrayChecks.step(
   }
 
   if not is_real and @purpose is :clash {
-    fail StrayMove { series: expansions[series].name, date: days.date_of(day) }
+    fail StrayMove { series_name: expansions[series_index].name, date: days.date_of(day) }
   }
 
   checked = try @unchecked.pop_front()
   if @unchecked.first()?.exception is some(next)
-      and next.series == series
-      and not expansions[series].has_split_between(day, next.day) {
+      and next.series_index == series_index
+      and not expansions[series_index].has_split_between(day, next.day) {
     @walk = walk.continued_to(working_days, next.day)
   }
 
@@ -281,7 +292,7 @@ pub fn StrayChecks.step(
 }
 
 spec fn move_of(one: Occurrence) -> Exception {
-  Exception { series: one.series, day: one.day, is_move: true }
+  Exception { series_index: one.series_index, day: one.day, is_move: true }
 }
 
 proof fn a_move_in_concerns_any_call(
@@ -309,8 +320,13 @@ pub proof fn finished_checks_are_complete(checks: StrayChecks) {
       checks.strays.has(move_of(one))
     }
   } by {
-    if one.series < checks.all_series.size {
-      a_move_in_concerns_any_call(checks.all_series[one.series], checks.scope, checks.purpose, one)
+    if one.series_index < checks.all_series.size {
+      a_move_in_concerns_any_call(
+        checks.all_series[one.series_index],
+        checks.scope,
+        checks.purpose,
+        one,
+      )
     }
   }
 }

@@ -16,37 +16,41 @@ import ./stray_checks { Purpose, StrayChecks }
 import ./stray_list { Exception }
 
 // A part of a series, in which nothing is left to find before `frontier`.
-data Search { series: Size, part: Size, frontier: Place }
+data Search { series_index: Size, part_index: Size, frontier: Place }
 
 fn is_behind(a: Search, b: Search) -> Bool { a.frontier.is_before(b.frontier) }
 
 spec fn Search.is_right(self, expansion: Expansion, scope: Scope) -> Bool {
-  @part < expansion.parts.size and every one: Occurrence {
-    if one.series == @series and expansion.owes(@part, scope, one) {
+  @part_index < expansion.parts.size and every one: Occurrence {
+    if one.series_index == @series_index and expansion.owes(@part_index, scope, one) {
       not place_of(one).is_before(@frontier)
     }
   }
 }
 
-spec fn has_search(searches: [Search], series: Int, part: Int) -> Bool {
-  any search in searches { search.series == series and search.part == part }
+spec fn has_search(searches: [Search], series_index: Int, part_index: Int) -> Bool {
+  any search in searches {
+    search.series_index == series_index and search.part_index == part_index
+  }
 }
 
 // Whether a stream of these series has to give `one`.
 pub spec fn is_due(all_series: [Series], scope: Scope, one: Occurrence) -> Bool {
-  one.series < all_series.size and series_spec.is_due(all_series[one.series], scope, one)
+  one.series_index < all_series.size
+    and series_spec.is_due(all_series[one.series_index], scope, one)
 }
 
 // Whether a stream of these series has to name `one` as a stray.
 pub spec fn must_name(all_series: [Series], scope: Scope, one: Exception) -> Bool {
-  one.series < all_series.size and series_spec.must_name(all_series[one.series], scope, one)
+  one.series_index < all_series.size
+    and series_spec.must_name(all_series[one.series_index], scope, one)
 }
 
 // Whether `one` was moved into the range from a date that its series doesn't have.
 pub spec fn is_stray_move(all_series: [Series], scope: Scope, one: Occurrence) -> Bool {
-  one.series < all_series.size
-    and is_moved_in(all_series[one.series], scope, one)
-    and not series_spec.has_date(all_series[one.series], scope.working_days, one.day)
+  one.series_index < all_series.size
+    and is_moved_in(all_series[one.series_index], scope, one)
+    and not series_spec.has_date(all_series[one.series_index], scope.working_days, one.day)
 }
 
 pub spec fn has_no_stray_move(all_series: [Series], scope: Scope) -> Bool {
@@ -64,18 +68,19 @@ pub type Stream {
   claim is_heap(@searches.items(), is_behind)
 
   // No part of a series is forgotten, or taken to be further on than it is.
-  claim every series, expansion in @expansions {
-    every part: Size {
-      expansion.is_finished_with(part) or has_search(@searches.items(), series, part)
+  claim every series_index, expansion in @expansions {
+    every part_index: Size {
+      expansion.is_finished_with(part_index)
+        or has_search(@searches.items(), series_index, part_index)
     }
   }
   claim every search in @searches.items() {
-    @expansions.get(search.series) is some(expansion) and search.is_right(expansion, @scope)
+    @expansions.get(search.series_index) is some(expansion) and search.is_right(expansion, @scope)
   }
 
   // Nothing is released while a search could still find something earlier.
   claim every one: Occurrence {
-    if @expansions.get(one.series) is some(expansion)
+    if @expansions.get(one.series_index) is some(expansion)
         and is_regular(expansion.series, @scope, one)
         and not expansion.has_passed(one.day) {
       every gone in @lineup.released { is_in_order(gone, one) }
@@ -84,7 +89,7 @@ pub type Stream {
 
   // What has been found won't be found again.
   claim every one in @lineup.added {
-    one.series < @expansions.size and @expansions[one.series].is_done_with(one.day)
+    one.series_index < @expansions.size and @expansions[one.series_index].is_done_with(one.day)
   }
   claim every one in @lineup.added { @scope.includes(one) }
 
@@ -97,20 +102,21 @@ pub type Stream {
 
   // All that has been found is due, and nothing is released until the checks are over.
   claim every one in @lineup.added {
-    is_due(@all_series, @scope, one) and not @checks.is_waiting(one.series, one.day)
+    is_due(@all_series, @scope, one) and not @checks.is_waiting(one.series_index, one.day)
   }
   claim @checks.is_finished() or @lineup.released.is_empty()
 
   // All that was moved in and checked has been found, and so has all that a search has passed.
   claim every one: Occurrence {
-    if is_due(@all_series, @scope, one) and is_moved_in(@all_series[one.series], @scope, one) {
-      @lineup.added.has(one) or @checks.is_waiting(one.series, one.day)
+    if is_due(@all_series, @scope, one)
+        and is_moved_in(@all_series[one.series_index], @scope, one) {
+      @lineup.added.has(one) or @checks.is_waiting(one.series_index, one.day)
     }
   }
   claim every one: Occurrence {
-    if one.series < @all_series.size
-        and is_regular(@all_series[one.series], @scope, one)
-        and @expansions[one.series].has_passed(one.day) {
+    if one.series_index < @all_series.size
+        and is_regular(@all_series[one.series_index], @scope, one)
+        and @expansions[one.series_index].has_passed(one.day) {
       @lineup.added.has(one)
     }
   }
@@ -122,7 +128,7 @@ pub spec fn Stream.is_ranked_by_name(self) -> Bool { ranks.are_right(@scope.rank
 pub spec fn Stream.has_stray_move(self, name: Text, date: Date) -> Bool {
   any one: Occurrence {
     is_stray_move(@all_series, @scope, one)
-      and name == @all_series[one.series].name
+      and name == @all_series[one.series_index].name
       and date.day_number() == one.day
   }
 }
@@ -154,63 +160,69 @@ fn Stream.add(edit self, series: Series) {
   claim identical(@all_series, old @all_series + [series]) and @checks.walk is none
   claim @lineup.released.is_empty() and @expansions.size == old @expansions.size + 1
 
-  index = @expansions.size
+  series_index = @expansions.size
   expansion = Expansion(series, @scope)
 
   // A move may come from any date, so it can't wait for the search to reach that.
-  @checks.add(index, series, expansion, @scope)
-  add_searches(edit @searches, index, expansion, @scope)
+  @checks.add(series_index, series, expansion, @scope)
+  add_searches(edit @searches, series_index, expansion, @scope)
   @expansions.push(expansion)
   @all_series = proof_only(@all_series + [series])
 }
 
-fn add_searches(edit searches: Heap<Search>, series: Size, expansion: Expansion, scope: Scope) {
+fn add_searches(
+  edit searches: Heap<Search>,
+  series_index: Size,
+  expansion: Expansion,
+  scope: Scope,
+) {
   proved require is_heap(searches.items(), is_behind) and expansion.is_on_track(scope)
-  proved require series < scope.ranks.size
+  proved require series_index < scope.ranks.size
   claim is_heap(searches.items(), is_behind)
   claim every search in old searches.items() { searches.items().has(search) }
   claim every search in searches.items() {
     (old searches).items().has(search)
-      or (search.series == series and search.is_right(expansion, scope))
+      or (search.series_index == series_index and search.is_right(expansion, scope))
   }
 
-  claim every part: Size {
-    expansion.is_finished_with(part) or has_search(searches.items(), series, part)
+  claim every part_index: Size {
+    expansion.is_finished_with(part_index) or has_search(searches.items(), series_index, part_index)
   }
 
-  for part in 0..expansion.parts.size {
-    invariant every done in 0..part {
-      expansion.is_finished_with(done) or has_search(searches.items(), series, done)
+  for part_index in 0..expansion.parts.size {
+    invariant every done in 0..part_index {
+      expansion.is_finished_with(done) or has_search(searches.items(), series_index, done)
     }
 
-    frontier = expansion.frontier(series, part, scope) else continue
-    searches.push(Search { series, part, frontier }, is_behind)
+    frontier = expansion.frontier(series_index, part_index, scope) else continue
+    searches.push(Search { series_index, part_index, frontier }, is_behind)
   }
 }
 
 // Returns true if all of a series' occurrences are known to end by `moment`.
-pub fn Stream.is_over_by(self, series: Size, moment: Moment) -> Bool {
-  proved require series < @expansions.size and @checks.is_finished()
+pub fn Stream.is_over_by(self, series_index: Size, moment: Moment) -> Bool {
+  proved require series_index < @expansions.size and @checks.is_finished()
   claim never panics
   claim every one: Occurrence {
-    if result and one.series == series and @is_due(one) { one.end <= moment }
+    if result and one.series_index == series_index and @is_due(one) { one.end <= moment }
   }
 
   prove every one: Occurrence {
-    if @expansions[series].is_finished() and is_regular(@all_series[series], @scope, one) {
-      @expansions[series].has_passed(one.day)
+    if @expansions[series_index].is_finished()
+        and is_regular(@all_series[series_index], @scope, one) {
+      @expansions[series_index].has_passed(one.day)
     }
   }
 
-  @expansions[series].is_finished() and @lineup.all_end_by(series, moment)
+  @expansions[series_index].is_finished() and @lineup.all_end_by(series_index, moment)
 }
 
 pub fn Stream.series_name(self, occurrence: Occurrence) -> Str {
-  proved require occurrence.series < @expansions.size
+  proved require occurrence.series_index < @expansions.size
   claim never panics
-  claim @all_series.get(occurrence.series)?.name == result
+  claim @all_series.get(occurrence.series_index)?.name == result
 
-  @expansions[occurrence.series].name
+  @expansions[occurrence.series_index].name
 }
 
 // A limit on the steps that it can take before it ends.
@@ -265,7 +277,7 @@ pub fn Stream.step(edit self) -> Step {
   // It only fails in a search for a clash, for a stray move, which it names. With one, such a
   // search is given nothing.
   claim if fails stray {
-    @checks.purpose is :clash and @has_stray_move(stray.series, stray.date)
+    @checks.purpose is :clash and @has_stray_move(stray.series_name, stray.date)
   }
 
   claim if succeeds and result is not :searching and @checks.purpose is :clash {
@@ -302,11 +314,11 @@ fn Stream.advance_slowest_search(edit self) {
   claim (old @searches).is_empty() or @work_left() < (old self).work_left()
   claim @expansions.size == old @expansions.size and @lineup.released == old @lineup.released
 
-  Search { series, part, .. } = @searches.peek() else return
-  edit expansion = @expansions[series]
-  if expansion.step(series, part, @scope) is some(found) { @lineup.add(found) }
-  if expansion.frontier(series, part, @scope) is some(frontier) {
-    @searches.replace_first(Search { series, part, frontier }, is_behind)
+  Search { series_index, part_index, .. } = @searches.peek() else return
+  edit expansion = @expansions[series_index]
+  if expansion.step(series_index, part_index, @scope) is some(found) { @lineup.add(found) }
+  if expansion.frontier(series_index, part_index, @scope) is some(frontier) {
+    @searches.replace_first(Search { series_index, part_index, frontier }, is_behind)
   } else {
     @searches.pop(is_behind)
   }
@@ -317,16 +329,16 @@ proof fn slowest_search_is_the_limit(stream: Stream) {
   spec searches = stream.searches.items()
 
   claim every one: Occurrence {
-    if stream.expansions.get(one.series) is some(own)
+    if stream.expansions.get(one.series_index) is some(own)
         and is_regular(own.series, stream.scope, one)
         and not own.has_passed(one.day) {
       searches.first() is some(slowest) and not place_of(one).is_before(slowest.frontier)
     }
   } by {
-    own = stream.expansions[one.series]
-    part = series_spec.part_on(own.series, one.day)
+    own = stream.expansions[one.series_index]
+    part_index = series_spec.part_on(own.series, one.day)
     expansion.what_is_owed_is_searched_for(own, stream.scope, one)
-    prove has_search(searches, one.series, part)
+    prove has_search(searches, one.series_index, part_index)
   }
 
   claim every own in stream.expansions {

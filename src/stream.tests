@@ -310,7 +310,7 @@ test "any query that's accepted can be stepped through" (query: Query, purpose: 
     return
   }
 
-  expect found.map(one => (one.start, query.series[one.series].name, one.day)).is_sorted()
+  expect found.map(one => (one.start, query.series[one.series_index].name, one.day)).is_sorted()
 }
 
 test "any query can be carried on from any place" (query: Query, after: Place) {

@@ -57,18 +57,18 @@ pub proof fn listing_order_changes_nothing(a: Stream, b: Stream, one: Occurrence
 
   claim ranks.of_name(a.all_series, name) == ranks.of_name(b.all_series, name)
   claim if a.is_due(one) {
-    any series in 0..b.all_series.size {
-      identical(b.all_series[series], a.all_series[one.series])
-        and b.is_due(Occurrence { ..one, series })
+    any series_index in 0..b.all_series.size {
+      identical(b.all_series[series_index], a.all_series[one.series_index])
+        and b.is_due(Occurrence { ..one, series_index })
     }
   }
 
   if a.is_due(one) {
-    own = a.all_series[one.series]
+    own = a.all_series[one.series_index]
     prove any other in b.all_series { identical(other, own) }
-    series = b.all_series.find_where(other => identical(other, own)) else return
+    series_index = b.all_series.find_where(other => identical(other, own)) else return
     prove ranks.of_name(a.all_series, own.name) == ranks.of_name(b.all_series, own.name)
-    prove b.scope.ranks[series] == one.rank
+    prove b.scope.ranks[series_index] == one.rank
   }
 }
 
@@ -80,12 +80,13 @@ pub proof fn ties_go_by_name(stream: Stream, a: Occurrence, b: Occurrence) {
 
   claim if stream.is_due(a) and stream.is_due(b) {
     is_in_order(a, b)
-        == ((a.start, all[a.series].name, a.day) <= (b.start, all[b.series].name, b.day))
-      and (a.rank == b.rank) == (a.series == b.series)
+        == ((a.start, all[a.series_index].name, a.day)
+          <= (b.start, all[b.series_index].name, b.day))
+      and (a.rank == b.rank) == (a.series_index == b.series_index)
   }
 
   if stream.is_due(a) and stream.is_due(b) {
-    ranks.are_in_order_of_name(stream.scope.ranks, all, a.series, b.series)
+    ranks.are_in_order_of_name(stream.scope.ranks, all, a.series_index, b.series_index)
   }
 }
 

@@ -28,7 +28,7 @@ fn watch(screen: Str, id: Str, query: Query) -> Watched {
   expect send(screen, [message("open", id, [members])]) == [message("opened", id)]
 
   unsent = model.occurrences(query).map(one => message("occurrence", id, [
-    text_member("series", query.series[one.series].name),
+    text_member("series", query.series[one.series_index].name),
     text_member("date", "{time.Date.from_day_number(one.day)}"),
     text_member("room", one.room),
     text_member("start", written_time(query, one.start)),
