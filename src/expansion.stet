@@ -16,6 +16,7 @@ import ./series_spec {
 
 pub type Expansion {
   pub readonly series: ProofOnly<Series>,
+  pub readonly series_index: Size,  // in the call's list
   pub readonly name: Name,
   pub readonly exceptions: Set<Day>,  // the dates that were skipped or moved
   pub readonly parts: List<Part>,
@@ -66,8 +67,8 @@ pub spec fn Expansion.has_passed(self, day: Day) -> Bool {
   day < @walks[series_spec.part_on(@series, day)].next
 }
 
-pub fn Expansion.new(series: Series, scope: Scope) -> Expansion {
-  claim identical(result.series, series)
+pub fn Expansion.new(series: Series, series_index: Size, scope: Scope) -> Expansion {
+  claim identical(result.series, series) and result.series_index == series_index
   claim result.is_on_track(scope)
   claim every one: Occurrence {
     if is_regular(series, scope, one) { not result.has_passed(one.day) }
@@ -80,6 +81,7 @@ pub fn Expansion.new(series: Series, scope: Scope) -> Expansion {
   walks = List.filled_by(parts.size, part_index => start_walk(series, parts, part_index, scope))
   Expansion {
     series: proof_only(series),
+    series_index,
     name: series.name,
     exceptions: exceptions_of(series),
     parts,
@@ -160,15 +162,15 @@ pub spec fn Expansion.owes(self, part_index: Int, scope: Scope, one: Occurrence)
 
 // Returns a place in the order that nothing still to be found in this part comes before, or none if
 // its search is over.
-pub fn Expansion.frontier(self, series_index: Size, part_index: Size, scope: Scope) -> Place? {
+pub fn Expansion.frontier(self, part_index: Size, scope: Scope) -> Place? {
   proved require @is_on_track(scope)
     and part_index < @parts.size
-    and series_index < scope.ranks.size
+    and @series_index < scope.ranks.size
   claim never panics
   claim (result is none) == @is_finished_with(part_index)
-  claim if result is some(place) { place.rank == scope.ranks[series_index] }
+  claim if result is some(place) { place.rank == scope.ranks[@series_index] }
   claim every one: Occurrence {
-    if one.series_index == series_index and @owes(part_index, scope, one) {
+    if one.series_index == @series_index and @owes(part_index, scope, one) {
       result is some(place) and not lineup.place_of(one).is_before(place)
     }
   }
@@ -178,7 +180,7 @@ pub fn Expansion.frontier(self, series_index: Size, part_index: Size, scope: Sco
   if walk.is_finished() { return none }
   day: Day = max(walk.first, walk.next)
   start = scope.earliest_start(@parts[part_index].slot, @parts[part_index].if_closed, day)
-  Place { start, rank: scope.ranks[series_index], day }
+  Place { start, rank: scope.ranks[@series_index], day }
 }
 
 pub spec fn Expansion.is_done_with(self, day: Day) -> Bool {
@@ -194,25 +196,20 @@ pub spec fn Expansion.work_left(self) -> Int {
 }
 
 // Does a bounded amount of work on one part.
-pub fn Expansion.step(
-  edit self,
-  series_index: Size,
-  part_index: Size,
-  scope: Scope,
-) -> Occurrence? {
+pub fn Expansion.step(edit self, part_index: Size, scope: Scope) -> Occurrence? {
   proved require @is_on_track(scope)
     and part_index < @parts.size
-    and series_index < scope.ranks.size
+    and @series_index < scope.ranks.size
 
   claim never panics
   claim identical(@series, old @series) and identical(@parts, old @parts)
-  claim identical(@exceptions, old @exceptions)
+  claim identical(@exceptions, old @exceptions) and @series_index == old @series_index
   claim @is_on_track(scope)
 
   // What it finds is due, and it passes nothing else that is, except what was moved.
   claim if result is some(found) { (old self).owes(part_index, scope, found) }
   claim every one: Occurrence {
-    if one.series_index == series_index
+    if one.series_index == @series_index
         and is_regular(@series, scope, one)
         and @has_passed(one.day) {
       (old self).has_passed(one.day) or result == one
@@ -237,7 +234,9 @@ pub fn Expansion.step(
     not (old self).is_done_with(found.day) and @has_passed(found.day)
   }
 
-  claim if result is some(found) { found.series_index == series_index and scope.includes(found) }
+  claim if result is some(found) {
+    found.series_index == @series_index and scope.includes(found)
+  }
 
   proof regular_occurrences_of_part(@series, @parts, part_index, scope)
   edit walk = @walks[part_index]
@@ -247,27 +246,21 @@ pub fn Expansion.step(
   day = try given
   if @exceptions.has(day) { return none }
   landing = try scope.land(@parts[part_index].if_closed, day)
-  found = try scope.occurrence_in(series_index, day, landing, @parts[part_index].slot)
+  found = try scope.occurrence_in(@series_index, day, landing, @parts[part_index].slot)
   if scope.is_still_to_come(found) { found } else { none }
 }
 
 // Returns where the move of `day` would put its occurrence, if the call is about that.
-pub fn Expansion.moved_occurrence(
-  self,
-  series_index: Size,
-  scope: Scope,
-  day: Day,
-  move: Move,
-) -> Occurrence? {
+pub fn Expansion.moved_occurrence(self, scope: Scope, day: Day, move: Move) -> Occurrence? {
   proved require @series.moves.get(time.date_of_epoch_day(day)) == move
   claim every one: Occurrence {
     (result == one)
-      == (one.series_index == series_index and one.day == day and is_moved_in(@series, scope, one))
+      == (one.series_index == @series_index and one.day == day and is_moved_in(@series, scope, one))
   }
 
   slot = @part_on(day).slot.changed(move.start.time, move.room, move.minutes)
   proof move_is_as_booked(@series, @parts, scope, day, move, slot)
-  scope.occurrence_in(series_index, day, Landing { day: days.day_of(move.start.date) }, slot)
+  scope.occurrence_in(@series_index, day, Landing { day: days.day_of(move.start.date) }, slot)
 }
 
 // Whether the call is about this date, and the room that the series' splits give it then.

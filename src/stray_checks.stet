@@ -90,13 +90,9 @@ pub fn StrayChecks.new(scope: ProofOnly<Scope>, purpose: Purpose) -> StrayChecks
 }
 
 // Adds the call's next series.
-pub fn StrayChecks.add(
-  edit self,
-  series_index: Size,
-  series: Series,
-  expansion: Expansion,
-  scope: Scope,
-) {
+pub fn StrayChecks.add(edit self, series: Series, expansion: Expansion, scope: Scope) {
+  spec series_index = expansion.series_index
+
   proved require series_index == @all_series.size and @walk is none
   proved require identical(expansion.series, series) and identical(@scope, scope)
   claim identical(@all_series, old @all_series + [series])
@@ -112,7 +108,7 @@ pub fn StrayChecks.add(
     }
   }
 
-  suspects = suspects_of(series_index, series, expansion, scope, @purpose)
+  suspects = suspects_of(series, expansion, scope, @purpose)
   prove every one: Occurrence {
     if one.series_index == series_index and is_moved_in(series, scope, one) {
       any suspect in suspects { suspect.exception == move_of(one) }
@@ -132,12 +128,13 @@ pub fn StrayChecks.add(
 
 // Returns the series' skips and moves that concern the call, in date order.
 fn suspects_of(
-  series_index: Size,
   series: Series,
   expansion: Expansion,
   scope: Scope,
   purpose: Purpose,
 ) -> List<Suspect> {
+  spec series_index = expansion.series_index
+
   proved require identical(expansion.series, series)
   claim every suspect in result {
     suspect.exception.series_index == series_index and suspect.is_right(series, scope, purpose)
@@ -170,7 +167,7 @@ fn suspects_of(
       }
     }
 
-    found.push(suspect_on(day, series_index, series, expansion, scope, purpose) else continue)
+    found.push(suspect_on(day, series, expansion, scope, purpose) else continue)
   }
 
   found
@@ -179,12 +176,13 @@ fn suspects_of(
 // Returns the series' skip or move of `day`, if it concerns the call.
 fn suspect_on(
   day: Day,
-  series_index: Size,
   series: Series,
   expansion: Expansion,
   scope: Scope,
   purpose: Purpose,
 ) -> Suspect? {
+  spec series_index = expansion.series_index
+
   proved require identical(expansion.series, series) and expansion.exceptions.has(day)
   claim if result is some(suspect) {
     suspect.exception.series_index == series_index
@@ -201,9 +199,8 @@ fn suspect_on(
   }
 
   move = series.moves.get(days.date_of(day))
-  exception = Exception { series_index, day, is_move: move is not none }
-  if move is some(to)
-      and expansion.moved_occurrence(series_index, scope, day, to) is some(moved_in) {
+  exception = Exception { series_index: expansion.series_index, day, is_move: move is not none }
+  if move is some(to) and expansion.moved_occurrence(scope, day, to) is some(moved_in) {
     return Suspect { exception, moved_in: Frozen.of(moved_in) }
   }
 

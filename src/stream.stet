@@ -95,7 +95,9 @@ pub type Stream {
 
   claim @all_series.size == @expansions.size <= @scope.ranks.size
   claim every i, expansion in @expansions {
-    identical(expansion.series, @all_series[i]) and expansion.is_on_track(@scope)
+    identical(expansion.series, @all_series[i])
+      and expansion.series_index == i
+      and expansion.is_on_track(@scope)
   }
   claim identical(@checks.all_series, @all_series) and identical(@checks.scope, proof_only(@scope))
   claim @checks.is_on_track(@expansions)
@@ -160,22 +162,18 @@ fn Stream.add(edit self, series: Series) {
   claim identical(@all_series, old @all_series + [series]) and @checks.walk is none
   claim @lineup.released.is_empty() and @expansions.size == old @expansions.size + 1
 
-  series_index = @expansions.size
-  expansion = Expansion(series, @scope)
+  expansion = Expansion(series, @expansions.size, @scope)
 
   // A move may come from any date, so it can't wait for the search to reach that.
-  @checks.add(series_index, series, expansion, @scope)
-  add_searches(edit @searches, series_index, expansion, @scope)
+  @checks.add(series, expansion, @scope)
+  add_searches(edit @searches, expansion, @scope)
   @expansions.push(expansion)
   @all_series = proof_only(@all_series + [series])
 }
 
-fn add_searches(
-  edit searches: Heap<Search>,
-  series_index: Size,
-  expansion: Expansion,
-  scope: Scope,
-) {
+fn add_searches(edit searches: Heap<Search>, expansion: Expansion, scope: Scope) {
+  spec series_index = expansion.series_index
+
   proved require is_heap(searches.items(), is_behind) and expansion.is_on_track(scope)
   proved require series_index < scope.ranks.size
   claim is_heap(searches.items(), is_behind)
@@ -194,8 +192,8 @@ fn add_searches(
       expansion.is_finished_with(done) or has_search(searches.items(), series_index, done)
     }
 
-    frontier = expansion.frontier(series_index, part_index, scope) else continue
-    searches.push(Search { series_index, part_index, frontier }, is_behind)
+    frontier = expansion.frontier(part_index, scope) else continue
+    searches.push(Search { series_index: expansion.series_index, part_index, frontier }, is_behind)
   }
 }
 
@@ -316,8 +314,8 @@ fn Stream.advance_slowest_search(edit self) {
 
   Search { series_index, part_index, .. } = @searches.peek() else return
   edit expansion = @expansions[series_index]
-  if expansion.step(series_index, part_index, @scope) is some(found) { @lineup.add(found) }
-  if expansion.frontier(series_index, part_index, @scope) is some(frontier) {
+  if expansion.step(part_index, @scope) is some(found) { @lineup.add(found) }
+  if expansion.frontier(part_index, @scope) is some(frontier) {
     @searches.replace_first(Search { series_index, part_index, frontier }, is_behind)
   } else {
     @searches.pop(is_behind)
