@@ -1,8 +1,8 @@
 // A call that's in progress, which does its work in short turns.
 import format { Flat }
 import ./clash { Clash, ClashSearch }
+import ./occurrence { Occurrence }
 import ./protocol { ClashReport, Credit, Delivery, Failure, Id, Reply, Subject }
-import ./scope { Occurrence }
 import ./stray_checks { StrayMove }
 import ./stray_list { Exception }
 import ./stream { Stream, has_no_stray_move, must_name }

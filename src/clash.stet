@@ -1,6 +1,7 @@
 // Looks ahead for the first time that two series overlap.
 import ./lineup { is_in_order }
-import ./scope { Occurrence, Scope }
+import ./occurrence { Occurrence }
+import ./scope { Scope }
 import ./series { Series }
 import ./stream { Stream, has_no_stray_move, is_due }
 

@@ -6,9 +6,10 @@ import time
 import ./days { Day, WorkingDays }
 import ./if_closed { Landing }
 import ./lineup { Place }
+import ./occurrence { Name, Occurrence, Slot }
 import ./rule { Walk }
 import ./rule_spec { Schedule }
-import ./scope { Name, Occurrence, Scope, Slot, searched_days_are_enough }
+import ./scope { Scope, searched_days_are_enough }
 import ./series { Move, Part, Series, part_has_its_dates, part_lasts_until_the_next }
 import ./series_spec {
   has_date, is_as_booked, is_asked_for, is_due, is_moved, is_moved_in, is_skipped, is_still_to_come,

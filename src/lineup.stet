@@ -1,6 +1,6 @@
 // Holds the occurrences that a stream has found, until it's their turn to be sent.
 import ./days { Day }
-import ./scope { Occurrence }
+import ./occurrence { Occurrence }
 
 // A point in a stream's order. `rank` stands for a series' name, and is quicker to compare.
 pub data Place { start: Moment, rank: Size, day: Day }

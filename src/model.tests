@@ -6,10 +6,10 @@ import ./clock { ClockTable }
 import ./days { WorkingDays }
 import ./if_closed { ClosedDay, IfClosed }
 import ./lineup { Place }
+import ./occurrence { Occurrence }
 import ./period { Period }
 import ./query { Query }
 import ./rule { Rule }
-import ./scope { Occurrence }
 import ./series { Series }
 
 const weekday_names = ["mon", "tue", "wed", "thu", "fri", "sat", "sun"]

@@ -5,9 +5,10 @@ import ./clock { ClockTable }
 import ./days { Date }
 import ./if_closed { ClosedDay }
 import ./lineup { Place }
+import ./occurrence { Name, Occurrence }
 import ./query { Query }
 import ./ranks
-import ./scope { Name, Occurrence, Scope }
+import ./scope { Scope }
 import ./series { Series }
 import ./stray_checks
 import ./stray_list { Exception, Group, StrayList }

@@ -3,8 +3,9 @@ import json { Json }
 import ./clock { ClockTable }
 import ./days { Date, WorkingDays }
 import ./lineup { Place }
+import ./occurrence { Name }
 import ./ranks
-import ./scope { Name, Scope }
+import ./scope { Scope }
 import ./series { Series }
 import ./stray_checks { Purpose }
 import ./stream { Stream }

@@ -1,29 +1,12 @@
-// Occurrences, and which of them a call is about.
-import time
+// Which occurrences a call is about.
 import ./clock { ClockTable }
 import ./closures { Closures }
 import ./days { Date, Day, WorkingDays }
-import ./if_closed { ClosedDay, IfClosed, Landing }
+import ./if_closed { IfClosed, Landing }
 import ./if_closed_spec
 import ./lineup { Place, place_of }
+import ./occurrence { Minutes, Name, Occurrence, Slot }
 import ./series_spec
-
-pub type Name = Text where 1 <= it.size <= 200
-
-// How long an occurrence lasts, in time that really passes.
-pub type Minutes = Int where 1 <= it <= 366 * 1440
-
-// Its series' index in the call's list and `day`, which is the date that the series gave, identify
-// an occurrence wherever it takes place. `rank` is that of the series' name.
-pub data Occurrence {
-  series_index: Size,
-  rank: Size,
-  day: Day,
-  room: Name,
-  start: Moment,
-  end: Moment,
-  closed_day: ClosedDay? = none,
-} where start < end
 
 pub type Scope {
   pub readonly clocks: ClockTable,
@@ -135,25 +118,18 @@ pub fn Scope.earliest_start(self, slot: Slot, choice: IfClosed, day: Day) -> Mom
   }
 }
 
-// Where and when in the day something takes place, and for how long.
-pub data Slot { room: Name, time: time.TimeOfDay, minutes: Minutes }
-
-pub fn Slot.changed(self, time_of_day: time.TimeOfDay, room: Name?, minutes: Minutes?) -> Slot {
-  Slot { room: room else @room, time: time_of_day, minutes: minutes else @minutes }
-}
-
-pub spec fn Slot.holds(self, scope: Scope, landing: Landing, one: Occurrence) -> Bool {
-  one.start == clock.instant(scope.clocks, landing.day, @time)
-    and one.end.micros() - one.start.micros() == @minutes * clock.micros_per_minute
-    and one.room == @room
+pub spec fn Scope.is_in_slot(self, slot: Slot, landing: Landing, one: Occurrence) -> Bool {
+  one.start == clock.instant(@clocks, landing.day, slot.time)
+    and one.end.micros() - one.start.micros() == slot.minutes * clock.micros_per_minute
+    and one.room == slot.room
     and one.closed_day == landing.closed_day
-    and scope.ranks.get(one.series_index) == one.rank
+    and @ranks.get(one.series_index) == one.rank
 }
 
 // Whether `one` is in the slot, on the day where its date lands.
 pub spec fn Scope.lands_in(self, slot: Slot, choice: IfClosed, one: Occurrence) -> Bool {
   if_closed_spec.landing(choice, @working_days, one.day) is some(landing)
-    and slot.holds(self, landing, one)
+    and @is_in_slot(slot, landing, one)
 }
 
 // Puts a series' occurrence for `day` in a slot where it lands, and returns it if the call is
@@ -169,7 +145,7 @@ pub fn Scope.occurrence_in(
   claim every one: Occurrence {
     (result == one)
       == ((one.series_index, one.day) == (series_index, day)
-        and slot.holds(self, landing, one)
+        and @is_in_slot(slot, landing, one)
         and series_spec.is_asked_for(self, one))
   }
 

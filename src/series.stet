@@ -2,9 +2,9 @@
 import json { Json }
 import ./days { Date, Day, WorkingDays }
 import ./if_closed { IfClosed }
+import ./occurrence { Minutes, Name, Slot }
 import ./rule { Rule }
 import ./rule_spec { Schedule }
-import ./scope { Minutes, Name, Slot }
 import ./series_spec
 import ./times { WallTime }
 

@@ -6,8 +6,9 @@ import ./clock
 import ./days { Day, WorkingDays }
 import ./if_closed { IfClosed }
 import ./if_closed_spec
+import ./occurrence { Minutes, Name, Occurrence }
 import ./rule_spec { Schedule }
-import ./scope { Minutes, Name, Occurrence, Scope }
+import ./scope { Scope }
 import ./series { Series }
 import ./stray_list { Exception }
 import ./times { WallTime }

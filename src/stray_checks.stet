@@ -2,8 +2,9 @@
 // be followed from its start to tell, so this is done in steps too.
 import ./days { Date, Day, WorkingDays }
 import ./expansion { Expansion }
+import ./occurrence { Occurrence }
 import ./rule { Walk }
-import ./scope { Occurrence, Scope }
+import ./scope { Scope }
 import ./series { Series }
 import ./series_spec { has_date, is_moved_in }
 import ./stray_list { Exception, StrayList }

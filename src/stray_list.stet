@@ -1,6 +1,6 @@
 // The strays that a stream has found, grouped as its screen is told of them.
 import ./days { Day }
-import ./scope { Occurrence }
+import ./occurrence { Occurrence }
 
 // A skip or a move. `day` is the original date.
 pub data Exception { series_index: Size, day: Day, is_move: Bool }

@@ -8,8 +8,9 @@ part proofs/carrying_on
 import ./days { Date }
 import ./expansion { Expansion, is_regular }
 import ./lineup { Lineup, Place, is_in_order, is_same, place_of }
+import ./occurrence { Occurrence }
 import ./ranks
-import ./scope { Occurrence, Scope }
+import ./scope { Scope }
 import ./series { Series }
 import ./series_spec { is_moved_in }
 import ./stray_checks { Purpose, StrayChecks }

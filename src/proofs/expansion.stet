@@ -52,7 +52,7 @@ proof fn move_is_as_booked(
   claim every one: Occurrence {
     if one.day == day {
       is_as_booked(series, scope, one)
-        == slot.holds(scope, Landing { day: days.day_of(move.start.date) }, one)
+        == scope.is_in_slot(slot, Landing { day: days.day_of(move.start.date) }, one)
     }
   }
 
