@@ -9,7 +9,8 @@ import ./lineup { Place }
 import ./occurrence { Name, Occurrence, Slot }
 import ./rule { Walk }
 import ./rule_spec { Schedule }
-import ./scope { Scope, searched_days_are_enough }
+import ./scope { Scope }
+import ./search_bounds { searched_days_are_enough }
 import ./series { Move, Part, Series, part_has_its_dates, part_lasts_until_the_next }
 import ./series_spec {
   has_date, is_as_booked, is_asked_for, is_due, is_moved, is_moved_in, is_skipped, is_still_to_come,
@@ -132,8 +133,8 @@ fn start_walk(series: Series, parts: [Part], part_index: Size, scope: Scope) -> 
     if scope.lands_in(part.slot, part.if_closed, one)
         and is_asked_for(scope, one)
         and is_still_to_come(scope, one) {
-      scope.first_day_to_search(part.slot.minutes, part.if_closed) <= one.day
-        and one.day <= scope.last_day_to_search(part.if_closed)
+      search_bounds.first_day(scope, part.slot.minutes, part.if_closed) <= one.day
+        and one.day <= search_bounds.last_day(scope, part.if_closed)
     }
   } by {
     searched_days_are_enough(scope, part.slot, part.if_closed, one)
@@ -141,8 +142,8 @@ fn start_walk(series: Series, parts: [Part], part_index: Size, scope: Scope) -> 
 
   proof days_of_part(series, parts, part_index)
 
-  first = max(part.from, scope.first_day_to_search(part.slot.minutes, part.if_closed))
-  var last: Int = scope.last_day_to_search(part.if_closed)
+  first = max(part.from, search_bounds.first_day(scope, part.slot.minutes, part.if_closed))
+  var last: Int = search_bounds.last_day(scope, part.if_closed)
   if parts.get(part_index + 1) is some(next) { last = min(last, next.from - 1) }
 
   var walk = Walk(part.rule, part.start, scope.working_days, first, last)
@@ -180,7 +181,8 @@ pub fn Expansion.frontier(self, part_index: Size, scope: Scope) -> Place? {
   walk = @walks[part_index]
   if walk.is_finished() { return none }
   day: Day = max(walk.first, walk.next)
-  start = scope.earliest_start(@parts[part_index].slot, @parts[part_index].if_closed, day)
+  start =
+    search_bounds.earliest_start(scope, @parts[part_index].slot, @parts[part_index].if_closed, day)
   Place { start, rank: scope.ranks[@series_index], day }
 }
 

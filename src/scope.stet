@@ -5,7 +5,7 @@ import ./days { Date, Day, WorkingDays }
 import ./if_closed { IfClosed, Landing }
 import ./if_closed_spec
 import ./lineup { Place, place_of }
-import ./occurrence { Minutes, Name, Occurrence, Slot }
+import ./occurrence { Name, Occurrence, Slot }
 import ./series_spec
 
 pub type Scope {
@@ -73,49 +73,6 @@ pub fn Scope.land(self, choice: IfClosed, day: Day) -> Landing? {
   claim result == if_closed_spec.landing(choice, @working_days, day)
 
   choice.land(@working_days, @closures, day)
-}
-
-// Two offsets differ by less than two days, so no clock change takes an occurrence further than
-// that from the day on which it lands.
-const drift_days = 2
-
-// Returns the first date from which an occurrence of this length might reach into the range, and
-// still be to come.
-pub fn Scope.first_day_to_search(self, minutes: Minutes, choice: IfClosed) -> Day {
-  var earliest = @from - minutes.ceil_div(1440)
-  if @after is some(place) {
-    earliest = max(earliest, place.start.micros().floor_div(clock.micros_per_day))
-  }
-
-  (earliest - drift_days - choice.days_forward()).clamp(days.first_day, days.last_day)
-}
-
-pub fn Scope.last_day_to_search(self, choice: IfClosed) -> Day {
-  min(@until + drift_days + choice.days_back(), days.last_day)
-}
-
-pub proof fn searched_days_are_enough(scope: Scope, slot: Slot, choice: IfClosed, one: Occurrence) {
-  require scope.lands_in(slot, choice, one), series_spec.is_asked_for(scope, one)
-  require series_spec.is_still_to_come(scope, one)
-  claim scope.first_day_to_search(slot.minutes, choice) <= one.day
-  claim one.day <= scope.last_day_to_search(choice)
-}
-
-// Returns an instant that nothing in this slot starts before, if its date is `day` or later. Up to
-// two years of dates may be shifted to one instant, so for a shifted date this is exact, and each
-// can be sent before the next is found.
-pub fn Scope.earliest_start(self, slot: Slot, choice: IfClosed, day: Day) -> Moment {
-  claim every one: Occurrence {
-    if day <= one.day and @lands_in(slot, choice, one) { result <= one.start }
-  } by {
-    if_closed_spec.landings_are_in_order(choice, @working_days, day, one.day)
-  }
-
-  if @land(choice, day) is some(landing) and landing.closed_day == :shifted {
-    clock.first_instant_from(@clocks, landing.day, slot.time)
-  } else {
-    clock.earliest_instant(day)
-  }
 }
 
 pub spec fn Scope.is_in_slot(self, slot: Slot, landing: Landing, one: Occurrence) -> Bool {
