@@ -35,7 +35,7 @@ pub spec fn Job.sent(self) -> [Occurrence] {
 spec fn Job.is_delivery(self, id: Id, reply: Reply, one: Occurrence) -> Bool {
   reply is :occurrence(delivery)
     and delivery.id == id
-    and delivery.entry.value.describes(one, @source().all_series, @source().scope.clocks)
+    and delivery.entry.value.describes(one, @source().all_series, @source().scope.calendar.clocks)
 }
 
 spec fn Job.has_sent_strays(self) -> Bool { self is :stream(stream) and stream.checks.has_report() }
@@ -75,8 +75,8 @@ spec fn Job.is_last_reply(self, id: Id, reply: Reply) -> Bool {
       and report.id == id
       and search.outcome is :clash(found)
       and clash.is_answer(search.outcome, source.all_series, source.scope)
-      and report.first.describes(found.first, source.all_series, source.scope.clocks)
-      and report.second.describes(found.second, source.all_series, source.scope.clocks)
+      and report.first.describes(found.first, source.all_series, source.scope.calendar.clocks)
+      and report.second.describes(found.second, source.all_series, source.scope.calendar.clocks)
     :failed(failure) =>
       self is :clash(_) and failure.id == id and source.has_stray_move(failure.series, failure.date)
     else => false

@@ -46,8 +46,11 @@ pub spec fn is_from_part(series: Series, part_index: Int, scope: Scope, one: Occ
 spec fn suits(walk: Walk, part: Part, part_index: Int, series: Series, scope: Scope) -> Bool {
   opaque
 
-  walk.is_on_track(scope.working_days)
-    and identical(walk.schedule(scope.working_days), part.schedule(scope.working_days))
+  walk.is_on_track(scope.calendar.working_days)
+    and identical(
+      walk.schedule(scope.calendar.working_days),
+      part.schedule(scope.calendar.working_days),
+    )
     and (every one: Occurrence {
       if is_from_part(series, part_index, scope, one) { walk.first <= one.day <= walk.last }
     })
@@ -130,7 +133,7 @@ fn start_walk(series: Series, parts: [Part], part_index: Size, scope: Scope) -> 
   part = parts[part_index]
   proof regular_occurrences_of_part(series, parts, part_index, scope)
   prove every one: Occurrence {
-    if scope.lands_in(part.slot, part.if_closed, one)
+    if scope.calendar.lands_in(part.slot, part.if_closed, one)
         and is_asked_for(scope, one)
         and is_still_to_come(scope, one) {
       search_bounds.first_day(scope, part.slot.minutes, part.if_closed) <= one.day
@@ -146,7 +149,7 @@ fn start_walk(series: Series, parts: [Part], part_index: Size, scope: Scope) -> 
   var last: Int = search_bounds.last_day(scope, part.if_closed)
   if parts.get(part_index + 1) is some(next) { last = min(last, next.from - 1) }
 
-  var walk = Walk(part.rule, part.start, scope.working_days, first, last)
+  var walk = Walk(part.rule, part.start, scope.calendar.working_days, first, last)
   if last < first or not scope.has_room(part.slot.room) { walk.finish() }
   walk
 }
@@ -167,10 +170,10 @@ pub spec fn Expansion.owes(self, part_index: Int, scope: Scope, one: Occurrence)
 pub fn Expansion.frontier(self, part_index: Size, scope: Scope) -> Place? {
   proved require @is_on_track(scope)
     and part_index < @parts.size
-    and @series_index < scope.ranks.size
+    and @series_index < scope.calendar.ranks.size
   claim never panics
   claim (result is none) == @is_finished_with(part_index)
-  claim if result is some(place) { place.rank == scope.ranks[@series_index] }
+  claim if result is some(place) { place.rank == scope.calendar.ranks[@series_index] }
   claim every one: Occurrence {
     if one.series_index == @series_index and @owes(part_index, scope, one) {
       result is some(place) and not lineup.place_of(one).is_before(place)
@@ -181,9 +184,13 @@ pub fn Expansion.frontier(self, part_index: Size, scope: Scope) -> Place? {
   walk = @walks[part_index]
   if walk.is_finished() { return none }
   day: Day = max(walk.first, walk.next)
-  start =
-    search_bounds.earliest_start(scope, @parts[part_index].slot, @parts[part_index].if_closed, day)
-  Place { start, rank: scope.ranks[@series_index], day }
+  start = search_bounds.earliest_start(
+    scope.calendar,
+    @parts[part_index].slot,
+    @parts[part_index].if_closed,
+    day,
+  )
+  Place { start, rank: scope.calendar.ranks[@series_index], day }
 }
 
 pub spec fn Expansion.is_done_with(self, day: Day) -> Bool {
@@ -202,7 +209,7 @@ pub spec fn Expansion.work_left(self) -> Int {
 pub fn Expansion.step(edit self, part_index: Size, scope: Scope) -> Occurrence? {
   proved require @is_on_track(scope)
     and part_index < @parts.size
-    and @series_index < scope.ranks.size
+    and @series_index < scope.calendar.ranks.size
 
   claim never panics
   claim identical(@series, old @series) and identical(@parts, old @parts)
@@ -244,13 +251,13 @@ pub fn Expansion.step(edit self, part_index: Size, scope: Scope) -> Occurrence? 
   proof regular_occurrences_of_part(@series, @parts, part_index, scope)
   edit walk = @walks[part_index]
   if walk.is_finished() { return none }
-  given = walk.step(scope.working_days)
+  given = walk.step(scope.calendar.working_days)
   if walk.is_finished() { @walks_left -= 1 }
   day = try given
   if @exceptions.has(day) { return none }
-  landing = try scope.land(@parts[part_index].if_closed, day)
-  found = try scope.occurrence_in(@series_index, day, landing, @parts[part_index].slot)
-  if scope.is_still_to_come(found) { found } else { none }
+  landing = try scope.calendar.land(@parts[part_index].if_closed, day)
+  found = scope.calendar.book(@series_index, day, landing, @parts[part_index].slot)
+  if scope.includes(found) and scope.is_still_to_come(found) { found } else { none }
 }
 
 // Returns where the move of `day` would put its occurrence, if the call is about that.
@@ -263,7 +270,9 @@ pub fn Expansion.moved_occurrence(self, scope: Scope, day: Day, move: Move) -> O
 
   slot = @part_on(day).slot.changed(move.start.time, move.room, move.minutes)
   proof move_is_as_booked(@series, @parts, scope, day, move, slot)
-  scope.occurrence_in(@series_index, day, Landing { day: days.day_of(move.start.date) }, slot)
+  landing = Landing { day: days.day_of(move.start.date) }
+  moved = scope.calendar.book(@series_index, day, landing, slot)
+  if scope.includes(moved) { moved } else { none }
 }
 
 // Whether the call is about this date, and the room that the series' splits give it then.

@@ -104,14 +104,14 @@ pub spec fn Entry.describes(
 
 pub fn entry(stream: Stream, occurrence: Occurrence) -> Entry {
   proved require occurrence.series_index < stream.all_series.size
-  claim result.describes(occurrence, stream.all_series, stream.scope.clocks)
+  claim result.describes(occurrence, stream.all_series, stream.scope.calendar.clocks)
 
   Entry {
     series: stream.series_name(occurrence),
     date: days.date_of(occurrence.day),
     room: occurrence.room,
-    start: clock.format(stream.scope.clocks, occurrence.start),
-    end: clock.format(stream.scope.clocks, occurrence.end),
+    start: clock.format(stream.scope.calendar.clocks, occurrence.start),
+    end: clock.format(stream.scope.calendar.clocks, occurrence.end),
     closed_day: occurrence.closed_day,
   }
 }

@@ -1,10 +1,10 @@
 // What a caller asks about: some series, the dates and room to look at, and the local customs.
 import json { Json }
+import ./calendar { Calendar }
 import ./clock { ClockTable }
 import ./days { Date, WorkingDays }
 import ./lineup { Place }
 import ./occurrence { Name }
-import ./ranks
 import ./scope { Scope }
 import ./series { Series }
 import ./stray_checks { Purpose }
@@ -25,8 +25,8 @@ pub data Query is Json {
 pub spec fn Query.is_begun_by(self, stream: Stream, purpose: Purpose) -> Bool {
   identical(stream.all_series, @series)
     and stream.checks.purpose == purpose
-    and stream.scope.clocks == @clock
-    and identical(stream.scope.working_days, @working_days)
+    and stream.scope.calendar.clocks == @clock
+    and identical(stream.scope.calendar.working_days, @working_days)
     and stream.scope.room == @room
     and stream.is_ranked_by_name()
     and stream.scope.from == @from.day_number()
@@ -39,17 +39,7 @@ pub fn Query.stream(take self, purpose: Purpose, after: Place? = none) -> Stream
   claim never panics
   claim @is_begun_by(result, purpose) and result.scope.after == after
 
+  calendar = Calendar(take @clock, take @working_days, @series)
   until = @until else days.date_of(days.last_day)
-  may_shift = @series.any(one => one.may_shift())
-  scope = Scope(
-    take @clock,
-    take @working_days,
-    take @room,
-    @from,
-    until,
-    after,
-    ranks.of_all(@series),
-    may_shift,
-  )
-  Stream(scope, @series, purpose)
+  Stream(Scope(calendar, take @room, @from, until, after), @series, purpose)
 }

@@ -1,4 +1,5 @@
 // Which dates of a series have to be searched, and how early those that are left could start.
+import ./calendar { Calendar }
 import ./clock
 import ./days { Day }
 import ./if_closed { IfClosed }
@@ -27,7 +28,7 @@ pub fn last_day(scope: Scope, choice: IfClosed) -> Day {
 }
 
 pub proof fn searched_days_are_enough(scope: Scope, slot: Slot, choice: IfClosed, one: Occurrence) {
-  require scope.lands_in(slot, choice, one), series_spec.is_asked_for(scope, one)
+  require scope.calendar.lands_in(slot, choice, one), series_spec.is_asked_for(scope, one)
   require series_spec.is_still_to_come(scope, one)
   claim first_day(scope, slot.minutes, choice) <= one.day
   claim one.day <= last_day(scope, choice)
@@ -36,15 +37,15 @@ pub proof fn searched_days_are_enough(scope: Scope, slot: Slot, choice: IfClosed
 // Returns an instant that nothing in this slot starts before, if its date is `day` or later. Up to
 // two years of dates may be shifted to one instant, so for a shifted date this is exact, and each
 // can be sent before the next is found.
-pub fn earliest_start(scope: Scope, slot: Slot, choice: IfClosed, day: Day) -> Moment {
+pub fn earliest_start(calendar: Calendar, slot: Slot, choice: IfClosed, day: Day) -> Moment {
   claim every one: Occurrence {
-    if day <= one.day and scope.lands_in(slot, choice, one) { result <= one.start }
+    if day <= one.day and calendar.lands_in(slot, choice, one) { result <= one.start }
   } by {
-    if_closed_spec.landings_are_in_order(choice, scope.working_days, day, one.day)
+    if_closed_spec.landings_are_in_order(choice, calendar.working_days, day, one.day)
   }
 
-  if scope.land(choice, day) is some(landing) and landing.closed_day == :shifted {
-    clock.first_instant_from(scope.clocks, landing.day, slot.time)
+  if calendar.land(choice, day) is some(landing) and landing.closed_day == :shifted {
+    clock.first_instant_from(calendar.clocks, landing.day, slot.time)
   } else {
     clock.earliest_instant(day)
   }

@@ -15,7 +15,7 @@ import ./times { WallTime }
 
 // Whether a call about `scope` has to give `one` for this series.
 pub spec fn is_due(series: Series, scope: Scope, one: Occurrence) -> Bool {
-  has_date(series, scope.working_days, one.day)
+  has_date(series, scope.calendar.working_days, one.day)
     and not is_skipped(series, one.day)
     and is_as_booked(series, scope, one)
     and is_asked_for(scope, one)
@@ -49,7 +49,7 @@ pub spec fn is_moved_in(series: Series, scope: Scope, one: Occurrence) -> Bool {
 // Whether a stream about `scope` has to name `exception` as a stray of this series.
 pub spec fn must_name(series: Series, scope: Scope, exception: Exception) -> Bool {
   has_exception(series, exception)
-    and not has_date(series, scope.working_days, exception.day)
+    and not has_date(series, scope.calendar.working_days, exception.day)
     and (would_land_in(series, scope, exception) or is_date_asked_for(series, scope, exception.day))
 }
 
@@ -93,18 +93,19 @@ pub spec fn part_gives(
 pub spec fn is_as_booked(series: Series, scope: Scope, one: Occurrence) -> Bool {
   opaque
 
-  if scope.ranks.get(one.series_index) != one.rank { return false }
+  if scope.calendar.ranks.get(one.series_index) != one.rank { return false }
   part_index = part_on(series, one.day)
   length = one.end.micros() - one.start.micros()
   if series.moves.get(time.date_of_epoch_day(one.day)) is some(move) {
-    one.start == clock.instant(scope.clocks, days.day_of(move.start.date), move.start.time)
+    one.start == clock.instant(scope.calendar.clocks, days.day_of(move.start.date), move.start.time)
       and length == (move.minutes else minutes_of(series, part_index)) * clock.micros_per_minute
       and one.room == (move.room else room_of(series, part_index))
       and one.closed_day is none
   } else {
-    if_closed_spec.landing(if_closed_of(series, part_index), scope.working_days, one.day)
+    if_closed_spec.landing(if_closed_of(series, part_index), scope.calendar.working_days, one.day)
         is some(landing)
-      and one.start == clock.instant(scope.clocks, landing.day, start_of(series, part_index).time)
+      and one.start
+        == clock.instant(scope.calendar.clocks, landing.day, start_of(series, part_index).time)
       and length == minutes_of(series, part_index) * clock.micros_per_minute
       and one.room == room_of(series, part_index)
       and one.closed_day == landing.closed_day
@@ -145,7 +146,7 @@ pub proof fn strays_change_nothing(a: Series, b: Series, scope: Scope, one: Occu
 
   require (a.room, a.start, a.minutes, a.if_closed) == (b.room, b.start, b.minutes, b.if_closed)
   require identical(a.repeat, b.repeat) and identical(a.splits, b.splits)
-  require not has_date(a, scope.working_days, one.day)
+  require not has_date(a, scope.calendar.working_days, one.day)
     or (a.skips.has(date) == b.skips.has(date) and a.moves.get(date) == b.moves.get(date))
 
   claim is_due(a, scope, one) == is_due(b, scope, one)
@@ -156,7 +157,8 @@ pub proof fn strays_change_nothing(a: Series, b: Series, scope: Scope, one: Occu
 pub proof fn a_shifted_date_is_due(series: Series, series_index: Size, scope: Scope, day: Day) {
   spec part_index = part_on(series, day)
 
-  require series_index < scope.ranks.size and has_date(series, scope.working_days, day)
+  require series_index < scope.calendar.ranks.size
+    and has_date(series, scope.calendar.working_days, day)
   require not is_skipped(series, day) and not is_moved(series, day)
   require if_closed_of(series, part_index).then is :next | :previous | :nearest
 
@@ -166,12 +168,15 @@ pub proof fn a_shifted_date_is_due(series: Series, series_index: Size, scope: Sc
       and is_due(series, scope, one) == (is_asked_for(scope, one) and is_still_to_come(scope, one))
   }
 
-  landing =
-    if_closed_spec.landing(if_closed_of(series, part_index), scope.working_days, day) else return
-  start = clock.instant(scope.clocks, landing.day, start_of(series, part_index).time)
+  landing = if_closed_spec.landing(
+    if_closed_of(series, part_index),
+    scope.calendar.working_days,
+    day,
+  ) else return
+  start = clock.instant(scope.calendar.clocks, landing.day, start_of(series, part_index).time)
   prove is_as_booked(series, scope, Occurrence {
     series_index,
-    rank: scope.ranks[series_index],
+    rank: scope.calendar.ranks[series_index],
     day,
     room: room_of(series, part_index),
     start,

@@ -70,7 +70,7 @@ pub type StrayChecks {
 spec fn StrayChecks.is_wanted(self, one: Exception) -> Bool {
   @all_series.get(one.series_index) is some(series)
     and concerns(series, @scope, @purpose, one)
-    and not has_date(series, @scope.working_days, one.day)
+    and not has_date(series, @scope.calendar.working_days, one.day)
 }
 
 pub spec fn StrayChecks.is_waiting(self, series_index: Int, day: Day) -> Bool {
@@ -83,7 +83,10 @@ pub spec fn StrayChecks.is_on_track(self, expansions: [Expansion]) -> Bool {
   walk = @walk else return true
   @unchecked.items().first()?.exception is some(first)
     and expansions.get(first.series_index) is some(expansion)
-    and walk.is_looking_for(expansion.schedule_on(@scope.working_days, first.day), first.day)
+    and walk.is_looking_for(
+      expansion.schedule_on(@scope.calendar.working_days, first.day),
+      first.day,
+    )
 }
 
 pub fn StrayChecks.new(scope: ProofOnly<Scope>, purpose: Purpose) -> StrayChecks {
@@ -226,7 +229,7 @@ pub fn StrayChecks.step(
   expansions: [Expansion],
   working_days: WorkingDays,
 ) -> Occurrence? {
-  proved require @is_on_track(expansions) and identical(working_days, @scope.working_days)
+  proved require @is_on_track(expansions) and identical(working_days, @scope.calendar.working_days)
   proved require expansions.size == @all_series.size
     and every i, expansion in expansions { identical(expansion.series, @all_series[i]) }
 

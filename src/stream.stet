@@ -51,7 +51,7 @@ pub spec fn must_name(all_series: [Series], scope: Scope, one: Exception) -> Boo
 pub spec fn is_stray_move(all_series: [Series], scope: Scope, one: Occurrence) -> Bool {
   one.series_index < all_series.size
     and is_moved_in(all_series[one.series_index], scope, one)
-    and not series_spec.has_date(all_series[one.series_index], scope.working_days, one.day)
+    and not series_spec.has_date(all_series[one.series_index], scope.calendar.working_days, one.day)
 }
 
 pub spec fn has_no_stray_move(all_series: [Series], scope: Scope) -> Bool {
@@ -94,7 +94,7 @@ pub type Stream {
   }
   claim every one in @lineup.added { @scope.includes(one) }
 
-  claim @all_series.size == @expansions.size <= @scope.ranks.size
+  claim @all_series.size == @expansions.size <= @scope.calendar.ranks.size
   claim every i, expansion in @expansions {
     identical(expansion.series, @all_series[i])
       and expansion.series_index == i
@@ -126,7 +126,9 @@ pub type Stream {
 
 pub spec fn Stream.is_due(self, one: Occurrence) -> Bool { is_due(@all_series, @scope, one) }
 
-pub spec fn Stream.is_ranked_by_name(self) -> Bool { ranks.are_right(@scope.ranks, @all_series) }
+pub spec fn Stream.is_ranked_by_name(self) -> Bool {
+  ranks.are_right(@scope.calendar.ranks, @all_series)
+}
 
 pub spec fn Stream.has_stray_move(self, name: Text, date: Date) -> Bool {
   any one: Occurrence {
@@ -146,7 +148,7 @@ pub spec fn Stream.has_same_query(self, other: Stream) -> Bool {
 pub type Step = strays | found(Occurrence) | searching | ended
 
 pub fn Stream.new(take scope: Scope, all_series: [Series], purpose: Purpose) -> Stream {
-  proved require scope.ranks.size == all_series.size
+  proved require scope.calendar.ranks.size == all_series.size
   claim result.lineup.released.is_empty() and result.expansions.size == all_series.size
   claim identical(result.scope, scope) and identical(result.all_series[..], all_series)
   claim result.checks.purpose == purpose and result.checks.strays.is_empty()
@@ -159,7 +161,7 @@ pub fn Stream.new(take scope: Scope, all_series: [Series], purpose: Purpose) -> 
 
 fn Stream.add(edit self, series: Series) {
   proved require @lineup.released.is_empty() and @checks.walk is none
-  proved require @expansions.size < @scope.ranks.size
+  proved require @expansions.size < @scope.calendar.ranks.size
   claim identical(@all_series, old @all_series + [series]) and @checks.walk is none
   claim @lineup.released.is_empty() and @expansions.size == old @expansions.size + 1
 
@@ -176,7 +178,7 @@ fn add_searches(edit searches: Heap<Search>, expansion: Expansion, scope: Scope)
   spec series_index = expansion.series_index
 
   proved require is_heap(searches.items(), is_behind) and expansion.is_on_track(scope)
-  proved require series_index < scope.ranks.size
+  proved require series_index < scope.calendar.ranks.size
   claim is_heap(searches.items(), is_behind)
   claim every search in old searches.items() { searches.items().has(search) }
   claim every search in searches.items() {
@@ -293,7 +295,7 @@ pub fn Stream.step(edit self) -> Step {
   }
 
   if not @checks.is_finished() {
-    checked = @checks.step(@expansions, @scope.working_days)
+    checked = @checks.step(@expansions, @scope.calendar.working_days)
     if checked is some(moved) and @scope.is_still_to_come(moved) { @lineup.add(moved) }
     return if @checks.has_report() { :strays } else { :searching }
   }

@@ -28,7 +28,7 @@ fn listed(query: Str, max_steps: Int = 10_000) -> List<Text> {
   var stream = json.decode_strict<Query>(query).stream(:screen)
   found = take_steps(edit stream, max_steps)
   found.map(one => {
-    start = clock.format(stream.scope.clocks, one.start)
+    start = clock.format(stream.scope.calendar.clocks, one.start)
     "{stream.series_name(one)} {start[5..10]} {start[11..16]}"
   })
 }

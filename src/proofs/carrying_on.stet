@@ -11,8 +11,8 @@ spec fn ask_the_same_in_any_order(a: Stream, b: Stream) -> Bool {
   is_permutation(a.all_series, b.all_series)
     and a.is_ranked_by_name()
     and b.is_ranked_by_name()
-    and identical(a.scope.working_days, b.scope.working_days)
-    and (a.scope.clocks, a.scope.room) == (b.scope.clocks, b.scope.room)
+    and identical(a.scope.calendar.working_days, b.scope.calendar.working_days)
+    and (a.scope.calendar.clocks, a.scope.room) == (b.scope.calendar.clocks, b.scope.room)
     and (a.scope.from, a.scope.until) == (b.scope.from, b.scope.until)
 }
 
@@ -47,7 +47,7 @@ pub proof fn carrying_on_names_the_same_strays(first: Stream, second: Stream, on
   claim must_name(first.all_series, first.scope, one)
     == must_name(second.all_series, second.scope, one)
 
-  prove first.scope.ranks == second.scope.ranks
+  prove first.scope.calendar.ranks == second.scope.calendar.ranks
 }
 
 // Each occurrence of one stream is in the other, at the same place in the order. Only its series'
@@ -68,7 +68,7 @@ pub proof fn listing_order_changes_nothing(a: Stream, b: Stream, one: Occurrence
     prove any other in b.all_series { identical(other, own) }
     series_index = b.all_series.find_where(other => identical(other, own)) else return
     prove ranks.of_name(a.all_series, own.name) == ranks.of_name(b.all_series, own.name)
-    prove b.scope.ranks[series_index] == one.rank
+    prove b.scope.calendar.ranks[series_index] == one.rank
   }
 }
 
@@ -86,7 +86,7 @@ pub proof fn ties_go_by_name(stream: Stream, a: Occurrence, b: Occurrence) {
   }
 
   if stream.is_due(a) and stream.is_due(b) {
-    ranks.are_in_order_of_name(stream.scope.ranks, all, a.series_index, b.series_index)
+    ranks.are_in_order_of_name(stream.scope.calendar.ranks, all, a.series_index, b.series_index)
   }
 }
 
@@ -94,7 +94,7 @@ proof fn only_after_differs(first: Stream, second: Stream, last: Occurrence, one
   require ask_the_same(first, second), first.is_due(last), second.scope.after == place_of(last)
   claim second.is_due(one) == (first.is_due(one) and not is_in_order(one, last))
 
-  prove first.scope.ranks == second.scope.ranks
+  prove first.scope.calendar.ranks == second.scope.calendar.ranks
 }
 
 proof fn a_date_has_one_occurrence(stream: Stream, a: Occurrence, b: Occurrence) {

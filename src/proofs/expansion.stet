@@ -26,16 +26,16 @@ proof fn regular_occurrences_of_part(
   claim every one: Occurrence {
     if series_spec.part_on(series, one.day) == part_index {
       is_regular(series, scope, one)
-        == (parts[part_index].schedule(scope.working_days).gives(one.day)
+        == (parts[part_index].schedule(scope.calendar.working_days).gives(one.day)
           and not is_skipped(series, one.day)
           and not is_moved(series, one.day)
-          and scope.lands_in(parts[part_index].slot, parts[part_index].if_closed, one)
+          and scope.calendar.lands_in(parts[part_index].slot, parts[part_index].if_closed, one)
           and is_asked_for(scope, one)
           and is_still_to_come(scope, one))
     }
   }
 
-  part_has_its_dates(series, parts, part_index, scope.working_days)
+  part_has_its_dates(series, parts, part_index, scope.calendar.working_days)
 }
 
 proof fn move_is_as_booked(
@@ -52,7 +52,7 @@ proof fn move_is_as_booked(
   claim every one: Occurrence {
     if one.day == day {
       is_as_booked(series, scope, one)
-        == scope.is_in_slot(slot, Landing { day: days.day_of(move.start.date) }, one)
+        == scope.calendar.is_in_slot(slot, Landing { day: days.day_of(move.start.date) }, one)
     }
   }
 
