@@ -112,7 +112,6 @@ pub spec fn Call.is_with_more_credit(self, other: Call, more: Int) -> Bool {
 // Returns false, and adds nothing, if the call would have too much.
 pub fn Call.add_credit(edit self, more: Credit) -> Bool {
   claim result == (old @credit + more <= protocol.max_credit)
-  claim @credit == old @credit + if result { more } else { 0 }
   claim @is_with_more_credit(old self, if result { more } else { 0 })
   claim result or identical(self, old self)
 

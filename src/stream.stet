@@ -58,6 +58,7 @@ pub spec fn has_no_stray_move(all_series: [Series], scope: Scope) -> Bool {
   every one: Occurrence { not is_stray_move(all_series, scope, one) }
 }
 
+// Its claims are scaffolding. What a stream promises is on Stream.step, and in src/promises/.
 pub type Stream {
   pub readonly all_series: ProofOnly<List<Series>> = proof_only([]),
   pub readonly scope: Scope,
@@ -92,8 +93,8 @@ pub type Stream {
   claim every one in @lineup.added {
     one.series_index < @expansions.size and @expansions[one.series_index].is_done_with(one.day)
   }
-  claim every one in @lineup.added { @scope.includes(one) }
 
+  // Its expansions and its checks are all about the same query.
   claim @all_series.size == @expansions.size <= @scope.calendar.ranks.size
   claim every i, expansion in @expansions {
     identical(expansion.series, @all_series[i])
@@ -238,34 +239,16 @@ pub spec fn Stream.work_left(self) -> Int {
 }
 
 pub fn Stream.step(edit self) -> Step {
-  claim never panics
-
-  // It can't go on searching forever, even if no rule has a date.
-  claim if succeeds and result is not :ended { @work_left() < (old self).work_left() }
-
-  claim @expansions.size == old @expansions.size and @has_same_query(old self)
+  // Each occurrence is due, is in order, and hasn't been given before.
   claim if succeeds and result is :found(next) {
-    @lineup.released == old @lineup.released + [next]
-  } else {
-    @lineup.released == old @lineup.released
-  }
-
-  // Each occurrence belongs in the stream, is in time order, and hasn't been given before.
-  claim if succeeds and result is :found(next) {
-    @scope.includes(next)
+    @is_due(next)
       and every gone in old @lineup.released { is_in_order(gone, next) and not is_same(gone, next) }
   }
 
-  // It only ends once every series has been searched, and all that was found has been given.
-  claim if succeeds and result is :ended {
-    @expansions.all(one => one.is_finished()) and is_permutation(@lineup.released, @lineup.added)
-  }
-
-  // Each occurrence is due, and all that are due and start earlier have been given. At the end, all
-  // that are due have been.
+  // None is passed over, even if it starts at the same instant. At the end, all have been given.
   claim if succeeds and result is :found(next) {
-    @is_due(next) and every one: Occurrence {
-      if @is_due(one) and one.start < next.start { @lineup.released.has(one) }
+    every one: Occurrence {
+      if @is_due(one) and not is_in_order(next, one) { @lineup.released.has(one) }
     }
   }
 
@@ -273,6 +256,15 @@ pub fn Stream.step(edit self) -> Step {
     every one: Occurrence {
       if @is_due(one) { @lineup.released.has(one) }
     }
+  }
+
+  // It says `strays` as its checks end, if they found any, and gives nothing before that.
+  claim (succeeds and result is :strays)
+    == (@checks.has_report() and not (old @checks).has_report())
+  claim if (old @checks).is_finished() {
+    identical(@checks, old @checks)
+  } else {
+    fails or result is :searching | :strays
   }
 
   // It only fails in a search for a clash, for a stray move, which it names. With one, such a
@@ -285,13 +277,21 @@ pub fn Stream.step(edit self) -> Step {
     has_no_stray_move(@all_series, @scope)
   }
 
-  // It says `strays` as its checks end, if they found any, and gives nothing before that.
-  claim (succeeds and result is :strays)
-    == (@checks.has_report() and not (old @checks).has_report())
-  claim if (old @checks).is_finished() {
-    identical(@checks, old @checks)
+  // It can't crash, or go on searching forever, even if no rule has a date.
+  claim never panics
+  claim if succeeds and result is not :ended { @work_left() < (old self).work_left() }
+
+  // The rest are bookkeeping. The query stays the same, `released` records just what was given, and
+  // no work is left over at the end.
+  claim @has_same_query(old self)
+  claim if succeeds and result is :found(next) {
+    @lineup.released == old @lineup.released + [next]
   } else {
-    fails or result is :searching | :strays
+    @lineup.released == old @lineup.released
+  }
+
+  claim if succeeds and result is :ended {
+    @expansions.all(one => one.is_finished()) and is_permutation(@lineup.released, @lineup.added)
   }
 
   if not @checks.is_finished() {
