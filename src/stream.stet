@@ -3,7 +3,7 @@
 // It can't ask each series for its next occurrence and take the earliest, since a series may never
 // have one. Instead it knows how far each part of each has been searched, and always advances the
 // one that's furthest behind. An occurrence is released once no search could find an earlier one.
-part proofs/carrying_on
+part promises/carrying_on, promises/order, proofs/stream
 
 import ./days { Date }
 import ./expansion { Expansion, is_regular }
@@ -322,29 +322,5 @@ fn Stream.advance_slowest_search(edit self) {
     @searches.replace_first(Search { series_index, part_index, frontier }, is_behind)
   } else {
     @searches.pop(is_behind)
-  }
-}
-
-// Nothing that's still to be found comes before the frontier of the slowest search.
-proof fn slowest_search_is_the_limit(stream: Stream) {
-  spec searches = stream.searches.items()
-
-  claim every one: Occurrence {
-    if stream.expansions.get(one.series_index) is some(own)
-        and is_regular(own.series, stream.scope, one)
-        and not own.has_passed(one.day) {
-      searches.first() is some(slowest) and not place_of(one).is_before(slowest.frontier)
-    }
-  } by {
-    own = stream.expansions[one.series_index]
-    part_index = series_spec.part_on(own.series, one.day)
-    expansion.what_is_owed_is_searched_for(own, stream.scope, one)
-    prove has_search(searches, one.series_index, part_index)
-  }
-
-  claim every own in stream.expansions {
-    if searches.is_empty() { own.is_finished() }
-  } by {
-    if searches.is_empty() { expansion.is_finished_with_its_parts(own) }
   }
 }
