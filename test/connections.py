@@ -5,21 +5,26 @@ import random
 import select
 import socket
 import time
-from datetime import date, datetime, timedelta
+from datetime import datetime, timedelta
 
+from support.calendars import DAILY, day, series
 from support.harness import Client, encode, server
 
 PING = {"type": "ping", "id": "p"}
-DAILY = {"every": "day"}
 FEBRUARY_30 = {"every": "year", "months": [2], "month_days": [30]}
 
 
 def stream(name, repeat, credit, series_count=1):
-    series = [
-        {"name": str(i), "room": "1", "start": "2027-01-01T09:00", "minutes": 30, "repeat": repeat}
-        for i in range(series_count)
+    all_series = [series(str(i), minutes=30, repeat=repeat) for i in range(series_count)]
+    return {"type": "open", "id": name, "from": day(0), "credit": credit, "series": all_series}
+
+
+def daily_pair(**more):
+    """Two series that never clash."""
+    return [
+        series("0", minutes=30, repeat=DAILY, **more),
+        series("1", start=f"{day(0)}T10:00", minutes=30, repeat=DAILY, **more),
     ]
-    return {"type": "open", "id": name, "from": "2027-01-01", "credit": credit, "series": series}
 
 
 def start_long_search():
@@ -30,11 +35,9 @@ def start_long_search():
 
 def finish_long_search():
     """Looks for a clash in two thousand years, which takes over a tenth of a second."""
-    pair = stream("c", DAILY, 0, series_count=2)["series"]
-    pair[1]["start"] = "2027-01-01T10:00"
     client = Client()
     request = {"type": "clash", "id": "c", "from": "2027-01-01", "until": "4027-01-01"}
-    assert client.ask({**request, "series": pair})["type"] == "opened"
+    assert client.ask({**request, "series": daily_pair()})["type"] == "opened"
     assert client.receive()["type"] == "no_clash"
     client.close()
 
@@ -95,9 +98,7 @@ def a_new_screen_does_not_wait_in_line_behind_a_long_search(process):
 
 def a_search_through_closed_days_holds_nobody_up(process, working_days):
     """No date has a working day in reach, and the searches share a connection with a screen."""
-    pair = stream("c", DAILY, 0, series_count=2)["series"]
-    pair[0]["if_closed"] = pair[1]["if_closed"] = {"then": "nearest", "within": 366}
-    pair[1]["start"] = "2027-01-01T10:00"
+    pair = daily_pair(if_closed={"then": "nearest", "within": 366})
     busy = Client()
     for i in range(20):
         request = {"type": "clash", "id": str(i), "from": "2027-01-01", "series": pair}
@@ -156,9 +157,7 @@ def many_moves_among_many_clock_changes_hold_nobody_up(process):
         {"at": f"{at.isoformat()}Z", "offset": [-1439, 1439][i % 2]} for i, at in enumerate(minutes)
     ]
     request = {**stream("s", DAILY, 0), "clock": {"changes": changes}}
-    request["series"][0]["moves"] = {
-        str(date(2027, 1, 1) + timedelta(i)): {"start": "2027-01-04T09:00"} for i in range(11_000)
-    }
+    request["series"][0]["moves"] = {day(i): {"start": "2027-01-04T09:00"} for i in range(11_000)}
 
     before = ticks(process)
     assert Client().ask(request)["type"] == "opened"
@@ -168,8 +167,8 @@ def many_moves_among_many_clock_changes_hold_nobody_up(process):
 def a_request_full_of_skips_holds_nobody_up(process):
     """Each series has to be counted for thousands of years to tell that its skips are strays."""
     request = stream("skips", {**FEBRUARY_30, "count": 1}, 1, series_count=1000)
-    for series in request["series"]:
-        series["skips"] = [f"{year}-01-01" for year in range(9000, 9065)]
+    for one in request["series"]:
+        one["skips"] = [f"{year}-01-01" for year in range(9000, 9065)]
 
     before = ticks(process)
     busy = Client()
@@ -251,7 +250,7 @@ with server() as running:
 with server(max_files=128):
     silent_clients_do_not_shut_a_screen_out()
 
-many_years = [str(date(2026, 1, 1) + timedelta(i)) for i in range(10_000)]
+many_years = [day(i - 365) for i in range(10_000)]
 for closed in [{"weekdays": []}, {"holidays": many_years}]:
     with server() as running:
         a_search_through_closed_days_holds_nobody_up(running, closed)

@@ -3,20 +3,35 @@
 import time
 from datetime import date, datetime, timedelta
 
+from support.calendars import DAILY, day, series
 from support.harness import Client, encode, server
 
 MAX_LINE = 1 << 20
-LINES_IN_QUOTA = 4
-DAILY = {"every": "day"}
+STREAMS_IN_QUOTA = ["0", "1", "2", "3"]
 WEEK = ["mon", "tue", "wed", "thu", "fri", "sat", "sun"]
 
 
-def day(number):
-    return str(date(2027, 1, 1) + timedelta(number))
+def largest(make):
+    """Leaves 200 bytes for the rest of a request."""
+    n = 100_000
+    while (size := len(encode(make(n)[0]))) > MAX_LINE - 200:
+        n = n * (MAX_LINE - 200) // size
+    query, count = make(n)
+    return {"from": day(0), **query}, count
 
 
-def series(name, **more):
-    return {"name": name, "room": "1", "start": f"{day(0)}T09:00", "minutes": 1, **more}
+def fill_the_quota(make, check):
+    """Opens as many streams of the largest query as fit, with no credit, and has `check` go on."""
+    query, count = largest(make)
+    client = Client()
+    began = time.monotonic()
+    for stream in STREAMS_IN_QUOTA:
+        assert client.ask({"type": "open", "id": stream, **query})["type"] == "opened"
+    assert client.ask({"type": "open", "id": "s", **query})["code"] == "over_quota"
+
+    check(client, query, count)
+    client.close()
+    print(f"{make.__name__}: {time.monotonic() - began:.2f} s")
 
 
 def farthest(then):
@@ -80,24 +95,9 @@ def many_clock_changes(n):
     return {"clock": {"changes": changes}, "series": [series("a", repeat={**DAILY, "count": 99})]}, 99
 
 
-def largest(make):
-    """Leaves 200 bytes for the rest of a request."""
-    n = 100_000
-    while (size := len(encode(make(n)[0]))) > MAX_LINE - 200:
-        n = n * (MAX_LINE - 200) // size
-    query, count = make(n)
-    return {"from": day(0), **query}, count
-
-
-def fill_the_quota(make):
-    query, count = largest(make)
-    client = Client()
-    began = time.monotonic()
-    for i in range(LINES_IN_QUOTA):
-        assert client.ask({"type": "open", "id": str(i), **query})["type"] == "opened"
-    assert client.ask({"type": "open", "id": "s", **query})["code"] == "over_quota"
-    for i in range(LINES_IN_QUOTA):
-        assert client.ask({"type": "credit", "id": str(i), "credit": 1})["type"] == "occurrence"
+def check_occurrences(client, query, count):
+    for stream in STREAMS_IN_QUOTA:
+        assert client.ask({"type": "credit", "id": stream, "credit": 1})["type"] == "occurrence"
 
     assert client.ask({"type": "cancel", "id": "0"})["type"] == "canceled"
     found = client.occurrences({"type": "open", "id": "s", **query})
@@ -111,8 +111,6 @@ def fill_the_quota(make):
     pair = [query["series"][0], series("later", start=f"{day(0)}T15:00", repeat=DAILY)]
     assert client.ask({**query, "type": "clash", "id": "c", "series": pair})["type"] == "opened"
     assert client.receive()["type"] == "no_clash"
-    client.close()
-    print(f"{make.__name__}: {count} occurrences, {time.monotonic() - began:.2f} s")
 
 
 # Each of these returns a query of size n, and how many strays it has.
@@ -141,19 +139,11 @@ def many_series_with_a_stray(n):
     return {"series": [series(f"{i:x}", skips=[day(1)]) for i in range(n)]}, n
 
 
-def fill_the_quota_with_strays(make):
-    query, count = largest(make)
-    client = Client()
-    began = time.monotonic()
-    for i in range(LINES_IN_QUOTA):
-        assert client.ask({"type": "open", "id": str(i), **query})["type"] == "opened"
-    for i in range(LINES_IN_QUOTA):
-        report = client.ask({"type": "credit", "id": str(i), "credit": 1})
+def check_strays(client, _query, count):
+    for stream in STREAMS_IN_QUOTA:
+        report = client.ask({"type": "credit", "id": stream, "credit": 1})
         assert sum(len(one["skips"] + one["moves"]) for one in report["series"]) == count
         assert client.receive()["type"] == "occurrence"
-
-    client.close()
-    print(f"{make.__name__}: {count} strays, {time.monotonic() - began:.2f} s")
 
 
 def many_series_across_a_closed_year(n):
@@ -165,14 +155,10 @@ def many_series_across_a_closed_year(n):
     return {"from": day(-7), "working_days": closed_for(365), "series": all_series}, n
 
 
-def fill_the_quota_with_shifts():
+def check_shifts(client, query, _count):
     """Holding a year of occurrences for each series would pass the connection's memory limit."""
-    query, _ = largest(many_series_across_a_closed_year)
-    client = Client()
-    for i in range(LINES_IN_QUOTA):
-        assert client.ask({"type": "open", "id": str(i), **query})["type"] == "opened"
-    for i in range(LINES_IN_QUOTA):
-        client.send({"type": "credit", "id": str(i), "credit": 67})
+    for stream in STREAMS_IN_QUOTA:
+        client.send({"type": "credit", "id": stream, "credit": 67})
         found = [client.receive() for _ in range(67)]
 
         # Day 365 is a Saturday, and the last that's within reach of the day before the closure.
@@ -187,7 +173,6 @@ def fill_the_quota_with_shifts():
     request = {"type": "open", "id": "s", "credit": 1, **query, "after": after}
     assert client.ask(request)["type"] == "opened"
     assert client.receive()["date"] == day(0)
-    client.close()
 
 
 def try_the_longest_lines():
@@ -205,18 +190,18 @@ def try_the_longest_lines():
 
 with server():
     try_the_longest_lines()
-    fill_the_quota(many_series)
-    fill_the_quota(many_costly_rules)
-    fill_the_quota(many_positions)
-    fill_the_quota(many_moves)
-    fill_the_quota(many_skips)
-    fill_the_quota(many_splits)
-    fill_the_quota(many_holidays)
-    fill_the_quota(many_holidays_in_the_way)
-    fill_the_quota(many_series_with_no_working_day)
-    fill_the_quota(many_clock_changes)
-    fill_the_quota_with_strays(many_stray_skips)
-    fill_the_quota_with_strays(many_stray_skips_of_an_old_count)
-    fill_the_quota_with_strays(many_stray_moves)
-    fill_the_quota_with_strays(many_series_with_a_stray)
-    fill_the_quota_with_shifts()
+    fill_the_quota(many_series, check_occurrences)
+    fill_the_quota(many_costly_rules, check_occurrences)
+    fill_the_quota(many_positions, check_occurrences)
+    fill_the_quota(many_moves, check_occurrences)
+    fill_the_quota(many_skips, check_occurrences)
+    fill_the_quota(many_splits, check_occurrences)
+    fill_the_quota(many_holidays, check_occurrences)
+    fill_the_quota(many_holidays_in_the_way, check_occurrences)
+    fill_the_quota(many_series_with_no_working_day, check_occurrences)
+    fill_the_quota(many_clock_changes, check_occurrences)
+    fill_the_quota(many_stray_skips, check_strays)
+    fill_the_quota(many_stray_skips_of_an_old_count, check_strays)
+    fill_the_quota(many_stray_moves, check_strays)
+    fill_the_quota(many_series_with_a_stray, check_strays)
+    fill_the_quota(many_series_across_a_closed_year, check_shifts)

@@ -5,6 +5,7 @@ import random
 import sys
 from datetime import date, datetime, time, timedelta, timezone
 
+from support.calendars import series
 from support.harness import Client, server
 
 try:
@@ -95,8 +96,8 @@ with server():
 
             first = date(2010, 1, 1) + timedelta(rng.randrange(700))
             last = first + timedelta(rng.randrange(1000))
-            series = dict(name="a", room="1", start=start.isoformat(), minutes=90, repeat=rule)
-            query = {"from": str(first), "until": str(last), "clock": clock, "series": [series]}
+            only = series("a", start=start.isoformat(), minutes=90, repeat=rule)
+            query = {"from": str(first), "until": str(last), "clock": clock, "series": [only]}
             found = client.occurrences({"type": "open", "id": "s", **query})
             expected = list(expected_times(rule, start, zone, first, last))
             assert [(one["start"], one["end"]) for one in found] == expected, query
