@@ -1,14 +1,20 @@
 # Repeating Calendar Streams
 
-A TCP server that expands endless repeating events only as far as its callers grant credit. A screen sends its repeat rules, exceptions and clock changes, and gets the occurrences in time order. It can also ask for the first clash between two series.
+This is a calendar server for a dental practice. The practice's calendar is full of entries that repeat forever, such as a hygiene visit every other Tuesday, or an audit on the last working day of the month. The server works out the actual appointments for the screens that show them.
+
+A screen connects over TCP and sends some *series*. A series is one repeating entry, with its rule and any dates that were skipped or moved. The server answers with a *stream* of *occurrences*, which are the single appointments, in time order. It allows for holidays and for clock changes. A screen can also ask for the first *clash* between two series, which is the first time that they overlap.
+
+Since a series may never end, the screen says how many occurrences it's ready for. That number is its *credit*. Each occurrence costs one credit, and a stream that has none waits until the screen grants more.
+
+The server saves nothing, and shares nothing between connections, so each call brings its own calendar. It has no sign-in or encryption, so run it on a network that you trust.
+
+## Try it
+Build the server and start it. It prints `listening on 127.0.0.1:7070`, and runs until you press Ctrl-C.
 
     stet build
     tmp/main --listen 127.0.0.1:7070
 
-It saves nothing, and shares nothing between connections, so each call brings its own calendar. It has no sign-in or encryption, so run it on a network that you trust.
-
-## Try it
-In bash, open a stream of every other Tuesday and the last working day of the month, take two occurrences, and then ask for two more:
+Then paste this into bash in another terminal. It opens a stream of the hygiene visits and the audits in room 1 from 10 March 2027, with credit for two occurrences, and then grants credit for two more.
 
 ```bash
 exec 3<>/dev/tcp/127.0.0.1/7070
@@ -27,6 +33,9 @@ show 3
 send '{"type":"credit","id":"s","credit":2}'
 show 2
 ```
+
+It prints these replies. The first occurrence is the visit of 2 March, which was moved to the 11th. The visit on the 30th is still at 09:00, though the clocks have gone forward.
+
 ```
 {"type":"opened","id":"s"}
 {"type":"occurrence","id":"s","series":"hygiene","date":"2027-03-02","room":"1","start":"2027-03-11T14:00:00+00:00","end":"2027-03-11T14:30:00+00:00"}
@@ -36,7 +45,7 @@ show 2
 ```
 
 ## What a screen has to take care of
-The server can't tell when a screen gets one of these wrong, so it gives no warning.
+The server has three limits that it gives no warning of.
 
 - **After its calendar changes, a screen has to start afresh.** [Carrying on](#carrying-on) misses whatever was added or moved to before `after`. If a screen had got to 09:00 on 16 March, and an appointment is then moved from the 17th to 08:00 on the 16th, it never hears of that appointment.
 - **With `working_days_only` and a `count`, the holidays have to reach back to the rule's start.** The rule is counted from there, so a past holiday that's left out is counted as a working day, and the series ends early. Ten working days from 21 December 2026, with holidays on 25 and 28 December and 1 January, end on 6 January. If the screen sends only 2027's holidays, they end on the 4th.
@@ -182,7 +191,8 @@ Dates are in the years 1 to 9990, and an endless series stops there. An occurren
 ## What's proved, and what's tested
 The proofs cover what happens between reading a request and writing its replies. Reading and writing are only tested. Nor do the proofs promise that a connection lasts: a shutdown, a minute of unread replies or a lack of memory can cut a call short, so only `end` means that a stream is complete.
 
-Proved, for every request that has been read:
+These promises are proved for every request that has been read.
+
 - **Exactly once.** A stream gives just the occurrences in its room and range that come after any `after`. It gives them in the order above, passes none over and gives none twice, and `end` means that it has given them all. That covers every repeat rule, skip and split, a move from however far away, and a shift from either side of the range.
 - **Carrying on.** If a screen opens the same query `after` the last occurrence that it got, it's given all the rest and none that it had, even where several start at one instant. It's told of the same strays. That needs an unchanged calendar.
 - **The order of the series.** However a request lists its series, its stream has the same occurrences in the same order, with or without `after`.
@@ -200,16 +210,49 @@ Proved, for every request that has been read:
 - **No search goes on forever.** A connection's calls take turns to work. Every turn ends, and brings its call nearer to its end, even if no rule has a date. No call that has work is passed over, and a flood of requests can't stop the turns. How long any of this takes is only tested.
 - **No crash in a search.** Setting up a stream and taking a turn never panic.
 
-Only tested:
-- That the proofs' own statement of the rules (src/rule_spec.stet, src/if_closed_spec.stet and src/series_spec.stet) says what this page does. The code is also compared with a separate, plain model (src/model.tests), on random calendars from any century, with and without an `until`, `if_closed` or `after`, and with clock changes as little as a minute apart. Rules in real time zones are compared with Python's dateutil (test/reference.py).
-- Reading requests: their defaults, which are refused as `invalid` (such as a `start` with no time, a time with seconds, an unclear `working_days_only`, or a bad `if_closed` or `after`), and that a bad request doesn't close the connection.
-- Writing replies and the times in them, and that a `start` which the server wrote is read back as the same instant. Carrying on depends on that.
-- The socket: that `working` and immediate replies such as `opened` are sent, that the server doesn't wait for a request while a call has work, that connections don't hold each other up, clients that stall or leave, and when an idle connection is closed.
-- Time and memory: that opening a call is quick, that turns are short, even while looking for strays or for a working day, or carrying on centuries ahead, and what the largest requests take.
+The rest is only tested.
+
+- **The proofs' own statement of the rules.** No proof can show that src/rule_spec.stet, src/if_closed_spec.stet and src/series_spec.stet say what this page does. So the code is also compared with a separate, plain model (src/model.tests), on random calendars from any century, with and without an `until`, `if_closed` or `after`, and with clock changes as little as a minute apart. Rules in real time zones are compared with Python's dateutil (test/reference.py).
+- **Reading requests.** Tests check the defaults, which requests are refused as `invalid` (such as a `start` with no time, a time with seconds, an unclear `working_days_only`, or a bad `if_closed` or `after`), and that a bad request doesn't close the connection.
+- **Writing replies.** Tests check the replies and the times in them, and that a `start` which the server wrote is read back as the same instant. Carrying on depends on that.
+- **The socket.** Tests check that `working` and immediate replies such as `opened` are sent, that the server doesn't wait for a request while a call has work, and that connections don't hold each other up. They also check what happens to clients that stall or leave, and when an idle connection is closed.
+- **Time and memory.** Tests check that opening a call is quick, and that turns are short, even while looking for strays or for a working day, or carrying on centuries ahead. They also fill a connection's quota with the largest requests.
 
 In reading a request and handling a connection, some indexes and arithmetic are checked at run time, where a failure would end just that connection. The proofs take the libraries' own claims as given, and suppose that formatting a time returns.
 
 ## The code
-In src/, a request passes from `talk` (the socket) through `protocol` and `query` to `session` and `call` (turns and credit). A `stream` merges an `expansion` of each `series` through its `lineup`, and `clash` reads a stream. First, a stream's `stray_checks` try the skips and moves that concern it, and put the strays in a `stray_list`. `rule` finds dates, `if_closed` shifts them past `closures`, `clock` turns them into instants, and `scope` says which belong in the range and come after any `after`. `ranks` numbers the series by name, to break ties.
+To check a change, run `stet prove --thorough`, and then `stet test --thorough --scripts`. NOTES.md has the rules that must always hold.
 
-`rule_spec`, `if_closed_spec` and `series_spec` are only for claims, and src/proofs/ has lemmas. The claims to read first are those on `Stream.step`, `protocol.stray_report`, `ClashSearch.step`, `a_shift_loses_nothing`, `carrying_on_repeats_and_loses_nothing`, `listing_order_changes_nothing`, `clock.instant`, `Session.receive` and `Session.take_turn`.
+### The modules
+These are in src/, in the order in which a request passes through them.
+
+1. `talk` handles the socket. `protocol` and `query` read a request, with `times` for the times in it and `days` for its dates.
+2. `session` gives a connection's calls their turns, and a `call` spends its credit.
+3. A query makes a `calendar`, which has what its series share and turns a date into an `occurrence`. For that, `if_closed` shifts the date past `closures`, `clock` finds the instant, and `ranks` numbers the series by name to break ties. The call's `scope` says which of those occurrences it wants, by room, range and `after`.
+4. A stream's `stray_checks` first try the skips and moves that concern it, and put the strays in a `stray_list`.
+5. An `expansion` finds one `series`' occurrences. It has `rule` walk through each `period` for dates, between the `search_bounds`.
+6. The `stream` merges the expansions through its `lineup`, and `clash` reads a stream to find the first overlap.
+
+The code uses a few words in just one way. A *part* is the stretch of a series from its start or a split to the next split, and `part_index` says which. A `series_index` counts through the request's list of series, while a `rank` counts through their names in order. A `Place` is a point in a stream's order.
+
+### The claims
+`rule_spec`, `if_closed_spec` and `series_spec` state the rules for the claims. Like src/model.tests, they resemble the code on purpose, and have to stay separate from it. src/promises/ has promises about whole streams, and src/proofs/ has only lemmas. Read these claims first.
+
+| For | Read |
+|-|-|
+| Exactly once, and the right time and place | `Stream.step`, and `series_spec.is_due`, which it uses |
+| The order, and ties | src/promises/order.stet |
+| Carrying on | src/promises/carrying_on.stet |
+| Short months, and working days only | `a_short_month_loses_nothing` and `working_days_only_adds_nothing`, in `rule_spec` |
+| Closed days | `if_closed_spec.a_shift_loses_nothing` and `series_spec.a_shifted_date_is_due` |
+| Clock changes | `clock.instant` |
+| Strays | `protocol.stray_report` and `series_spec.strays_change_nothing` |
+| Clashes | `ClashSearch.step` |
+| Credit, replies, requests and turns | `Call.take_turn`, `Session.receive` and `Session.take_turn` |
+
+### The tests
+A module's own tests are in the .tests file beside it, and src/samples.tests makes random calendars for them.
+
+The tests in src/scenes/ run the whole server on a simulated network, with a file for each subject. Three files there are helpers: `requests` writes what a client sends, `client` sends it and shortens the replies, and `practice` has the series that several subjects use. The scenes about reading a time are in src/times.tests, with the other tests of that.
+
+The scripts in test/ run the built server, for what needs real sockets, the largest requests or Python's dateutil.
