@@ -27,7 +27,7 @@
 ### Reading a request
 - An unknown or repeated member is refused. So is a repeated item in a filter, `skips`, `moves` or `holidays`, and a date that's both skipped and moved.
 - An empty filter is the same as none.
-- A `start` may be in any of ISO 8601's forms that has a time. An hour alone, as in `T09`, is a time, and 24:00 is read as 00:00 on the next date.
+- A `start` needs its time however its date is written, whether as `20270311`, `2027-070` or `2027-W10-4`. An hour alone, as in `T09`, is a time, and 24:00 is read as 00:00 on the next date.
 - An instant may be written in any way that a `start` may, so long as an offset or `Z` follows. In RFC 3339's form, it may also have a signed year of six digits, such as `+002027`, or a fraction of over nine zeros.
 
 ### Waiting, and connections
